@@ -1,0 +1,29 @@
+// A broker that sends each subscriber only enough of a sensor's readings to redraw them within that
+// subscriber's tolerance.
+
+import cli
+import net
+import tasks
+import server/listener
+import ./broker { Shared }
+import ./talk
+
+data Options is cli.Cli {
+  listen: net.Address,  // where sensors and subscribers connect
+}
+
+// The exit code is 2 for a bad option, and 1 for any other failure.
+fn main() {
+  Options { listen: address } = cli.read<Options>("broker")
+  with Shared = broker.new() {
+    has_listened = listener.serve(
+      address.host,
+      address.port,
+      talk.options,
+      port => Console.line("listening on {address.line_with_port(port)}"),
+      connection => talk.handle_connection(edit connection),
+      talk.send_goodbye,
+    )
+    if not has_listened { tasks.quit(1) }
+  }
+}
