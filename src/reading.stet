@@ -10,3 +10,6 @@ pub type Number = Decimal(6)
 pub type Value = Number where -1_000_000_000 <= it <= 1_000_000_000
 
 pub data Reading { time: Time, value: Value }
+
+// How far a line may pass above or below a reading, in the same unit.
+pub type Tolerance = Value where it >= 0
