@@ -1,27 +1,37 @@
 // A broker that sends each subscriber only enough of a sensor's readings to redraw them within that
-// subscriber's tolerance.
+// subscriber's tolerance. HOME_TOKENS lists who may publish, as in `home-1:TOKEN,home-2:TOKEN`.
 
 import cli
 import net
 import tasks
+import server/config
 import server/listener
 import ./broker { Shared }
+import ./protocol
 import ./talk
 
 data Options is cli.Cli {
   listen: net.Address,  // where sensors and subscribers connect
 }
 
-// The exit code is 2 for a bad option, and 1 for any other failure.
+// The exit code is 2 for a bad option or setting, and 1 for any other failure.
 fn main() {
   Options { listen: address } = cli.read<Options>("broker")
+  tokens = config.tokens_from_env("HOME_TOKENS")
+  if not tokens.names().all(home => protocol.is_name(home)) {
+    fail config.exit_error(
+      2,
+      "a home in HOME_TOKENS needs a name of 1 to 64 letters, digits, -, _ or .",
+    )
+  }
+
   with Shared = broker.new() {
     has_listened = listener.serve(
       address.host,
       address.port,
       talk.options,
       port => Console.line("listening on {address.line_with_port(port)}"),
-      connection => talk.handle_connection(edit connection),
+      connection => talk.handle_connection(edit connection, tokens),
       talk.send_goodbye,
     )
     if not has_listened { tasks.quit(1) }

@@ -1,12 +1,18 @@
 // These tests run the real main on a simulated network and clock, so a wait takes no time and a
 // race can be repeated.
 import tasks
-import server/scenarios { write_bytes }
+import server/scenarios { checkpoint, close, run_command, write_bytes, write_bytes_until }
 
 with scenarios
 
+const tokens = "HOME_TOKENS=ark:secret-token-of-the-ark,tern:secret-token-of-the-tern"
+
+// Starts the broker, and signs the home `ark` in on a connection of that name.
 fn with_server(scenario: fn()) {
-  scenarios.run(main, settings: ["--listen", "127.0.0.1:8090"], scenario)
+  scenarios.run(main, settings: ["--listen", "127.0.0.1:8090", tokens], () => {
+    sign_in("ark", "ark")
+    scenario()
+  })
 }
 
 // Sends text on the named connection, which stays open, and returns what arrives within a second.
@@ -14,27 +20,86 @@ fn send(connection: Str, text: Str) -> Text {
   write_bytes(connection, text, 1s).bytes().utf8_lossy()
 }
 
+// Sends text, and returns all that arrives before the broker closes the connection, as it has to.
+fn send_last(connection: Str, text: Str) -> Text {
+  reply = write_bytes_until(connection, text, 10s, _ => false)
+  expect reply.is_closed()
+  reply.bytes().utf8_lossy()
+}
+
+fn sign_in(connection: Str, home: Str) {
+  expect send(connection, "publish secret-token-of-the-{home}\n") == "ok {home}\n"
+}
+
 test "each sensor's readings have to come in time order" {
   with_server(() => {
-    expect send("home", "reading tilt 2000 1\nreading depth 1000 1\n") == "ok\nok\n"
-    expect send("home", "reading tilt {each(1999, 2000)} 2\n") == "error out_of_order\n"
-    expect send("home", "reading tilt 2001 2\n") == "ok\n"
+    expect send("ark", "reading tilt 2000 1\nreading depth 1000 1\n") == "ok\nok\n"
+    expect send("ark", "reading tilt {each(1999, 2000)} 2\n") == "error out_of_order\n"
+    expect send("ark", "reading tilt 2001 2\n") == "ok\n"
+
+    sign_in("tern", "tern")
+    expect send("tern", "reading tilt 1000 1\n") == "ok\n"
   })
 }
 
 test "of several readings for the same moment, only one is taken" {
   with_server(() => {
+    for i in 0..3 { sign_in("ark-{i}", "ark") }
     replies =
-      simulate(only: [], () => tasks.map_index(3, i => send("home-{i}", "reading tilt 5 {i}\n")))
+      simulate(only: [], () => tasks.map_index(3, i => send("ark-{i}", "reading tilt 5 {i}\n")))
     expect replies.sorted() == ["error out_of_order\n", "error out_of_order\n", "ok\n"]
+  })
+}
+
+test "a reading from the future is refused, and doesn't shut out the next" {
+  with_server(() => {
+    now = checkpoint().at
+    expect send("ark", "reading tilt {now + 301_000} 1\n") == "error in_the_future\n"
+    expect send("ark", "reading tilt {now} 1\nreading tilt {now + 299_000} 1\n") == "ok\nok\n"
   })
 }
 
 test "a bad number leaves the connection open, and a line that isn't a command closes it" {
   with_server(() => {
-    expect send("home", "reading tilt 1 NaN\n") == "error bad_value\n"
-    reply = write_bytes("home", "{each("hello", "x".repeat(600))}\nreading tilt 1 0\n", 1s)
-    expect reply.bytes() == "error bad_command\n"
-    expect reply.is_closed()
+    expect send("ark", "reading tilt 1 NaN\n") == "error bad_value\n"
+    line = each("hello", "x".repeat(600), "publish secret-token-of-the-tern")
+    expect send_last("ark", "{line}\nreading tilt 1 0\n") == "error bad_command\n"
   })
+}
+
+test "a line that's cut off isn't a reading" {
+  with_server(() => {
+    expect send("ark", "reading tilt 1 12") == ""
+    close("ark")
+    sign_in("ark", "ark")
+    expect send("ark", "reading tilt 1 12.5\n") == "ok\n"
+  })
+}
+
+test "nobody can publish without a home's token" {
+  with_server(() => {
+    expect send_last("stranger", "reading tilt 1 0\n") == "error bad_command\n"
+    expect send_last("guesser", "publish ark\nreading tilt 1 0\n") == "error bad_token\n"
+    expect send("ark", "reading tilt 1 0\n") == "ok\n"
+  })
+}
+
+test "one home's sensors can't fill the broker" {
+  with_server(() => {
+    lines = List.filled_by(1001, i => "reading sensor-{i} 1 0\n").join("")
+    expect send("ark", lines) == "ok\n".repeat(1000) + "error too_many_sensors\n"
+    expect send("ark", "reading sensor-0 2 0\n") == "ok\n"
+
+    sign_in("tern", "tern")
+    expect send("tern", "reading tilt 1 0\n") == "ok\n"
+  })
+}
+
+test "the broker doesn't start with a home that no subscriber could name" {
+  scenarios.run(
+    main,
+    autostart: false,
+    settings: ["HOME_TOKENS=a/b:secret-token-of-a-home"],
+    () => { expect run_command("--listen 127.0.0.1:8090").exit_code == 2 },
+  )
 }

@@ -7,21 +7,35 @@ const max_name_size = 64
 const name_characters =
   ascii_set_where(c => c is 'a'..='z' | 'A'..='Z' | '0'..='9' | '-' | '_' | '.')
 
-pub type Command = reading(sensor: Text, reading: Reading)
+pub type Command = publish(token: Text) | reading(sensor: Text, reading: Reading)
 
-pub type Refusal = bad_command | bad_name | bad_time | bad_value | out_of_order | full
+pub type Refusal =
+  | bad_command
+  | bad_token
+  | try_later
+  | bad_name
+  | bad_time
+  | bad_value
+  | out_of_order
+  | in_the_future
+  | too_many_sensors
+  | full
 
 pub fn Refusal.line(self) -> Text { "error {@name}\n" }
 
 pub fn parse_command(line: [u8]) -> Command {
   text = line.utf8() else fail Refusal.bad_command
   match text.words().list() {
+    ["publish", token] => :publish(token)
     ["reading", sensor, time, value] => :reading(parse_name(sensor), parse_reading(time, value))
     else => fail Refusal.bad_command
   }
 }
 
-fn is_name(text: Str) -> Bool {
+// What subscribers call a home's sensor.
+pub fn full_name(home: Str, sensor: Str) -> Text { "{home}/{sensor}" }
+
+pub fn is_name(text: Str) -> Bool {
   1 <= text.size <= max_name_size and text.bytes.all(byte => name_characters.has(byte))
 }
 

@@ -2,6 +2,7 @@
 import net
 import shared_state
 import tasks
+import server/auth_throttle
 import server/config
 import server/listener
 import ./broker { Shared }
@@ -13,27 +14,64 @@ pub const options: listener.Options = listener.Options {
   limits: tasks.Limits { cpu: :per_slice(10s), memory: 16 << 20 },
 }
 
-pub fn handle_connection(edit connection: listener.Connection) {
-  loop {
-    connection.mark_idle()  // A shutdown doesn't wait for a connection that is between requests.
-    line = connection.read_line(max_line_size)
-    reply = run_command(protocol.parse_command(line)) catch refusal {
-      // The client may be speaking some other protocol.
-      if refusal is :bad_command { return connection.send(refusal.line()) }
-      refusal.line()
-    }
+pub fn handle_connection(edit connection: listener.Connection, tokens: config.Tokens) {
+  connection.mark_idle()
+  line = connection.read_line(max_line_size)
 
-    connection.send(reply)
+  // Whatever is wrong with the first line ends the connection.
+  {
+    match protocol.parse_command(line) {
+      :publish(token) => serve_home(edit connection, sign_in(connection, token, tokens))
+      :reading(..) => fail Refusal.bad_command
+    }
+  } catch Refusal(refusal) {
+    connection.send(refusal.line())
   }
 }
 
-fn run_command(command: Command) -> Text {
-  if not config.has_memory_for_growth() { fail Refusal.full }
+// Returns the name of the home that the token belongs to.
+fn sign_in(connection: listener.Connection, token: Str, tokens: config.Tokens) -> Text {
+  match auth_throttle.verify_token_text(connection.socket, token, tokens) {
+    :valid(home) => home
+    :invalid => fail Refusal.bad_token
+    :try_later => fail Refusal.try_later
+  }
+}
+
+fn serve_home(edit connection: listener.Connection, home: Str) {
+  allow_silence(edit connection)
+  connection.send("ok {home}\n")
+  loop {
+    connection.mark_idle()  // A shutdown doesn't wait for a connection that is between requests.
+    line = connection.read_line(max_line_size)
+    connection.send(answer(line, command => run_home_command(command, home)))
+  }
+}
+
+fn run_home_command(command: Command, home: Str) -> Text {
   match command {
     :reading(sensor, reading) => {
-      shared_state.change(Shared, (state, _) => state.publish(sensor, reading))
-      "ok\n"
+      if not config.has_memory_for_growth() { fail Refusal.full }
+      shared_state.change(Shared, (state, _) => state.publish(home, sensor, reading))
     }
+    :publish(_) => fail Refusal.bad_command
+  }
+
+  "ok\n"
+}
+
+// A client may be quiet between lines for as long as it likes. TCP keepalive drops a dead one.
+fn allow_silence(edit connection: listener.Connection) {
+  connection.idle_timeout = forever
+  connection.read_timeout = options.idle_timeout
+}
+
+// Returns the reply to a line. It fails if the line isn't a command, which ends the connection,
+// since the client may be speaking some other protocol.
+fn answer(line: [u8], run: fn(Command) -> Text fails Refusal) -> Text {
+  run(protocol.parse_command(line)) catch refusal {
+    if refusal is :bad_command { fail refusal }
+    refusal.line()
   }
 }
 
