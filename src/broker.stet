@@ -1,38 +1,111 @@
-// The state that all connections share. A change runs on a draft, so if it fails or panics, the
-// state stays as it was and the other connections carry on.
-import shared_state { SharedState, Table, Visitor }
-import ./protocol { Refusal, full_name }
-import ./reading { Reading }
+// The state that all connections share: the sensors, and who is sent their points. A change runs on
+// a draft, so if it fails or panics, the state stays as it was and the other connections carry on.
+import shared_state { SharedState, Table, Tx, Visitor }
+import tasks
+import ./feed { Event }
+import ./outbox { Outbox }
+import ./protocol { Refusal, event_line, full_name }
+import ./reading { Reading, Tolerance }
+import ./sensor { Sensor, Update }
 
 const max_sensors_per_home = 1000
 
 // Readings have to come in time order, so one from the far future would shut out all that follow.
 const max_clock_lead = 5m
 
+const output_added = tasks.Notify.new()
+
 pub shared port Shared = SharedState<Broker>
 
+pub type SubscriberId = distinct Int
+
+// Sensors are keyed by their full names. A change copies each row that it edits, so what a reading
+// only looks at is kept out of the rows that it changes.
 pub type Broker {
-  latest: Table<Text, Reading> = Table(),
-  sensor_counts: Table<Text, Int> = Table(),  // by home
+  sensors: Table<Text, Sensor> = Table(),
+  sensor_counts: Table<Text, Int> = Table(),  // by home, of the sensors that have published
+  audiences: Table<(Text, Tolerance), Set<SubscriberId>> = Table(),  // one for each feed
+  subscriptions: Table<SubscriberId, Map<Text, Tolerance>> = Table(),
+  outboxes: Table<SubscriberId, Outbox> = Table(),
+  last_id: SubscriberId = 0,
 }
 
 fn Broker.visit_tables(edit self, edit visitor: Visitor) {
-  @latest.visit(edit visitor)
+  @sensors.visit(edit visitor)
   @sensor_counts.visit(edit visitor)
+  @audiences.visit(edit visitor)
+  @subscriptions.visit(edit visitor)
+  @outboxes.visit_with_rows(edit visitor, Outbox.visit_tables)
 }
 
 pub fn new() -> SharedState<Broker> { shared_state.new(Broker {}, Broker.visit_tables) }
 
-pub fn Broker.publish(edit self, home: Str, sensor_name: Str, reading: Reading) {
+// Is woken when a subscriber's outbox gets a line.
+pub fn output_for(id: SubscriberId) -> tasks.Notify { output_added.derive(Int(id)) }
+
+pub fn Broker.publish(edit self, edit tx: Tx, home: Str, sensor_name: Str, reading: Reading) {
   if reading.time > (Clock.now() + max_clock_lead).ms() { fail Refusal.in_the_future }
   name = full_name(home, sensor_name)
-  if not @latest.has(name) { @count_new_sensor(home) }
-  if @latest.get(name) is some(latest) and reading.time <= latest.time { fail Refusal.out_of_order }
-  @latest.put(name, reading)
+  if @sensors.get(name)?.latest is none { @count_new_sensor(home) }
+  edit sensor = @sensors.get_or_insert(name, Sensor())
+  if not sensor.is_in_order(reading) { fail Refusal.out_of_order }
+  updates = sensor.publish(reading)
+  @deliver(edit tx, name, updates)
 }
 
 fn Broker.count_new_sensor(edit self, home: Str) {
   edit count = @sensor_counts.get_or_insert(home, 0)
   if count >= max_sensors_per_home { fail Refusal.too_many_sensors }
   count += 1
+}
+
+fn Broker.deliver(edit self, edit tx: Tx, name: Str, updates: [Update]) {
+  for update in updates {
+    lines = update.events.map(event => event_line(name, event))
+    for id in @audiences.at((name, update.tolerance)) {
+      for line in lines { @outboxes.at_to_edit(id).add(line) }
+      tx.wake_all(output_for(id))
+    }
+  }
+}
+
+pub fn Broker.join(edit self) -> SubscriberId {
+  @last_id += 1
+  @subscriptions.put(@last_id, Map())
+  @outboxes.put(@last_id, Outbox())
+  @last_id
+}
+
+// Returns the event that the subscriber's drawing starts with. The rest go to its outbox.
+pub fn Broker.subscribe(edit self, id: SubscriberId, name: Str, tolerance: Tolerance) -> Event {
+  edit subscriptions = @subscriptions.at_to_edit(id)
+
+  // Two feeds of one sensor would mix their points.
+  if subscriptions.has(name) { fail Refusal.already_subscribed }
+  subscriptions[name] = tolerance
+  @audiences.get_or_insert((name, tolerance), Set()).add(id)
+  @sensors.get_or_insert(name, Sensor()).open_feed(tolerance)
+}
+
+pub fn Broker.leave(edit self, id: SubscriberId) {
+  // An interrupted cleanup runs again, so the subscriber may have left already.
+  subscriptions = @subscriptions.get(id) else return
+  for name, tolerance in subscriptions {
+    edit audience = @audiences.at_to_edit((name, tolerance))
+    audience.swap_remove(id)
+    if not audience.is_empty() { continue }
+    @audiences.remove((name, tolerance))
+    edit sensor = @sensors.at_to_edit(name)
+    sensor.close_feed(tolerance)
+    if sensor.is_unused() { @sensors.remove(name) }
+  }
+
+  @subscriptions.remove(id)
+  @outboxes.remove(id)
+}
+
+pub fn Broker.has_output(self, id: SubscriberId) -> Bool { not @outboxes.at(id).is_empty() }
+
+pub fn Broker.take_output(edit self, id: SubscriberId) -> Text {
+  @outboxes.at_to_edit(id).take_batch()
 }

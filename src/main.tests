@@ -31,6 +31,67 @@ fn sign_in(connection: Str, home: Str) {
   expect send(connection, "publish secret-token-of-the-{home}\n") == "ok {home}\n"
 }
 
+fn receive(connection: Str) -> Text { send(connection, "") }
+
+// Subscribes to the ark's tilt, and returns the first event.
+fn subscribe(connection: Str, tolerance: Str) -> Text {
+  send(connection, "subscribe ark/tilt {tolerance}\n").strip_prefix("ok ark/tilt\n")
+    else panic("the subscription was refused")
+}
+
+// Publishes the ark's tilt, with a reading for each millisecond from `first_time` on.
+fn publish(first_time: Int, values: Str) {
+  words = values.words().list()
+  lines = List.filled_by(words.size, i => "reading tilt {first_time + i} {words[i]}\n")
+  expect send("ark", lines.join("")) == "ok\n".repeat(words.size)
+}
+
+test "each subscriber gets the points that its own tolerance needs" {
+  with_server(() => {
+    publish(0, "0")
+    expect subscribe("engineer", "0.01") == "point ark/tilt 0 0\n"
+    expect subscribe("owner", "1") == "point ark/tilt 0 0\n"
+
+    publish(1, "0.25 0.5 0.25 0 0 -7")
+    expect receive("engineer") == "point ark/tilt 2 0.5\npoint ark/tilt 4 0\npoint ark/tilt 5 0\n"
+    expect receive("owner") == "point ark/tilt 5 0\n"
+  })
+}
+
+test "a late subscriber starts where the next line will" {
+  with_server(() => {
+    expect subscribe("early", "1") == "outage ark/tilt\n"
+    publish(0, "0 0 0")
+    expect subscribe("same", "1.0") == "point ark/tilt 0 0\n"
+    expect subscribe("other", "2") == "point ark/tilt 2 0\n"
+
+    publish(3, "0 50")
+    expect receive("early") == "point ark/tilt 0 0\npoint ark/tilt 3 0\n"
+    expect receive(each("same", "other")) == "point ark/tilt 3 0\n"
+  })
+}
+
+test "a subscriber may follow several sensors, but each only once, and can't publish" {
+  with_server(() => {
+    _ = subscribe("owner", "1")
+    expect send("owner", "subscribe ark/tilt 2\n") == "error already_subscribed\n"
+    expect send("owner", "subscribe ark/depth 2\n") == "ok ark/depth\noutage ark/depth\n"
+    _ = send("ark", "reading depth 1 1500\nreading heat 1 20\nreading tilt 1 0.5\n")
+    expect receive("owner") == "point ark/depth 1 1500\npoint ark/tilt 1 0.5\n"
+    expect send_last("owner", "reading tilt 2 0\n") == "error bad_command\n"
+  })
+}
+
+test "a subscriber that reconnects starts afresh" {
+  with_server(() => {
+    _ = subscribe("owner", "1")
+    publish(0, "0 0 0")
+    close("owner")
+    publish(3, "0")
+    expect subscribe("owner", "1") == "point ark/tilt 3 0\n"
+  })
+}
+
 test "each sensor's readings have to come in time order" {
   with_server(() => {
     expect send("ark", "reading tilt 2000 1\nreading depth 1000 1\n") == "ok\nok\n"

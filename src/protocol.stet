@@ -1,5 +1,6 @@
 // The lines that clients send and receive. README.md describes them.
-import ./reading { Number, Reading, Time, Value }
+import ./feed { Event }
+import ./reading { Number, Reading, Time, Tolerance, Value }
 
 pub const max_line_size = 512
 const max_name_size = 64
@@ -7,7 +8,10 @@ const max_name_size = 64
 const name_characters =
   ascii_set_where(c => c is 'a'..='z' | 'A'..='Z' | '0'..='9' | '-' | '_' | '.')
 
-pub type Command = publish(token: Text) | reading(sensor: Text, reading: Reading)
+pub type Command =
+  | publish(token: Text)
+  | reading(sensor: Text, reading: Reading)
+  | subscribe(name: Text, tolerance: Tolerance)
 
 pub type Refusal =
   | bad_command
@@ -16,18 +20,29 @@ pub type Refusal =
   | bad_name
   | bad_time
   | bad_value
+  | bad_tolerance
   | out_of_order
   | in_the_future
+  | already_subscribed
   | too_many_sensors
   | full
 
 pub fn Refusal.line(self) -> Text { "error {@name}\n" }
+
+pub fn event_line(name: Str, event: Event) -> Text {
+  match event {
+    :point(reading) =>
+      "point {name} {reading.time} {reading.value.text().without_trailing_zeros()}\n"
+    :outage => "outage {name}\n"
+  }
+}
 
 pub fn parse_command(line: [u8]) -> Command {
   text = line.utf8() else fail Refusal.bad_command
   match text.words().list() {
     ["publish", token] => :publish(token)
     ["reading", sensor, time, value] => :reading(parse_name(sensor), parse_reading(time, value))
+    ["subscribe", name, tolerance] => :subscribe(parse_full_name(name), parse_tolerance(tolerance))
     else => fail Refusal.bad_command
   }
 }
@@ -44,6 +59,11 @@ fn parse_name(text: Str) -> Text {
   text
 }
 
+fn parse_full_name(text: Str) -> Text {
+  (home, sensor) = text.cut('/')
+  full_name(parse_name(home), parse_name(sensor else fail Refusal.bad_name))
+}
+
 fn parse_reading(time: Str, value: Str) -> Reading {
   Reading {
     time: parse_time(time) else fail Refusal.bad_time,
@@ -54,3 +74,7 @@ fn parse_reading(time: Str, value: Str) -> Reading {
 fn parse_time(text: Str) -> Time? { Time.of(try text.to_int()) }
 
 fn parse_value(text: Str) -> Value? { Value.of(try Number.read(text)) }
+
+fn parse_tolerance(text: Str) -> Tolerance {
+  Tolerance.of(parse_value(text) else fail Refusal.bad_tolerance) else fail Refusal.bad_tolerance
+}

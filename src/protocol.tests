@@ -19,6 +19,18 @@ test "a name is short and plain" {
   expect parse_command("reading {each("a/b", "é", "a\0", "x".repeat(65))} 1 0") fails :bad_name
 }
 
+test "a subscription names a home's sensor and a tolerance" {
+  expect parse_command("subscribe ark/tilt 0.050") == :subscribe("ark/tilt", 0.05)
+  expect parse_command("subscribe {each("ark", "ark/", "/tilt", "a/b/c")} 1") fails :bad_name
+  expect parse_command("subscribe ark/tilt {each("-0.1", "0.0000001", "x")}") fails :bad_tolerance
+}
+
+test "a point's line has exactly the reading's time and value" (reading: Reading) {
+  ["point", "ark/tilt", time, value] =
+    event_line("ark/tilt", :point(reading)).words().list() else panic("that isn't a point")
+  expect parse_reading(time, value) == reading
+}
+
 test "anything else isn't a command" {
   expect parse_command(each("", "reading tilt 1", "reading tilt 1 2 3", "hello")) fails :bad_command
 }

@@ -5,8 +5,8 @@ import tasks
 import server/auth_throttle
 import server/config
 import server/listener
-import ./broker { Shared }
-import ./protocol { Command, Refusal, max_line_size }
+import ./broker { Shared, SubscriberId }
+import ./protocol { Command, Refusal, event_line, max_line_size }
 
 pub const options: listener.Options = listener.Options {
   shutdown_timeout: 4s,
@@ -22,6 +22,7 @@ pub fn handle_connection(edit connection: listener.Connection, tokens: config.To
   {
     match protocol.parse_command(line) {
       :publish(token) => serve_home(edit connection, sign_in(connection, token, tokens))
+      :subscribe(..) => serve_subscriber(edit connection, line)
       :reading(..) => fail Refusal.bad_command
     }
   } catch Refusal(refusal) {
@@ -52,12 +53,42 @@ fn run_home_command(command: Command, home: Str) -> Text {
   match command {
     :reading(sensor, reading) => {
       if not config.has_memory_for_growth() { fail Refusal.full }
-      shared_state.change(Shared, (state, _) => state.publish(home, sensor, reading))
+      shared_state.change(Shared, (state, tx) => state.publish(edit tx, home, sensor, reading))
     }
-    :publish(_) => fail Refusal.bad_command
+    :publish(_) | :subscribe(..) => fail Refusal.bad_command
   }
 
   "ok\n"
+}
+
+// However the connection ends, even in a panic, this is dropped and its subscriptions end.
+unique type Subscriber { id: SubscriberId } cleanup leave(id)
+
+fn leave(id: SubscriberId) { shared_state.change(Shared, (state, _) => state.leave(id)) }
+
+fn serve_subscriber(edit connection: listener.Connection, first_line: [u8]) {
+  allow_silence(edit connection)
+  subscriber = Subscriber { id: shared_state.change(Shared, (state, _) => state.join()) }
+  id = subscriber.id
+  connection.send(answer(first_line, command => run_subscriber_command(command, id)))
+  loop {
+    connection.send(shared_state.change(Shared, (state, _) => state.take_output(id)))
+    connection.mark_idle()
+    line = connection.read_line_or(
+      max_line_size,
+      broker.output_for(id),
+      () => shared_state.read(Shared, state => state.has_output(id)),
+    ) else continue
+
+    connection.send(answer(line, command => run_subscriber_command(command, id)))
+  }
+}
+
+fn run_subscriber_command(command: Command, id: SubscriberId) -> Text {
+  :subscribe(name, tolerance) = command else fail Refusal.bad_command
+  if not config.has_memory_for_growth() { fail Refusal.full }
+  first = shared_state.change(Shared, (state, _) => state.subscribe(id, name, tolerance))
+  "ok {name}\n{event_line(name, first)}"
 }
 
 // A client may be quiet between lines for as long as it likes. TCP keepalive drops a dead one.

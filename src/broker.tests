@@ -1,0 +1,18 @@
+test "a subscriber that leaves takes its feeds with it, and nobody else's" {
+  var broker = Broker {}, tx = Tx.for_test()
+  broker.publish(edit tx, "ark", "tilt", Reading { time: 1, value: 0 })
+  ann = broker.join()
+  bob = broker.join()
+  for id in [ann, bob] { _ = broker.subscribe(id, "ark/tilt", 1) }
+  _ = broker.subscribe(ann, "nobody/depth", 2)
+
+  for _ in 0..2 { broker.leave(ann) }
+  broker.publish(edit tx, "ark", "tilt", Reading { time: 2, value: 0 })
+  broker.publish(edit tx, "ark", "tilt", Reading { time: 3, value: 9 })
+  expect broker.take_output(bob) == "point ark/tilt 2 0\n"
+
+  broker.leave(bob)
+  expect broker.sensors.keys() == ["ark/tilt"]
+  expect broker.audiences.is_empty()
+  expect broker.subscriptions.is_empty() and broker.outboxes.is_empty()
+}
