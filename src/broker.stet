@@ -6,13 +6,14 @@ import ./feed { Event }
 import ./outbox { Outbox }
 import ./protocol { Refusal, event_line, full_name }
 import ./reading { Reading, Tolerance }
-import ./sensor { Sensor, Update }
+import ./sensor { Sensor, Timing, Update }
 
 const max_sensors_per_home = 1000
 
 // Readings have to come in time order, so one from the far future would shut out all that follow.
 const max_clock_lead = 5m
 
+const tick_interval = 1s
 const output_added = tasks.Notify.new()
 
 pub shared port Shared = SharedState<Broker>
@@ -22,6 +23,7 @@ pub type SubscriberId = distinct Int
 // Sensors are keyed by their full names. A change copies each row that it edits, so what a reading
 // only looks at is kept out of the rows that it changes.
 pub type Broker {
+  timing: Timing,
   sensors: Table<Text, Sensor> = Table(),
   sensor_counts: Table<Text, Int> = Table(),  // by home, of the sensors that have published
   audiences: Table<(Text, Tolerance), Set<SubscriberId>> = Table(),  // one for each feed
@@ -38,7 +40,9 @@ fn Broker.visit_tables(edit self, edit visitor: Visitor) {
   @outboxes.visit_with_rows(edit visitor, Outbox.visit_tables)
 }
 
-pub fn new() -> SharedState<Broker> { shared_state.new(Broker {}, Broker.visit_tables) }
+pub fn new(timing: Timing) -> SharedState<Broker> {
+  shared_state.new(Broker { timing }, Broker.visit_tables)
+}
 
 // Is woken when a subscriber's outbox gets a line.
 pub fn output_for(id: SubscriberId) -> tasks.Notify { output_added.derive(Int(id)) }
@@ -49,7 +53,7 @@ pub fn Broker.publish(edit self, edit tx: Tx, home: Str, sensor_name: Str, readi
   if @sensors.get(name)?.latest is none { @count_new_sensor(home) }
   edit sensor = @sensors.get_or_insert(name, Sensor())
   if not sensor.is_in_order(reading) { fail Refusal.out_of_order }
-  updates = sensor.publish(reading)
+  updates = sensor.publish(reading, Clock.monotonic(), @timing)
   @deliver(edit tx, name, updates)
 }
 
@@ -57,6 +61,36 @@ fn Broker.count_new_sensor(edit self, home: Str) {
   edit count = @sensor_counts.get_or_insert(home, 0)
   if count >= max_sensors_per_home { fail Refusal.too_many_sensors }
   count += 1
+}
+
+pub fn Broker.declare_outage(edit self, edit tx: Tx, home: Str, sensor_name: Str) {
+  name = full_name(home, sensor_name)
+  edit sensor = @sensors.get_to_edit(name) else return
+  updates = sensor.interrupt()
+  @deliver(edit tx, name, updates)
+}
+
+fn Broker.due_sensors(self) -> List<Text> {
+  now = Clock.monotonic()
+  @sensors.keys_where((_, sensor) => sensor.is_due(now, @timing))
+}
+
+fn Broker.tick(edit self, edit tx: Tx, name: Str) {
+  updates = @sensors.at_to_edit(name).tick(Clock.monotonic(), @timing)
+  @deliver(edit tx, name, updates)
+}
+
+// Runs until the server stops. A panic costs one sensor one tick, and doesn't end the process.
+pub fn keep_time() {
+  while tasks.sleep(tick_interval) is :woke {
+    for name in shared_state.read(Shared, state => state.due_sensors()) {
+      tasks.isolated(
+        () => shared_state.change(Shared, (state, tx) => state.tick(edit tx, name))
+      ) catch why {
+        Log.line("the timers of {name} failed: {why}")
+      }
+    }
+  }
 }
 
 fn Broker.deliver(edit self, edit tx: Tx, name: Str, updates: [Update]) {

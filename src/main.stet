@@ -8,15 +8,19 @@ import server/config
 import server/listener
 import ./broker { Shared }
 import ./protocol
+import ./sensor { Timing }
 import ./talk
 
+type Period = Duration where it > 0s
+
 data Options is cli.Cli {
-  listen: net.Address,  // where sensors and subscribers connect
+  listen: net.Address,        // where sensors and subscribers connect
+  outage_after: Period = 1m,  // how long a sensor may go without a reading before that is an outage
 }
 
 // The exit code is 2 for a bad option or setting, and 1 for any other failure.
 fn main() {
-  Options { listen: address } = cli.read<Options>("broker")
+  Options { listen: address, outage_after } = cli.read<Options>("broker")
   tokens = config.tokens_from_env("HOME_TOKENS")
   if not tokens.names().all(home => protocol.is_name(home)) {
     fail config.exit_error(
@@ -25,7 +29,7 @@ fn main() {
     )
   }
 
-  with Shared = broker.new() {
+  with Shared = broker.new(Timing { outage_after }) {
     has_listened = listener.serve(
       address.host,
       address.port,
@@ -33,6 +37,7 @@ fn main() {
       port => Console.line("listening on {address.line_with_port(port)}"),
       connection => talk.handle_connection(edit connection, tokens),
       talk.send_goodbye,
+      background: broker.keep_time,
     )
     if not has_listened { tasks.quit(1) }
   }

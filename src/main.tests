@@ -1,7 +1,9 @@
 // These tests run the real main on a simulated network and clock, so a wait takes no time and a
 // race can be repeated.
 import tasks
-import server/scenarios { checkpoint, close, run_command, write_bytes, write_bytes_until }
+import server/scenarios {
+  checkpoint, close, move_clock, run_command, wait, write_bytes, write_bytes_until,
+}
 
 with scenarios
 
@@ -89,6 +91,72 @@ test "a subscriber that reconnects starts afresh" {
     close("owner")
     publish(3, "0")
     expect subscribe("owner", "1") == "point ark/tilt 3 0\n"
+  })
+}
+
+test "an outage that a home declares is marked once, even in a straight line" {
+  with_server(() => {
+    publish(0, "5")
+    _ = subscribe("owner", "1")
+    publish(1, "5 5")
+    expect send("ark", "outage tilt\noutage tilt\noutage unknown\n") == "ok\nok\nok\n"
+    expect receive("owner") == "point ark/tilt 2 5\noutage ark/tilt\n"
+    expect subscribe("late", each("1", "2")) == "outage ark/tilt\n"
+
+    expect send("ark", "reading tilt 2 5\n") == "error out_of_order\n"
+    publish(3, "5 5")
+    for name in ["owner", "late"] { expect receive(name) == "point ark/tilt 3 5\n" }
+  })
+}
+
+test "a sensor that falls silent is out after a minute, whether or not it's connected" {
+  with_server(() => {
+    publish(0, "5")
+    _ = subscribe("owner", "1")
+    wait(50s)
+    publish(1, "5")
+    if each(true, false) { close("ark") }
+    wait(58s)
+    expect receive("owner") == ""
+    wait(2s)
+    expect receive("owner") == "point ark/tilt 1 5\noutage ark/tilt\n"
+    wait(5m)
+    expect receive("owner") == ""
+  })
+}
+
+test "a refused reading isn't a sign of life" {
+  with_server(() => {
+    publish(0, "5")
+    _ = subscribe("owner", "1")
+    wait(40s)
+    expect send("ark", "reading tilt 0 5\n") == "error out_of_order\n"
+    wait(22s)
+    expect receive("owner") == "outage ark/tilt\n"
+  })
+}
+
+test "a gap of over a minute in a backlog is an outage" {
+  with_server(() => {
+    publish(0, "5")
+    _ = subscribe("owner", "1")
+    _ = send("ark", "reading tilt 60000 5\nreading tilt 120001 5\n")
+    expect receive("owner") == "point ark/tilt 60000 5\noutage ark/tilt\npoint ark/tilt 120001 5\n"
+  })
+}
+
+test "a quick reconnection, a change of date and another home's word aren't outages" {
+  with_server(() => {
+    publish(0, "5")
+    _ = subscribe("owner", "1")
+    close("ark")
+    move_clock(1h)
+    sign_in("tern", "tern")
+    expect send("tern", "outage tilt\noutage ark/tilt\n") == "ok\nerror bad_name\n"
+    wait(10s)
+    sign_in("ark", "ark")
+    publish(1, "5")
+    expect receive("owner") == ""
   })
 }
 

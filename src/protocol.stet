@@ -11,6 +11,7 @@ const name_characters =
 pub type Command =
   | publish(token: Text)
   | reading(sensor: Text, reading: Reading)
+  | outage(sensor: Text)
   | subscribe(name: Text, tolerance: Tolerance)
 
 pub type Refusal =
@@ -42,6 +43,7 @@ pub fn parse_command(line: [u8]) -> Command {
   match text.words().list() {
     ["publish", token] => :publish(token)
     ["reading", sensor, time, value] => :reading(parse_name(sensor), parse_reading(time, value))
+    ["outage", sensor] => :outage(parse_name(sensor))
     ["subscribe", name, tolerance] => :subscribe(parse_full_name(name), parse_tolerance(tolerance))
     else => fail Refusal.bad_command
   }

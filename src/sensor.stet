@@ -5,7 +5,15 @@ import ./reading { Reading, Tolerance }
 // What to send to everyone who subscribes at one tolerance.
 pub data Update { tolerance: Tolerance, events: List<Event> }
 
-pub type Sensor { pub readonly latest: Reading? = none, feeds: Map<Tolerance, Feed> = Map() }
+pub data Timing {
+  outage_after: Duration,  // the longest that a sensor may go without a reading
+}
+
+pub type Sensor {
+  pub readonly latest: Reading? = none,
+  heard_at: MonotonicTime? = none,  // when `latest` arrived, or none during an outage
+  feeds: Map<Tolerance, Feed> = Map(),
+}
 
 pub fn Sensor.new() -> Sensor { Sensor {} }
 
@@ -13,11 +21,20 @@ pub fn Sensor.is_in_order(self, reading: Reading) -> Bool {
   if @latest is some(latest) { reading.time > latest.time } else { true }
 }
 
-pub fn Sensor.publish(edit self, reading: Reading) -> List<Update> {
+pub fn Sensor.publish(
+  edit self,
+  reading: Reading,
+  now: MonotonicTime,
+  timing: Timing,
+) -> List<Update> {
   require @is_in_order(reading)
 
+  // A sensor that sends a backlog all at once is never silent for long, so its own times count too.
+  follows_gap =
+    @latest is some(latest) and Duration.from_ms(reading.time - latest.time) > timing.outage_after
+  var updates = if follows_gap { @interrupt() } else { List<Update>() }
   @latest = reading
-  var updates = List<Update>()
+  @heard_at = now
   for tolerance, edit feed in @feeds {
     events = feed.add(reading)
     if not events.is_empty() { updates.push(Update { tolerance, events }) }
@@ -26,11 +43,33 @@ pub fn Sensor.publish(edit self, reading: Reading) -> List<Update> {
   updates
 }
 
+// Declares an outage, which lasts until the next reading.
+pub fn Sensor.interrupt(edit self) -> List<Update> {
+  @heard_at = none
+  var updates = List<Update>()
+  for tolerance, edit feed in @feeds {
+    events = feed.interrupt()
+    if not events.is_empty() { updates.push(Update { tolerance, events }) }
+  }
+
+  updates
+}
+
+// Whether `tick` has anything to do.
+pub fn Sensor.is_due(self, now: MonotonicTime, timing: Timing) -> Bool {
+  @heard_at is some(heard_at) and now - heard_at > timing.outage_after
+}
+
+// Does what the passing of time calls for.
+pub fn Sensor.tick(edit self, now: MonotonicTime, timing: Timing) -> List<Update> {
+  if @is_due(now, timing) { @interrupt() } else { [] }
+}
+
 // Starts a feed unless there's one at this tolerance, and returns a new subscriber's first event.
 pub fn Sensor.open_feed(edit self, tolerance: Tolerance) -> Event {
   if @feeds.get(tolerance) is some(feed) { return feed.last_event() }
   var feed = Feed(tolerance)
-  if @latest is some(latest) { _ = feed.add(latest) }
+  if @heard_at is not none and @latest is some(latest) { _ = feed.add(latest) }
   first = feed.last_event()
   @feeds[tolerance] = feed
   first

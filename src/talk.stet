@@ -23,7 +23,7 @@ pub fn handle_connection(edit connection: listener.Connection, tokens: config.To
     match protocol.parse_command(line) {
       :publish(token) => serve_home(edit connection, sign_in(connection, token, tokens))
       :subscribe(..) => serve_subscriber(edit connection, line)
-      :reading(..) => fail Refusal.bad_command
+      :reading(..) | :outage(_) => fail Refusal.bad_command
     }
   } catch Refusal(refusal) {
     connection.send(refusal.line())
@@ -54,6 +54,9 @@ fn run_home_command(command: Command, home: Str) -> Text {
     :reading(sensor, reading) => {
       if not config.has_memory_for_growth() { fail Refusal.full }
       shared_state.change(Shared, (state, tx) => state.publish(edit tx, home, sensor, reading))
+    }
+    :outage(sensor) => {
+      shared_state.change(Shared, (state, tx) => state.declare_outage(edit tx, home, sensor))
     }
     :publish(_) | :subscribe(..) => fail Refusal.bad_command
   }
