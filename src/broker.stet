@@ -118,7 +118,7 @@ pub fn Broker.subscribe(edit self, id: SubscriberId, name: Str, tolerance: Toler
   if subscriptions.has(name) { fail Refusal.already_subscribed }
   subscriptions[name] = tolerance
   @audiences.get_or_insert((name, tolerance), Set()).add(id)
-  @sensors.get_or_insert(name, Sensor()).open_feed(tolerance)
+  @sensors.get_or_insert(name, Sensor()).open_feed(tolerance, Clock.monotonic())
 }
 
 pub fn Broker.leave(edit self, id: SubscriberId) {

@@ -1,5 +1,5 @@
 test "a subscriber that leaves takes its feeds with it, and nobody else's" {
-  var broker = Broker { timing: Timing { outage_after: 1m } }, tx = Tx.for_test()
+  var broker = Broker { timing: Timing { outage_after: 1m, max_silence: 5m } }, tx = Tx.for_test()
   broker.publish(edit tx, "ark", "tilt", Reading { time: 1, value: 0 })
   ann = broker.join()
   bob = broker.join()

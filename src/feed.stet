@@ -17,6 +17,8 @@ pub fn Feed.last_event(self) -> Event {
   if @segment is some(segment) { :point(segment.start) } else { :outage }
 }
 
+pub fn Feed.has_unsent(self) -> Bool { @segment is some(segment) and segment.has_unsent() }
+
 // Takes the next reading, and returns what to send.
 pub fn Feed.add(edit self, reading: Reading) -> List<Event> {
   edit segment = @segment else {

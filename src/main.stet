@@ -16,11 +16,13 @@ type Period = Duration where it > 0s
 data Options is cli.Cli {
   listen: net.Address,        // where sensors and subscribers connect
   outage_after: Period = 1m,  // how long a sensor may go without a reading before that is an outage
+  // how long a subscriber may go without a point before it gets the newest reading
+  max_silence: Period = 5m,
 }
 
 // The exit code is 2 for a bad option or setting, and 1 for any other failure.
 fn main() {
-  Options { listen: address, outage_after } = cli.read<Options>("broker")
+  Options { listen: address, outage_after, max_silence } = cli.read<Options>("broker")
   tokens = config.tokens_from_env("HOME_TOKENS")
   if not tokens.names().all(home => protocol.is_name(home)) {
     fail config.exit_error(
@@ -29,7 +31,7 @@ fn main() {
     )
   }
 
-  with Shared = broker.new(Timing { outage_after }) {
+  with Shared = broker.new(Timing { outage_after, max_silence }) {
     has_listened = listener.serve(
       address.host,
       address.port,

@@ -10,8 +10,8 @@ with scenarios
 const tokens = "HOME_TOKENS=ark:secret-token-of-the-ark,tern:secret-token-of-the-tern"
 
 // Starts the broker, and signs the home `ark` in on a connection of that name.
-fn with_server(scenario: fn()) {
-  scenarios.run(main, settings: ["--listen", "127.0.0.1:8090", tokens], () => {
+fn with_server(options: [Str] = [], scenario: fn()) {
+  scenarios.run(main, settings: ["--listen", "127.0.0.1:8090", tokens] + options, () => {
     sign_in("ark", "ark")
     scenario()
   })
@@ -160,6 +160,41 @@ test "a quick reconnection, a change of date and another home's word aren't outa
   })
 }
 
+test "after a long silence, a subscriber gets the newest reading, once" {
+  with_server(["--max-silence", "20s", "--outage-after", "1h"], () => {
+    publish(0, "0")
+    _ = subscribe("owner", "1")
+    publish(1, "0.1 0.2")
+    wait(17s)
+    expect receive("owner") == ""
+    wait(3s)
+    expect receive("owner") == "point ark/tilt 2 0.2\n"
+    wait(2m)
+    expect receive("owner") == ""
+
+    publish(3, "0.3")
+    wait(1s)
+    expect receive("owner") == "point ark/tilt 3 0.3\n"
+    publish(4, "0.4")
+    wait(17s)
+    expect receive("owner") == ""
+  })
+}
+
+test "each tolerance's silence is counted from its own last point" {
+  with_server(["--max-silence", "20s"], () => {
+    publish(0, "0")
+    _ = subscribe("engineer", "0.01")
+    _ = subscribe("owner", "5")
+    wait(15s)
+    publish(1, "1 0")
+    expect receive("engineer") == "point ark/tilt 1 1\n"
+    wait(7s)
+    expect receive("owner") == "point ark/tilt 2 0\n"
+    expect receive("engineer") == ""
+  })
+}
+
 test "each sensor's readings have to come in time order" {
   with_server(() => {
     expect send("ark", "reading tilt 2000 1\nreading depth 1000 1\n") == "ok\nok\n"
@@ -231,4 +266,11 @@ test "the broker doesn't start with a home that no subscriber could name" {
     settings: ["HOME_TOKENS=a/b:secret-token-of-a-home"],
     () => { expect run_command("--listen 127.0.0.1:8090").exit_code == 2 },
   )
+}
+
+test "the broker doesn't start with a period of zero" {
+  scenarios.run(main, autostart: false, settings: [tokens], () => {
+    option = each("--max-silence", "--outage-after")
+    expect run_command("--listen 127.0.0.1:8090 {option} 0s").exit_code == 2
+  })
 }

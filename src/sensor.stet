@@ -7,12 +7,15 @@ pub data Update { tolerance: Tolerance, events: List<Event> }
 
 pub data Timing {
   outage_after: Duration,  // the longest that a sensor may go without a reading
+  max_silence: Duration,   // the longest that a feed with unsent readings goes without a point
 }
+
+type TimedFeed { feed: Feed, sent_at: MonotonicTime }
 
 pub type Sensor {
   pub readonly latest: Reading? = none,
   heard_at: MonotonicTime? = none,  // when `latest` arrived, or none during an outage
-  feeds: Map<Tolerance, Feed> = Map(),
+  feeds: Map<Tolerance, TimedFeed> = Map(),
 }
 
 pub fn Sensor.new() -> Sensor { Sensor {} }
@@ -35,9 +38,11 @@ pub fn Sensor.publish(
   var updates = if follows_gap { @interrupt() } else { List<Update>() }
   @latest = reading
   @heard_at = now
-  for tolerance, edit feed in @feeds {
-    events = feed.add(reading)
-    if not events.is_empty() { updates.push(Update { tolerance, events }) }
+  for tolerance, edit timed in @feeds {
+    events = timed.feed.add(reading)
+    if events.is_empty() { continue }
+    updates.push(Update { tolerance, events })
+    timed.sent_at = now
   }
 
   updates
@@ -47,31 +52,47 @@ pub fn Sensor.publish(
 pub fn Sensor.interrupt(edit self) -> List<Update> {
   @heard_at = none
   var updates = List<Update>()
-  for tolerance, edit feed in @feeds {
-    events = feed.interrupt()
+  for tolerance, edit timed in @feeds {
+    events = timed.feed.interrupt()
     if not events.is_empty() { updates.push(Update { tolerance, events }) }
   }
 
   updates
 }
 
+fn Sensor.has_gone_silent(self, now: MonotonicTime, timing: Timing) -> Bool {
+  @heard_at is some(heard_at) and now - heard_at > timing.outage_after
+}
+
+fn TimedFeed.is_overdue(self, now: MonotonicTime, timing: Timing) -> Bool {
+  @feed.has_unsent() and now - @sent_at >= timing.max_silence
+}
+
 // Whether `tick` has anything to do.
 pub fn Sensor.is_due(self, now: MonotonicTime, timing: Timing) -> Bool {
-  @heard_at is some(heard_at) and now - heard_at > timing.outage_after
+  @has_gone_silent(now, timing) or @feeds.any((_, timed) => timed.is_overdue(now, timing))
 }
 
 // Does what the passing of time calls for.
 pub fn Sensor.tick(edit self, now: MonotonicTime, timing: Timing) -> List<Update> {
-  if @is_due(now, timing) { @interrupt() } else { [] }
+  if @has_gone_silent(now, timing) { return @interrupt() }
+  var updates = List<Update>()
+  for tolerance, edit timed in @feeds {
+    if not timed.is_overdue(now, timing) { continue }
+    updates.push(Update { tolerance, events: timed.feed.catch_up() })
+    timed.sent_at = now
+  }
+
+  updates
 }
 
 // Starts a feed unless there's one at this tolerance, and returns a new subscriber's first event.
-pub fn Sensor.open_feed(edit self, tolerance: Tolerance) -> Event {
-  if @feeds.get(tolerance) is some(feed) { return feed.last_event() }
+pub fn Sensor.open_feed(edit self, tolerance: Tolerance, now: MonotonicTime) -> Event {
+  if @feeds.get(tolerance) is some(timed) { return timed.feed.last_event() }
   var feed = Feed(tolerance)
   if @heard_at is not none and @latest is some(latest) { _ = feed.add(latest) }
   first = feed.last_event()
-  @feeds[tolerance] = feed
+  @feeds[tolerance] = TimedFeed { feed, sent_at: now }
   first
 }
 
