@@ -3,12 +3,14 @@
 import shared_state { SharedState, Table, Tx, Visitor }
 import tasks
 import ./feed { Event }
-import ./outbox { Outbox }
+import ./outbox { Outbox, Output }
 import ./protocol { Refusal, event_line, full_name }
 import ./reading { Reading, Tolerance }
 import ./sensor { Sensor, Timing, Update }
 
 const max_sensors_per_home = 1000
+const max_tolerances_per_sensor = 1000
+const max_subscriptions_per_connection = 1000
 
 // Readings have to come in time order, so one from the far future would shut out all that follow.
 const max_clock_lead = 5m
@@ -116,9 +118,13 @@ pub fn Broker.subscribe(edit self, id: SubscriberId, name: Str, tolerance: Toler
 
   // Two feeds of one sensor would mix their points.
   if subscriptions.has(name) { fail Refusal.already_subscribed }
+  if subscriptions.size >= max_subscriptions_per_connection { fail Refusal.too_many_subscriptions }
+  edit sensor = @sensors.get_or_insert(name, Sensor())
+  first = sensor.open_feed(tolerance, Clock.monotonic())
+  if sensor.feed_count() > max_tolerances_per_sensor { fail Refusal.too_many_tolerances }
   subscriptions[name] = tolerance
   @audiences.get_or_insert((name, tolerance), Set()).add(id)
-  @sensors.get_or_insert(name, Sensor()).open_feed(tolerance, Clock.monotonic())
+  first
 }
 
 pub fn Broker.leave(edit self, id: SubscriberId) {
@@ -138,8 +144,8 @@ pub fn Broker.leave(edit self, id: SubscriberId) {
   @outboxes.remove(id)
 }
 
-pub fn Broker.has_output(self, id: SubscriberId) -> Bool { not @outboxes.at(id).is_empty() }
+pub fn Broker.has_output(self, id: SubscriberId) -> Bool { @outboxes.at(id).has_output() }
 
-pub fn Broker.take_output(edit self, id: SubscriberId) -> Text {
-  @outboxes.at_to_edit(id).take_batch()
+pub fn Broker.take_output(edit self, id: SubscriberId) -> Output {
+  @outboxes.at_to_edit(id).take_output()
 }

@@ -195,6 +195,39 @@ test "each tolerance's silence is counted from its own last point" {
   })
 }
 
+test "a subscriber that stops reading holds nobody up, and is cut off with no hole in its drawing" {
+  with_server(() => {
+    name = "x".repeat(64)
+    for subscriber in ["stalled", "quick"] { _ = send(subscriber, "subscribe ark/{name} 0\n") }
+
+    // Each of these readings is a corner, and the outage sends the last of each batch.
+    var all_lines = ""
+    for first in 0..9000 by 500 {
+      var commands = "", lines = ""
+      for time in first..first + 500 {
+        commands.add("reading {name} {time} {time % 2}\n")
+        lines.add("point ark/{name} {time} {time % 2}\n")
+      }
+
+      lines.add("outage ark/{name}\n")
+      expect send("ark", commands + "outage {name}\n") == "ok\n".repeat(501)
+      expect receive("quick") == lines
+      all_lines.add(lines)
+    }
+
+    received = send_last("stalled", "").strip_suffix("\nerror too_slow\n") else panic("no error")
+    expect all_lines.starts_with("{received}\n") and received.size > 500_000
+  })
+}
+
+test "one connection's subscriptions can't fill the broker" {
+  with_server(() => {
+    lines = List.filled_by(1001, i => "subscribe ark/{i} 1\n").join("")
+    expect send("owner", lines).ends_with("outage ark/999\nerror too_many_subscriptions\n")
+    expect subscribe("other", "1") == "outage ark/tilt\n"
+  })
+}
+
 test "each sensor's readings have to come in time order" {
   with_server(() => {
     expect send("ark", "reading tilt 2000 1\nreading depth 1000 1\n") == "ok\nok\n"

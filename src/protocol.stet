@@ -26,6 +26,9 @@ pub type Refusal =
   | in_the_future
   | already_subscribed
   | too_many_sensors
+  | too_many_subscriptions
+  | too_many_tolerances
+  | too_slow
   | full
 
 pub fn Refusal.line(self) -> Text { "error {@name}\n" }

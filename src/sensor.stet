@@ -98,5 +98,7 @@ pub fn Sensor.open_feed(edit self, tolerance: Tolerance, now: MonotonicTime) -> 
 
 pub fn Sensor.close_feed(edit self, tolerance: Tolerance) { @feeds.swap_remove(tolerance) }
 
+pub fn Sensor.feed_count(self) -> Size { @feeds.size }
+
 // Whether forgetting this sensor would lose nothing.
 pub fn Sensor.is_unused(self) -> Bool { @latest is none and @feeds.is_empty() }

@@ -6,11 +6,14 @@ import server/auth_throttle
 import server/config
 import server/listener
 import ./broker { Shared, SubscriberId }
+import ./outbox { max_outbox_size }
 import ./protocol { Command, Refusal, event_line, max_line_size }
 
 pub const options: listener.Options = listener.Options {
   shutdown_timeout: 4s,
+  write_timeout: 10m,  // A thin connection can take minutes to show any progress.
   files_per_connection: 0,
+  memory_per_connection: 4 * max_outbox_size,  // a full outbox, its last output and subscriptions
   limits: tasks.Limits { cpu: :per_slice(10s), memory: 16 << 20 },
 }
 
@@ -18,7 +21,7 @@ pub fn handle_connection(edit connection: listener.Connection, tokens: config.To
   connection.mark_idle()
   line = connection.read_line(max_line_size)
 
-  // Whatever is wrong with the first line ends the connection.
+  // A refusal that gets this far is the connection's last line.
   {
     match protocol.parse_command(line) {
       :publish(token) => serve_home(edit connection, sign_in(connection, token, tokens))
@@ -75,7 +78,7 @@ fn serve_subscriber(edit connection: listener.Connection, first_line: [u8]) {
   id = subscriber.id
   connection.send(answer(first_line, command => run_subscriber_command(command, id)))
   loop {
-    connection.send(shared_state.change(Shared, (state, _) => state.take_output(id)))
+    send_output(edit connection, id)
     connection.mark_idle()
     line = connection.read_line_or(
       max_line_size,
@@ -85,6 +88,12 @@ fn serve_subscriber(edit connection: listener.Connection, first_line: [u8]) {
 
     connection.send(answer(line, command => run_subscriber_command(command, id)))
   }
+}
+
+fn send_output(edit connection: listener.Connection, id: SubscriberId) {
+  output = shared_state.change(Shared, (state, _) => state.take_output(id))
+  connection.send(output.text)
+  if output.is_last { fail Refusal.too_slow }
 }
 
 fn run_subscriber_command(command: Command, id: SubscriberId) -> Text {
