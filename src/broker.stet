@@ -66,7 +66,10 @@ fn Broker.count_new_sensor(edit self, home: Str) {
 }
 
 pub fn Broker.declare_outage(edit self, edit tx: Tx, home: Str, sensor_name: Str) {
-  name = full_name(home, sensor_name)
+  @interrupt(edit tx, full_name(home, sensor_name))
+}
+
+fn Broker.interrupt(edit self, edit tx: Tx, name: Str) {
   edit sensor = @sensors.get_to_edit(name) else return
   updates = sensor.interrupt()
   @deliver(edit tx, name, updates)
@@ -125,6 +128,11 @@ pub fn Broker.subscribe(edit self, id: SubscriberId, name: Str, tolerance: Toler
   subscriptions[name] = tolerance
   @audiences.get_or_insert((name, tolerance), Set()).add(id)
   first
+}
+
+// For a shutdown, which is an outage of every sensor that the subscriber follows.
+pub fn Broker.finish_drawings(edit self, edit tx: Tx, id: SubscriberId) {
+  for name in @subscriptions.at(id).keys() { @interrupt(edit tx, name) }
 }
 
 pub fn Broker.leave(edit self, id: SubscriberId) {

@@ -2,7 +2,7 @@
 // race can be repeated.
 import tasks
 import server/scenarios {
-  checkpoint, close, move_clock, run_command, wait, write_bytes, write_bytes_until,
+  checkpoint, close, move_clock, run_command, send_sigterm, wait, write_bytes, write_bytes_until,
 }
 
 with scenarios
@@ -225,6 +225,21 @@ test "one connection's subscriptions can't fill the broker" {
     lines = List.filled_by(1001, i => "subscribe ark/{i} 1\n").join("")
     expect send("owner", lines).ends_with("outage ark/999\nerror too_many_subscriptions\n")
     expect subscribe("other", "1") == "outage ark/tilt\n"
+  })
+}
+
+test "a shutdown finishes each drawing, and doesn't wait for idle clients" {
+  with_server(() => {
+    publish(0, "0")
+    for name in ["1", "2", "2.0"] { _ = subscribe(name, name) }
+    publish(1, "0.1 0.2")
+    since = checkpoint()
+    send_sigterm()
+    expect since.exit_codes() == [0]
+    expect checkpoint().at - since.at < 1000
+    for name in ["1", "2", "2.0"] {
+      expect send_last(name, "") == "point ark/tilt 2 0.2\noutage ark/tilt\n"
+    }
   })
 }
 

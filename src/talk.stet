@@ -79,20 +79,27 @@ fn serve_subscriber(edit connection: listener.Connection, first_line: [u8]) {
   connection.send(answer(first_line, command => run_subscriber_command(command, id)))
   loop {
     send_output(edit connection, id)
-    connection.mark_idle()
-    line = connection.read_line_or(
+    input = connection.read_line_or(
       max_line_size,
       broker.output_for(id),
       () => shared_state.read(Shared, state => state.has_output(id)),
-    ) else continue
+    ) catch :draining {
+      break
+    }
 
-    connection.send(answer(line, command => run_subscriber_command(command, id)))
+    if input is some(line) {
+      connection.send(answer(line, command => run_subscriber_command(command, id)))
+    }
   }
+
+  shared_state.change(Shared, (state, tx) => state.finish_drawings(edit tx, id))
+  send_output(edit connection, id)
 }
 
 fn send_output(edit connection: listener.Connection, id: SubscriberId) {
   output = shared_state.change(Shared, (state, _) => state.take_output(id))
   connection.send(output.text)
+  connection.mark_idle()
   if output.is_last { fail Refusal.too_slow }
 }
 
