@@ -13,3 +13,18 @@ pub data Reading { time: Time, value: Value }
 
 // How far a line may pass above or below a reading, in the same unit.
 pub type Tolerance = Value where it >= 0
+
+// At the reading's time, the line from `from` to `to` is within `tolerance` of it. Both sides are
+// multiplied by the line's duration, so that nothing is divided.
+pub spec fn passes_near(
+  from: Reading,
+  to: Reading,
+  reading: Reading,
+  tolerance: Tolerance,
+) -> Bool {
+  duration = to.time - from.time
+  drawn = from.value.units * (to.time - reading.time) + to.value.units * (reading.time - from.time)
+  -tolerance.units * duration
+    <= drawn - reading.value.units * duration
+    <= tolerance.units * duration
+}

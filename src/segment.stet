@@ -3,14 +3,14 @@
 // The textbook "swinging door" sends the last reading before the range closes. The line to that
 // reading may lie outside the range, and miss an earlier one by up to twice the tolerance. So a
 // reading becomes a segment's end only if its own line is in the range.
-import ./reading { Reading, Tolerance }
+import ./reading { Reading, Tolerance, passes_near }
 
 // Noise can keep the range open without any reading falling in it. This bounds how many readings
 // are then kept, and looked at again once the segment is sent.
 pub const max_lookahead = 256
 
 // An exact fraction, in millionths of a unit per millisecond.
-type Slope { rise: Int, run: Int }
+type Slope { rise: Int, run: Int } where run > 0
 
 fn Slope.is_at_most(self, other: Slope) -> Bool {
   i128(@rise) * other.run <= i128(other.rise) * @run
@@ -36,20 +36,81 @@ fn SlopeRange.has(self, slope: Slope) -> Bool { @low.is_at_most(slope) and slope
 fn SlopeRange.is_empty(self) -> Bool { not @low.is_at_most(@high) }
 
 fn SlopeRange.intersection(self, other: SlopeRange) -> SlopeRange {
+  claim every slope: Slope { result.has(slope) == (@has(slope) and other.has(slope)) }
+
   SlopeRange {
     low: if @low.is_at_most(other.low) { other.low } else { @low },
     high: if @high.is_at_most(other.high) { @high } else { other.high },
   }
 }
 
+// The range of slopes agrees with the distance that subscribers are promised.
+proof fn slopes_match_distance(
+  start: Reading,
+  to: Reading,
+  reading: Reading,
+  tolerance: Tolerance,
+) {
+  require start.time < reading.time, start.time < to.time
+  claim slopes_near(start, reading, tolerance).has(slope_to(start, to, 0))
+    == passes_near(start, to, reading, tolerance)
+}
+
 pub type Segment {
   pub readonly tolerance: Tolerance,
-  pub readonly start: Reading,    // the last point that was sent
-  pub readonly end: Reading,      // the latest reading that a line from `start` can end at
-  lookahead: List<Reading> = [],  // the readings after `end`
-  // the lines that pass near every reading after `start`, if there's one
-  slopes: SlopeRange? = none,
+  pub readonly start: Reading,  // the last point that was sent
+  pub readonly end: Reading,  // the latest reading that a line from `start` can end at
+  pub readonly lookahead: List<Reading> = [],  // the readings after `end`
+  slopes: SlopeRange? = none,  // the lines that pass near every reading after `start`, if any
+  pub readonly covered: ProofOnly<List<Reading>> = proof_only([]),  // after `start`, up to `end`
 }
+  claim if @slopes is none {
+    @end == @start and @covered.is_empty() and @lookahead.is_empty()
+  } else {
+    @covered.has(@end)
+  }
+
+  claim every reading in @covered { @start.time < reading.time <= @end.time }
+  claim every reading in @covered { reading.time < @end.time or reading == @end }
+  claim every reading in @lookahead { @end.time < reading.time }
+  claim every j in 0..@lookahead.size {
+    every i in 0..j { @lookahead[i].time < @lookahead[j].time }
+  }
+
+  // The line to `end` can always be sent.
+  claim every reading in @covered { passes_near(@start, @end, reading, @tolerance) }
+
+  // The range has exactly the lines that pass near every unsent reading.
+  claim if @slopes is some(slopes) {
+    every to: Reading {
+      if to.time > @start.time {
+        slopes.has(slope_to(@start, to, 0))
+          == all_near(@start, to, @covered + @lookahead, @tolerance)
+      }
+    }
+  }
+
+pub spec fn all_near(
+  from: Reading,
+  to: Reading,
+  readings: [Reading],
+  tolerance: Tolerance,
+) -> Bool {
+  every reading in readings { passes_near(from, to, reading, tolerance) }
+}
+
+proof fn one_more_near(
+  from: Reading,
+  to: Reading,
+  readings: [Reading],
+  reading: Reading,
+  tolerance: Tolerance,
+) {
+  claim all_near(from, to, readings + [reading], tolerance)
+    == (all_near(from, to, readings, tolerance) and passes_near(from, to, reading, tolerance))
+}
+
+pub spec fn Segment.unsent(self) -> [Reading] { @covered + @lookahead }
 
 pub fn Segment.new(start: Reading, tolerance: Tolerance) -> Segment {
   Segment { tolerance, start, end: start }
@@ -66,10 +127,34 @@ pub fn Segment.is_closed(self) -> Bool {
 
 pub fn Segment.add(edit self, reading: Reading) {
   require reading.time > @latest().time
+  claim @start == old @start and @tolerance == old @tolerance
+  claim @unsent() == (old self).unsent() + [reading] and @latest() == reading
+  claim if all_near(@start, reading, (old self).unsent(), @tolerance) { not @is_closed() }
 
   near = slopes_near(@start, reading, @tolerance)
   slopes = if @slopes is some(earlier) { earlier.intersection(near) } else { near }
+  spec unsent = @covered + @lookahead + [reading]
+  prove every to: Reading {
+    if to.time > @start.time {
+      slopes.has(slope_to(@start, to, 0)) == all_near(@start, to, unsent, @tolerance)
+    }
+  } by {
+    slopes_match_distance(@start, to, reading, @tolerance)
+    slope = slope_to(@start, to, 0)
+    prove near.has(slope) == passes_near(@start, to, reading, @tolerance)
+    if @slopes is some(earlier) {
+      prove earlier.has(slope) == all_near(@start, to, @covered + @lookahead, @tolerance)
+      prove slopes.has(slope) == (earlier.has(slope) and near.has(slope))
+    } else {
+      prove all_near(@start, to, @covered + @lookahead, @tolerance)
+    }
+
+    one_more_near(@start, to, @covered + @lookahead, reading, @tolerance)
+  }
+
+  prove passes_near(@start, reading, reading, @tolerance)
   if slopes.has(slope_to(@start, reading, 0)) {
+    @covered = proof_only(@covered + @lookahead + [reading])
     @end = reading
     @lookahead.clear()
   } else {
@@ -77,11 +162,22 @@ pub fn Segment.add(edit self, reading: Reading) {
   }
 
   @slopes = slopes
+  prove @covered + @lookahead == unsent
 }
 
 // The segment that follows once `end` has been sent. It may be closed already.
 pub fn Segment.next(self) -> Segment {
+  claim result.start == @end and result.tolerance == @tolerance
+  claim result.unsent() == @lookahead and result.latest() == @latest()
+
   var next = Segment(@end, @tolerance)
-  for reading in @lookahead { next.add(reading) }
+  for at, reading in @lookahead {
+    invariant next.start == @end and next.tolerance == @tolerance
+    invariant next.unsent() == @lookahead[..at]
+    invariant next.latest() == if at == 0 { @end } else { @lookahead[at - 1] }
+
+    next.add(reading)
+  }
+
   next
 }
