@@ -17,6 +17,10 @@ pub type Sensor {
   heard_at: MonotonicTime? = none,  // when `latest` arrived, or none during an outage
   feeds: Map<Tolerance, TimedFeed> = Map(),
 }
+  claim every tolerance, timed in @feeds { timed.feed.tolerance == tolerance }
+
+  // So no feed is ever given a reading out of order.
+  claim every _, timed in @feeds { timed.feed.latest_time() <= (@latest?.time else -1) }
 
 pub fn Sensor.new() -> Sensor { Sensor {} }
 
