@@ -1,4 +1,6 @@
 // One sensor's readings at one tolerance: it decides which of them are sent.
+must only panic explicitly
+
 import ./promises {
   draws, is_drawn, lines_are_within, lines_avoid_outages, points_are_in_order, points_are_real,
 }
@@ -83,6 +85,7 @@ pub fn Feed.add(edit self, reading: Reading) -> List<Event> {
   claim @readings == old @readings + [reading] and @sent == old @sent + result
   claim @outages == old @outages and @tolerance == old @tolerance
   claim not result.has(:outage)
+  claim terminates
 
   // Nothing is sent while one line covers all that the subscriber hasn't seen.
   claim if (old self).last_event() is :point(start)
@@ -95,6 +98,7 @@ pub fn Feed.add(edit self, reading: Reading) -> List<Event> {
   spec before = self
   var events = List<Event>()
   while @is_closed() {
+    decreases @unsent().size
     invariant @readings == before.readings and @sent == before.sent + events
     invariant @outages == before.outages and @tolerance == before.tolerance
     invariant not events.has(:outage)
@@ -111,10 +115,12 @@ pub fn Feed.catch_up(edit self) -> List<Event> {
   claim @readings == old @readings and @sent == old @sent + result
   claim @outages == old @outages and @tolerance == old @tolerance
   claim not result.has(:outage) and not @has_unsent()
+  claim terminates
   claim every reading in @readings { is_drawn(@sent, reading) }
 
   var events = List<Event>()
   while @has_unsent() {
+    decreases @unsent().size
     invariant @readings == old @readings and @sent == old @sent + events
     invariant @outages == old @outages and @tolerance == old @tolerance
     invariant not events.has(:outage)
@@ -176,6 +182,7 @@ fn Feed.send_end(edit self) -> Event {
   proved require @has_unsent()
   claim @readings == old @readings and @sent == old @sent + [result]
   claim @outages == old @outages and @tolerance == old @tolerance and result is :point(_)
+  claim @unsent().size < (old self).unsent().size
 
   segment = @segment else panic("a drawing has been started")
   event: Event = :point(segment.end)

@@ -3,7 +3,9 @@
 // The textbook "swinging door" sends the last reading before the range closes. The line to that
 // reading may lie outside the range, and miss an earlier one by up to twice the tolerance. So a
 // reading becomes a segment's end only if its own line is in the range.
-import ./reading { Reading, Tolerance, passes_near }
+must only panic explicitly
+
+import ./reading { Reading, Tolerance, Value, passes_near }
 
 // Noise can keep the range open without any reading falling in it. This bounds how many readings
 // are then kept, and looked at again once the segment is sent.
@@ -16,18 +18,22 @@ fn Slope.is_at_most(self, other: Slope) -> Bool {
   i128(@rise) * other.run <= i128(other.rise) * @run
 }
 
-// The slope from `start` to the spot that's `offset` millionths above `reading`.
-fn slope_to(start: Reading, reading: Reading, offset: Int) -> Slope {
-  Slope { rise: reading.value.units + offset - start.value.units, run: reading.time - start.time }
+// The slope from `start` to the spot that's `offset` above `reading`.
+fn slope_to(start: Reading, reading: Reading, offset: Value) -> Slope {
+  require start.time < reading.time
+
+  Slope { rise: (reading.value + offset - start.value).units, run: reading.time - start.time }
 }
 
 type SlopeRange { low: Slope, high: Slope }
 
 // The lines from `start` that pass within `tolerance` of `reading`.
 fn slopes_near(start: Reading, reading: Reading, tolerance: Tolerance) -> SlopeRange {
+  require start.time < reading.time
+
   SlopeRange {
-    low: slope_to(start, reading, -tolerance.units),
-    high: slope_to(start, reading, tolerance.units),
+    low: slope_to(start, reading, -tolerance),
+    high: slope_to(start, reading, tolerance),
   }
 }
 

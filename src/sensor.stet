@@ -1,4 +1,6 @@
 // One sensor, with a feed for each tolerance that somebody has subscribed at.
+must only panic explicitly
+
 import ./feed { Event, Feed }
 import ./reading { Reading, Tolerance }
 
@@ -35,6 +37,12 @@ pub fn Sensor.publish(
   timing: Timing,
 ) -> List<Update> {
   require @is_in_order(reading)
+  claim @latest == reading
+
+  // Every feed is given the reading.
+  claim every tolerance, timed in old @feeds {
+    @feeds.get(tolerance) is some(after) and after.feed.readings == timed.feed.readings + [reading]
+  }
 
   // A sensor that sends a backlog all at once is never silent for long, so its own times count too.
   follows_gap =
@@ -54,6 +62,15 @@ pub fn Sensor.publish(
 
 // Declares an outage, which lasts until the next reading.
 pub fn Sensor.interrupt(edit self) -> List<Update> {
+  claim @latest == old @latest
+
+  // Every feed is told of the outage.
+  claim every tolerance, timed in old @feeds {
+    @feeds.get(tolerance) is some(after)
+      and after.feed.readings == timed.feed.readings
+      and after.feed.outages == timed.feed.outages + [timed.feed.latest_time()]
+  }
+
   @heard_at = none
   var updates = List<Update>()
   for tolerance, edit timed in @feeds {
