@@ -1,5 +1,12 @@
+import ./drawing { check_drawing, events_in }
+import ./reading { Value }
+
+fn new_broker() -> Broker {
+  Broker { timing: Timing { outage_after: 1m, max_silence: 20s } }
+}
+
 test "a subscriber that leaves takes its feeds with it, and nobody else's" {
-  var broker = Broker { timing: Timing { outage_after: 1m, max_silence: 5m } }, tx = Tx.for_test()
+  var broker = new_broker(), tx = Tx.for_test()
   broker.publish(edit tx, "ark", "tilt", Reading { time: 1, value: 0 })
   ann = broker.join()
   bob = broker.join()
@@ -18,11 +25,71 @@ test "a subscriber that leaves takes its feeds with it, and nobody else's" {
 }
 
 test "a sensor with too many tolerances can still be had at one of them" {
-  var broker = Broker { timing: Timing { outage_after: 1m, max_silence: 5m } }
+  var broker = new_broker()
   for tolerance in 0..1000 {
     _ = broker.subscribe(broker.join(), "ark/tilt", Tolerance(tolerance))
   }
 
   expect broker.subscribe(broker.join(), "ark/tilt", 999) == :outage
   expect broker.subscribe(broker.join(), "ark/tilt", 1000) fails :too_many_tolerances
+}
+
+type Level = Int where -3 <= it <= 3
+type Width = Int where 0 <= it <= 2
+type Step = readings(List<Level>) | gap | outage | wait | subscribe(Width) | leave
+
+// A subscriber, whose drawing has to begin at `history[from]`.
+type Watcher { id: SubscriberId, tolerance: Tolerance, first: Event, from: Int }
+
+fn end_drawing(edit history: List<Event>) {
+  if history.last() != Event.outage { history.push(:outage) }
+}
+
+test "subscribers that come and go are each sent a true drawing" (steps: List<Step>) {
+  var broker = new_broker(), tx = Tx.for_test(), watchers = List<Watcher>()
+  var history: List<Event> = [:outage], time = 0, silent_for = 0s
+  for step in steps {
+    match step {
+      :readings(levels) => {
+        for level in levels {
+          time += 1
+          reading = Reading { time, value: Value(level) }
+          if history.last() is some(:point(last)) and time - last.time > 60_000 {
+            end_drawing(edit history)
+          }
+
+          history.push(:point(reading))
+          broker.publish(edit tx, "ark", "tilt", reading)
+          silent_for = 0s
+        }
+      }
+      :gap => time += 60_000
+      :outage => {
+        end_drawing(edit history)
+        broker.declare_outage(edit tx, "ark", "tilt")
+      }
+      :wait => {
+        _ = tasks.sleep(35s)
+        silent_for += 35s
+        if silent_for > 1m { end_drawing(edit history) }
+        for name in broker.due_sensors() { broker.tick(edit tx, name) }
+      }
+      :subscribe(width) => {
+        id = broker.join()
+        first = broker.subscribe(id, "ark/tilt", Tolerance(width))
+        expect (first is :outage) == (history.last() == Event.outage)
+        from =
+          history.find_last_where(event => event == first) else panic("that was never published")
+        watchers.push(Watcher { id, tolerance: Tolerance(width), first, from })
+      }
+      :leave => if not watchers.is_empty() { broker.leave(watchers.remove(0).id) }
+    }
+  }
+
+  end_drawing(edit history)
+  for watcher in watchers {
+    broker.finish_drawings(edit tx, watcher.id)
+    sent = [watcher.first] + events_in(broker.take_output(watcher.id).text, "ark/tilt")
+    check_drawing(history[watcher.from..], sent, watcher.tolerance)
+  }
 }

@@ -1,7 +1,26 @@
 // A subscriber's check of what it was sent. It's written from SPEC.md, and uses none of the
 // broker's own geometry.
 import ./feed { Event }
-import ./reading { Reading, Tolerance }
+import ./reading { Number, Reading, Tolerance }
+
+// Returns the events that the lines give for one sensor.
+pub fn events_in(lines: Str, name: Str) -> List<Event> {
+  var events = List<Event>()
+  for line in lines.lines() {
+    match line.words().list() {
+      ["point", sensor, time, value] if sensor == name => {
+        events.push(:point(Reading {
+          time: time.to_int() else panic("bad time"),
+          value: Number.read(value) else panic("bad value"),
+        }))
+      }
+      ["outage", sensor] if sensor == name => events.push(:outage)
+      else => {}
+    }
+  }
+
+  events
+}
 
 // `heard` has every reading and outage, in order. `sent` has to be the same list, less some
 // readings, each of which is within `tolerance` of the line that passes over it.

@@ -4,6 +4,8 @@ import tasks
 import server/scenarios {
   checkpoint, close, move_clock, run_command, send_sigterm, wait, write_bytes, write_bytes_until,
 }
+import ./drawing { check_drawing, events_in }
+import ./reading { Tolerance }
 
 with scenarios
 
@@ -239,6 +241,41 @@ test "a shutdown finishes each drawing, and doesn't wait for idle clients" {
     expect checkpoint().at - since.at < 1000
     for name in ["1", "2", "2.0"] {
       expect send_last(name, "") == "point ark/tilt 2 0.2\noutage ark/tilt\n"
+    }
+  })
+}
+
+test "subscribers that join while two homes publish each get true drawings of both" {
+  with_server(() => {
+    sign_in("tern", "tern")
+    var commands: List<Text> = ["", ""], heard = "outage tilt\n"
+    for time, value in [0, 1, 3, 2, 2, -2, 0, 1, 7, 7, 6, 7] {
+      commands[time / 6].add("reading tilt {time} {value}\n")
+      heard.add("point tilt {time} {value}\n")
+    }
+
+    history = events_in(heard + "outage tilt\n", "tilt")
+    tolerances: [Tolerance; 3] = [1, 1, 2]
+    replies = simulate(only: [], () => tasks.map_index(5, i => {
+      if i < 3 {
+        return send(
+          "owner-{i}",
+          "subscribe ark/tilt {tolerances[i]}\nsubscribe tern/tilt {tolerances[i]}\n",
+        )
+      }
+
+      home = if i == 3 { "ark" } else { "tern" }
+      send(home, commands[0]) + send(home, commands[1])
+    }))
+
+    for home in ["ark", "tern"] { _ = send(home, "outage tilt\n") }
+    for i, tolerance in tolerances {
+      lines = replies[i] + receive("owner-{i}")
+      for name in ["ark/tilt", "tern/tilt"] {
+        sent = events_in(lines, name)
+        from = history.find(sent[0]) else panic("that was never published")
+        check_drawing(history[from..], sent, tolerance)
+      }
     }
   })
 }
