@@ -1,0 +1,179 @@
+#!/usr/bin/env python3
+"""Runs the built broker on real sockets, under load and at its limits.
+
+PROGRAM is the broker's path, and PORT is a free port. Every drawing is checked in whole numbers.
+"""
+import math
+import os
+import random
+import resource
+import socket
+import subprocess
+import time
+from concurrent.futures import ThreadPoolExecutor
+from decimal import Decimal
+
+PORT = int(os.environ["PORT"])
+HOMES = ["ark", "tern", "coot", "grebe"]
+START = 1_700_000_000_000
+
+
+def token(home):
+    return f"secret-token-of-the-{home}"
+
+
+def millionths(text):
+    return int(Decimal(text) * 1_000_000)
+
+
+class Client:
+    def __init__(self):
+        self.socket = socket.create_connection(("127.0.0.1", PORT), timeout=60)
+        self.lines = self.socket.makefile()
+
+    def send(self, commands):
+        self.socket.sendall("".join(command + "\n" for command in commands).encode())
+
+    def expect(self, expected):
+        line = self.lines.readline()
+        assert line == expected + "\n", (line, expected)
+
+    def close(self):
+        self.lines.close()
+        self.socket.close()
+
+
+def sign_in(home):
+    client = Client()
+    client.send([f"publish {token(home)}"])
+    client.expect(f"ok {home}")
+    return client
+
+
+def subscribe(names, tolerance):
+    client = Client()
+    client.send(f"subscribe {name} {tolerance}" for name in names)
+    for name in names:
+        client.expect(f"ok {name}")
+        client.expect(f"outage {name}")
+    return client
+
+
+def publish(client, sensor, readings):
+    """Publishes the readings in batches, and then an outage."""
+    commands = [f"reading {sensor} {at} {value}" for at, value in readings] + [f"outage {sensor}"]
+    for first in range(0, len(commands), 1000):
+        batch = commands[first : first + 1000]
+        client.send(batch)
+        for _ in batch:
+            client.expect("ok")
+
+
+def points_until_outage(client, name):
+    points = []
+    while (words := client.lines.readline().split()) != ["outage", name]:
+        assert words[:2] == ["point", name], words
+        points.append((int(words[2]), millionths(words[3])))
+    return points
+
+
+def check_drawing(readings, points, tolerance):
+    exact = [(at, millionths(value)) for at, value in readings]
+    position = {reading: index for index, reading in enumerate(exact)}
+    indexes = [position[point] for point in points]
+    assert indexes[0] == 0 and indexes[-1] == len(exact) - 1
+    limit = millionths(tolerance)
+    for first, last in zip(indexes, indexes[1:]):
+        assert first < last
+        (t0, v0), (t1, v1) = exact[first], exact[last]
+        for at, value in exact[first:last]:
+            assert abs(v0 * (t1 - at) + v1 * (at - t0) - value * (t1 - t0)) <= limit * (t1 - t0)
+
+
+def settling(seed, count):
+    """A depth in millimeters, once a second: 300 mm of settling, a 4 mm swell and some noise."""
+    rng = random.Random(seed)
+    depths = (
+        1500 - 300 * math.exp(-second / 20_000) + 4 * math.sin(second / 50) + rng.uniform(-0.4, 0.4)
+        for second in range(count)
+    )
+    return [(START + 1000 * second, f"{depth:.2f}") for second, depth in enumerate(depths)]
+
+
+def a_day_of_four_homes():
+    pool = ThreadPoolExecutor(16)
+    readings = {home: settling(home, 86_400) for home in HOMES}
+    drawings = {
+        (home, tolerance): pool.submit(
+            points_until_outage, subscribe([f"{home}/depth"], tolerance), f"{home}/depth"
+        )
+        for home in HOMES
+        for tolerance in ["1", "10", "50"]
+    }
+    stalled = subscribe([f"{home}/depth" for home in HOMES], "0")
+    list(pool.map(lambda home: publish(sign_in(home), "depth", readings[home]), HOMES))
+
+    for (home, tolerance), drawing in drawings.items():
+        points = drawing.result()
+        check_drawing(readings[home], points, tolerance)
+        print(f"{home} at {tolerance} mm: {len(points)} points")
+        assert len(points) < {"1": 2000, "10": 20, "50": 6}[tolerance], (tolerance, len(points))
+    assert stalled.lines.readlines()[-1] == "error too_slow\n"
+
+
+def the_most_tolerances():
+    tolerances = [f"{1 + step / 100:.2f}" for step in range(1000)]
+    subscribers = [subscribe(["ark/tilt"], tolerance) for tolerance in tolerances]
+    readings = settling(0, 1000)
+    publish(sign_in("ark"), "tilt", readings)
+    for tolerance, subscriber in zip(tolerances, subscribers):
+        check_drawing(readings, points_until_outage(subscriber, "ark/tilt"), tolerance)
+        subscriber.close()
+
+
+def the_most_subscriptions():
+    sensors = [str(number).zfill(64) for number in range(1000)]
+    names = [f"swan/{sensor}" for sensor in sensors]
+    subscriber, home = subscribe(names, "1000000000"), sign_in("swan")
+    readings = [(0, "-1000000000"), (1, "999999999.999999"), (2, "1000000000")]
+    for sensor in sensors:
+        publish(home, sensor, readings)
+    for name in names:
+        check_drawing(readings, points_until_outage(subscriber, name), "1000000000")
+
+
+def a_shutdown(server):
+    subscriber, home = subscribe(["grebe/tilt"], "1"), sign_in("grebe")
+    home.send(["reading tilt 1 0", "reading tilt 2 0.5"])
+    home.expect("ok")
+    home.expect("ok")
+    server.terminate()
+    for line in ["point grebe/tilt 1 0", "point grebe/tilt 2 0.5", "outage grebe/tilt"]:
+        subscriber.expect(line)
+    assert subscriber.lines.read() == ""
+    assert server.wait(10) == 0
+
+
+def main():
+    _, most_files = resource.getrlimit(resource.RLIMIT_NOFILE)
+    resource.setrlimit(resource.RLIMIT_NOFILE, (min(most_files, 4096), most_files))
+    tokens = ",".join(f"{home}:{token(home)}" for home in HOMES + ["swan"])
+    server = subprocess.Popen(
+        [os.environ["PROGRAM"], "--listen", f"127.0.0.1:{PORT}"],
+        env={**os.environ, "HOME_TOKENS": tokens},
+        stdout=subprocess.PIPE,
+    )
+    try:
+        assert server.stdout.readline().startswith(b"listening")
+
+        # The many connections come first, since the listener paces new ones after a heavy load.
+        for check in [the_most_tolerances, the_most_subscriptions, a_day_of_four_homes]:
+            started = time.monotonic()
+            check()
+            print(f"{check.__name__}: {time.monotonic() - started:.1f} s")
+        a_shutdown(server)
+    finally:
+        server.kill()
+
+
+main()
