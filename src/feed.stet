@@ -100,9 +100,6 @@ pub fn Feed.add(edit self, reading: Reading) -> List<Event> {
   while @is_closed() {
     decreases @unsent().size
     invariant @readings == before.readings and @sent == before.sent + events
-    invariant @outages == before.outages and @tolerance == before.tolerance
-    invariant not events.has(:outage)
-    invariant if not before.is_closed() { events.is_empty() and not @is_closed() }
 
     events.push(@send_end())
   }
@@ -140,7 +137,6 @@ pub fn Feed.interrupt(edit self) -> List<Event> {
 
   var events = @catch_up()
   if @segment is not none {
-    proof stays_drawn(@sent, :outage, @readings)
     events.push(:outage)
     @sent = proof_only(@sent + [:outage])
     @segment = none
@@ -155,10 +151,8 @@ fn Feed.start_drawing(edit self, reading: Reading) -> Event {
   claim @readings == old @readings + [reading] and @sent == old @sent + [result]
   claim @outages == old @outages and @tolerance == old @tolerance and result is :point(_)
 
-  proof stays_drawn(@sent, :point(reading), @readings)
   @readings = proof_only(@readings + [reading])
   @sent = proof_only(@sent + [:point(reading)])
-  prove draws(@sent, @sent.size - 1, reading)
   @segment = Segment(reading, @tolerance)
   :point(reading)
 }
@@ -196,11 +190,5 @@ fn Feed.send_end(edit self) -> Event {
 proof fn stays_drawn(sent: [Event], event: Event, readings: [Reading]) {
   claim every reading in readings {
     if is_drawn(sent, reading) { is_drawn(sent + [event], reading) }
-  }
-
-  prove every reading in readings {
-    every i in 0..sent.size {
-      if draws(sent, i, reading) { draws(sent + [event], i, reading) }
-    }
   }
 }

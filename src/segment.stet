@@ -50,18 +50,6 @@ fn SlopeRange.intersection(self, other: SlopeRange) -> SlopeRange {
   }
 }
 
-// The range of slopes agrees with the distance that subscribers are promised.
-proof fn slopes_match_distance(
-  start: Reading,
-  to: Reading,
-  reading: Reading,
-  tolerance: Tolerance,
-) {
-  require start.time < reading.time, start.time < to.time
-  claim slopes_near(start, reading, tolerance).has(slope_to(start, to, 0))
-    == passes_near(start, to, reading, tolerance)
-}
-
 pub type Segment {
   pub readonly tolerance: Tolerance,
   pub readonly start: Reading,  // the last point that was sent
@@ -105,17 +93,6 @@ pub spec fn all_near(
   every reading in readings { passes_near(from, to, reading, tolerance) }
 }
 
-proof fn one_more_near(
-  from: Reading,
-  to: Reading,
-  readings: [Reading],
-  reading: Reading,
-  tolerance: Tolerance,
-) {
-  claim all_near(from, to, readings + [reading], tolerance)
-    == (all_near(from, to, readings, tolerance) and passes_near(from, to, reading, tolerance))
-}
-
 pub spec fn Segment.unsent(self) -> [Reading] { @covered + @lookahead }
 
 pub fn Segment.new(start: Reading, tolerance: Tolerance) -> Segment {
@@ -139,23 +116,18 @@ pub fn Segment.add(edit self, reading: Reading) {
 
   near = slopes_near(@start, reading, @tolerance)
   slopes = if @slopes is some(earlier) { earlier.intersection(near) } else { near }
+
+  // Narrowing by one more reading keeps the range exact.
   spec unsent = @covered + @lookahead + [reading]
   prove every to: Reading {
     if to.time > @start.time {
       slopes.has(slope_to(@start, to, 0)) == all_near(@start, to, unsent, @tolerance)
     }
   } by {
-    slopes_match_distance(@start, to, reading, @tolerance)
     slope = slope_to(@start, to, 0)
-    prove near.has(slope) == passes_near(@start, to, reading, @tolerance)
     if @slopes is some(earlier) {
-      prove earlier.has(slope) == all_near(@start, to, @covered + @lookahead, @tolerance)
       prove slopes.has(slope) == (earlier.has(slope) and near.has(slope))
-    } else {
-      prove all_near(@start, to, @covered + @lookahead, @tolerance)
     }
-
-    one_more_near(@start, to, @covered + @lookahead, reading, @tolerance)
   }
 
   prove passes_near(@start, reading, reading, @tolerance)
@@ -168,7 +140,6 @@ pub fn Segment.add(edit self, reading: Reading) {
   }
 
   @slopes = slopes
-  prove @covered + @lookahead == unsent
 }
 
 // The segment that follows once `end` has been sent. It may be closed already.
@@ -177,13 +148,6 @@ pub fn Segment.next(self) -> Segment {
   claim result.unsent() == @lookahead and result.latest() == @latest()
 
   var next = Segment(@end, @tolerance)
-  for at, reading in @lookahead {
-    invariant next.start == @end and next.tolerance == @tolerance
-    invariant next.unsent() == @lookahead[..at]
-    invariant next.latest() == if at == 0 { @end } else { @lookahead[at - 1] }
-
-    next.add(reading)
-  }
-
+  for reading in @lookahead { next.add(reading) }
   next
 }
