@@ -1,7 +1,7 @@
 # Notes
 
 ## Open questions about the spec
-- **Who may subscribe?** SPEC.md doesn't say. Publishing takes a home's token, since otherwise anyone could forge a "real" reading. Subscribing takes none, so whoever can reach the port can watch any home.
+- **Who may subscribe?** SPEC.md doesn't say. Publishing takes a home's token, since otherwise anyone could forge a "real" reading. Subscribing takes none, so whoever can reach the port can watch any home, or use up a sensor's 1,000 tolerances.
 - **Whose silence is a "long silence"?** We take it to be the broker's: a subscriber who has had no point for a while gets the newest reading. A sensor's own silence is an outage.
 - **Should readings outlive a restart?** SPEC.md asks for a broker and not an archive, so nothing is saved, and a subscriber gets no history.
 
@@ -10,5 +10,19 @@
 2. Every point that I'm sent is a reading that the sensor really published.
 3. My points come in time order, and none comes twice.
 4. No line of mine crosses an outage, and my drawing goes right up to it on both sides.
-5. I'm not sent a point while one straight line still covers everything that I haven't seen, unless there's been a long silence or an outage.
+5. I'm not sent a point while the line from my last point to the newest reading still covers everything that I haven't seen, unless there's been a long silence or an outage.
 6. A slow subscriber never holds up the sensors or me, and never gets a drawing with a hole in it.
+
+## Other rules
+- The tolerance is the distance above or below the line at the reading's time. A miss of exactly the tolerance is allowed.
+- A sensor is out when its home says so, when no reading has been accepted for longer than `--outage-after`, or when two readings' own times are further apart than that. The next reading ends the outage, and is sent at once.
+- A dropped connection isn't an outage by itself, and a home may publish on several connections.
+- An outage is marked once, however long it lasts.
+- Silences are looked for once a second. A long silence sends nothing if there's no unsent reading, and it sends several points if one line can't reach the newest.
+- A point is also sent once 256 readings in a row have left the range open without falling in it.
+- Subscribers at the same tolerance share one feed. So a newcomer's first point is that feed's last one, which may be older than the newest reading. At a new tolerance it's the newest reading.
+- A subscription to a sensor that's out, or has never published, begins with `outage`. So does one to a misspelled name.
+- Each subscription is a drawing of its own. Don't join it to an earlier connection's, which it may overlap.
+- A subscription ends when the subscriber closes its sending side.
+- On SIGTERM, each drawing is brought up to the newest reading and ends with `outage`, unless its subscriber is too slow to take that.
+- A home's sensors count toward its limit until the broker restarts.
