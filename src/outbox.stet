@@ -1,31 +1,112 @@
 // The lines that one subscriber has yet to be sent. Only its own task writes to its socket, so a
 // slow subscriber delays nobody else.
+must only panic explicitly
+
 import shared_state { Queue, Visitor }
 
 pub const max_outbox_size = 512 << 10
 
-pub type Outbox { lines: Queue<Text> = Queue(), size: Size = 0, has_overflowed: Bool = false }
+pub type Outbox {
+  lines: Queue<Text> = Queue(),
+  size: Size = 0,
+  pub readonly has_overflowed: Bool = false,
+
+  // Every line that has been added, those that have been taken, and those that `lines` holds.
+  pub readonly added: ProofOnly<List<Text>> = proof_only([]),
+  pub readonly taken: ProofOnly<List<Text>> = proof_only([]),
+  pub readonly waiting: ProofOnly<List<Text>> = proof_only([]),
+}
+  // There's no hole: lines leave whole, once and in order, and only the last ones can be lost.
+  claim (@taken + @waiting).is_prefix_of(@added)
+  claim @has_overflowed or @taken + @waiting == @added
+
+  claim holds(@lines, @waiting)
+  claim @size == joined(@waiting).size and @size <= max_outbox_size
+
+spec fn holds(queue: Queue<Text>, lines: [Text]) -> Bool {
+  queue.size() == lines.size and every i: Int { queue.get(i) == lines.get(i) }
+}
+
+pub spec fn joined(lines: [Text]) -> [u8] { lines.flat_map(line => line.bytes) }
 
 // If `is_last` is set, the lines after these were dropped, so the connection has to end.
 pub data Output { text: Text, is_last: Bool }
 
-pub fn Outbox.new() -> Outbox { Outbox {} }
+pub fn Outbox.new() -> Outbox {
+  claim result.added.is_empty() and not result.has_overflowed
 
-pub fn Outbox.visit_tables(edit self, edit visitor: Visitor) { @lines.visit(edit visitor) }
+  Outbox {}
+}
 
-pub fn Outbox.has_output(self) -> Bool { @has_overflowed or not @lines.is_empty() }
+pub fn Outbox.visit_tables(edit self, edit visitor: Visitor) {
+  claim @added == old @added and @taken == old @taken and @waiting == old @waiting
+  claim @has_overflowed == old @has_overflowed
+
+  @lines.visit(edit visitor)
+}
+
+pub fn Outbox.has_output(self) -> Bool {
+  claim result == (@has_overflowed or @taken != @added)
+
+  @has_overflowed or not @lines.is_empty()
+}
 
 // Once a line is dropped, so is every later one, or the subscriber would draw across the hole.
 pub fn Outbox.add(edit self, line: Str) {
+  claim @added == old @added + [line] and @taken == old @taken
+
+  // Only a subscriber that's over 512 KiB behind is cut off.
+  claim @has_overflowed
+    == (old @has_overflowed or joined(old @waiting).size + line.size > 512 * 1024)
+
+  @added = proof_only(@added + [line])
   if @size + line.size > max_outbox_size { @has_overflowed = true }
   if @has_overflowed { return }
   @lines.push_back(line)
   @size += line.size
+  @waiting = proof_only(@waiting + [line])
 }
 
 pub fn Outbox.take_output(edit self) -> Output {
+  claim result.text == joined(old @waiting)
+  claim @taken == old @taken + old @waiting and @waiting.is_empty() and @added == old @added
+  claim result.is_last == old @has_overflowed and @has_overflowed == old @has_overflowed
+
   var text = ""
-  while @lines.pop_front() is some(line) { text.add(line) }
+  spec var done = 0
+  loop {
+    invariant 0 <= done <= @waiting.size and holds(@lines, @waiting[done..])
+    invariant text == joined(@waiting[..done])
+
+    text.add(pop_line(edit @lines, proof_only(@waiting[done..])) else break)
+    spec done += 1
+  }
+
   @size = 0
+  @taken = proof_only(@taken + @waiting)
+  @waiting = proof_only([])
   Output { text, is_last: @has_overflowed }
+}
+
+// This is `pop_front`, which has no claims of its own.
+fn pop_line(edit queue: Queue<Text>, lines: ProofOnly<List<Text>>) -> Text? {
+  proved require holds(queue, lines)
+  claim result == lines.get(0)
+  claim holds(queue, if lines.is_empty() { [] } else { lines[1..] })
+
+  spec before = queue
+  proof holds_at(queue, lines, 0)
+  line = try queue.pop_front()
+
+  // Every item moves up by one, and a queue's indexes wrap around.
+  prove every i: Int { queue.get(i) == lines[1..].get(i) } by {
+    holds_at(before, lines, if i == Int.max_value() { Int.min_value() } else { i + 1 })
+  }
+
+  line
+}
+
+proof fn holds_at(queue: Queue<Text>, lines: [Text], i: Int) {
+  require holds(queue, lines)
+  claim queue.get(i) == lines.get(i)
 }
