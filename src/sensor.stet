@@ -24,6 +24,34 @@ pub type Sensor {
   // So no feed is ever given a reading out of order.
   claim every _, timed in @feeds { timed.feed.latest_time() <= (@latest?.time else -1) }
 
+// All that the feed at this tolerance has sent.
+pub spec fn Sensor.sent(self, tolerance: Tolerance) -> [Event] { sent_by(@feeds, tolerance) }
+
+spec fn sent_by(feeds: Map<Tolerance, TimedFeed>, tolerance: Tolerance) -> [Event] {
+  if feeds.get(tolerance) is some(timed) { timed.feed.sent } else { [] }
+}
+
+// The events that `updates` have for one tolerance, in order.
+pub spec fn events_for(updates: [Update], tolerance: Tolerance) -> [Event] {
+  updates.flat_map(update => if update.tolerance == tolerance { update.events } else { [] })
+}
+
+// The updates are exactly what each feed sent between `before` and `after`.
+pub spec fn reports(updates: [Update], before: Sensor, after: Sensor) -> Bool {
+  feeds_report(updates, before.feeds, after.feeds)
+}
+
+spec fn feeds_report(
+  updates: [Update],
+  before: Map<Tolerance, TimedFeed>,
+  after: Map<Tolerance, TimedFeed>,
+) -> Bool {
+  (every update in updates { before.has(update.tolerance) }) and every tolerance: Tolerance {
+    after.has(tolerance) == before.has(tolerance)
+      and sent_by(after, tolerance) == sent_by(before, tolerance) + events_for(updates, tolerance)
+  }
+}
+
 pub fn Sensor.new() -> Sensor { Sensor {} }
 
 pub fn Sensor.is_in_order(self, reading: Reading) -> Bool {
@@ -38,6 +66,7 @@ pub fn Sensor.publish(
 ) -> List<Update> {
   require @is_in_order(reading)
   claim @latest == reading
+  claim reports(result, old self, self)
 
   // Every feed is given the reading.
   claim every tolerance, timed in old @feeds {
@@ -51,6 +80,8 @@ pub fn Sensor.publish(
   @latest = reading
   @heard_at = now
   for tolerance, edit timed in @feeds {
+    invariant feeds_report(updates, old @feeds, @feeds)
+
     events = timed.feed.add(reading)
     if events.is_empty() { continue }
     updates.push(Update { tolerance, events })
@@ -63,6 +94,7 @@ pub fn Sensor.publish(
 // Declares an outage, which lasts until the next reading.
 pub fn Sensor.interrupt(edit self) -> List<Update> {
   claim @latest == old @latest
+  claim reports(result, old self, self)
 
   // Every feed is told of the outage.
   claim every tolerance, timed in old @feeds {
@@ -74,6 +106,8 @@ pub fn Sensor.interrupt(edit self) -> List<Update> {
   @heard_at = none
   var updates = List<Update>()
   for tolerance, edit timed in @feeds {
+    invariant feeds_report(updates, old @feeds, @feeds)
+
     events = timed.feed.interrupt()
     if not events.is_empty() { updates.push(Update { tolerance, events }) }
   }
@@ -96,9 +130,13 @@ pub fn Sensor.is_due(self, now: MonotonicTime, timing: Timing) -> Bool {
 
 // Does what the passing of time calls for.
 pub fn Sensor.tick(edit self, now: MonotonicTime, timing: Timing) -> List<Update> {
+  claim reports(result, old self, self)
+
   if @has_gone_silent(now, timing) { return @interrupt() }
   var updates = List<Update>()
   for tolerance, edit timed in @feeds {
+    invariant feeds_report(updates, old @feeds, @feeds)
+
     if not timed.is_overdue(now, timing) { continue }
     updates.push(Update { tolerance, events: timed.feed.catch_up() })
     timed.sent_at = now
