@@ -53,9 +53,9 @@ pub fn Broker.publish(edit self, edit tx: Tx, home: Str, sensor_name: Str, readi
   if reading.time > (Clock.now() + max_clock_lead).ms() { fail Refusal.in_the_future }
   name = full_name(home, sensor_name)
   if @sensors.get(name)?.latest is none { @count_new_sensor(home) }
-  edit sensor = @sensors.get_or_insert(name, Sensor())
+  edit sensor = @sensors.get_or_insert(name, Sensor(@timing))
   if not sensor.is_in_order(reading) { fail Refusal.out_of_order }
-  updates = sensor.publish(reading, Clock.monotonic(), @timing)
+  updates = sensor.publish(reading, Clock.monotonic())
   @deliver(edit tx, name, updates)
 }
 
@@ -77,11 +77,11 @@ fn Broker.interrupt(edit self, edit tx: Tx, name: Str) {
 
 fn Broker.due_sensors(self) -> List<Text> {
   now = Clock.monotonic()
-  @sensors.keys_where((_, sensor) => sensor.is_due(now, @timing))
+  @sensors.keys_where((_, sensor) => sensor.is_due(now))
 }
 
 fn Broker.tick(edit self, edit tx: Tx, name: Str) {
-  updates = @sensors.at_to_edit(name).tick(Clock.monotonic(), @timing)
+  updates = @sensors.at_to_edit(name).tick(Clock.monotonic())
   @deliver(edit tx, name, updates)
 }
 
@@ -122,7 +122,7 @@ pub fn Broker.subscribe(edit self, id: SubscriberId, name: Str, tolerance: Toler
   // Two feeds of one sensor would mix their points.
   if subscriptions.has(name) { fail Refusal.already_subscribed }
   if subscriptions.size >= max_subscriptions_per_connection { fail Refusal.too_many_subscriptions }
-  edit sensor = @sensors.get_or_insert(name, Sensor())
+  edit sensor = @sensors.get_or_insert(name, Sensor(@timing))
   first = sensor.open_feed(tolerance, Clock.monotonic())
   if sensor.feed_count() > max_tolerances_per_sensor { fail Refusal.too_many_tolerances }
   subscriptions[name] = tolerance

@@ -36,6 +36,23 @@ pub spec fn lines_avoid_outages(sent: [Event], outages: [Int]) -> Bool {
   }
 }
 
+// No line passes over two readings in a row that are further apart than `longest`.
+pub spec fn lines_avoid_gaps(sent: [Event], readings: [Reading], longest: Duration) -> Bool {
+  every i in 1..sent.size {
+    if sent[i - 1] is :point(from) and sent[i] is :point(to) {
+      every j in 1..readings.size {
+        if from.time <= readings[j - 1].time and readings[j].time <= to.time {
+          not is_gap(readings[j - 1], readings[j], longest)
+        }
+      }
+    }
+  }
+}
+
+pub spec fn is_gap(earlier: Reading, later: Reading, longest: Duration) -> Bool {
+  (later.time - earlier.time) * 1000 > longest.micros()
+}
+
 // The reading is one of the points, or a line passes over it.
 pub spec fn is_drawn(sent: [Event], reading: Reading) -> Bool {
   any i in 0..sent.size { draws(sent, i, reading) }

@@ -2,6 +2,10 @@
 must only panic explicitly
 
 import ./feed { Event, Feed }
+import ./promises {
+  is_gap, lines_are_within, lines_avoid_gaps, lines_avoid_outages, points_are_in_order,
+  points_are_real,
+}
 import ./reading { Reading, Tolerance }
 
 // What to send to everyone who subscribes at one tolerance.
@@ -15,14 +19,60 @@ pub data Timing {
 type TimedFeed { feed: Feed, sent_at: MonotonicTime }
 
 pub type Sensor {
+  pub readonly timing: Timing,
   pub readonly latest: Reading? = none,
   heard_at: MonotonicTime? = none,  // when `latest` arrived, or none during an outage
   feeds: Map<Tolerance, TimedFeed> = Map(),
+
+  // Every reading that has been accepted, and for each outage, the time of the last one before it.
+  pub readonly readings: ProofOnly<List<Reading>> = proof_only([]),
+  pub readonly outages: ProofOnly<List<Int>> = proof_only([]),
 }
   claim every tolerance, timed in @feeds { timed.feed.tolerance == tolerance }
 
-  // So no feed is ever given a reading out of order.
-  claim every _, timed in @feeds { timed.feed.latest_time() <= (@latest?.time else -1) }
+  // One timing holds for the sensor's whole history.
+  claim every method { @timing == old @timing }
+
+  claim @latest == @readings.last()
+  claim every j in 0..@readings.size {
+    every i in 0..j { @readings[i].time < @readings[j].time }
+  }
+
+  // Every gap in the readings' times is an outage.
+  claim every j in 1..@readings.size {
+    if is_gap(@readings[j - 1], @readings[j], @timing.outage_after) {
+      @outages.has(@readings[j - 1].time)
+    }
+  }
+
+  claim every outage in @outages { outage <= @latest_time() }
+  claim if not @is_out() { @latest is not none and not @outages.has(@latest_time()) }
+  claim every _, timed in @feeds { follows(timed.feed, @readings, @outages) }
+
+// The time of the latest reading, or one that's before any reading's.
+pub spec fn Sensor.latest_time(self) -> Int { @latest?.time else -1 }
+
+// A sensor that has never published is out too.
+pub spec fn Sensor.is_out(self) -> Bool { @heard_at is none }
+
+// From its first reading on, the feed has been given every reading and every outage.
+spec fn follows(feed: Feed, readings: [Reading], outages: [Int]) -> Bool {
+  feed.readings.size <= readings.size
+    and feed.readings == readings[readings.size - feed.readings.size..]
+    and every outage in outages {
+      feed.readings.is_empty() or outage < feed.readings[0].time or feed.outages.has(outage)
+    }
+}
+
+// A feed keeps its promises about what it was given. This says that they hold of all the sensor's
+// readings and outages, whenever the feed was opened.
+pub proof fn promises_are_kept(sensor: Sensor, tolerance: Tolerance) {
+  claim lines_are_within(sensor.sent(tolerance), sensor.readings, tolerance)
+  claim points_are_real(sensor.sent(tolerance), sensor.readings)
+  claim points_are_in_order(sensor.sent(tolerance))
+  claim lines_avoid_outages(sensor.sent(tolerance), sensor.outages)
+  claim lines_avoid_gaps(sensor.sent(tolerance), sensor.readings, sensor.timing.outage_after)
+}
 
 // All that the feed at this tolerance has sent.
 pub spec fn Sensor.sent(self, tolerance: Tolerance) -> [Event] { sent_by(@feeds, tolerance) }
@@ -52,20 +102,15 @@ spec fn feeds_report(
   }
 }
 
-pub fn Sensor.new() -> Sensor { Sensor {} }
+pub fn Sensor.new(timing: Timing) -> Sensor { Sensor { timing } }
 
 pub fn Sensor.is_in_order(self, reading: Reading) -> Bool {
   if @latest is some(latest) { reading.time > latest.time } else { true }
 }
 
-pub fn Sensor.publish(
-  edit self,
-  reading: Reading,
-  now: MonotonicTime,
-  timing: Timing,
-) -> List<Update> {
+pub fn Sensor.publish(edit self, reading: Reading, now: MonotonicTime) -> List<Update> {
   require @is_in_order(reading)
-  claim @latest == reading
+  claim @latest == reading and @readings == old @readings + [reading]
   claim reports(result, old self, self)
 
   // Every feed is given the reading.
@@ -75,25 +120,66 @@ pub fn Sensor.publish(
 
   // A sensor that sends a backlog all at once is never silent for long, so its own times count too.
   follows_gap =
-    @latest is some(latest) and Duration.from_ms(reading.time - latest.time) > timing.outage_after
-  var updates = if follows_gap { @interrupt() } else { List<Update>() }
-  @latest = reading
-  @heard_at = now
+    @latest is some(latest) and Duration.from_ms(reading.time - latest.time) > @timing.outage_after
+  if not follows_gap { return @accept(reading, now) }
+  updates = @interrupt()
+  updates + @accept(reading, now)
+}
+
+fn Sensor.accept(edit self, reading: Reading, now: MonotonicTime) -> List<Update> {
+  proved require reading.time > @latest_time()
+  proved require if @latest is some(latest) and is_gap(latest, reading, @timing.outage_after) {
+    @outages.has(latest.time)
+  }
+
+  claim @latest == reading and @readings == old @readings + [reading]
+  claim reports(result, old self, self)
+  claim every tolerance, timed in old @feeds {
+    @feeds.get(tolerance) is some(after) and after.feed.readings == timed.feed.readings + [reading]
+  }
+
+  var updates = List<Update>()
   for tolerance, edit timed in @feeds {
     invariant feeds_report(updates, old @feeds, @feeds)
+    invariant every key, after in @feeds {
+      after.feed.tolerance == key
+        and if _rest.has(key) {
+          identical(after, (old @feeds)[key])
+        } else {
+          follows(after.feed, @readings + [reading], @outages)
+            and after.feed.readings == (old @feeds)[key].feed.readings + [reading]
+        }
+    }
 
+    spec before = timed.feed
     events = timed.feed.add(reading)
+    proof follows_reading(before, timed.feed, @readings, @outages, reading)
     if events.is_empty() { continue }
     updates.push(Update { tolerance, events })
     timed.sent_at = now
   }
 
+  @latest = reading
+  @heard_at = now
+  @readings = proof_only(@readings + [reading])
   updates
+}
+
+proof fn follows_reading(
+  before: Feed,
+  after: Feed,
+  readings: [Reading],
+  outages: [Int],
+  reading: Reading,
+) {
+  require follows(before, readings, outages), every outage in outages { outage < reading.time }
+  require after.readings == before.readings + [reading] and after.outages == before.outages
+  claim follows(after, readings + [reading], outages)
 }
 
 // Declares an outage, which lasts until the next reading.
 pub fn Sensor.interrupt(edit self) -> List<Update> {
-  claim @latest == old @latest
+  claim @readings == old @readings and @outages == old @outages + [@latest_time()] and @is_out()
   claim reports(result, old self, self)
 
   // Every feed is told of the outage.
@@ -104,6 +190,7 @@ pub fn Sensor.interrupt(edit self) -> List<Update> {
   }
 
   @heard_at = none
+  @outages = proof_only(@outages + [@latest_time()])
   var updates = List<Update>()
   for tolerance, edit timed in @feeds {
     invariant feeds_report(updates, old @feeds, @feeds)
@@ -115,8 +202,8 @@ pub fn Sensor.interrupt(edit self) -> List<Update> {
   updates
 }
 
-fn Sensor.has_gone_silent(self, now: MonotonicTime, timing: Timing) -> Bool {
-  @heard_at is some(heard_at) and now - heard_at > timing.outage_after
+fn Sensor.has_gone_silent(self, now: MonotonicTime) -> Bool {
+  @heard_at is some(heard_at) and now - heard_at > @timing.outage_after
 }
 
 fn TimedFeed.is_overdue(self, now: MonotonicTime, timing: Timing) -> Bool {
@@ -124,20 +211,20 @@ fn TimedFeed.is_overdue(self, now: MonotonicTime, timing: Timing) -> Bool {
 }
 
 // Whether `tick` has anything to do.
-pub fn Sensor.is_due(self, now: MonotonicTime, timing: Timing) -> Bool {
-  @has_gone_silent(now, timing) or @feeds.any((_, timed) => timed.is_overdue(now, timing))
+pub fn Sensor.is_due(self, now: MonotonicTime) -> Bool {
+  @has_gone_silent(now) or @feeds.any((_, timed) => timed.is_overdue(now, @timing))
 }
 
 // Does what the passing of time calls for.
-pub fn Sensor.tick(edit self, now: MonotonicTime, timing: Timing) -> List<Update> {
+pub fn Sensor.tick(edit self, now: MonotonicTime) -> List<Update> {
   claim reports(result, old self, self)
 
-  if @has_gone_silent(now, timing) { return @interrupt() }
+  if @has_gone_silent(now) { return @interrupt() }
   var updates = List<Update>()
   for tolerance, edit timed in @feeds {
     invariant feeds_report(updates, old @feeds, @feeds)
 
-    if not timed.is_overdue(now, timing) { continue }
+    if not timed.is_overdue(now, @timing) { continue }
     updates.push(Update { tolerance, events: timed.feed.catch_up() })
     timed.sent_at = now
   }
