@@ -18,7 +18,7 @@
 - A sensor is out when its home says so, when no reading has been accepted for longer than `--outage-after`, or when two readings' own times are further apart than that. The next reading ends the outage, and is sent at once.
 - A dropped connection isn't an outage by itself, and a home may publish on several connections.
 - An outage is marked once, however long it lasts.
-- Silences are looked for once a second. A long silence sends nothing if there's no unsent reading, and it sends several points if one line can't reach the newest.
+- Silences are looked for once a second, and a sensor's also when its next reading arrives. A long silence sends nothing if there's no unsent reading, and it sends several points if one line can't reach the newest.
 - A point is also sent once 256 readings in a row have left the range open without falling in it.
 - Subscribers at the same tolerance share one feed. So a newcomer's first point is that feed's last one, which may be older than the newest reading. At a new tolerance it's the newest reading.
 - A subscription to a sensor that's out, or has never published, begins with `outage`. So does one to a misspelled name.

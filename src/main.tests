@@ -127,6 +127,20 @@ test "a sensor that falls silent is out after a minute, whether or not it's conn
   })
 }
 
+test "a silence that begins and ends between two looks at the clock is an outage" {
+  with_server(["--outage-after", "300ms"], () => {
+    _ = subscribe("owner", "1")
+    for time in 0..4 {
+      publish(time, "5")
+      wait(300ms)
+    }
+
+    wait(1s)
+    expect receive("owner")
+      == List.filled_by(4, time => "point ark/tilt {time} 5\noutage ark/tilt\n").join("")
+  })
+}
+
 test "a refused reading isn't a sign of life" {
   with_server(() => {
     publish(0, "5")

@@ -105,7 +105,18 @@ spec fn feeds_report(
 pub fn Sensor.new(timing: Timing) -> Sensor { Sensor { timing } }
 
 pub fn Sensor.is_in_order(self, reading: Reading) -> Bool {
+  claim result == every earlier in @readings { earlier.time < reading.time }
+
   if @latest is some(latest) { reading.time > latest.time } else { true }
+}
+
+spec fn Sensor.is_late(self, reading: Reading, now: MonotonicTime) -> Bool {
+  @is_silent(now) or (@latest is some(latest) and is_gap(latest, reading, @timing.outage_after))
+}
+
+// No reading has arrived for longer than `outage_after`, and that isn't an outage yet.
+spec fn Sensor.is_silent(self, now: MonotonicTime) -> Bool {
+  @heard_at is some(heard_at) and (now - heard_at).micros() > @timing.outage_after.micros()
 }
 
 pub fn Sensor.publish(edit self, reading: Reading, now: MonotonicTime) -> List<Update> {
@@ -118,10 +129,20 @@ pub fn Sensor.publish(edit self, reading: Reading, now: MonotonicTime) -> List<U
     @feeds.get(tolerance) is some(after) and after.feed.readings == timed.feed.readings + [reading]
   }
 
+  // An outage comes first if the reading is late by either clock, and only then.
+  claim @outages
+    == if (old self).is_late(reading, now) {
+      old @outages + [(old self).latest_time()]
+    } else {
+      old @outages
+    }
+
   // A sensor that sends a backlog all at once is never silent for long, so its own times count too.
   follows_gap =
     @latest is some(latest) and Duration.from_ms(reading.time - latest.time) > @timing.outage_after
-  if not follows_gap { return @accept(reading, now) }
+
+  // A silence may end before any tick has noticed it.
+  if not follows_gap and not @has_gone_silent(now) { return @accept(reading, now) }
   updates = @interrupt()
   updates + @accept(reading, now)
 }
@@ -132,7 +153,7 @@ fn Sensor.accept(edit self, reading: Reading, now: MonotonicTime) -> List<Update
     @outages.has(latest.time)
   }
 
-  claim @latest == reading and @readings == old @readings + [reading]
+  claim @latest == reading and @readings == old @readings + [reading] and @outages == old @outages
   claim reports(result, old self, self)
   claim every tolerance, timed in old @feeds {
     @feeds.get(tolerance) is some(after) and after.feed.readings == timed.feed.readings + [reading]
