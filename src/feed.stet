@@ -58,6 +58,10 @@ pub spec fn Feed.unsent(self) -> [Reading] {
   if @segment is some(segment) { segment.unsent() } else { [] }
 }
 
+pub spec fn Feed.is_caught_up(self) -> Bool {
+  every reading in @readings { is_drawn(@sent, reading) }
+}
+
 spec fn is_unsent(segment: Segment?, reading: Reading) -> Bool {
   segment is some(open) and (open.covered.has(reading) or open.lookahead.has(reading))
 }
@@ -75,7 +79,11 @@ pub fn Feed.last_event(self) -> Event {
   if @segment is some(segment) { :point(segment.start) } else { :outage }
 }
 
-pub fn Feed.has_unsent(self) -> Bool { @segment is some(segment) and segment.has_unsent() }
+pub fn Feed.has_unsent(self) -> Bool {
+  claim result or @is_caught_up()
+
+  @segment is some(segment) and segment.has_unsent()
+}
 
 fn Feed.is_closed(self) -> Bool { @segment is some(segment) and segment.is_closed() }
 
@@ -86,6 +94,9 @@ pub fn Feed.add(edit self, reading: Reading) -> List<Event> {
   claim @outages == old @outages and @tolerance == old @tolerance
   claim not result.has(:outage)
   claim terminates
+
+  // The first reading after an outage is sent at once.
+  claim if (old self).last_event() is :outage { result == [:point(reading)] }
 
   // Nothing is sent while one line covers all that the subscriber hasn't seen.
   claim if (old self).last_event() is :point(start)
@@ -113,7 +124,8 @@ pub fn Feed.catch_up(edit self) -> List<Event> {
   claim @outages == old @outages and @tolerance == old @tolerance
   claim not result.has(:outage) and not @has_unsent()
   claim terminates
-  claim every reading in @readings { is_drawn(@sent, reading) }
+  claim @is_caught_up()
+  claim result.is_empty() == not (old self).has_unsent()
 
   var events = List<Event>()
   while @has_unsent() {
@@ -132,8 +144,7 @@ pub fn Feed.catch_up(edit self) -> List<Event> {
 pub fn Feed.interrupt(edit self) -> List<Event> {
   claim @readings == old @readings and @sent == old @sent + result
   claim @outages == old @outages + [@latest_time()] and @tolerance == old @tolerance
-  claim @last_event() is :outage
-  claim every reading in @readings { is_drawn(@sent, reading) }
+  claim @last_event() is :outage and @is_caught_up() and not @has_unsent()
 
   var events = @catch_up()
   if @segment is not none {
@@ -149,7 +160,7 @@ pub fn Feed.interrupt(edit self) -> List<Event> {
 fn Feed.start_drawing(edit self, reading: Reading) -> Event {
   proved require @segment is none and reading.time > @latest_time()
   claim @readings == old @readings + [reading] and @sent == old @sent + [result]
-  claim @outages == old @outages and @tolerance == old @tolerance and result is :point(_)
+  claim @outages == old @outages and @tolerance == old @tolerance and result == :point(reading)
 
   @readings = proof_only(@readings + [reading])
   @sent = proof_only(@sent + [:point(reading)])

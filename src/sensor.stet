@@ -121,12 +121,12 @@ spec fn Sensor.is_silent(self, now: MonotonicTime) -> Bool {
 
 pub fn Sensor.publish(edit self, reading: Reading, now: MonotonicTime) -> List<Update> {
   require @is_in_order(reading)
-  claim @latest == reading and @readings == old @readings + [reading]
+  claim @latest == reading and @readings == old @readings + [reading] and @heard_at == now
   claim reports(result, old self, self)
 
   // Every feed is given the reading.
-  claim every tolerance, timed in old @feeds {
-    @feeds.get(tolerance) is some(after) and after.feed.readings == timed.feed.readings + [reading]
+  claim every tolerance, before in old @feeds {
+    @feeds.get(tolerance) is some(after) and takes_reading(before, after, reading, now)
   }
 
   // An outage comes first if the reading is late by either clock, and only then.
@@ -154,9 +154,11 @@ fn Sensor.accept(edit self, reading: Reading, now: MonotonicTime) -> List<Update
   }
 
   claim @latest == reading and @readings == old @readings + [reading] and @outages == old @outages
-  claim reports(result, old self, self)
-  claim every tolerance, timed in old @feeds {
-    @feeds.get(tolerance) is some(after) and after.feed.readings == timed.feed.readings + [reading]
+  claim reports(result, old self, self) and @heard_at == now
+  claim every tolerance, before in old @feeds {
+    @feeds.get(tolerance) is some(after)
+      and takes_reading(before, after, reading, now)
+      and if before.feed.last_event() is :outage { after.feed.sent != before.feed.sent }
   }
 
   var updates = List<Update>()
@@ -168,7 +170,10 @@ fn Sensor.accept(edit self, reading: Reading, now: MonotonicTime) -> List<Update
           identical(after, (old @feeds)[key])
         } else {
           follows(after.feed, @readings + [reading], @outages)
-            and after.feed.readings == (old @feeds)[key].feed.readings + [reading]
+            and takes_reading((old @feeds)[key], after, reading, now)
+            and if (old @feeds)[key].feed.last_event() is :outage {
+              after.feed.sent != (old @feeds)[key].feed.sent
+            }
         }
     }
 
@@ -184,6 +189,15 @@ fn Sensor.accept(edit self, reading: Reading, now: MonotonicTime) -> List<Update
   @heard_at = now
   @readings = proof_only(@readings + [reading])
   updates
+}
+
+spec fn takes_reading(
+  before: TimedFeed,
+  after: TimedFeed,
+  reading: Reading,
+  now: MonotonicTime,
+) -> Bool {
+  after.feed.readings == before.feed.readings + [reading] and times_silence(before, after, now)
 }
 
 proof fn follows_reading(
@@ -208,6 +222,8 @@ pub fn Sensor.interrupt(edit self) -> List<Update> {
     @feeds.get(tolerance) is some(after)
       and after.feed.readings == timed.feed.readings
       and after.feed.outages == timed.feed.outages + [timed.feed.latest_time()]
+      and after.feed.is_caught_up()
+      and after.feed.last_event() is :outage
   }
 
   @heard_at = none
@@ -238,12 +254,41 @@ pub fn Sensor.is_due(self, now: MonotonicTime) -> Bool {
 
 // Does what the passing of time calls for.
 pub fn Sensor.tick(edit self, now: MonotonicTime) -> List<Update> {
-  claim reports(result, old self, self)
+  claim reports(result, old self, self) and @readings == old @readings
+
+  // A sensor that has been silent for too long is out, and no other is.
+  claim if (old self).is_silent(now) {
+    @is_out() and @outages == old @outages + [@latest_time()]
+  } else {
+    @heard_at == old @heard_at and @outages == old @outages
+  }
+
+  // Otherwise, each feed that has been silent for too long catches up, and no other does.
+  claim if not (old self).is_silent(now) {
+    every tolerance, before in old @feeds {
+      @feeds.get(tolerance) is some(after) and is_ticked(before, after, now, @timing)
+    }
+  }
+
+  // So nothing is missed by ticking only the sensors that are due, once each.
+  claim if not (old self).is_due(now) { result.is_empty() and not (old self).is_silent(now) }
+  claim not @is_due(now)
 
   if @has_gone_silent(now) { return @interrupt() }
   var updates = List<Update>()
   for tolerance, edit timed in @feeds {
     invariant feeds_report(updates, old @feeds, @feeds)
+    invariant (old self).is_due(now) or updates.is_empty()
+    invariant every key, after in @feeds {
+      after.feed.tolerance == key
+        and if _rest.has(key) {
+          identical(after, (old @feeds)[key])
+        } else {
+          follows(after.feed, @readings, @outages)
+            and is_ticked((old @feeds)[key], after, now, @timing)
+            and not after.is_overdue(now, @timing)
+        }
+    }
 
     if not timed.is_overdue(now, @timing) { continue }
     updates.push(Update { tolerance, events: timed.feed.catch_up() })
@@ -251,6 +296,21 @@ pub fn Sensor.tick(edit self, now: MonotonicTime) -> List<Update> {
   }
 
   updates
+}
+
+spec fn is_ticked(before: TimedFeed, after: TimedFeed, now: MonotonicTime, timing: Timing) -> Bool {
+  after.feed.readings == before.feed.readings
+    and times_silence(before, after, now)
+    and if (now - before.sent_at).micros() >= timing.max_silence.micros() {
+      after.feed.is_caught_up()
+    } else {
+      after.feed.sent == before.feed.sent
+    }
+}
+
+// A feed's silence starts again when it sends something, and only then.
+spec fn times_silence(before: TimedFeed, after: TimedFeed, now: MonotonicTime) -> Bool {
+  after.sent_at == if after.feed.sent == before.feed.sent { before.sent_at } else { now }
 }
 
 // Starts a feed unless there's one at this tolerance, and returns a new subscriber's first event.

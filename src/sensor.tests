@@ -19,3 +19,21 @@ test "a gap is an outage only if it's longer than the limit, however small or la
   expect sensor.publish(at(2 * longest_gap + 1), now)
     == sends([:point(at(longest_gap)), :outage]) + sends([:point(at(2 * longest_gap + 1))])
 }
+
+test "a sensor is out once its silence is over the limit, whether a tick or a reading finds that" {
+  start = Clock.monotonic()
+  var sensor = watched_sensor(Timing { outage_after: 1m, max_silence: 5m }, start)
+  expect not sensor.is_due(start + 1m) and sensor.tick(start + 1m).is_empty()
+
+  late = start + 1m + 1us
+  ticked = if each(true, false) { sensor.tick(late) } else { [] }
+  expect ticked + sensor.publish(at(1), late) == sends([:outage]) + sends([:point(at(1))])
+}
+
+test "a feed catches up as soon as its silence reaches the limit" {
+  start = Clock.monotonic()
+  var sensor = watched_sensor(Timing { outage_after: 1h, max_silence: 5m }, start)
+  expect sensor.publish(at(1), start + 1m).is_empty()
+  expect not sensor.is_due(start + 5m - 1us)
+  expect sensor.is_due(start + 5m) and sensor.tick(start + 5m) == sends([:point(at(1))])
+}
