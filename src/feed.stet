@@ -92,7 +92,7 @@ pub fn Feed.add(edit self, reading: Reading) -> List<Event> {
   proved require reading.time > @latest_time()
   claim @readings == old @readings + [reading] and @sent == old @sent + result
   claim @outages == old @outages and @tolerance == old @tolerance
-  claim not result.has(:outage)
+  claim not result.has(:outage) and @last_event() is :point(_)
   claim terminates
 
   // The first reading after an outage is sent at once.
@@ -126,6 +126,7 @@ pub fn Feed.catch_up(edit self) -> List<Event> {
   claim terminates
   claim @is_caught_up()
   claim result.is_empty() == not (old self).has_unsent()
+  claim (@last_event() is :outage) == ((old self).last_event() is :outage)
 
   var events = List<Event>()
   while @has_unsent() {

@@ -48,6 +48,7 @@ pub type Sensor {
   claim every outage in @outages { outage <= @latest_time() }
   claim if not @is_out() { @latest is not none and not @outages.has(@latest_time()) }
   claim every _, timed in @feeds { follows(timed.feed, @readings, @outages) }
+  claim every _, timed in @feeds { (timed.feed.last_event() is :outage) == @is_out() }
 
 // The time of the latest reading, or one that's before any reading's.
 pub spec fn Sensor.latest_time(self) -> Int { @latest?.time else -1 }
@@ -73,6 +74,22 @@ pub proof fn promises_are_kept(sensor: Sensor, tolerance: Tolerance) {
   claim lines_avoid_outages(sensor.sent(tolerance), sensor.outages)
   claim lines_avoid_gaps(sensor.sent(tolerance), sensor.readings, sensor.timing.outage_after)
 }
+
+// They hold too for a subscriber that joins late or is cut off, and so gets only `from..to`.
+pub proof fn promises_are_kept_in_part(sensor: Sensor, tolerance: Tolerance, from: Int, to: Int) {
+  require 0 <= from <= to <= sensor.sent(tolerance).size
+
+  spec part = sensor.sent(tolerance)[from..to]
+  claim lines_are_within(part, sensor.readings, tolerance)
+  claim points_are_real(part, sensor.readings)
+  claim points_are_in_order(part)
+  claim lines_avoid_outages(part, sensor.outages)
+  claim lines_avoid_gaps(part, sensor.readings, sensor.timing.outage_after)
+
+  promises_are_kept(sensor, tolerance)
+}
+
+pub spec fn Sensor.has_feed(self, tolerance: Tolerance) -> Bool { @feeds.has(tolerance) }
 
 // All that the feed at this tolerance has sent.
 pub spec fn Sensor.sent(self, tolerance: Tolerance) -> [Event] { sent_by(@feeds, tolerance) }
@@ -170,6 +187,7 @@ fn Sensor.accept(edit self, reading: Reading, now: MonotonicTime) -> List<Update
           identical(after, (old @feeds)[key])
         } else {
           follows(after.feed, @readings + [reading], @outages)
+            and after.feed.last_event() is :point(_)
             and takes_reading((old @feeds)[key], after, reading, now)
             and if (old @feeds)[key].feed.last_event() is :outage {
               after.feed.sent != (old @feeds)[key].feed.sent
@@ -226,8 +244,8 @@ pub fn Sensor.interrupt(edit self) -> List<Update> {
       and after.feed.last_event() is :outage
   }
 
-  @heard_at = none
   @outages = proof_only(@outages + [@latest_time()])
+  @heard_at = none
   var updates = List<Update>()
   for tolerance, edit timed in @feeds {
     invariant feeds_report(updates, old @feeds, @feeds)
@@ -285,6 +303,7 @@ pub fn Sensor.tick(edit self, now: MonotonicTime) -> List<Update> {
           identical(after, (old @feeds)[key])
         } else {
           follows(after.feed, @readings, @outages)
+            and (after.feed.last_event() is :outage) == @is_out()
             and is_ticked((old @feeds)[key], after, now, @timing)
             and not after.is_overdue(now, @timing)
         }
@@ -315,6 +334,25 @@ spec fn times_silence(before: TimedFeed, after: TimedFeed, now: MonotonicTime) -
 
 // Starts a feed unless there's one at this tolerance, and returns a new subscriber's first event.
 pub fn Sensor.open_feed(edit self, tolerance: Tolerance, now: MonotonicTime) -> Event {
+  claim @has_feed(tolerance) and only_feed_changes(old self, self, tolerance)
+
+  // The drawing begins with the feed's last event, so the next one follows on from it.
+  claim result == (@sent(tolerance).last() else :outage)
+
+  // That's a real reading from since the last outage, unless the sensor is out.
+  claim (result is :outage) == @is_out()
+  claim if result is :point(first) {
+    @readings.has(first) and every outage in @outages { outage < first.time }
+  }
+
+  // A feed that others share is left alone. A new one starts now, at the newest reading.
+  claim if (old self).has_feed(tolerance) {
+    identical(self, old self)
+  } else {
+    @feeds[tolerance].sent_at == now
+      and if result is :point(first) { first == @latest and @sent(tolerance) == [result] }
+  }
+
   if @feeds.get(tolerance) is some(timed) { return timed.feed.last_event() }
   var feed = Feed(tolerance)
   if @heard_at is not none and @latest is some(latest) { _ = feed.add(latest) }
@@ -323,9 +361,26 @@ pub fn Sensor.open_feed(edit self, tolerance: Tolerance, now: MonotonicTime) -> 
   first
 }
 
-pub fn Sensor.close_feed(edit self, tolerance: Tolerance) { @feeds.swap_remove(tolerance) }
+pub fn Sensor.close_feed(edit self, tolerance: Tolerance) {
+  claim not @has_feed(tolerance) and only_feed_changes(old self, self, tolerance)
+
+  @feeds.swap_remove(tolerance)
+}
+
+spec fn only_feed_changes(before: Sensor, after: Sensor, tolerance: Tolerance) -> Bool {
+  after.readings == before.readings
+    and after.outages == before.outages
+    and after.heard_at == before.heard_at
+    and every other: Tolerance {
+      other == tolerance or identical(after.feeds.get(other), before.feeds.get(other))
+    }
+}
 
 pub fn Sensor.feed_count(self) -> Size { @feeds.size }
 
 // Whether forgetting this sensor would lose nothing.
-pub fn Sensor.is_unused(self) -> Bool { @latest is none and @feeds.is_empty() }
+pub fn Sensor.is_unused(self) -> Bool {
+  claim result == (@readings.is_empty() and @feeds.is_empty())
+
+  @latest is none and @feeds.is_empty()
+}
