@@ -2,7 +2,8 @@
 must only panic explicitly
 
 import ./promises {
-  draws, is_drawn, lines_are_within, lines_avoid_outages, points_are_in_order, points_are_real,
+  draws, is_drawn, lines_are_within, lines_avoid_outages, outages_are_real, points_are_in_order,
+  points_are_real,
 }
 import ./reading { Reading, Tolerance }
 import ./segment { Segment, all_near }
@@ -23,6 +24,7 @@ pub type Feed {
   claim points_are_real(@sent, @readings)
   claim points_are_in_order(@sent)
   claim lines_avoid_outages(@sent, @outages)
+  claim outages_are_real(@sent, @outages)
 
   // No reading is lost: it has been drawn, or is waiting to be.
   claim every reading in @readings { is_drawn(@sent, reading) or is_unsent(@segment, reading) }
@@ -68,6 +70,7 @@ spec fn is_unsent(segment: Segment?, reading: Reading) -> Bool {
 
 pub fn Feed.new(tolerance: Tolerance) -> Feed {
   claim result.tolerance == tolerance and result.readings.is_empty() and result.sent.is_empty()
+  claim result.outages.is_empty()
 
   Feed { tolerance }
 }
@@ -154,7 +157,7 @@ pub fn Feed.interrupt(edit self) -> List<Event> {
     @segment = none
   }
 
-  @outages = proof_only(@outages + [@latest_time()])
+  @outages = proof_only(@outages + [(old self).latest_time()])
   events
 }
 

@@ -36,6 +36,15 @@ pub spec fn lines_avoid_outages(sent: [Event], outages: [Int]) -> Bool {
   }
 }
 
+// Each outage that's marked is one of `outages`, and directly follows the last reading before it.
+pub spec fn outages_are_real(sent: [Event], outages: [Int]) -> Bool {
+  every i in 0..sent.size {
+    if sent[i] is :outage {
+      i > 0 and sent[i - 1] is :point(last) and outages.has(last.time)
+    }
+  }
+}
+
 // No line passes over two readings in a row that are further apart than `longest`.
 pub spec fn lines_avoid_gaps(sent: [Event], readings: [Reading], longest: Duration) -> Bool {
   every i in 1..sent.size {

@@ -3,8 +3,8 @@ must only panic explicitly
 
 import ./feed { Event, Feed }
 import ./promises {
-  is_gap, lines_are_within, lines_avoid_gaps, lines_avoid_outages, points_are_in_order,
-  points_are_real,
+  is_gap, lines_are_within, lines_avoid_gaps, lines_avoid_outages, outages_are_real,
+  points_are_in_order, points_are_real,
 }
 import ./reading { Reading, Tolerance }
 
@@ -56,13 +56,14 @@ pub spec fn Sensor.latest_time(self) -> Int { @latest?.time else -1 }
 // A sensor that has never published is out too.
 pub spec fn Sensor.is_out(self) -> Bool { @heard_at is none }
 
-// From its first reading on, the feed has been given every reading and every outage.
+// From its first reading on, the feed has been given every reading and outage, and no others.
 spec fn follows(feed: Feed, readings: [Reading], outages: [Int]) -> Bool {
   feed.readings.size <= readings.size
     and feed.readings == readings[readings.size - feed.readings.size..]
     and every outage in outages {
       feed.readings.is_empty() or outage < feed.readings[0].time or feed.outages.has(outage)
     }
+    and every outage in feed.outages { outage < 0 or outages.has(outage) }
 }
 
 // A feed keeps its promises about what it was given. This says that they hold of all the sensor's
@@ -72,6 +73,7 @@ pub proof fn promises_are_kept(sensor: Sensor, tolerance: Tolerance) {
   claim points_are_real(sensor.sent(tolerance), sensor.readings)
   claim points_are_in_order(sensor.sent(tolerance))
   claim lines_avoid_outages(sensor.sent(tolerance), sensor.outages)
+  claim outages_are_real(sensor.sent(tolerance), sensor.outages)
   claim lines_avoid_gaps(sensor.sent(tolerance), sensor.readings, sensor.timing.outage_after)
 }
 
