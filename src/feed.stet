@@ -2,8 +2,8 @@
 must only panic explicitly
 
 import ./promises {
-  draws, is_drawn, lines_are_within, lines_avoid_outages, outages_are_real, points_are_in_order,
-  points_are_real,
+  draws, is_drawn, lines_are_within, lines_avoid_outages, misses_a_reading, outages_are_real,
+  points_are_in_order, points_are_needed, points_are_real,
 }
 import ./reading { Reading, Tolerance }
 import ./segment { Segment, all_near }
@@ -107,6 +107,10 @@ pub fn Feed.add(edit self, reading: Reading) -> List<Event> {
     result.is_empty()
   }
 
+  // That goes for each point of several, and no point is held back once it's due.
+  claim points_are_needed(@sent, (old @sent).size, reading, @readings, @tolerance)
+  claim not @is_closed()
+
   if @segment is none { return [@start_drawing(reading)] }
   @extend_segment(reading)
   spec before = self
@@ -114,7 +118,9 @@ pub fn Feed.add(edit self, reading: Reading) -> List<Event> {
   while @is_closed() {
     decreases @unsent().size
     invariant @readings == before.readings and @sent == before.sent + events
+    invariant points_are_needed(@sent, before.sent.size, reading, @readings, @tolerance)
 
+    proof closed_misses(self)
     events.push(@send_end())
   }
 
@@ -200,6 +206,13 @@ fn Feed.send_end(edit self) -> Event {
   prove every reading in segment.covered { draws(@sent, @sent.size - 1, reading) }
   @segment = segment.next()
   event
+}
+
+proof fn closed_misses(feed: Feed) {
+  require feed.is_closed()
+  claim feed.last_event() is :point(start)
+    and feed.readings.last() is some(newest)
+    and misses_a_reading(start, newest, feed.readings, feed.tolerance)
 }
 
 proof fn stays_drawn(sent: [Event], event: Event, readings: [Reading]) {

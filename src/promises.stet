@@ -27,6 +27,31 @@ pub spec fn lines_are_within(sent: [Event], readings: [Reading], tolerance: Tole
   }
 }
 
+// Each point from `sent[first]` on was needed, since the line from the point before it to `newest`
+// would have missed a reading.
+pub spec fn points_are_needed(
+  sent: [Event],
+  first: Int,
+  newest: Reading,
+  readings: [Reading],
+  tolerance: Tolerance,
+) -> Bool {
+  every i in max(first, 1)..sent.size {
+    if sent[i - 1] is :point(from) { misses_a_reading(from, newest, readings, tolerance) }
+  }
+}
+
+pub spec fn misses_a_reading(
+  from: Reading,
+  to: Reading,
+  readings: [Reading],
+  tolerance: Tolerance,
+) -> Bool {
+  any reading in readings {
+    from.time < reading.time < to.time and not passes_near(from, to, reading, tolerance)
+  }
+}
+
 // Each of `outages` is the time of the last reading before an outage.
 pub spec fn lines_avoid_outages(sent: [Event], outages: [Int]) -> Bool {
   every i in 1..sent.size {

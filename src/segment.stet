@@ -74,6 +74,11 @@ pub type Segment {
   // The line to `end` can always be sent.
   claim every reading in @covered { passes_near(@start, @end, reading, @tolerance) }
 
+  // And `end` is only behind if the line to the latest reading can't be.
+  claim if @lookahead.last() is some(latest) {
+    not all_near(@start, latest, @covered + @lookahead, @tolerance)
+  }
+
   // The range has exactly the lines that pass near every unsent reading.
   claim if @slopes is some(slopes) {
     every to: Reading {
@@ -105,6 +110,8 @@ pub fn Segment.has_unsent(self) -> Bool { @slopes is not none }
 
 // Whether it's time to send `end`.
 pub fn Segment.is_closed(self) -> Bool {
+  claim if result { not @lookahead.is_empty() }
+
   @slopes is some(slopes) and (slopes.is_empty() or @lookahead.size >= max_lookahead)
 }
 
