@@ -20,8 +20,7 @@ test "a subscriber that leaves takes its feeds with it, and nobody else's" {
 
   broker.leave(bob)
   expect broker.sensors.keys() == ["ark/tilt"]
-  expect broker.audiences.is_empty()
-  expect broker.subscriptions.is_empty() and broker.outboxes.is_empty()
+  expect broker.sensors.at("ark/tilt").feed_count() == 0
 }
 
 test "a sensor with too many tolerances can still be had at one of them" {

@@ -91,8 +91,6 @@ pub proof fn promises_are_kept_in_part(sensor: Sensor, tolerance: Tolerance, fro
   promises_are_kept(sensor, tolerance)
 }
 
-pub spec fn Sensor.has_feed(self, tolerance: Tolerance) -> Bool { @feeds.has(tolerance) }
-
 // All that the feed at this tolerance has sent.
 pub spec fn Sensor.sent(self, tolerance: Tolerance) -> [Event] { sent_by(@feeds, tolerance) }
 
@@ -377,6 +375,8 @@ spec fn only_feed_changes(before: Sensor, after: Sensor, tolerance: Tolerance) -
       other == tolerance or identical(after.feeds.get(other), before.feeds.get(other))
     }
 }
+
+pub fn Sensor.has_feed(self, tolerance: Tolerance) -> Bool { @feeds.has(tolerance) }
 
 pub fn Sensor.feed_count(self) -> Size { @feeds.size }
 

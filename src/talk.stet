@@ -5,9 +5,10 @@ import tasks
 import server/auth_throttle
 import server/config
 import server/listener
-import ./broker { Shared, SubscriberId }
+import ./broker { Shared }
 import ./outbox { max_outbox_size }
 import ./protocol { Command, Refusal, event_line, max_line_size }
+import ./subscribers { SubscriberId }
 
 pub const options: listener.Options = listener.Options {
   shutdown_timeout: 4s,
@@ -81,7 +82,7 @@ fn serve_subscriber(edit connection: listener.Connection, first_line: [u8]) {
     send_output(edit connection, id)
     input = connection.read_line_or(
       max_line_size,
-      broker.output_for(id),
+      subscribers.output_for(id),
       () => shared_state.read(Shared, state => state.has_output(id)),
     ) catch :draining {
       break
