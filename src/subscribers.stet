@@ -1,7 +1,8 @@
 // Who subscribes to what, and the lines that each of them has yet to be sent.
 import shared_state { Table, Tx, Visitor }
 import tasks
-import ./outbox { Outbox, Output }
+import ./mailbox { Mailbox }
+import ./outbox { Output }
 import ./protocol { Refusal, event_line }
 import ./reading { Tolerance }
 import ./sensor { Update }
@@ -19,7 +20,7 @@ pub type FeedKey = (Text, Tolerance)
 pub type Subscribers {
   audiences: Table<FeedKey, Set<SubscriberId>> = Table(),
   subscriptions: Table<SubscriberId, Map<Text, Tolerance>> = Table(),
-  outboxes: Table<SubscriberId, Outbox> = Table(),
+  mailboxes: Table<SubscriberId, Mailbox> = Table(),
   last_id: SubscriberId = 0,
 }
 
@@ -28,7 +29,7 @@ pub fn Subscribers.new() -> Subscribers { Subscribers {} }
 pub fn Subscribers.visit_tables(edit self, edit visitor: Visitor) {
   @audiences.visit(edit visitor)
   @subscriptions.visit(edit visitor)
-  @outboxes.visit_with_rows(edit visitor, Outbox.visit_tables)
+  @mailboxes.visit_with_rows(edit visitor, Mailbox.visit_tables)
 }
 
 // Is woken when a subscriber's outbox gets a line.
@@ -37,7 +38,7 @@ pub fn output_for(id: SubscriberId) -> tasks.Notify { output_added.derive(Int(id
 pub fn Subscribers.join(edit self) -> SubscriberId {
   @last_id += 1
   @subscriptions.put(@last_id, Map())
-  @outboxes.put(@last_id, Outbox())
+  @mailboxes.put(@last_id, Mailbox())
   @last_id
 }
 
@@ -71,7 +72,7 @@ pub fn Subscribers.leave(edit self, id: SubscriberId) -> List<FeedKey> {
   }
 
   @subscriptions.remove(id)
-  @outboxes.remove(id)
+  @mailboxes.remove(id)
   unwanted
 }
 
@@ -79,14 +80,16 @@ pub fn Subscribers.deliver(edit self, edit tx: Tx, name: Str, updates: [Update])
   for update in updates {
     lines = update.events.map(event => event_line(name, event))
     for id in @audiences.at((name, update.tolerance)) {
-      for line in lines { @outboxes.at_to_edit(id).add(line) }
+      @mailboxes.at_to_edit(id).add(name, update.events, lines)
       tx.wake_all(output_for(id))
     }
   }
 }
 
-pub fn Subscribers.has_output(self, id: SubscriberId) -> Bool { @outboxes.at(id).has_output() }
+pub fn Subscribers.has_output(self, id: SubscriberId) -> Bool {
+  @mailboxes.at(id).outbox.has_output()
+}
 
 pub fn Subscribers.take_output(edit self, id: SubscriberId) -> Output {
-  @outboxes.at_to_edit(id).take_output()
+  @mailboxes.at_to_edit(id).take_output()
 }
