@@ -96,7 +96,7 @@ pub fn Broker.subscribe(edit self, id: SubscriberId, name: Str, tolerance: Toler
   }
 
   first = sensor.open_feed(tolerance, Clock.monotonic())
-  @subscribers.subscribe(id, name, tolerance)
+  @subscribers.subscribe(id, name, tolerance, proof_only(sensor.sent(tolerance)))
   first
 }
 

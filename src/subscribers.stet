@@ -1,11 +1,12 @@
 // Who subscribes to what, and the lines that each of them has yet to be sent.
 import shared_state { Table, Tx, Visitor }
 import tasks
+import ./feed { Event }
 import ./mailbox { Mailbox }
 import ./outbox { Output }
 import ./protocol { Refusal, event_line }
 import ./reading { Tolerance }
-import ./sensor { Update }
+import ./sensor { Update, events_for }
 
 const max_subscriptions_per_connection = 1000
 const output_added = tasks.Notify.new()
@@ -15,18 +16,100 @@ pub type SubscriberId = distinct Int
 // A sensor's full name, and a tolerance.
 pub type FeedKey = (Text, Tolerance)
 
+// `earlier` is what the feed had sent before the subscriber joined it.
+data Subscription { tolerance: Tolerance, earlier: ProofOnly<List<Event>> }
+
 // A change copies each row that it edits, so what a reading only looks at is kept out of the rows
 // that it changes.
 pub type Subscribers {
   audiences: Table<FeedKey, Set<SubscriberId>> = Table(),
-  subscriptions: Table<SubscriberId, Map<Text, Tolerance>> = Table(),
+  subscriptions: Table<SubscriberId, Map<Text, Subscription>> = Table(),
   mailboxes: Table<SubscriberId, Mailbox> = Table(),
   last_id: SubscriberId = 0,
 }
+  claim every id: SubscriberId { @mailboxes.has(id) == @subscriptions.has(id) }
+  claim every id: SubscriberId { id <= @last_id or not @subscriptions.has(id) }
 
-pub fn Subscribers.new() -> Subscribers { Subscribers {} }
+  // A feed's audience is exactly those who subscribe to it.
+  claim every id: SubscriberId {
+    every name: Text {
+      every tolerance: Tolerance {
+        listens(@audiences, id, name, tolerance) == (@tolerance_of(id, name) == tolerance)
+      }
+    }
+  }
+
+  // Nobody is sent a sensor that they didn't ask for.
+  claim every id: SubscriberId {
+    every name: Text {
+      @tolerance_of(id, name) is not none or @queued(id, name).is_empty()
+    }
+  }
+
+spec fn listens(
+  audiences: Table<FeedKey, Set<SubscriberId>>,
+  id: SubscriberId,
+  name: Text,
+  tolerance: Tolerance,
+) -> Bool {
+  audiences.get((name, tolerance)) is some(audience) and audience.has(id)
+}
+
+spec fn Subscribers.subscription(self, id: SubscriberId, name: Text) -> Subscription? {
+  (try @subscriptions.get(id)).get(name)
+}
+
+pub spec fn Subscribers.tolerance_of(self, id: SubscriberId, name: Text) -> Tolerance? {
+  @subscription(id, name)?.tolerance
+}
+
+// What the feed had sent before the subscriber joined it.
+pub spec fn Subscribers.earlier(self, id: SubscriberId, name: Text) -> [Event] {
+  if @subscription(id, name) is some(subscription) { subscription.earlier } else { [] }
+}
+
+// The events of one sensor that have been added to the subscriber's outbox.
+pub spec fn Subscribers.queued(self, id: SubscriberId, name: Text) -> [Event] {
+  queued_in(@mailboxes, id, name)
+}
+
+spec fn queued_in(
+  mailboxes: Table<SubscriberId, Mailbox>,
+  id: SubscriberId,
+  name: Text,
+) -> [Event] {
+  if mailboxes.get(id) is some(mailbox) { mailbox.events(name) } else { [] }
+}
+
+// The subscription, or the lack of one, is as it was, and has been sent nothing more.
+pub spec fn is_untouched(
+  before: Subscribers,
+  after: Subscribers,
+  id: SubscriberId,
+  name: Text,
+) -> Bool {
+  after.tolerance_of(id, name) == before.tolerance_of(id, name)
+    and after.earlier(id, name) == before.earlier(id, name)
+    and after.queued(id, name) == before.queued(id, name)
+}
+
+pub spec fn all_untouched(before: Subscribers, after: Subscribers) -> Bool {
+  every id: SubscriberId {
+    every name: Text { is_untouched(before, after, id, name) }
+  }
+}
+
+pub fn Subscribers.new() -> Subscribers {
+  claim every id: SubscriberId {
+    every name: Text { result.tolerance_of(id, name) is none }
+  }
+
+  Subscribers {}
+}
 
 pub fn Subscribers.visit_tables(edit self, edit visitor: Visitor) {
+  claim all_untouched(old self, self)
+
   @audiences.visit(edit visitor)
   @subscriptions.visit(edit visitor)
   @mailboxes.visit_with_rows(edit visitor, Mailbox.visit_tables)
@@ -36,6 +119,8 @@ pub fn Subscribers.visit_tables(edit self, edit visitor: Visitor) {
 pub fn output_for(id: SubscriberId) -> tasks.Notify { output_added.derive(Int(id)) }
 
 pub fn Subscribers.join(edit self) -> SubscriberId {
+  claim all_untouched(old self, self)
+
   @last_id += 1
   @subscriptions.put(@last_id, Map())
   @mailboxes.put(@last_id, Mailbox())
@@ -43,6 +128,8 @@ pub fn Subscribers.join(edit self) -> SubscriberId {
 }
 
 pub fn Subscribers.refusal(self, id: SubscriberId, name: Str) -> Refusal? {
+  claim (result is some(:already_subscribed)) == (@tolerance_of(id, name) is not none)
+
   subscriptions = @subscriptions.at(id)
 
   // Two feeds of one sensor would mix their points.
@@ -51,8 +138,23 @@ pub fn Subscribers.refusal(self, id: SubscriberId, name: Str) -> Refusal? {
   none
 }
 
-pub fn Subscribers.subscribe(edit self, id: SubscriberId, name: Str, tolerance: Tolerance) {
-  @subscriptions.at_to_edit(id)[name] = tolerance
+pub fn Subscribers.subscribe(
+  edit self,
+  id: SubscriberId,
+  name: Str,
+  tolerance: Tolerance,
+  earlier: ProofOnly<List<Event>>,
+) {
+  proved require @tolerance_of(id, name) is none
+  claim @tolerance_of(id, name) == tolerance
+  claim @earlier(id, name) == earlier and @queued(id, name).is_empty()
+  claim every other: SubscriberId {
+    every sensor: Text {
+      (other == id and sensor == name) or is_untouched(old self, self, other, sensor)
+    }
+  }
+
+  @subscriptions.at_to_edit(id)[name] = Subscription { tolerance, earlier }
   @audiences.get_or_insert((name, tolerance), Set()).add(id)
 }
 
@@ -60,10 +162,37 @@ pub fn Subscribers.sensors_of(self, id: SubscriberId) -> List<Text> { @subscript
 
 // Returns the feeds that nobody follows any more.
 pub fn Subscribers.leave(edit self, id: SubscriberId) -> List<FeedKey> {
+  claim every other: SubscriberId {
+    every name: Text {
+      if other == id {
+        @tolerance_of(id, name) is none
+      } else {
+        is_untouched(old self, self, other, name)
+      }
+    }
+  }
+
+  claim every key in result {
+    every other: SubscriberId { @tolerance_of(other, key.0) != key.1 }
+  }
+
   // An interrupted cleanup runs again, so the subscriber may have left already.
   subscriptions = @subscriptions.get(id) else return []
   var unwanted = List<FeedKey>()
-  for name, tolerance in subscriptions {
+  for name, subscription in subscriptions {
+    invariant every other: SubscriberId {
+      every sensor: Text {
+        every tolerance: Tolerance {
+          listens(@audiences, other, sensor, tolerance)
+            == ((old self).tolerance_of(other, sensor) == tolerance
+              and (other != id or _rest.has(sensor)))
+        }
+      }
+    }
+
+    invariant every key in unwanted { not @audiences.has(key) }
+
+    tolerance = subscription.tolerance
     edit audience = @audiences.at_to_edit((name, tolerance))
     audience.swap_remove(id)
     if not audience.is_empty() { continue }
@@ -77,12 +206,73 @@ pub fn Subscribers.leave(edit self, id: SubscriberId) -> List<FeedKey> {
 }
 
 pub fn Subscribers.deliver(edit self, edit tx: Tx, name: Str, updates: [Update]) {
-  for update in updates {
-    lines = update.events.map(event => event_line(name, event))
-    for id in @audiences.at((name, update.tolerance)) {
-      @mailboxes.at_to_edit(id).add(name, update.events, lines)
-      tx.wake_all(output_for(id))
+  claim identical(@subscriptions, old @subscriptions)
+
+  // Each of the sensor's subscribers gets the events for its own tolerance, and nobody gets more.
+  claim every id: SubscriberId {
+    every sensor: Text {
+      @queued(id, sensor)
+        == (old self).queued(id, sensor)
+          + if sensor == name and @tolerance_of(id, name) is some(tolerance) {
+            events_for(updates, tolerance)
+          } else {
+            []
+          }
     }
+  }
+
+  for at, update in updates {
+    invariant every id: SubscriberId { @mailboxes.has(id) == (old @mailboxes).has(id) }
+    invariant every id: SubscriberId {
+      every sensor: Text {
+        queued_in(@mailboxes, id, sensor)
+          == (old self).queued(id, sensor)
+            + if sensor == name and (old self).tolerance_of(id, name) is some(tolerance) {
+              events_for(updates[..at], tolerance)
+            } else {
+              []
+            }
+      }
+    }
+
+    audience = @audiences.at((name, update.tolerance))
+    send_to_all(edit @mailboxes, edit tx, audience, name, update.events)
+  }
+}
+
+fn send_to_all(
+  edit mailboxes: Table<SubscriberId, Mailbox>,
+  edit tx: Tx,
+  audience: Set<SubscriberId>,
+  name: Str,
+  events: [Event],
+) {
+  claim every id: SubscriberId { mailboxes.has(id) == (old mailboxes).has(id) }
+  claim every id: SubscriberId {
+    every sensor: Text {
+      queued_in(mailboxes, id, sensor)
+        == queued_in(old mailboxes, id, sensor)
+          + if sensor == name and audience.has(id) { events } else { [] }
+    }
+  }
+
+  lines = events.map(event => event_line(name, event))
+  for id in audience {
+    invariant every other: SubscriberId { mailboxes.has(other) == (old mailboxes).has(other) }
+    invariant every other: SubscriberId {
+      every sensor: Text {
+        queued_in(mailboxes, other, sensor)
+          == queued_in(old mailboxes, other, sensor)
+            + if sensor == name and audience.has(other) and not _rest.has(other) {
+              events
+            } else {
+              []
+            }
+      }
+    }
+
+    mailboxes.at_to_edit(id).add(name, events, lines)
+    tx.wake_all(output_for(id))
   }
 }
 
@@ -91,5 +281,7 @@ pub fn Subscribers.has_output(self, id: SubscriberId) -> Bool {
 }
 
 pub fn Subscribers.take_output(edit self, id: SubscriberId) -> Output {
+  claim all_untouched(old self, self)
+
   @mailboxes.at_to_edit(id).take_output()
 }

@@ -2,8 +2,8 @@ test "a feed is unwanted once its last subscriber leaves, and nothing of them is
   var subscribers = Subscribers()
   ann = subscribers.join()
   bob = subscribers.join()
-  for id in [ann, bob] { subscribers.subscribe(id, "ark/tilt", 1) }
-  subscribers.subscribe(ann, "nobody/depth", 2)
+  for id in [ann, bob] { subscribers.subscribe(id, "ark/tilt", 1, proof_only([])) }
+  subscribers.subscribe(ann, "nobody/depth", 2, proof_only([]))
 
   expect subscribers.leave(ann) == [("nobody/depth", 2)]
   expect subscribers.leave(ann).is_empty()
