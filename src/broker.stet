@@ -7,7 +7,7 @@ import ./outbox { Output }
 import ./protocol { Refusal, full_name }
 import ./reading { Reading, Tolerance }
 import ./sensor { Sensor, Timing }
-import ./subscribers { SubscriberId, Subscribers }
+import ./subscribers { SubscriberId, Subscribers, is_untouched }
 
 const max_sensors_per_home = 1000
 const max_tolerances_per_sensor = 1000
@@ -25,6 +25,48 @@ pub type Broker {
   sensor_counts: Table<Text, Int> = Table(),  // by home, of the sensors that have published
   subscribers: Subscribers = Subscribers(),
 }
+  // Each subscriber's outbox has been given all that its feed has sent since it joined, in order.
+  claim every id: SubscriberId {
+    every name: Text { is_in_step(@sensors, @subscribers, id, name) }
+  }
+
+  claim every name: Text {
+    if @sensors.get(name) is some(sensor) { sensor.timing == @timing }
+  }
+
+  // A subscription lasts until its subscriber leaves, and a sensor's readings are never forgotten.
+  claim every method except [leave] { keeps_subscriptions((old self).subscribers, @subscribers) }
+  claim every method except [publish] {
+    every name: Text { @readings_of(name) == (old self).readings_of(name) }
+  }
+
+spec fn is_in_step(
+  sensors: Table<Text, Sensor>,
+  subscribers: Subscribers,
+  id: SubscriberId,
+  name: Text,
+) -> Bool {
+  if subscribers.tolerance_of(id, name) is some(tolerance) {
+    sensors.get(name) is some(sensor)
+      and sensor.has_feed(tolerance)
+      and sensor.sent(tolerance) == subscribers.earlier(id, name) + subscribers.queued(id, name)
+  }
+}
+
+spec fn keeps_subscriptions(before: Subscribers, after: Subscribers) -> Bool {
+  every id: SubscriberId {
+    every name: Text {
+      if before.tolerance_of(id, name) is some(tolerance) {
+        after.tolerance_of(id, name) == tolerance
+          and after.earlier(id, name) == before.earlier(id, name)
+      }
+    }
+  }
+}
+
+spec fn Broker.readings_of(self, name: Text) -> [Reading] {
+  if @sensors.get(name) is some(sensor) { sensor.readings } else { [] }
+}
 
 fn Broker.visit_tables(edit self, edit visitor: Visitor) {
   @sensors.visit(edit visitor)
@@ -37,6 +79,21 @@ pub fn new(timing: Timing) -> SharedState<Broker> {
 }
 
 pub fn Broker.publish(edit self, edit tx: Tx, home: Str, sensor_name: Str, reading: Reading) {
+  // Only this home's sensor gets the reading.
+  claim every name: Text {
+    @readings_of(name)
+      == (old self).readings_of(name)
+        + if succeeds and name == full_name(home, sensor_name) { [reading] } else { [] }
+  }
+
+  // A reading that's in order is refused only if it's in the future, or is a new sensor's.
+  spec earlier = (old self).readings_of(full_name(home, sensor_name))
+  claim if fails :out_of_order {
+    any other in earlier { other.time >= reading.time }
+  }
+
+  claim if fails :too_many_sensors { earlier.is_empty() }
+
   if reading.time > (Clock.now() + max_clock_lead).ms() { fail Refusal.in_the_future }
   name = full_name(home, sensor_name)
   if @sensors.get(name)?.latest is none { @count_new_sensor(home) }
@@ -53,6 +110,11 @@ fn Broker.count_new_sensor(edit self, home: Str) {
 }
 
 pub fn Broker.declare_outage(edit self, edit tx: Tx, home: Str, sensor_name: Str) {
+  claim if @sensors.get(full_name(home, sensor_name)) is some(sensor) { sensor.is_out() }
+  claim every name: Text {
+    name == full_name(home, sensor_name) or identical(@sensors.get(name), (old @sensors).get(name))
+  }
+
   @interrupt(edit tx, full_name(home, sensor_name))
 }
 
@@ -89,6 +151,12 @@ pub fn Broker.join(edit self) -> SubscriberId { @subscribers.join() }
 
 // Returns the event that the subscriber's drawing starts with. The rest go to its outbox.
 pub fn Broker.subscribe(edit self, id: SubscriberId, name: Str, tolerance: Tolerance) -> Event {
+  claim if succeeds {
+    @subscribers.tolerance_of(id, name) == tolerance
+      and result == (@subscribers.earlier(id, name).last() else :outage)
+      and @subscribers.queued(id, name).is_empty()
+  }
+
   if @subscribers.refusal(id, name) is some(refusal) { fail refusal }
   edit sensor = @sensors.get_or_insert(name, Sensor(@timing))
   if not sensor.has_feed(tolerance) and sensor.feed_count() >= max_tolerances_per_sensor {
@@ -106,6 +174,12 @@ pub fn Broker.finish_drawings(edit self, edit tx: Tx, id: SubscriberId) {
 }
 
 pub fn Broker.leave(edit self, id: SubscriberId) {
+  claim every other: SubscriberId {
+    every name: Text {
+      other == id or is_untouched(old @subscribers, @subscribers, other, name)
+    }
+  }
+
   for (name, tolerance) in @subscribers.leave(id) {
     edit sensor = @sensors.at_to_edit(name)
     sensor.close_feed(tolerance)
