@@ -7,7 +7,7 @@ import ./outbox { Output }
 import ./protocol { Refusal, full_name }
 import ./reading { Reading, Tolerance }
 import ./sensor { Sensor, Timing }
-import ./subscribers { SubscriberId, Subscribers, is_untouched }
+import ./subscribers { SubscriberId, Subscribers, is_output_of, is_untouched }
 
 const max_sensors_per_home = 1000
 const max_tolerances_per_sensor = 1000
@@ -189,4 +189,8 @@ pub fn Broker.leave(edit self, id: SubscriberId) {
 
 pub fn Broker.has_output(self, id: SubscriberId) -> Bool { @subscribers.has_output(id) }
 
-pub fn Broker.take_output(edit self, id: SubscriberId) -> Output { @subscribers.take_output(id) }
+pub fn Broker.take_output(edit self, id: SubscriberId) -> Output {
+  claim is_output_of(id, old @subscribers, @subscribers, result)
+
+  @subscribers.take_output(id)
+}

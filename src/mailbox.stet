@@ -1,7 +1,7 @@
 // A subscriber's outbox, and the events that its lines stand for.
 import shared_state { Visitor }
 import ./feed { Event }
-import ./outbox { Outbox, Output }
+import ./outbox { Outbox, Output, hands_over }
 import ./protocol { event_line }
 
 data Notice { name: Text, event: Event }
@@ -57,7 +57,7 @@ pub fn Mailbox.add(edit self, name: Str, events: [Event], lines: [Text]) {
 }
 
 pub fn Mailbox.take_output(edit self) -> Output {
-  claim @notices == old @notices
+  claim hands_over(old @outbox, @outbox, result) and @notices == old @notices
 
   @outbox.take_output()
 }

@@ -7,9 +7,14 @@ import tasks
 import server/config
 import server/listener
 import ./broker { Shared }
+import ./outbox
 import ./protocol
 import ./sensor { Timing }
 import ./talk
+
+// Lines leave an outbox only to be sent, and readings come only from a connection.
+claim never uses outbox.Outbox.take_output except [talk.send_output]
+claim never uses broker.Broker.publish except [talk.handle_connection]
 
 type Period = Duration where it > 0s
 

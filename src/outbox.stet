@@ -32,6 +32,16 @@ pub spec fn joined(lines: [Text]) -> [u8] { lines.flat_map(line => line.bytes) }
 // If `is_last` is set, the lines after these were dropped, so the connection has to end.
 pub data Output { text: Text, is_last: Bool }
 
+// The output has all that was waiting, and says whether anything after that was dropped.
+pub spec fn hands_over(before: Outbox, after: Outbox, output: Output) -> Bool {
+  output.text == joined(before.waiting)
+    and output.is_last == before.has_overflowed
+    and after.taken == before.taken + before.waiting
+    and after.waiting.is_empty()
+    and after.added == before.added
+    and after.has_overflowed == before.has_overflowed
+}
+
 pub fn Outbox.new() -> Outbox {
   claim result.added.is_empty() and not result.has_overflowed
 
@@ -68,9 +78,7 @@ pub fn Outbox.add(edit self, line: Str) {
 }
 
 pub fn Outbox.take_output(edit self) -> Output {
-  claim result.text == joined(old @waiting)
-  claim @taken == old @taken + old @waiting and @waiting.is_empty() and @added == old @added
-  claim result.is_last == old @has_overflowed and @has_overflowed == old @has_overflowed
+  claim hands_over(old self, self, result)
 
   var text = ""
   spec var done = 0

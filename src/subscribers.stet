@@ -3,7 +3,7 @@ import shared_state { Table, Tx, Visitor }
 import tasks
 import ./feed { Event }
 import ./mailbox { Mailbox }
-import ./outbox { Output }
+import ./outbox { Output, hands_over }
 import ./protocol { Refusal, event_line }
 import ./reading { Tolerance }
 import ./sensor { Update, events_for }
@@ -280,8 +280,19 @@ pub fn Subscribers.has_output(self, id: SubscriberId) -> Bool {
   @mailboxes.at(id).outbox.has_output()
 }
 
+pub spec fn is_output_of(
+  id: SubscriberId,
+  before: Subscribers,
+  after: Subscribers,
+  output: Output,
+) -> Bool {
+  before.mailboxes.get(id) is some(full)
+    and after.mailboxes.get(id) is some(emptied)
+    and hands_over(full.outbox, emptied.outbox, output)
+}
+
 pub fn Subscribers.take_output(edit self, id: SubscriberId) -> Output {
-  claim all_untouched(old self, self)
+  claim is_output_of(id, old self, self, result) and all_untouched(old self, self)
 
   @mailboxes.at_to_edit(id).take_output()
 }

@@ -19,6 +19,10 @@ pub const options: listener.Options = listener.Options {
 }
 
 pub fn handle_connection(edit connection: listener.Connection, tokens: config.Tokens) {
+  // Only a connection that has given a home's token can speak for that home's sensors.
+  claim before broker.Broker.publish(_, _, home, _, _) { is_signed_in(home) }
+  claim before broker.Broker.declare_outage(_, _, home, _) { is_signed_in(home) }
+
   connection.mark_idle()
   line = connection.read_line(max_line_size)
 
@@ -31,6 +35,12 @@ pub fn handle_connection(edit connection: listener.Connection, tokens: config.To
     }
   } catch Refusal(refusal) {
     connection.send(refusal.line())
+  }
+}
+
+spec fn is_signed_in(home: Str) -> Bool {
+  any auth_throttle.verify_token_text returned outcome {
+    outcome is :valid(owner) and owner == home
   }
 }
 
@@ -98,6 +108,19 @@ fn serve_subscriber(edit connection: listener.Connection, first_line: [u8]) {
 }
 
 fn send_output(edit connection: listener.Connection, id: SubscriberId) {
+  // What's taken from the outbox is sent, and a subscriber that has lost a line is cut off.
+  claim before listener.Connection.send(_, bytes) {
+    last broker.Broker.take_output(_, taken_for) returned output
+      and taken_for == id
+      and bytes == output.text
+  }
+
+  claim if succeeds {
+    listener.Connection.send.calls.size == 1
+      and last broker.Broker.take_output returned output
+      and not output.is_last
+  }
+
   output = shared_state.change(Shared, (state, _) => state.take_output(id))
   connection.send(output.text)
   connection.mark_idle()
