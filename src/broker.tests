@@ -33,6 +33,26 @@ test "a sensor with too many tolerances can still be had at one of them" {
   expect broker.subscribe(broker.join(), "ark/tilt", 1000) fails :too_many_tolerances
 }
 
+test "a reading may be five minutes ahead of the broker's clock, and no more" {
+  var broker = new_broker(), tx = Tx.for_test()
+  time = Clock.now().ms() + 300_000
+  expect broker.publish(edit tx, "ark", "tilt", Reading {
+    time: time + 1,
+    value: 0,
+  }) fails :in_the_future
+
+  expect broker.publish(edit tx, "ark", "tilt", Reading { time, value: 0 }) succeeds
+}
+
+test "a sensor counts toward its home's limit when it publishes, and not when it's subscribed to" {
+  var broker = new_broker(), tx = Tx.for_test()
+  for i in 0..=1000 { _ = broker.subscribe(broker.join(), "ark/{i}", 1) }
+
+  reading = Reading { time: 1, value: 0 }
+  for i in 0..1000 { broker.publish(edit tx, "ark", "{i}", reading) }
+  expect broker.publish(edit tx, "ark", "1000", reading) fails :too_many_sensors
+}
+
 type Level = Int where -3 <= it <= 3
 type Width = Int where 0 <= it <= 2
 type Step = readings(List<Level>) | gap | outage | wait | subscribe(Width) | leave

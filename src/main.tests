@@ -127,6 +127,19 @@ test "a sensor that falls silent is out after a minute, whether or not it's conn
   })
 }
 
+test "sensors that fall silent together are all out within a second" {
+  with_server(() => {
+    wait(each(0ms, 1s))
+    _ = send("owner", List.filled_by(50, i => "subscribe ark/{i} 1\n").join(""))
+    _ = send("ark", List.filled_by(50, i => "reading {i} 0 5\n").join(""))
+    wait(61s)
+
+    // This can't wait for a later tick.
+    lines = write_bytes("owner", "", 10ms).bytes().utf8_lossy()
+    for i in 0..50 { expect lines.contains("outage ark/{i}\n") }
+  })
+}
+
 test "a silence that begins and ends between two looks at the clock is an outage" {
   with_server(["--outage-after", "300ms"], () => {
     _ = subscribe("owner", "1")
@@ -197,6 +210,27 @@ test "after a long silence, a subscriber gets the newest reading, once" {
   })
 }
 
+test "a long silence is five minutes by default" {
+  with_server(["--outage-after", "1h"], () => {
+    publish(0, "0")
+    _ = subscribe("owner", "1")
+    publish(1, "0")
+    wait(298s)
+    expect receive("owner") == ""
+    wait(2s)
+    expect receive("owner") == "point ark/tilt 1 0\n"
+  })
+}
+
+test "a home and a subscriber may both be quiet for days" {
+  with_server(() => {
+    _ = subscribe("owner", "1")
+    wait(72h)
+    publish(0, "0")
+    expect receive("owner") == "point ark/tilt 0 0\n"
+  })
+}
+
 test "each tolerance's silence is counted from its own last point" {
   with_server(["--max-silence", "20s"], () => {
     publish(0, "0")
@@ -236,6 +270,19 @@ test "a subscriber that stops reading holds nobody up, and is cut off with no ho
   })
 }
 
+test "a subscriber that stops reading for minutes, but isn't too far behind, misses nothing" {
+  with_server(() => {
+    name = "x".repeat(64)
+    _ = send("owner", "subscribe ark/{name} 0\n")
+    commands = List.filled_by(3000, time => "reading {name} {time} {time % 2}\n").join("")
+    expect send("ark", commands) == "ok\n".repeat(3000)
+    wait(9m)
+
+    lines = List.filled_by(3000, time => "point ark/{name} {time} {time % 2}\n").join("")
+    expect receive("owner") == lines + "outage ark/{name}\n"
+  })
+}
+
 test "one connection's subscriptions can't fill the broker" {
   with_server(() => {
     lines = List.filled_by(1001, i => "subscribe ark/{i} 1\n").join("")
@@ -256,6 +303,17 @@ test "a shutdown finishes each drawing, and doesn't wait for idle clients" {
     for name in ["1", "2", "2.0"] {
       expect send_last(name, "") == "point ark/tilt 2 0.2\noutage ark/tilt\n"
     }
+  })
+}
+
+test "a shutdown finishes all of a subscriber's drawings" {
+  with_server(() => {
+    _ = send("owner", "subscribe ark/tilt 1\nsubscribe ark/depth 1\n")
+    _ = send("ark", "reading tilt 0 0\nreading depth 0 9\nreading tilt 1 0\nreading depth 1 9\n")
+    _ = receive("owner")
+    send_sigterm()
+    expect send_last("owner", "")
+      == "point ark/tilt 1 0\noutage ark/tilt\npoint ark/depth 1 9\noutage ark/depth\n"
   })
 }
 
@@ -327,6 +385,13 @@ test "a bad number leaves the connection open, and a line that isn't a command c
     expect send("ark", "reading tilt 1 NaN\n") == "error bad_value\n"
     line = each("hello", "x".repeat(600), "publish secret-token-of-the-tern")
     expect send_last("ark", "{line}\nreading tilt 1 0\n") == "error bad_command\n"
+  })
+}
+
+test "a line may have 512 bytes, and no more" {
+  with_server(() => {
+    expect send("ark", "reading tilt 1 0".pad_end(512) + "\n") == "ok\n"
+    expect send_last("ark", "reading tilt 2 0".pad_end(513) + "\n") == "error bad_command\n"
   })
 }
 

@@ -32,7 +32,7 @@ test "a reading whose own line misses an earlier one isn't an end, though the ra
 
 test "noise that never falls in the range closes the segment once the lookahead is full" {
   var segment = segment_of([0, -1], 1)
-  for time in 2..2 + max_lookahead {
+  for time in 2..2 + 256 {
     expect not segment.is_closed()
     segment.add(Reading { time, value: if time % 2 == 0 { 1 } else { -1 } })
   }
