@@ -5,7 +5,8 @@ import server/scenarios {
   checkpoint, close, move_clock, run_command, send_sigterm, wait, write_bytes, write_bytes_until,
 }
 import ./drawing { check_drawing, events_in }
-import ./reading { Tolerance }
+import ./feed { Event }
+import ./reading { Reading, Tolerance, Value }
 
 with scenarios
 
@@ -317,6 +318,35 @@ test "a shutdown finishes all of a subscriber's drawings" {
   })
 }
 
+test "a shutdown finishes the drawing of a subscriber that's partway through a line" {
+  with_server(() => {
+    publish(0, "0")
+    _ = subscribe("owner", "1")
+    publish(1, "0")
+    expect send("owner", "subscribe ark/de") == ""
+    send_sigterm()
+    expect send_last("owner", "") == "point ark/tilt 1 0\noutage ark/tilt\n"
+  })
+}
+
+test "a subscriber that's behind at a shutdown, but reads on, gets its whole drawing" {
+  with_server(() => {
+    name = "x".repeat(64)
+    _ = send("owner", "subscribe ark/{name} 0\n")
+    _ = send("ark", List.filled_by(3000, time => "reading {name} {time} {time % 2}\n").join(""))
+    (_, received) = tasks.all(
+      () => send_sigterm(),
+      () => {
+        wait(1s)
+        send_last("owner", "")
+      },
+    )
+
+    lines = List.filled_by(3000, time => "point ark/{name} {time} {time % 2}\n").join("")
+    expect received == lines + "outage ark/{name}\n"
+  })
+}
+
 test "subscribers that join while two homes publish each get true drawings of both" {
   with_server(() => {
     sign_in("tern", "tern")
@@ -347,6 +377,99 @@ test "subscribers that join while two homes publish each get true drawings of bo
         sent = events_in(lines, name)
         from = history.find(sent[0]) else panic("that was never published")
         check_drawing(history[from..], sent, tolerance)
+      }
+    }
+  })
+}
+
+type Gauge = tilt | depth
+type Client = ann | bob | cy
+type Level = Int where -3 <= it <= 3
+type Width = Int where 0 <= it <= 2
+
+type Step =
+  | readings(Gauge, Level, Level, Level)
+  | gap(Gauge)
+  | outage(Gauge)
+  | pause
+  | subscribe(Client, Gauge, Width)
+  | reconnect(Client)
+
+type Steps = List<Step> where it.size <= 24
+
+// All that has happened to a sensor, by NOTES.md's rules.
+type History { events: List<Event> = [:outage], time: Int = 0, pauses: Int = 0 }
+
+fn History.end_drawing(edit self) {
+  if @events.last() != Event.outage { @events.push(:outage) }
+}
+
+// A subscription, which was made when its sensor's history had `joined_at` events.
+type Watch { client: Client, gauge: Gauge, tolerance: Tolerance, joined_at: Int }
+
+test "whatever homes and subscribers do, each subscription is a true drawing" (steps: Steps) {
+  with_server(["--max-silence", "20s"], () => {
+    var histories = [History {}, History {}], received: List<Text> = ["", "", ""]
+    var watches = List<Watch>()
+    for step in steps {
+      match step {
+        :readings(gauge, first, second, third) => {
+          edit history = histories[Int(gauge)]
+          history.pauses = 0
+          for level in [first, second, third] {
+            history.time += 1
+            if history.events.last() is some(:point(last)) and history.time - last.time > 60_000 {
+              history.end_drawing()
+            }
+
+            history.events.push(:point(Reading { time: history.time, value: Value(level) }))
+            expect send("ark", "reading {gauge.name} {history.time} {level}\n") == "ok\n"
+          }
+        }
+        :gap(gauge) => histories[Int(gauge)].time += 60_000
+        :outage(gauge) => {
+          histories[Int(gauge)].end_drawing()
+          expect send("ark", "outage {gauge.name}\n") == "ok\n"
+        }
+        :pause => {
+          // One is a long silence, and two are an outage. All other steps take under 10 s together.
+          wait(35s)
+          for edit history in histories {
+            history.pauses += 1
+            if history.pauses >= 2 { history.end_drawing() }
+          }
+        }
+        :subscribe(client, gauge, width) => {
+          received[Int(client)].add(send(client.name, "subscribe ark/{gauge.name} {width}\n"))
+          if watches.any(watch => watch.client == client and watch.gauge == gauge) { continue }
+          joined_at = histories[Int(gauge)].events.size
+          watches.push(Watch { client, gauge, tolerance: Tolerance(width), joined_at })
+        }
+        :reconnect(client) => if watches.any(watch => watch.client == client) {
+          close(client.name)
+          received[Int(client)].clear()
+          watches.retain(watch => watch.client != client)
+        }
+      }
+    }
+
+    send_sigterm()
+    for edit history in histories { history.end_drawing() }
+    for client in Client.all {
+      if not watches.any(watch => watch.client == client) { continue }
+      lines = received[Int(client)] + send_last(client.name, "")
+      for gauge in Gauge.all {
+        sent = events_in(lines, "ark/{gauge.name}")
+        watch = watches.first_where(watch => watch.client == client and watch.gauge == gauge) else {
+          expect sent.is_empty()
+          continue
+        }
+
+        events = histories[Int(gauge)].events
+        expect (sent[0] is :outage) == (events[watch.joined_at - 1] is :outage)
+        from = events[..watch.joined_at].find_last_where(event => event == sent[0])
+          else panic("that was never published")
+        check_drawing(events[from..], sent, watch.tolerance)
       }
     }
   })
