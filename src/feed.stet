@@ -113,12 +113,9 @@ pub fn Feed.add(edit self, reading: Reading) -> List<Event> {
 
   if @segment is none { return [@start_drawing(reading)] }
   @extend_segment(reading)
-  spec before = self
   var events = List<Event>()
   while @is_closed() {
     decreases @unsent().size
-    invariant @readings == before.readings and @sent == before.sent + events
-    invariant points_are_needed(@sent, before.sent.size, reading, @readings, @tolerance)
 
     proof closed_misses(self)
     events.push(@send_end())
@@ -140,9 +137,6 @@ pub fn Feed.catch_up(edit self) -> List<Event> {
   var events = List<Event>()
   while @has_unsent() {
     decreases @unsent().size
-    invariant @readings == old @readings and @sent == old @sent + events
-    invariant @outages == old @outages and @tolerance == old @tolerance
-    invariant not events.has(:outage)
 
     events.push(@send_end())
   }

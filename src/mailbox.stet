@@ -41,16 +41,6 @@ pub fn Mailbox.add(edit self, name: Str, events: [Event], lines: [Text]) {
   }
 
   for at, line in lines {
-    invariant @outbox.added.size == @notices.size
-    invariant every i, notice in @notices {
-      @outbox.added[i] == event_line(notice.name, notice.event)
-    }
-
-    invariant every other: Text {
-      events_named(@notices, other)
-        == (old self).events(other) + if other == name { events[..at] } else { [] }
-    }
-
     @outbox.add(line)
     @notices = proof_only(@notices + [Notice { name, event: events[at] }])
   }

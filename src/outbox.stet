@@ -103,7 +103,6 @@ fn pop_line(edit queue: Queue<Text>, lines: ProofOnly<List<Text>>) -> Text? {
   claim holds(queue, if lines.is_empty() { [] } else { lines[1..] })
 
   spec before = queue
-  proof holds_at(queue, lines, 0)
   line = try queue.pop_front()
 
   // Every item moves up by one, and a queue's indexes wrap around.

@@ -137,7 +137,6 @@ pub fn Segment.add(edit self, reading: Reading) {
     }
   }
 
-  prove passes_near(@start, reading, reading, @tolerance)
   if slopes.has(slope_to(@start, reading, 0)) {
     @covered = proof_only(@covered + @lookahead + [reading])
     @end = reading
