@@ -86,7 +86,7 @@ pub fn Broker.publish(edit self, edit tx: Tx, home: Str, sensor_name: Str, readi
         + if succeeds and name == full_name(home, sensor_name) { [reading] } else { [] }
   }
 
-  // A reading that's in order is refused only if it's in the future, or is a new sensor's.
+  // Neither of these refusals is given without its cause.
   spec earlier = (old self).readings_of(full_name(home, sensor_name))
   claim if fails :out_of_order {
     any other in earlier { other.time >= reading.time }

@@ -4,7 +4,7 @@ must only panic explicitly
 import ./feed { Event, Feed }
 import ./promises {
   is_gap, lines_are_within, lines_avoid_gaps, lines_avoid_outages, outages_are_real,
-  points_are_in_order, points_are_real,
+  points_are_in_order, points_are_needed, points_are_real,
 }
 import ./reading { Reading, Tolerance }
 
@@ -146,6 +146,13 @@ pub fn Sensor.publish(edit self, reading: Reading, now: MonotonicTime) -> List<U
     @feeds.get(tolerance) is some(after) and takes_reading(before, after, reading, now)
   }
 
+  // Unless there's an outage, a feed sends only what it has to.
+  claim if not (old self).is_late(reading, now) {
+    every tolerance, before in old @feeds {
+      @feeds.get(tolerance) is some(after) and sends_sparingly(before.feed, after.feed, reading)
+    }
+  }
+
   // An outage comes first if the reading is late by either clock, and only then.
   claim @outages
     == if (old self).is_late(reading, now) {
@@ -175,7 +182,7 @@ fn Sensor.accept(edit self, reading: Reading, now: MonotonicTime) -> List<Update
   claim every tolerance, before in old @feeds {
     @feeds.get(tolerance) is some(after)
       and takes_reading(before, after, reading, now)
-      and if before.feed.last_event() is :outage { after.feed.sent != before.feed.sent }
+      and sends_sparingly(before.feed, after.feed, reading)
   }
 
   var updates = List<Update>()
@@ -189,9 +196,7 @@ fn Sensor.accept(edit self, reading: Reading, now: MonotonicTime) -> List<Update
           follows(after.feed, @readings + [reading], @outages)
             and after.feed.last_event() is :point(_)
             and takes_reading((old @feeds)[key], after, reading, now)
-            and if (old @feeds)[key].feed.last_event() is :outage {
-              after.feed.sent != (old @feeds)[key].feed.sent
-            }
+            and sends_sparingly((old @feeds)[key].feed, after.feed, reading)
         }
     }
 
@@ -216,6 +221,15 @@ spec fn takes_reading(
   now: MonotonicTime,
 ) -> Bool {
   after.feed.readings == before.feed.readings + [reading] and times_silence(before, after, now)
+}
+
+// The first reading after an outage is sent at once. Any other causes only points that are needed.
+spec fn sends_sparingly(before: Feed, after: Feed, reading: Reading) -> Bool {
+  if before.last_event() is :outage {
+    after.sent == before.sent + [:point(reading)]
+  } else {
+    points_are_needed(after.sent, before.sent.size, reading, after.readings, after.tolerance)
+  }
 }
 
 proof fn follows_reading(
