@@ -12,9 +12,10 @@ import ./protocol
 import ./sensor { Timing }
 import ./talk
 
-// Lines leave an outbox only to be sent, and readings come only from a connection.
+// Lines leave an outbox only to be sent, and a home speaks only through a connection.
 claim never uses outbox.Outbox.take_output except [talk.send_output]
 claim never uses broker.Broker.publish except [talk.handle_connection]
+claim never uses broker.Broker.declare_outage except [talk.handle_connection]
 
 type Period = Duration where it > 0s
 

@@ -121,6 +121,9 @@ pub fn output_for(id: SubscriberId) -> tasks.Notify { output_added.derive(Int(id
 pub fn Subscribers.join(edit self) -> SubscriberId {
   claim all_untouched(old self, self)
 
+  // Two connections with one outbox would each get only some of its lines.
+  claim not (old @mailboxes).has(result) and @mailboxes.has(result)
+
   @last_id += 1
   @subscriptions.put(@last_id, Map())
   @mailboxes.put(@last_id, Mailbox())
