@@ -1,0 +1,102 @@
+"""Starts the built broker for a script, and plays its homes and subscribers on real sockets.
+
+PROGRAM is the broker's path, and PORT is a free port. Every drawing is checked in whole numbers.
+"""
+import os
+import resource
+import socket
+import subprocess
+from contextlib import contextmanager
+from decimal import Decimal
+
+PORT = int(os.environ["PORT"])
+
+
+@contextmanager
+def running_broker(homes, **settings):
+    _, most_files = resource.getrlimit(resource.RLIMIT_NOFILE)
+    resource.setrlimit(resource.RLIMIT_NOFILE, (min(most_files, 4096), most_files))
+    tokens = ",".join(f"{home}:{token(home)}" for home in homes)
+    server = subprocess.Popen(
+        [os.environ["PROGRAM"], "--listen", f"127.0.0.1:{PORT}"],
+        env={**os.environ, "HOME_TOKENS": tokens, **settings},
+        stdout=subprocess.PIPE,
+    )
+    try:
+        assert server.stdout.readline().startswith(b"listening")
+        yield server
+    finally:
+        server.kill()
+        server.wait()
+
+
+def token(home):
+    return f"secret-token-of-the-{home}"
+
+
+def millionths(text):
+    return int(Decimal(text) * 1_000_000)
+
+
+class Client:
+    def __init__(self):
+        self.socket = socket.create_connection(("127.0.0.1", PORT), timeout=60)
+        self.lines = self.socket.makefile()
+
+    def send(self, commands):
+        self.socket.sendall("".join(command + "\n" for command in commands).encode())
+
+    def expect(self, expected):
+        line = self.lines.readline()
+        assert line == expected + "\n", (line, expected)
+
+    def close(self):
+        self.lines.close()
+        self.socket.close()
+
+
+def sign_in(home):
+    client = Client()
+    client.send([f"publish {token(home)}"])
+    client.expect(f"ok {home}")
+    return client
+
+
+def subscribe(names, tolerance):
+    client = Client()
+    client.send(f"subscribe {name} {tolerance}" for name in names)
+    for name in names:
+        client.expect(f"ok {name}")
+        client.expect(f"outage {name}")
+    return client
+
+
+def publish(client, sensor, readings):
+    """Publishes the readings in batches, and then an outage."""
+    commands = [f"reading {sensor} {at} {value}" for at, value in readings] + [f"outage {sensor}"]
+    for first in range(0, len(commands), 1000):
+        batch = commands[first : first + 1000]
+        client.send(batch)
+        for _ in batch:
+            client.expect("ok")
+
+
+def points_until_outage(client, name):
+    points = []
+    while (words := client.lines.readline().split()) != ["outage", name]:
+        assert words[:2] == ["point", name], words
+        points.append((int(words[2]), millionths(words[3])))
+    return points
+
+
+def check_drawing(readings, points, tolerance):
+    exact = [(at, millionths(value)) for at, value in readings]
+    position = {reading: index for index, reading in enumerate(exact)}
+    indexes = [position[point] for point in points]
+    assert indexes[0] == 0 and indexes[-1] == len(exact) - 1
+    limit = millionths(tolerance)
+    for first, last in zip(indexes, indexes[1:]):
+        assert first < last
+        (t0, v0), (t1, v1) = exact[first], exact[last]
+        for at, value in exact[first:last]:
+            assert abs(v0 * (t1 - at) + v1 * (at - t0) - value * (t1 - t0)) <= limit * (t1 - t0)
