@@ -347,6 +347,43 @@ test "a subscriber that's behind at a shutdown, but reads on, gets its whole dra
   })
 }
 
+// Readings that leave the range open at tolerance 1, though each of them will have to be a point.
+fn zigzag(time: Int) -> Int {
+  if time == 0 { 0 } else if time % 2 == 0 { 1 } else { -1 }
+}
+
+// Has each subscriber follow `count` sensors with long names, and leaves each with `unsent` points
+// still to come. Returns the lines that a shutdown then owes it.
+fn leave_unsent(subscribers: [Str], count: Int, unsent: Int) -> Text {
+  sensors = List.filled_by(count, i => "{i}".pad_start(64, 'x'))
+  for subscriber in subscribers {
+    _ = send(subscriber, sensors.map(sensor => "subscribe ark/{sensor} 1\n").join(""))
+  }
+
+  var commands = "", owed = ""
+  for sensor in sensors {
+    for time in 0..=unsent {
+      commands.add("reading {sensor} {time} {zigzag(time)}\n")
+      if time > 0 { owed.add("point ark/{sensor} {time} {zigzag(time)}\n") }
+    }
+
+    owed.add("outage ark/{sensor}\n")
+  }
+
+  expect send("ark", commands) == "ok\n".repeat(count * (unsent + 1))
+  for subscriber in subscribers { _ = receive(subscriber) }
+  owed
+}
+
+test "a shutdown sends a quick subscriber all that it's owed, even if no outbox could hold that" {
+  with_server(() => {
+    owed = leave_unsent(["owner"], 700, 10)
+    expect owed.size > 512 << 10
+    (_, received) = tasks.all(() => send_sigterm(), () => send_last("owner", ""))
+    expect received == owed
+  })
+}
+
 test "subscribers that join while two homes publish each get true drawings of both" {
   with_server(() => {
     sign_in("tern", "tern")

@@ -72,8 +72,12 @@ def subscribe(names, tolerance):
 
 
 def publish(client, sensor, readings):
-    """Publishes the readings in batches, and then an outage."""
-    commands = [f"reading {sensor} {at} {value}" for at, value in readings] + [f"outage {sensor}"]
+    """Publishes the readings, and then an outage."""
+    run(client, [f"reading {sensor} {at} {value}" for at, value in readings] + [f"outage {sensor}"])
+
+
+def run(client, commands):
+    """Sends a home's commands in batches. Each has to be accepted."""
     for first in range(0, len(commands), 1000):
         batch = commands[first : first + 1000]
         client.send(batch)

@@ -1,0 +1,56 @@
+#!/usr/bin/env python3
+"""Checks that what other subscribers do can't cost a client its service.
+
+These need the built broker, since they're about the memory that one change takes.
+"""
+import time
+
+from clients import Client, run, running_broker, sign_in, subscribe
+
+NAMES = [f"ark/{sensor}" for sensor in range(1000)]
+
+
+def crowd_of_tolerances():
+    """120 subscribers that follow all of the ark's sensors, and haven't been sent reading 2."""
+    subscribers = [subscribe(NAMES, tolerance) for tolerance in range(1, 121)]
+    run(sign_in("ark"), [f"reading {sensor} {at} 0" for at in (1, 2) for sensor in range(1000)])
+    return subscribers
+
+
+def first_event(name, tolerance):
+    client = Client()
+    client.send([f"subscribe {name} {tolerance}"])
+    client.expect(f"ok {name}")
+    event = client.lines.readline()
+    client.close()
+    return event
+
+
+def a_subscriber_leaves_a_crowd():
+    with running_broker(["ark"]):
+        subscribers = crowd_of_tolerances()
+        subscribers[0].close()
+
+        # Only once its feeds are closed does a newcomer at its tolerance get the newest reading.
+        deadline = time.monotonic() + 20
+        for name in [NAMES[0], NAMES[-1]]:
+            while first_event(name, 1) != f"point {name} 2 0\n":
+                assert time.monotonic() < deadline, f"the feed of {name} is still open"
+                time.sleep(0.1)
+
+
+def a_shutdown_in_a_crowd():
+    with running_broker(["ark"]) as server:
+        subscribers = crowd_of_tolerances()
+        server.terminate()
+        starts = "".join(f"point {name} 1 0\n" for name in NAMES)
+        endings = "".join(f"point {name} 2 0\noutage {name}\n" for name in NAMES)
+        for subscriber in subscribers:
+            assert subscriber.lines.read() == starts + endings
+        assert server.wait(10) == 0
+
+
+for check in [a_subscriber_leaves_a_crowd, a_shutdown_in_a_crowd]:
+    started = time.monotonic()
+    check()
+    print(f"{check.__name__}: {time.monotonic() - started:.1f} s")
