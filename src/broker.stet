@@ -40,6 +40,20 @@ pub type Broker {
     every name: Text { @readings_of(name) == (old self).readings_of(name) }
   }
 
+  // A change copies each sensor that it edits, with everyone's feeds, and nobody can send or be
+  // sent anything until it's over. So work on several sensors takes a change for each.
+  claim every method { differ_in_one_at_most((old self).sensors, @sensors) }
+
+spec fn differ_in_one_at_most(before: Table<Text, Sensor>, after: Table<Text, Sensor>) -> Bool {
+  every name: Text {
+    every other: Text {
+      name == other
+        or identical(after.get(name), before.get(name))
+        or identical(after.get(other), before.get(other))
+    }
+  }
+}
+
 spec fn is_in_step(
   sensors: Table<Text, Sensor>,
   subscribers: Subscribers,
