@@ -7,7 +7,7 @@ import ./outbox { Output }
 import ./protocol { Refusal, full_name }
 import ./reading { Reading, Tolerance }
 import ./sensor { Sensor, Timing }
-import ./subscribers { SubscriberId, Subscribers, is_output_of, is_untouched }
+import ./subscribers { FeedKey, SubscriberId, Subscribers, is_output_of, is_untouched }
 
 const max_sensors_per_home = 1000
 const max_tolerances_per_sensor = 1000
@@ -187,18 +187,25 @@ pub fn Broker.finish_drawings(edit self, edit tx: Tx, id: SubscriberId) {
   for name in @subscribers.sensors_of(id) { @interrupt(edit tx, name) }
 }
 
-pub fn Broker.leave(edit self, id: SubscriberId) {
+// Returns the feeds that nobody follows any more, each of which is for `close_if_unwanted`.
+pub fn Broker.leave(edit self, id: SubscriberId) -> List<FeedKey> {
+  claim every name: Text { @subscribers.tolerance_of(id, name) is none }
   claim every other: SubscriberId {
     every name: Text {
       other == id or is_untouched(old @subscribers, @subscribers, other, name)
     }
   }
 
-  for (name, tolerance) in @subscribers.leave(id) {
-    edit sensor = @sensors.at_to_edit(name)
-    sensor.close_feed(tolerance)
-    if sensor.is_unused() { @sensors.remove(name) }
-  }
+  @subscribers.leave(id)
+}
+
+// Since `leave` named the feed, someone else may have joined it, or even closed it.
+pub fn Broker.close_if_unwanted(edit self, key: FeedKey) {
+  if not @subscribers.remove_empty_audience(key) { return }
+  (name, tolerance) = key
+  edit sensor = @sensors.at_to_edit(name)
+  sensor.close_feed(tolerance)
+  if sensor.is_unused() { @sensors.remove(name) }
 }
 
 pub fn Broker.has_output(self, id: SubscriberId) -> Bool { @subscribers.has_output(id) }

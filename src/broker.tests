@@ -5,6 +5,10 @@ fn new_broker() -> Broker {
   Broker { timing: Timing { outage_after: 1m, max_silence: 20s } }
 }
 
+fn Broker.leave_and_close(edit self, id: SubscriberId) {
+  for key in @leave(id) { @close_if_unwanted(key) }
+}
+
 test "a subscriber that leaves takes its feeds with it, and nobody else's" {
   var broker = new_broker(), tx = Tx.for_test()
   broker.publish(edit tx, "ark", "tilt", Reading { time: 1, value: 0 })
@@ -13,13 +17,31 @@ test "a subscriber that leaves takes its feeds with it, and nobody else's" {
   for id in [ann, bob] { _ = broker.subscribe(id, "ark/tilt", 1) }
   _ = broker.subscribe(ann, "nobody/depth", 2)
 
-  for _ in 0..2 { broker.leave(ann) }
+  for _ in 0..2 { broker.leave_and_close(ann) }
   broker.publish(edit tx, "ark", "tilt", Reading { time: 2, value: 0 })
   broker.publish(edit tx, "ark", "tilt", Reading { time: 3, value: 9 })
   expect broker.take_output(bob).text == "point ark/tilt 2 0\n"
 
-  broker.leave(bob)
+  broker.leave_and_close(bob)
   expect broker.sensors.keys() == ["ark/tilt"]
+  expect broker.sensors.at("ark/tilt").feed_count() == 0
+}
+
+test "a feed that's waiting to be closed can be given readings, joined, and left again" {
+  var broker = new_broker(), tx = Tx.for_test()
+  ann = broker.join()
+  _ = broker.subscribe(ann, "ark/tilt", 1)
+  expect broker.leave(ann) == [("ark/tilt", 1)]
+  broker.publish(edit tx, "ark", "tilt", Reading { time: 1, value: 0 })
+
+  bob = broker.join()
+  expect broker.subscribe(bob, "ark/tilt", 1) == :point(Reading { time: 1, value: 0 })
+  broker.close_if_unwanted(("ark/tilt", 1))
+  broker.declare_outage(edit tx, "ark", "tilt")
+  expect broker.take_output(bob).text == "outage ark/tilt\n"
+
+  broker.leave_and_close(bob)
+  broker.close_if_unwanted(("ark/tilt", 1))
   expect broker.sensors.at("ark/tilt").feed_count() == 0
 }
 
@@ -101,7 +123,7 @@ test "subscribers that come and go are each sent a true drawing" (steps: List<St
           history.find_last_where(event => event == first) else panic("that was never published")
         watchers.push(Watcher { id, tolerance: Tolerance(width), first, from })
       }
-      :leave => if not watchers.is_empty() { broker.leave(watchers.remove(0).id) }
+      :leave => if not watchers.is_empty() { broker.leave_and_close(watchers.remove(0).id) }
     }
   }
 

@@ -163,7 +163,7 @@ pub fn Subscribers.subscribe(
 
 pub fn Subscribers.sensors_of(self, id: SubscriberId) -> List<Text> { @subscriptions.at(id).keys() }
 
-// Returns the feeds that nobody follows any more.
+// Returns the feeds that nobody follows any more. Each keeps its empty audience until it's closed.
 pub fn Subscribers.leave(edit self, id: SubscriberId) -> List<FeedKey> {
   claim every other: SubscriberId {
     every name: Text {
@@ -173,10 +173,6 @@ pub fn Subscribers.leave(edit self, id: SubscriberId) -> List<FeedKey> {
         is_untouched(old self, self, other, name)
       }
     }
-  }
-
-  claim every key in result {
-    every other: SubscriberId { @tolerance_of(other, key.0) != key.1 }
   }
 
   // An interrupted cleanup runs again, so the subscriber may have left already.
@@ -193,19 +189,27 @@ pub fn Subscribers.leave(edit self, id: SubscriberId) -> List<FeedKey> {
       }
     }
 
-    invariant every key in unwanted { not @audiences.has(key) }
-
     tolerance = subscription.tolerance
     edit audience = @audiences.at_to_edit((name, tolerance))
     audience.swap_remove(id)
-    if not audience.is_empty() { continue }
-    @audiences.remove((name, tolerance))
-    unwanted.push((name, tolerance))
+    if audience.is_empty() { unwanted.push((name, tolerance)) }
   }
 
   @subscriptions.remove(id)
   @mailboxes.remove(id)
   unwanted
+}
+
+// Returns whether it did, and so whether the feed has to be closed.
+pub fn Subscribers.remove_empty_audience(edit self, key: FeedKey) -> Bool {
+  claim all_untouched(old self, self)
+  claim if result {
+    every id: SubscriberId { @tolerance_of(id, key.0) != key.1 }
+  }
+
+  is_empty = @audiences.get(key) is some(audience) and audience.is_empty()
+  if is_empty { @audiences.remove(key) }
+  is_empty
 }
 
 pub fn Subscribers.deliver(edit self, edit tx: Tx, name: Str, updates: [Update]) {

@@ -81,7 +81,15 @@ fn run_home_command(command: Command, home: Str) -> Text {
 // However the connection ends, even in a panic, this is dropped and its subscriptions end.
 unique type Subscriber { id: SubscriberId } cleanup leave(id)
 
-fn leave(id: SubscriberId) { shared_state.change(Shared, (state, _) => state.leave(id)) }
+fn leave(id: SubscriberId) {
+  // In a shutdown, tidying up would only take time from the other subscribers.
+  if listener.is_stopping() { return }
+  for key in shared_state.change(Shared, (state, _) => state.leave(id)) {
+    _ = tasks.yield_now()
+    if listener.is_stopping() { return }
+    shared_state.change(Shared, (state, _) => state.close_if_unwanted(key))
+  }
+}
 
 fn serve_subscriber(edit connection: listener.Connection, first_line: [u8]) {
   allow_silence(edit connection)
