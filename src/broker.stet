@@ -24,6 +24,7 @@ pub type Broker {
   sensors: Table<Text, Sensor> = Table(),     // by their full names
   sensor_counts: Table<Text, Int> = Table(),  // by home, of the sensors that have published
   subscribers: Subscribers = Subscribers(),
+  pub readonly has_stopped: Bool = false,
 }
   // Each subscriber's outbox has been given all that its feed has sent since it joined, in order.
   claim every id: SubscriberId {
@@ -40,9 +41,24 @@ pub type Broker {
     every name: Text { @readings_of(name) == (old self).readings_of(name) }
   }
 
+  // Once the broker has stopped, each drawing's ending is worked out from its feed. So nothing may
+  // be accepted or sent after that.
+  claim every method except [stop] { @has_stopped == old @has_stopped }
+  claim every method {
+    if old @has_stopped { stands_still(old self, self) }
+  }
+
   // A change copies each sensor that it edits, with everyone's feeds, and nobody can send or be
   // sent anything until it's over. So work on several sensors takes a change for each.
   claim every method { differ_in_one_at_most((old self).sensors, @sensors) }
+
+spec fn stands_still(before: Broker, after: Broker) -> Bool {
+  every name: Text {
+    after.readings_of(name) == before.readings_of(name) and every id: SubscriberId {
+      after.subscribers.queued(id, name).size <= before.subscribers.queued(id, name).size
+    }
+  }
+}
 
 spec fn differ_in_one_at_most(before: Table<Text, Sensor>, after: Table<Text, Sensor>) -> Bool {
   every name: Text {
@@ -108,6 +124,7 @@ pub fn Broker.publish(edit self, edit tx: Tx, home: Str, sensor_name: Str, readi
 
   claim if fails :too_many_sensors { earlier.is_empty() }
 
+  if @has_stopped { fail Refusal.shutting_down }
   if reading.time > (Clock.now() + max_clock_lead).ms() { fail Refusal.in_the_future }
   name = full_name(home, sensor_name)
   if @sensors.get(name)?.latest is none { @count_new_sensor(home) }
@@ -124,15 +141,17 @@ fn Broker.count_new_sensor(edit self, home: Str) {
 }
 
 pub fn Broker.declare_outage(edit self, edit tx: Tx, home: Str, sensor_name: Str) {
-  claim if @sensors.get(full_name(home, sensor_name)) is some(sensor) { sensor.is_out() }
+  claim fails == old @has_stopped
+  claim if succeeds and @sensors.get(full_name(home, sensor_name)) is some(sensor) {
+    sensor.is_out()
+  }
+
   claim every name: Text {
     name == full_name(home, sensor_name) or identical(@sensors.get(name), (old @sensors).get(name))
   }
 
-  @interrupt(edit tx, full_name(home, sensor_name))
-}
-
-fn Broker.interrupt(edit self, edit tx: Tx, name: Str) {
+  if @has_stopped { fail Refusal.shutting_down }
+  name = full_name(home, sensor_name)
   edit sensor = @sensors.get_to_edit(name) else return
   updates = sensor.interrupt()
   @subscribers.deliver(edit tx, name, updates)
@@ -144,6 +163,7 @@ fn Broker.due_sensors(self) -> List<Text> {
 }
 
 fn Broker.tick(edit self, edit tx: Tx, name: Str) {
+  if @has_stopped { return }
   updates = @sensors.at_to_edit(name).tick(Clock.monotonic())
   @subscribers.deliver(edit tx, name, updates)
 }
@@ -182,9 +202,20 @@ pub fn Broker.subscribe(edit self, id: SubscriberId, name: Str, tolerance: Toler
   first
 }
 
-// For a shutdown, which is an outage of every sensor that the subscriber follows.
-pub fn Broker.finish_drawings(edit self, edit tx: Tx, id: SubscriberId) {
-  for name in @subscribers.sensors_of(id) { @interrupt(edit tx, name) }
+pub fn Broker.stop(edit self) {
+  claim @has_stopped
+
+  @has_stopped = true
+}
+
+pub fn Broker.feeds_of(self, id: SubscriberId) -> List<FeedKey> { @subscribers.feeds_of(id) }
+
+// The events that end a drawing at a shutdown. They follow those in the outbox, and don't go
+// through it, so that each subscriber can take them at its own pace.
+pub fn Broker.ending(self, name: Str, tolerance: Tolerance) -> List<Event> {
+  require @has_stopped
+
+  @sensors.at(name).ending(tolerance)
 }
 
 // Returns the feeds that nobody follows any more, each of which is for `close_if_unwanted`.

@@ -75,6 +75,24 @@ test "a sensor counts toward its home's limit when it publishes, and not when it
   expect broker.publish(edit tx, "ark", "1000", reading) fails :too_many_sensors
 }
 
+test "once the broker has stopped, no reading, outage or timer changes a drawing's ending" {
+  var broker = new_broker(), tx = Tx.for_test()
+  ann = broker.join()
+  _ = broker.subscribe(ann, "ark/tilt", 1)
+  for time in 1..=2 {
+    broker.publish(edit tx, "ark", "tilt", Reading { time, value: 0 })
+  }
+
+  broker.stop()
+
+  expect broker.publish(edit tx, "ark", "tilt", Reading { time: 3, value: 9 }) fails :shutting_down
+  expect broker.declare_outage(edit tx, "ark", "tilt") fails :shutting_down
+  _ = tasks.sleep(2m)
+  broker.tick(edit tx, "ark/tilt")
+  expect broker.take_output(ann).text == "point ark/tilt 1 0\n"
+  expect broker.ending("ark/tilt", 1) == [:point(Reading { time: 2, value: 0 }), :outage]
+}
+
 type Level = Int where -3 <= it <= 3
 type Width = Int where 0 <= it <= 2
 type Step = readings(List<Level>) | gap | outage | wait | subscribe(Width) | leave
@@ -128,9 +146,10 @@ test "subscribers that come and go are each sent a true drawing" (steps: List<St
   }
 
   end_drawing(edit history)
+  broker.stop()
   for watcher in watchers {
-    broker.finish_drawings(edit tx, watcher.id)
-    sent = [watcher.first] + events_in(broker.take_output(watcher.id).text, "ark/tilt")
+    queued = events_in(broker.take_output(watcher.id).text, "ark/tilt")
+    sent = [watcher.first] + queued + broker.ending("ark/tilt", watcher.tolerance)
     check_drawing(history[watcher.from..], sent, watcher.tolerance)
   }
 }

@@ -30,6 +30,7 @@ pub type Refusal =
   | too_many_tolerances
   | too_slow
   | full
+  | shutting_down
 
 pub fn Refusal.line(self) -> Text { "error {@name}\n" }
 

@@ -3,7 +3,7 @@ must only panic explicitly
 
 import ./feed { Event, Feed }
 import ./promises {
-  is_gap, lines_are_within, lines_avoid_gaps, lines_avoid_outages, outages_are_real,
+  is_drawn, is_gap, lines_are_within, lines_avoid_gaps, lines_avoid_outages, outages_are_real,
   points_are_in_order, points_are_needed, points_are_real,
 }
 import ./reading { Reading, Tolerance }
@@ -269,6 +269,23 @@ pub fn Sensor.interrupt(edit self) -> List<Update> {
   }
 
   updates
+}
+
+// What one feed would send if there were an outage now. The feed itself is left as it is.
+pub fn Sensor.ending(self, tolerance: Tolerance) -> List<Event> {
+  require @has_feed(tolerance)
+
+  // The drawing keeps its promises to the end, and then has every reading that the feed was given.
+  spec whole = @sent(tolerance) + result
+  claim lines_are_within(whole, @readings, tolerance)
+  claim points_are_real(whole, @readings) and points_are_in_order(whole)
+  claim lines_avoid_outages(whole, @outages)
+  claim lines_avoid_gaps(whole, @readings, @timing.outage_after)
+  claim every reading in @feeds[tolerance].feed.readings { is_drawn(whole, reading) }
+  claim (whole.last() else :outage) is :outage
+
+  var feed = copy @feeds[tolerance].feed
+  feed.interrupt()
 }
 
 fn Sensor.has_gone_silent(self, now: MonotonicTime) -> Bool {

@@ -161,7 +161,9 @@ pub fn Subscribers.subscribe(
   @audiences.get_or_insert((name, tolerance), Set()).add(id)
 }
 
-pub fn Subscribers.sensors_of(self, id: SubscriberId) -> List<Text> { @subscriptions.at(id).keys() }
+pub fn Subscribers.feeds_of(self, id: SubscriberId) -> List<FeedKey> {
+  @subscriptions.at(id).map((name, subscription) => (name, subscription.tolerance))
+}
 
 // Returns the feeds that nobody follows any more. Each keeps its empty audience until it's closed.
 pub fn Subscribers.leave(edit self, id: SubscriberId) -> List<FeedKey> {

@@ -10,6 +10,8 @@ import ./outbox { max_outbox_size }
 import ./protocol { Command, Refusal, event_line, max_line_size }
 import ./subscribers { SubscriberId }
 
+const batch_size = 64 << 10
+
 pub const options: listener.Options = listener.Options {
   shutdown_timeout: 4s,
   write_timeout: 10m,  // A thin connection can take minutes to show any progress.
@@ -92,6 +94,9 @@ fn leave(id: SubscriberId) {
 }
 
 fn serve_subscriber(edit connection: listener.Connection, first_line: [u8]) {
+  // Nothing that a subscriber does can stop the broker.
+  claim before broker.Broker.stop(_) { listener.Connection.read_line_or failed :draining }
+
   allow_silence(edit connection)
   subscriber = Subscriber { id: shared_state.change(Shared, (state, _) => state.join()) }
   id = subscriber.id
@@ -111,8 +116,26 @@ fn serve_subscriber(edit connection: listener.Connection, first_line: [u8]) {
     }
   }
 
-  shared_state.change(Shared, (state, tx) => state.finish_drawings(edit tx, id))
+  shared_state.change(Shared, (state, _) => state.stop())
+  finish_drawings(edit connection, id)
+}
+
+fn finish_drawings(edit connection: listener.Connection, id: SubscriberId) {
+  // An ending would leave a hole unless all that was in the outbox has been sent.
+  claim before broker.Broker.ending(_, _, _) { send_output(_, id) returned _ }
+
   send_output(edit connection, id)
+  var lines = ""
+  for (name, tolerance) in shared_state.read(Shared, state => state.feeds_of(id)) {
+    for event in shared_state.read(Shared, state => state.ending(name, tolerance)) {
+      lines.add(event_line(name, event))
+    }
+
+    if lines.size >= batch_size { connection.send(replace(edit lines, "")) }
+  }
+
+  connection.send(lines)
+  connection.mark_idle()  // Otherwise the listener takes the reply to be cut short, and resets.
 }
 
 fn send_output(edit connection: listener.Connection, id: SubscriberId) {
@@ -149,10 +172,10 @@ fn allow_silence(edit connection: listener.Connection) {
 }
 
 // Returns the reply to a line. It fails if the line isn't a command, which ends the connection,
-// since the client may be speaking some other protocol.
+// since the client may be speaking some other protocol. So does a shutdown.
 fn answer(line: [u8], run: fn(Command) -> Text fails Refusal) -> Text {
   run(protocol.parse_command(line)) catch refusal {
-    if refusal is :bad_command { fail refusal }
+    if refusal is :bad_command | :shutting_down { fail refusal }
     refusal.line()
   }
 }
