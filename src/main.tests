@@ -384,6 +384,37 @@ test "a shutdown sends a quick subscriber all that it's owed, even if no outbox 
   })
 }
 
+test "a shutdown waits for a thin connection that wasn't behind when it began" {
+  with_server(() => {
+    owed = leave_unsent(["owner"], 100, 10)
+    (_, received) = tasks.all(
+      () => send_sigterm(),
+      () => {
+        wait(1s)
+        send_last("owner", "")
+      },
+    )
+
+    expect received == owed
+  })
+}
+
+// Has a subscriber fall so far behind that the broker's send to it waits.
+fn stall(subscriber: Str) {
+  name = "y".repeat(64)
+  _ = send(subscriber, "subscribe ark/{name} 0\n")
+  _ = send("ark", List.filled_by(1000, time => "reading {name} {time} {time % 2}\n").join(""))
+}
+
+test "a subscriber that has stopped reading doesn't hold up another's last points" {
+  with_server(() => {
+    stall("stalled")
+    owed = leave_unsent(["owner"], 1, 1)
+    (_, received) = tasks.all(() => send_sigterm(), () => receive("owner"))
+    expect received == owed
+  })
+}
+
 test "subscribers that join while two homes publish each get true drawings of both" {
   with_server(() => {
     sign_in("tern", "tern")
