@@ -415,6 +415,38 @@ test "a subscriber that has stopped reading doesn't hold up another's last point
   })
 }
 
+type Neighbor = idle | stalled | subscriber_in_mid_line | home_in_mid_line
+
+// The last of these counts is more than the connection can take without waiting.
+type SensorCount = Int where it == 1 or it == 10 or it == 100
+type Pause = Int where 0 <= it <= 2500
+
+test "at a shutdown, how soon a subscriber has its whole drawing depends only on its own pace" (
+  neighbor: Neighbor,
+  count: SensorCount,
+  pause_ms: Pause,
+) {
+  with_server(() => {
+    owed = leave_unsent(["owner"], count, 10)
+    match neighbor {
+      :idle => _ = subscribe("neighbor", "1")
+      :stalled => stall("neighbor")
+      :subscriber_in_mid_line => _ = send("neighbor", "subscribe ark/tilt 1\nsubscr")
+      :home_in_mid_line => _ = send("ark", "reading til")
+    }
+
+    (_, reply) = tasks.all(
+      () => send_sigterm(),
+      () => {
+        wait(Duration.from_ms(pause_ms))
+        write_bytes("owner", "", 200ms)
+      },
+    )
+
+    expect reply.bytes().size == owed.size and reply.bytes() == owed.bytes
+  })
+}
+
 test "subscribers that join while two homes publish each get true drawings of both" {
   with_server(() => {
     sign_in("tern", "tern")
