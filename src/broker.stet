@@ -202,10 +202,20 @@ pub fn Broker.subscribe(edit self, id: SubscriberId, name: Str, tolerance: Toler
   first
 }
 
-pub fn Broker.stop(edit self) {
+pub fn Broker.stop(edit self, edit tx: Tx) {
   claim @has_stopped
 
+  if not @has_stopped { @subscribers.wake_all(edit tx) }
   @has_stopped = true
+}
+
+// The listener wouldn't tell an idle subscriber of a shutdown until the busy ones had ended.
+pub fn stop_at_sigterm() {
+  claim before Broker.stop(_, _) { Signal.wait_for_term returned :stop }
+
+  if Signal.wait_for_term() is :stop {
+    shared_state.change(Shared, (state, tx) => state.stop(edit tx))
+  }
 }
 
 pub fn Broker.feeds_of(self, id: SubscriberId) -> List<FeedKey> { @subscribers.feeds_of(id) }

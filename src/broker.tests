@@ -83,7 +83,7 @@ test "once the broker has stopped, no reading, outage or timer changes a drawing
     broker.publish(edit tx, "ark", "tilt", Reading { time, value: 0 })
   }
 
-  broker.stop()
+  broker.stop(edit tx)
 
   expect broker.publish(edit tx, "ark", "tilt", Reading { time: 3, value: 9 }) fails :shutting_down
   expect broker.declare_outage(edit tx, "ark", "tilt") fails :shutting_down
@@ -146,7 +146,7 @@ test "subscribers that come and go are each sent a true drawing" (steps: List<St
   }
 
   end_drawing(edit history)
-  broker.stop()
+  broker.stop(edit tx)
   for watcher in watchers {
     queued = events_in(broker.take_output(watcher.id).text, "ark/tilt")
     sent = [watcher.first] + queued + broker.ending("ark/tilt", watcher.tolerance)

@@ -16,7 +16,7 @@ import ./talk
 claim never uses outbox.Outbox.take_output except [talk.send_output]
 claim never uses broker.Broker.publish except [talk.handle_connection]
 claim never uses broker.Broker.declare_outage except [talk.handle_connection]
-claim never uses broker.Broker.stop except [talk.serve_subscriber]
+claim never uses broker.Broker.stop except [broker.stop_at_sigterm, talk.serve_subscriber]
 
 type Period = Duration where it > 0s
 
@@ -46,7 +46,7 @@ fn main() {
       port => Console.line("listening on {address.line_with_port(port)}"),
       connection => talk.handle_connection(edit connection, tokens),
       talk.send_goodbye,
-      background: broker.keep_time,
+      background: () => _ = tasks.all(broker.keep_time, broker.stop_at_sigterm),
     )
     if not has_listened { tasks.quit(1) }
   }

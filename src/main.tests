@@ -415,6 +415,36 @@ test "a subscriber that has stopped reading doesn't hold up another's last point
   })
 }
 
+test "a home is told that a reading came too late for a shutdown's drawings" {
+  with_server(() => {
+    _ = subscribe("owner", "1")
+    publish(0, "0 0")
+    _ = receive("owner")
+    expect send("ark", "reading tilt 2") == ""
+    (_, reply) = tasks.all(
+      () => send_sigterm(),
+      () => {
+        wait(1s)
+        send_last("ark", " 9\nreading tilt 3 9\n")
+      },
+    )
+
+    expect reply == "error shutting_down\n"
+    expect send_last("owner", "") == "point ark/tilt 1 0\noutage ark/tilt\n"
+  })
+}
+
+test "a shutdown doesn't wait long for subscribers that never read" {
+  with_server(() => {
+    _ = leave_unsent(["owner"], 100, 10)
+    if each(true, false) { stall("stalled") }
+    since = checkpoint()
+    send_sigterm()
+    expect since.exit_codes() == [0]
+    expect checkpoint().at - since.at < 7000
+  })
+}
+
 type Neighbor = idle | stalled | subscriber_in_mid_line | home_in_mid_line
 
 // The last of these counts is more than the connection can take without waiting.

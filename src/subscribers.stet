@@ -118,6 +118,10 @@ pub fn Subscribers.visit_tables(edit self, edit visitor: Visitor) {
 // Is woken when a subscriber's outbox gets a line.
 pub fn output_for(id: SubscriberId) -> tasks.Notify { output_added.derive(Int(id)) }
 
+pub fn Subscribers.wake_all(self, edit tx: Tx) {
+  for id in @mailboxes.keys() { tx.wake_all(output_for(id)) }
+}
+
 pub fn Subscribers.join(edit self) -> SubscriberId {
   claim all_untouched(old self, self)
 

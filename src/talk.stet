@@ -10,6 +10,7 @@ import ./outbox { max_outbox_size }
 import ./protocol { Command, Refusal, event_line, max_line_size }
 import ./subscribers { SubscriberId }
 
+const time_to_finish = 3s
 const batch_size = 64 << 10
 
 pub const options: listener.Options = listener.Options {
@@ -95,19 +96,21 @@ fn leave(id: SubscriberId) {
 
 fn serve_subscriber(edit connection: listener.Connection, first_line: [u8]) {
   // Nothing that a subscriber does can stop the broker.
-  claim before broker.Broker.stop(_) { listener.Connection.read_line_or failed :draining }
+  claim before broker.Broker.stop(_, _) { listener.Connection.read_line_or failed :draining }
 
   allow_silence(edit connection)
   subscriber = Subscriber { id: shared_state.change(Shared, (state, _) => state.join()) }
   id = subscriber.id
   connection.send(answer(first_line, command => run_subscriber_command(command, id)))
-  loop {
+  while not shared_state.read(Shared, state => state.has_stopped) {
     send_output(edit connection, id)
     input = connection.read_line_or(
       max_line_size,
       subscribers.output_for(id),
-      () => shared_state.read(Shared, state => state.has_output(id)),
+      () => shared_state.read(Shared, state => state.has_stopped or state.has_output(id)),
     ) catch :draining {
+      // The listener may hear of the shutdown first.
+      shared_state.change(Shared, (state, tx) => state.stop(edit tx))
       break
     }
 
@@ -116,8 +119,8 @@ fn serve_subscriber(edit connection: listener.Connection, first_line: [u8]) {
     }
   }
 
-  shared_state.change(Shared, (state, _) => state.stop())
-  finish_drawings(edit connection, id)
+  // A shutdown cancels a connection that was idle, after which its sends couldn't wait.
+  tasks.uncanceled(time_to_finish, () => finish_drawings(edit connection, id))
 }
 
 fn finish_drawings(edit connection: listener.Connection, id: SubscriberId) {
