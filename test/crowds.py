@@ -5,7 +5,7 @@ These need the built broker, since they're about the memory that one change take
 """
 import time
 
-from clients import Client, run, running_broker, sign_in, subscribe
+from clients import Client, publish, run, running_broker, sign_in, subscribe
 
 NAMES = [f"ark/{sensor}" for sensor in range(1000)]
 
@@ -50,7 +50,19 @@ def a_shutdown_in_a_crowd():
         assert server.wait(10) == 0
 
 
-for check in [a_subscriber_leaves_a_crowd, a_shutdown_in_a_crowd]:
+def zigzag(count):
+    """Readings that leave the range open at a tolerance of 1, though each has to be a point."""
+    return [(at, str((-1) ** at if at else 0)) for at in range(count)]
+
+
+def a_home_is_watched_by_a_crowd():
+    with running_broker(["ark"]):
+        subscribers = [subscribe(["ark/tilt"], f"1.{step:06}") for step in range(1000)]
+        publish(sign_in("ark"), "tilt", zigzag(300))
+        subscribers[0].expect("point ark/tilt 0 0")
+
+
+for check in [a_subscriber_leaves_a_crowd, a_shutdown_in_a_crowd, a_home_is_watched_by_a_crowd]:
     started = time.monotonic()
     check()
     print(f"{check.__name__}: {time.monotonic() - started:.1f} s")
