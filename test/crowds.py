@@ -4,8 +4,11 @@
 These need the built broker, since they're about the memory that one change takes.
 """
 import time
+from itertools import product
 
-from clients import Client, publish, run, running_broker, sign_in, subscribe
+from clients import (
+    Client, check_drawing, points_until_outage, publish, run, running_broker, sign_in, subscribe,
+)
 
 NAMES = [f"ark/{sensor}" for sensor in range(1000)]
 
@@ -56,10 +59,29 @@ def zigzag(count):
 
 
 def a_home_is_watched_by_a_crowd():
-    with running_broker(["ark"]):
-        subscribers = [subscribe(["ark/tilt"], f"1.{step:06}") for step in range(1000)]
-        publish(sign_in("ark"), "tilt", zigzag(300))
-        subscribers[0].expect("point ark/tilt 0 0")
+    """Each way to release the longest run of the longest lines, to each kind of crowd."""
+    home, sensor = "h" * 64, "s" * 64
+    name, unsent = f"{home}/{sensor}", zigzag(256)
+    causes = {
+        "an outage": unsent,
+        "a jump": unsent + [(256, "9")],
+        "a full lookahead": zigzag(300),
+        "a gap": unsent + [(100_000, "0")],
+    }
+    crowds = {
+        "one tolerance": ["1"] * 1000,
+        "the most tolerances": [f"1.{step:06}" for step in range(1000)],
+    }
+    for (cause, readings), (crowd, tolerances) in product(causes.items(), crowds.items()):
+        print(f"{cause}, at {crowd}")
+        with running_broker([home]):
+            subscribers = [subscribe([name], tolerance) for tolerance in tolerances]
+            publish(sign_in(home), sensor, readings)
+            for subscriber, tolerance in list(zip(subscribers, tolerances))[::111]:
+                points = points_until_outage(subscriber, name)
+                if cause == "a gap":
+                    points += points_until_outage(subscriber, name)
+                check_drawing(readings, points, tolerance)
 
 
 for check in [a_subscriber_leaves_a_crowd, a_shutdown_in_a_crowd, a_home_is_watched_by_a_crowd]:
