@@ -13,12 +13,13 @@ import ./subscribers { SubscriberId }
 const time_to_finish = 3s
 const batch_size = 64 << 10
 
+// A connection has no limit of its own on memory, since a home's task makes the lines for all of
+// its subscribers, however many they are.
 pub const options: listener.Options = listener.Options {
   shutdown_timeout: 4s,
   write_timeout: 10m,  // A thin connection can take minutes to show any progress.
   files_per_connection: 0,
   memory_per_connection: 4 * max_outbox_size,  // a full outbox, its last output and subscriptions
-  limits: tasks.Limits { cpu: :per_slice(10s), memory: 16 << 20 },
 }
 
 pub fn handle_connection(edit connection: listener.Connection, tokens: config.Tokens) {
