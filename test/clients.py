@@ -85,6 +85,11 @@ def run(client, commands):
             client.expect("ok")
 
 
+def zigzag(count):
+    """Readings that leave the range open at a tolerance of 1, though each has to be a point."""
+    return [(at, str((-1) ** at if at else 0)) for at in range(count)]
+
+
 def points_until_outage(client, name):
     points = []
     while (words := client.lines.readline().split()) != ["outage", name]:

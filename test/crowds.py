@@ -8,6 +8,7 @@ from itertools import product
 
 from clients import (
     Client, check_drawing, points_until_outage, publish, run, running_broker, sign_in, subscribe,
+    zigzag,
 )
 
 NAMES = [f"ark/{sensor}" for sensor in range(1000)]
@@ -51,11 +52,6 @@ def a_shutdown_in_a_crowd():
         for subscriber in subscribers:
             assert subscriber.lines.read() == starts + endings
         assert server.wait(10) == 0
-
-
-def zigzag(count):
-    """Readings that leave the range open at a tolerance of 1, though each has to be a point."""
-    return [(at, str((-1) ** at if at else 0)) for at in range(count)]
 
 
 def a_home_is_watched_by_a_crowd():
