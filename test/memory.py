@@ -18,7 +18,38 @@ def join_until_full(subscriptions_of):
             client.expect(f"outage {name}")
 
 
-with running_broker(["a"], STET_MEMORY="128M"):
-    home = sign_in("a")
-    crowd = join_until_full(lambda n: [(f"a/{sensor}", f"1.{n:06}") for sensor in range(1000)])
-    run(home, [f"reading {i} {at} {value}" for at, value in zigzag(256) for i in range(1000)])
+def own_feeds(number):
+    return [(f"a/{sensor}", f"1.{number:06}") for sensor in range(1000)]
+
+
+def one_busy_feed(_):
+    return [("a/b", "0")]
+
+
+def unknown_sensors(number):
+    return [(f"{number:064}/{sensor:064}", "0") for sensor in range(999)]
+
+
+# Each of these crowds joins until the broker is full, in one of the ways that there are to grow.
+CROWDS = {
+    "outboxes": one_busy_feed,
+    "outboxes and names": lambda number: one_busy_feed(number) + unknown_sensors(number),
+    "feeds": own_feeds,
+    "feeds and outboxes": lambda number: one_busy_feed(number) + own_feeds(number)[:999],
+    "a little of each": lambda number: (
+        one_busy_feed(number) + own_feeds(number)[:200] + unknown_sensors(number)[:200]
+    ),
+}
+
+# The longest lookahead in every feed, and then enough of the shortest lines to fill every outbox.
+COMMANDS = [f"reading {i} {at} {value}" for at, value in zigzag(257) for i in range(999)] + [
+    command for at in range(150_000) for command in [f"reading b {at} 0", "outage b"]
+]
+
+for description, subscriptions_of in CROWDS.items():
+    with running_broker(["a"], STET_MEMORY="128M"):
+        home = sign_in("a")
+        crowd = join_until_full(subscriptions_of)
+        print(f"{description}: {len(crowd) - 1} subscribers")
+        assert len(crowd) > 8, "the broker has room for more than that"
+        run(home, COMMANDS)
