@@ -181,6 +181,8 @@ pub fn keep_time() {
   }
 }
 
+pub fn Broker.room_to_grow(self) -> Int { @subscribers.room_to_grow() }
+
 pub fn Broker.join(edit self) -> SubscriberId { @subscribers.join() }
 
 // Returns the event that the subscriber's drawing starts with. The rest go to its outbox.

@@ -3,12 +3,19 @@ import shared_state { Table, Tx, Visitor }
 import tasks
 import ./feed { Event }
 import ./mailbox { Mailbox }
-import ./outbox { Output, hands_over }
+import ./outbox { Output, hands_over, max_outbox_size }
 import ./protocol { Refusal, event_line }
 import ./reading { Tolerance }
+import ./segment { max_lookahead }
 import ./sensor { Update, events_for }
 
 const max_subscriptions_per_connection = 1000
+
+// The most that a full outbox and a full lookahead take, with some to spare. test/memory.py checks
+// that these are enough.
+const memory_per_outbox = 7 * max_outbox_size
+const memory_per_feed = 32 * max_lookahead
+
 const output_added = tasks.Notify.new()
 
 pub type SubscriberId = distinct Int
@@ -117,6 +124,11 @@ pub fn Subscribers.visit_tables(edit self, edit visitor: Visitor) {
 
 // Is woken when a subscriber's outbox gets a line.
 pub fn output_for(id: SubscriberId) -> tasks.Notify { output_added.derive(Int(id)) }
+
+// How much more memory the subscribers could come to take without asking for anything.
+pub fn Subscribers.room_to_grow(self) -> Int {
+  @mailboxes.size() * memory_per_outbox + @audiences.size() * memory_per_feed
+}
 
 pub fn Subscribers.wake_all(self, edit tx: Tx) {
   for id in @mailboxes.keys() { tx.wake_all(output_for(id)) }

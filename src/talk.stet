@@ -19,7 +19,7 @@ pub const options: listener.Options = listener.Options {
   shutdown_timeout: 4s,
   write_timeout: 10m,  // A thin connection can take minutes to show any progress.
   files_per_connection: 0,
-  memory_per_connection: 4 * max_outbox_size,  // a full outbox, its last output and subscriptions
+  memory_per_connection: 4 * max_outbox_size,  // `room_to_grow` allows for the worst case.
 }
 
 pub fn handle_connection(edit connection: listener.Connection, tokens: config.Tokens) {
@@ -164,7 +164,10 @@ fn send_output(edit connection: listener.Connection, id: SubscriberId) {
 
 fn run_subscriber_command(command: Command, id: SubscriberId) -> Text {
   :subscribe(name, tolerance) = command else fail Refusal.bad_command
-  if not config.has_memory_for_growth() { fail Refusal.full }
+
+  // Otherwise, subscribers that were let in could later take the memory that readings need.
+  room_to_grow = shared_state.read(Shared, state => state.room_to_grow())
+  if not config.has_memory_for_growth(room_to_grow) { fail Refusal.full }
   first = shared_state.change(Shared, (state, _) => state.subscribe(id, name, tolerance))
   "ok {name}\n{event_line(name, first)}"
 }

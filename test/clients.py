@@ -6,6 +6,8 @@ import os
 import resource
 import socket
 import subprocess
+import sys
+import tempfile
 from contextlib import contextmanager
 from decimal import Decimal
 
@@ -14,13 +16,16 @@ PORT = int(os.environ["PORT"])
 
 @contextmanager
 def running_broker(homes, **settings):
+    """Fails at the end if a panic or a limit has stopped any of the broker's tasks."""
     _, most_files = resource.getrlimit(resource.RLIMIT_NOFILE)
     resource.setrlimit(resource.RLIMIT_NOFILE, (min(most_files, 4096), most_files))
     tokens = ",".join(f"{home}:{token(home)}" for home in homes)
+    log_file = tempfile.TemporaryFile("w+")
     server = subprocess.Popen(
         [os.environ["PROGRAM"], "--listen", f"127.0.0.1:{PORT}"],
         env={**os.environ, "HOME_TOKENS": tokens, **settings},
         stdout=subprocess.PIPE,
+        stderr=log_file,
     )
     try:
         assert server.stdout.readline().startswith(b"listening")
@@ -28,6 +33,10 @@ def running_broker(homes, **settings):
     finally:
         server.kill()
         server.wait()
+        log_file.seek(0)
+        log = log_file.read()
+        sys.stderr.write(log)
+    assert "task stopped" not in log
 
 
 def token(home):

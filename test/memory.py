@@ -51,5 +51,5 @@ for description, subscriptions_of in CROWDS.items():
         home = sign_in("a")
         crowd = join_until_full(subscriptions_of)
         print(f"{description}: {len(crowd) - 1} subscribers")
-        assert len(crowd) > 8, "the broker has room for more than that"
+        assert len(crowd) > 6, "the broker has room for more than that"
         run(home, COMMANDS)
