@@ -1,5 +1,6 @@
 // These tests run the real main on a simulated network and clock, so a wait takes no time and a
 // race can be repeated.
+import net
 import tasks
 import server/scenarios {
   checkpoint, close, move_clock, run_command, send_sigterm, wait, write_bytes, write_bytes_until,
@@ -654,6 +655,30 @@ test "a line that's cut off isn't a reading" {
     close("ark")
     sign_in("ark", "ark")
     expect send("ark", "reading tilt 1 12.5\n") == "ok\n"
+  })
+}
+
+test "a client that stops partway through a line is dropped after a minute" {
+  with_server(() => {
+    _ = subscribe("owner", "1")
+    client = each("ark", "owner")
+    expect send(client, "rea") == ""
+    wait(55s)
+    expect not write_bytes(client, "", 1s).is_closed()
+    expect send_last(client, "") == ""
+  })
+}
+
+test "a public address that keeps guessing is told to wait, but a real token still works there" {
+  with_server(() => {
+    public = net.PeerKey { network: 7, subnet: 7, is_public: true }
+
+    // The libraries ask three times for each connection's address.
+    for _ in 0..3 * 41 { Net.peer_key.answer_next(public) }
+    replies = tasks.map_index(40, i => send_last("guesser-{i}", "publish guess\n"))
+    expect replies.count(reply => reply == "error bad_token\n") == 30
+    expect replies.count(reply => reply == "error try_later\n") == 10
+    sign_in("tern", "tern")
   })
 }
 

@@ -53,3 +53,10 @@ for description, subscriptions_of in CROWDS.items():
         print(f"{description}: {len(crowd) - 1} subscribers")
         assert len(crowd) > 6, "the broker has room for more than that"
         run(home, COMMANDS)
+
+# Once every connection is taken, a newcomer is told so, and those who are in carry on.
+with running_broker(["a"], STET_MEMORY="128M"):
+    home = sign_in("a")
+    others = [sign_in("a") for _ in range(31)]
+    assert Client().lines.read() == "error full\n"
+    run(home, ["reading b 1 0"])
