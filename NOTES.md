@@ -1,7 +1,9 @@
 # Notes
 
 ## Open questions about the spec
-- **Who may subscribe?** SPEC.md doesn't say. Publishing takes a home's token, since otherwise anyone could forge a "real" reading. Subscribing takes none, so whoever can reach the port can watch any home, or use up a sensor's 1,000 tolerances.
+- **Who may subscribe?** SPEC.md doesn't say. Publishing takes a home's token, since otherwise anyone could forge a "real" reading. Subscribing takes none, so whoever can reach the port can watch any home, use up a sensor's 1,000 tolerances, or use up the memory that's left for other subscribers. The alternative is a token for each subscriber.
+- **Should homes be protected from a crowd of subscribers?** Today they share one core and one pool of connections. Subscribers can take every connection, and a home that reconnects then gets `full`. One public address can take half, and a private one all. And a reading takes about 2 µs with no subscribers, but up to about 1 ms at 1,000 tolerances, or a second if it releases 256 points at each. The alternatives are a port of their own for homes, and fewer tolerances.
+- **Is a refused reading a reading?** We take it not to be. The home is told, subscribers aren't, and a line may miss it by any amount. So a spike that's sent with seven decimal places vanishes. The alternative is to mark an outage there.
 - **Whose silence is a "long silence"?** We take it to be the broker's: a subscriber who has had no point for a while gets the newest reading. A sensor's own silence is an outage.
 - **Should readings outlive a restart?** SPEC.md asks for a broker and not an archive, so nothing is saved, and a subscriber gets no history.
 
@@ -24,5 +26,7 @@
 - A subscription to a sensor that's out, or has never published, begins with `outage`. So does one to a misspelled name.
 - Each subscription is a drawing of its own. Don't join it to an earlier connection's, which it may overlap.
 - A subscription ends when the subscriber closes its sending side.
-- On SIGTERM, each drawing is brought up to the newest reading and ends with `outage`, unless its subscriber is too slow to take that.
+- On SIGTERM, each drawing is brought up to the newest reading and ends with `outage`, unless its subscriber takes over 3 s to read that. Readings are refused from the signal on, and the broker exits within 7 s.
+- A client that stops partway through a line is dropped after a minute.
+- A subscription is refused as `full` unless there's memory for every subscriber's outbox and every feed to grow to its largest, which is 3.5 MiB and 8 KiB. So 1,000 subscribers need a memory limit of about 5 GB.
 - A home's sensors count toward its limit until the broker restarts.
