@@ -167,6 +167,28 @@ test "a refused reading isn't a sign of life" {
   })
 }
 
+// Starts the broker with a subscriber of the ark's depth, which has yet to be sent reading 2000.
+fn with_level_depth(scenario: fn()) {
+  with_server(() => {
+    expect send("owner", "subscribe ark/depth 5\n") == "ok ark/depth\noutage ark/depth\n"
+    expect send("ark", "reading depth 1000 1200\nreading depth 2000 1200\n") == "ok\nok\n"
+    expect receive("owner") == "point ark/depth 1000 1200\n"
+    scenario()
+  })
+}
+
+test "no line is drawn over a lurch that was refused for its value" {
+  with_level_depth(() => {
+    expect send("ark", "reading depth 3000 1450.0000001\n") == "error bad_value\n"
+    expect receive("owner") == "point ark/depth 2000 1200\noutage ark/depth\n"
+
+    expect send("ark", "reading depth 4000 1200\nreading depth 5000 1200\noutage depth\n")
+      == "ok\nok\nok\n"
+    expect receive("owner")
+      == "point ark/depth 4000 1200\npoint ark/depth 5000 1200\noutage ark/depth\n"
+  })
+}
+
 test "a gap of over a minute in a backlog is an outage" {
   with_server(() => {
     publish(0, "5")
