@@ -540,10 +540,68 @@ type Client = ann | bob | cy
 type Level = Int where -3 <= it <= 3
 type Width = Int where 0 <= it <= 2
 
+// Ways to have a reading refused, by NOTES.md's rules. A loss is an outage, and a slip isn't.
+type Loss = too_precise | too_large | not_a_number | split_time | negative_time | future_time
+type Slip = sent_again | full_name | wrong_home | not_signed_in | missing_value
+
+// Returns the reading's time and value, and the refusal.
+fn Loss.words(self, time: Int) -> (Text, Text) {
+  match self {
+    :too_precise => ("{time} 1.0000001", "bad_value")
+    :too_large => ("{time} 1000000001", "bad_value")
+    :not_a_number => ("{time} nan", "bad_value")
+    :split_time => ("{time}.5 0", "bad_time")
+    :negative_time => ("-1 nan", "bad_time")
+    :future_time => ("99999999999999 0", "in_the_future")
+  }
+}
+
+// Makes a slip about one of the ark's sensors, which has to have had a reading since time 0.
+fn Slip.make(self, sensor: Str) {
+  match self {
+    :sent_again => expect send("ark", "reading {sensor} 0 9\n") == "error out_of_order\n"
+    :full_name => expect send("ark", "reading ark/{sensor} 1 nan\n") == "error bad_name\n"
+    :wrong_home => {
+      sign_in("other", "tern")
+      expect send("other", "reading {sensor} 1 nan\n") == "error bad_value\n"
+      close("other")
+    }
+    :not_signed_in => {
+      expect send_last("other", "reading {sensor} 1 nan\n") == "error bad_value\n"
+      close("other")
+    }
+    :missing_value => {
+      sign_in("other", "ark")
+      expect send_last("other", "reading {sensor} 1\n") == "error bad_command\n"
+      close("other")
+    }
+  }
+}
+
+test "every kind of loss is an outage, which the next reading ends" {
+  with_level_depth(() => {
+    (words, refusal) = each(Loss.all).words(3000)
+    expect send("ark", "reading depth {words}\n") == "error {refusal}\n"
+    expect receive("owner") == "point ark/depth 2000 1200\noutage ark/depth\n"
+    expect send("ark", "reading depth 3000 1200\n") == "ok\n"
+    expect receive("owner") == "point ark/depth 3000 1200\n"
+  })
+}
+
+test "no kind of slip is an outage" {
+  with_level_depth(() => {
+    each(Slip.all).make("depth")
+    expect send("ark", "reading depth 3000 1200\noutage depth\n") == "ok\nok\n"
+    expect receive("owner") == "point ark/depth 3000 1200\noutage ark/depth\n"
+  })
+}
+
 type Step =
   | readings(Gauge, Level, Level, Level)
   | gap(Gauge)
   | outage(Gauge)
+  | loss(Gauge, Loss)
+  | slip(Gauge, Slip)
   | pause
   | subscribe(Client, Gauge, Width)
   | reconnect(Client)
@@ -584,6 +642,13 @@ test "whatever homes and subscribers do, each subscription is a true drawing" (s
           histories[Int(gauge)].end_drawing()
           expect send("ark", "outage {gauge.name}\n") == "ok\n"
         }
+        :loss(gauge, loss) => {
+          edit history = histories[Int(gauge)]
+          history.end_drawing()
+          (words, refusal) = loss.words(history.time + 1)
+          expect send("ark", "reading {gauge.name} {words}\n") == "error {refusal}\n"
+        }
+        :slip(gauge, slip) => if histories[Int(gauge)].events.size > 1 { slip.make(gauge.name) }
         :pause => {
           // One is a long silence, and two are an outage. All other steps take under 10 s together.
           wait(35s)

@@ -43,6 +43,9 @@ pub fn event_line(name: Str, event: Event) -> Text {
 }
 
 pub fn parse_command(line: [u8]) -> Command {
+  claim if succeeds and result is :reading(sensor, _) { sensor_of_reading(line) == sensor }
+  claim if fails :bad_time | :bad_value { sensor_of_reading(line) is some(name) and is_name(name) }
+
   text = line.utf8() else fail Refusal.bad_command
   match text.words().list() {
     ["publish", token] => :publish(token)
@@ -51,6 +54,12 @@ pub fn parse_command(line: [u8]) -> Command {
     ["subscribe", name, tolerance] => :subscribe(parse_full_name(name), parse_tolerance(tolerance))
     else => fail Refusal.bad_command
   }
+}
+
+// The sensor that a `reading` line is about, even if its time or its value can't be read.
+pub fn sensor_of_reading(line: [u8]) -> Text? {
+  ["reading", sensor, _, _] = (try line.utf8()).words().list() else return none
+  sensor
 }
 
 // What subscribers call a home's sensor.

@@ -63,8 +63,31 @@ fn serve_home(edit connection: listener.Connection, home: Str) {
   loop {
     connection.mark_idle()  // A shutdown doesn't wait for a connection that is between requests.
     line = connection.read_line(max_line_size)
-    connection.send(answer(line, command => run_home_command(command, home)))
+    connection.send(answer_home(line, home))
   }
+}
+
+fn answer_home(line: [u8], home: Str) -> Text {
+  // A home isn't told that a reading was lost until its sensor's outage has been declared.
+  claim before Refusal.line(refusal) {
+    if refusal is :bad_value | :bad_time | :in_the_future | :full {
+      protocol.sensor_of_reading(line) is some(sensor)
+        and broker.Broker.declare_outage(_, _, home, sensor) called
+    }
+  }
+
+  // Nothing else that a home says puts a sensor out, unless it asks for that.
+  claim before broker.Broker.declare_outage(_, _, _, sensor) {
+    (last protocol.parse_command returned :outage(named) and named == sensor)
+      or (protocol.sensor_of_reading(line) == sensor and has_lost_reading())
+  }
+
+  answer(line, command => run_home_command(command, home))
+}
+
+spec fn has_lost_reading() -> Bool {
+  protocol.parse_command failed :bad_value | :bad_time
+    or run_home_command failed :in_the_future | :full
 }
 
 fn run_home_command(command: Command, home: Str) -> Text {
