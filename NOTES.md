@@ -3,7 +3,6 @@
 ## Open questions about the spec
 - **Who may subscribe?** SPEC.md doesn't say. Publishing takes a home's token, since otherwise anyone could forge a "real" reading. Subscribing takes none, so whoever can reach the port can watch any home, use up a sensor's 1,000 tolerances, or use up the memory that's left for other subscribers. The alternative is a token for each subscriber.
 - **Should homes be protected from a crowd of subscribers?** Today they share one core and one pool of connections. Subscribers can take every connection, and a home that reconnects then gets `full`. One public address can take half, and a private one all. And a reading takes about 2 µs with no subscribers, but up to about 1 ms at 1,000 tolerances, or a second if it releases 256 points at each. The alternatives are a port of their own for homes, and fewer tolerances.
-- **Is a refused reading a reading?** We take it not to be. The home is told, subscribers aren't, and a line may miss it by any amount. So a spike that's sent with seven decimal places vanishes. The alternative is to mark an outage there.
 - **Whose silence is a "long silence"?** We take it to be the broker's: a subscriber who has had no point for a while gets the newest reading. A sensor's own silence is an outage.
 - **Should readings outlive a restart?** SPEC.md asks for a broker and not an archive, so nothing is saved, and a subscriber gets no history.
 
@@ -14,10 +13,12 @@
 4. No line of mine crosses an outage, and my drawing goes right up to it on both sides.
 5. I'm not sent a point while the line from my last point to the newest reading still covers everything that I haven't seen, unless there's been a long silence or an outage.
 6. A slow subscriber never holds up the sensors or me, and never gets a drawing with a hole in it.
+7. No line of mine is drawn over the place where my sensor's reading was refused for its value, a malformed or future time, or lack of memory.
+8. Only a sensor's own home can put it out with a refused reading.
 
 ## Other rules
 - The tolerance is the distance above or below the line at the reading's time. A miss of exactly the tolerance is allowed.
-- A sensor is out when its home says so, when no reading has been accepted for longer than `--outage-after`, or when the times of two readings in a row are further apart than that. The next reading ends the outage, and is sent at once.
+- A sensor is out when its home says so or loses a reading (rule 7), when no reading has been accepted for longer than `--outage-after`, or when the times of two readings in a row are further apart than that. The next accepted reading ends the outage, and is sent at once.
 - A dropped connection isn't an outage by itself, and a home may publish on several connections.
 - An outage is marked once, however long it lasts.
 - Silences are looked for once a second, and a sensor's also when its next reading arrives. A long silence sends nothing if there's no unsent reading, and it sends several points if one line can't reach the newest.

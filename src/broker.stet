@@ -124,6 +124,9 @@ pub fn Broker.publish(edit self, edit tx: Tx, home: Str, sensor_name: Str, readi
 
   claim if fails :too_many_sensors { earlier.is_empty() }
 
+  // A reading that has been parsed isn't refused for its form.
+  claim never fails :bad_value | :bad_time
+
   if @has_stopped { fail Refusal.shutting_down }
   if reading.time > (Clock.now() + max_clock_lead).ms() { fail Refusal.in_the_future }
   name = full_name(home, sensor_name)

@@ -189,6 +189,72 @@ test "no line is drawn over a lurch that was refused for its value" {
   })
 }
 
+test "several lost readings are one outage, and leave their times free" {
+  with_level_depth(() => {
+    lines = "reading depth 3000.5 1200\nreading depth 99999999999999 1200\nreading depth 3000 nan\n"
+    expect send("ark", lines) == "error bad_time\nerror in_the_future\nerror bad_value\n"
+    expect receive("owner") == "point ark/depth 2000 1200\noutage ark/depth\n"
+    expect send("late", "subscribe ark/depth 1\n") == "ok ark/depth\noutage ark/depth\n"
+
+    expect send("ark", "reading depth 3000 1201\n") == "ok\n"
+    for name in ["owner", "late"] { expect receive(name) == "point ark/depth 3000 1201\n" }
+  })
+}
+
+test "a reading that's out of order isn't an outage" {
+  with_level_depth(() => {
+    expect send("ark", "reading depth 2000 1450\n") == "error out_of_order\n"
+    expect send("ark", "reading depth 3000 1200\noutage depth\n") == "ok\nok\n"
+    expect receive("owner") == "point ark/depth 3000 1200\noutage ark/depth\n"
+  })
+}
+
+test "only a sensor's own home can put it out with a refused reading" {
+  with_level_depth(() => {
+    expect send("ark", "reading tilt 3000 nan\nreading ark/depth 3000 nan\n")
+      == "error bad_value\nerror bad_name\n"
+
+    sign_in("tern", "tern")
+    _ = send("neighbor", "subscribe ark/depth 5\n")
+    for name in ["tern", "neighbor"] {
+      expect send(name, "reading depth 3000 nan\n") == "error bad_value\n"
+    }
+
+    expect send_last("stranger", "reading depth 3000 nan\n") == "error bad_value\n"
+    expect send("ark", "reading depth 3000 1200\noutage depth\n") == "ok\nok\n"
+    for name in ["owner", "neighbor"] {
+      expect receive(name) == "point ark/depth 3000 1200\noutage ark/depth\n"
+    }
+  })
+}
+
+test "a lost reading doesn't count as a new sensor" {
+  with_level_depth(() => {
+    (words, refusal) = each(Loss.not_a_number, Loss.future_time).words(1000)
+    lines = List.filled_by(1000, i => "reading s{i + 1} {words}\n").join("")
+    expect send("ark", lines) == "error {refusal}\n".repeat(1000)
+    expect send("ark", "reading tilt 1000 0.4\n") == "ok\n"
+  })
+}
+
+test "a reading that's lost on one of a home's connections is marked among another's readings" {
+  with_level_depth(() => {
+    sign_in("ark-2", "ark")
+    _ = simulate(
+      only: [],
+      () => tasks.all(
+        () => send("ark", "reading depth 3000 1200\n"),
+        () => send("ark-2", "reading depth 2500 nan\n"),
+      ),
+    )
+
+    loss_first = "point ark/depth 2000 1200\noutage ark/depth\npoint ark/depth 3000 1200\n"
+    loss_last = "point ark/depth 3000 1200\noutage ark/depth\n"
+    received = receive("owner")
+    expect received == loss_first or received == loss_last
+  })
+}
+
 test "a gap of over a minute in a backlog is an outage" {
   with_server(() => {
     publish(0, "5")
@@ -454,6 +520,22 @@ test "a home is told that a reading came too late for a shutdown's drawings" {
 
     expect reply == "error shutting_down\n"
     expect send_last("owner", "") == "point ark/tilt 1 0\noutage ark/tilt\n"
+  })
+}
+
+test "a reading that's malformed during a shutdown gets its own error, and leaves the ending alone" {
+  with_level_depth(() => {
+    expect send("ark", "reading depth 3000") == ""
+    (_, reply) = tasks.all(
+      () => send_sigterm(),
+      () => {
+        wait(1s)
+        send_last("ark", " nan\nreading depth 4000 1200\n")
+      },
+    )
+
+    expect reply == "error bad_value\nerror shutting_down\n"
+    expect send_last("owner", "") == "point ark/depth 2000 1200\noutage ark/depth\n"
   })
 }
 

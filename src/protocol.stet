@@ -34,6 +34,12 @@ pub type Refusal =
 
 pub fn Refusal.line(self) -> Text { "error {@name}\n" }
 
+// Whether a reading that's refused in this way leaves a hole in what's known of its sensor. One
+// that's out of order doesn't, since a home sends readings again after it reconnects.
+pub fn Refusal.loses_reading(self) -> Bool {
+  self is :bad_value | :bad_time | :in_the_future | :full
+}
+
 pub fn event_line(name: Str, event: Event) -> Text {
   match event {
     :point(reading) =>

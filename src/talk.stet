@@ -82,7 +82,10 @@ fn answer_home(line: [u8], home: Str) -> Text {
       or (protocol.sensor_of_reading(line) == sensor and has_lost_reading())
   }
 
-  answer(line, command => run_home_command(command, home))
+  run_home_command(protocol.parse_command(line), home) catch refusal {
+    if refusal.loses_reading() { mark_lost_reading(line, home) }
+    reply_to(refusal)
+  }
 }
 
 spec fn has_lost_reading() -> Bool {
@@ -90,7 +93,19 @@ spec fn has_lost_reading() -> Bool {
     or run_home_command failed :in_the_future | :full
 }
 
+fn mark_lost_reading(line: [u8], home: Str) {
+  sensor = protocol.sensor_of_reading(line) else panic("only a reading can be lost")
+
+  // A shutdown ends every drawing at an outage anyway.
+  shared_state.change(
+    Shared,
+    (state, tx) => state.declare_outage(edit tx, home, sensor),
+  ) catch :shutting_down {}
+}
+
 fn run_home_command(command: Command, home: Str) -> Text {
+  claim never fails :bad_value | :bad_time
+
   match command {
     :reading(sensor, reading) => {
       if not config.has_memory_for_growth() { fail Refusal.full }
@@ -125,7 +140,7 @@ fn serve_subscriber(edit connection: listener.Connection, first_line: [u8]) {
   allow_silence(edit connection)
   subscriber = Subscriber { id: shared_state.change(Shared, (state, _) => state.join()) }
   id = subscriber.id
-  connection.send(answer(first_line, command => run_subscriber_command(command, id)))
+  connection.send(answer_subscriber(first_line, id))
   while not shared_state.read(Shared, state => state.has_stopped) {
     send_output(edit connection, id)
     input = connection.read_line_or(
@@ -138,9 +153,7 @@ fn serve_subscriber(edit connection: listener.Connection, first_line: [u8]) {
       break
     }
 
-    if input is some(line) {
-      connection.send(answer(line, command => run_subscriber_command(command, id)))
-    }
+    if input is some(line) { connection.send(answer_subscriber(line, id)) }
   }
 
   // A shutdown cancels a connection that was idle, after which its sends couldn't wait.
@@ -185,6 +198,10 @@ fn send_output(edit connection: listener.Connection, id: SubscriberId) {
   if output.is_last { fail Refusal.too_slow }
 }
 
+fn answer_subscriber(line: [u8], id: SubscriberId) -> Text {
+  run_subscriber_command(protocol.parse_command(line), id) catch refusal { reply_to(refusal) }
+}
+
 fn run_subscriber_command(command: Command, id: SubscriberId) -> Text {
   :subscribe(name, tolerance) = command else fail Refusal.bad_command
 
@@ -201,13 +218,11 @@ fn allow_silence(edit connection: listener.Connection) {
   connection.read_timeout = options.idle_timeout
 }
 
-// Returns the reply to a line. It fails if the line isn't a command, which ends the connection,
-// since the client may be speaking some other protocol. So does a shutdown.
-fn answer(line: [u8], run: fn(Command) -> Text fails Refusal) -> Text {
-  run(protocol.parse_command(line)) catch refusal {
-    if refusal is :bad_command | :shutting_down { fail refusal }
-    refusal.line()
-  }
+// Returns the reply to a refused line. It fails if the line isn't a command, which ends the
+// connection, since the client may be speaking some other protocol. So does a shutdown.
+fn reply_to(refusal: Refusal) -> Text {
+  if refusal is :bad_command | :shutting_down { fail refusal }
+  refusal.line()
 }
 
 // The listener calls this whenever a connection ends, unless handle_connection returned normally.
