@@ -124,8 +124,8 @@ pub fn Broker.publish(edit self, edit tx: Tx, home: Str, sensor_name: Str, readi
 
   claim if fails :too_many_sensors { earlier.is_empty() }
 
-  // A reading that has been parsed isn't refused for its form.
-  claim never fails :bad_value | :bad_time
+  // A reading that has been parsed isn't refused for its form, and memory is the caller's concern.
+  claim never fails :bad_value | :bad_time | :full
 
   if @has_stopped { fail Refusal.shutting_down }
   if reading.time > (Clock.now() + max_clock_lead).ms() { fail Refusal.in_the_future }

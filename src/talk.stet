@@ -104,6 +104,14 @@ fn mark_lost_reading(line: [u8], home: Str) {
 }
 
 fn run_home_command(command: Command, home: Str) -> Text {
+  // A reading is taken only while there's memory for it, and is refused as `full` only if there
+  // isn't.
+  claim before broker.Broker.publish(_, _, _, _, _) {
+    last config.has_memory_for_growth returned true
+  }
+
+  claim if fails :full { config.has_memory_for_growth returned false }
+
   claim never fails :bad_value | :bad_time
 
   match command {

@@ -15,14 +15,14 @@ PORT = int(os.environ["PORT"])
 
 
 @contextmanager
-def running_broker(homes, **settings):
+def running_broker(homes, options=(), **settings):
     """Fails at the end if a panic or a limit has stopped any of the broker's tasks."""
     _, most_files = resource.getrlimit(resource.RLIMIT_NOFILE)
     resource.setrlimit(resource.RLIMIT_NOFILE, (min(most_files, 4096), most_files))
     tokens = ",".join(f"{home}:{token(home)}" for home in homes)
     log_file = tempfile.TemporaryFile("w+")
     server = subprocess.Popen(
-        [os.environ["PROGRAM"], "--listen", f"127.0.0.1:{PORT}"],
+        [os.environ["PROGRAM"], "--listen", f"127.0.0.1:{PORT}", *options],
         env={**os.environ, "HOME_TOKENS": tokens, **settings},
         stdout=subprocess.PIPE,
         stderr=log_file,
