@@ -2,7 +2,9 @@
 """Checks what becomes of readings once the homes' own sensors have filled the memory."""
 from contextlib import contextmanager
 
-from clients import run, running_broker, sign_in, subscribe
+from clients import (
+    check_drawing, points_until_outage, run, running_broker, sign_in, subscribe, zigzag,
+)
 
 OTHERS = [f"home-{number}" for number in range(600)]
 
@@ -14,7 +16,7 @@ def small_broker():
         assert server.poll() is None
 
 
-def fill_memory():
+def fill_memory(at_least):
     """The other homes add sensors until one of them has all of its readings refused."""
     accepted = 0
     for name in OTHERS:
@@ -25,7 +27,7 @@ def fill_memory():
         accepted += replies.count("ok\n")
         if "ok\n" not in replies:
             print(f"full after {accepted} sensors")
-            assert accepted > 350_000, "the broker has room for more than that"
+            assert accepted >= at_least, "the broker has room for more than that"
             return home  # It stays connected, since the memory that it holds counts too.
         home.close()
     raise AssertionError("no reading was refused as full")
@@ -36,7 +38,7 @@ def a_reading_is_lost_for_lack_of_memory():
         subscriber, ark = subscribe(["ark/depth"], 5), sign_in("ark")
         run(ark, ["reading depth 1000 1200", "reading depth 2000 1200"])
         subscriber.expect("point ark/depth 1000 1200")
-        last_home = fill_memory()
+        last_home = fill_memory(350_000)
 
         ark.send(["reading depth 3000 1450"])
         ark.expect("error full")
@@ -46,4 +48,27 @@ def a_reading_is_lost_for_lack_of_memory():
             run(home, ["outage depth"])
 
 
+def outages_release_more_than_the_memory_holds(stalled_count, sensor_count):
+    """Each outage releases a full lookahead of points, which stalled subscribers leave queued."""
+    names = [f"ark/{sensor}" for sensor in range(sensor_count)]
+    with small_broker():
+        stalled = [subscribe(names, 1) for _ in range(stalled_count)]
+        watcher, ark = subscribe(names[-1:], 1), sign_in("ark")
+        readings = zigzag(256)
+        run(ark, [f"reading {i} {at} {value}" for at, value in readings for i in range(sensor_count)])
+        last_home = fill_memory(250_000)
+
+        for sensor in range(sensor_count):
+            ark.send([f"reading {sensor} 256 9"])
+            ark.expect("error full")
+
+        # Once they've gone, there's memory for every outage that's owed.
+        for subscriber in stalled:
+            subscriber.close()
+        check_drawing(readings, points_until_outage(watcher, names[-1]), "1")
+        run(last_home, ["outage depth"])
+
+
 a_reading_is_lost_for_lack_of_memory()
+for stalled_count, sensor_count in [(3, 1000), (20, 100)]:
+    outages_release_more_than_the_memory_holds(stalled_count, sensor_count)
