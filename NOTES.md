@@ -19,6 +19,7 @@
 ## Other rules
 - The tolerance is the distance above or below the line at the reading's time. A miss of exactly the tolerance is allowed.
 - A sensor is out when its home says so or loses a reading (rule 7), when no reading has been accepted for longer than `--outage-after`, or when the times of two readings in a row are further apart than that. The next accepted reading ends the outage, and is sent at once.
+- A lost reading's outage is sent at once. But if the broker is too full to queue the points that it releases, it's sent once there's room, and still before the sensor's next reading.
 - A dropped connection isn't an outage by itself, and a home may publish on several connections.
 - An outage is marked once, however long it lasts.
 - Silences are looked for once a second, and a sensor's also when its next reading arrives. A long silence sends nothing if there's no unsent reading, and it sends several points if one line can't reach the newest.

@@ -160,6 +160,20 @@ pub fn Broker.declare_outage(edit self, edit tx: Tx, home: Str, sensor_name: Str
   @subscribers.deliver(edit tx, name, updates)
 }
 
+// For when there isn't the memory to queue an outage's lines.
+pub fn Broker.postpone_outage(edit self, home: Str, sensor_name: Str) {
+  claim if @sensors.get(full_name(home, sensor_name)) is some(sensor) {
+    sensor.owes_outage or sensor.is_out()
+  }
+
+  claim every name: Text {
+    name == full_name(home, sensor_name) or identical(@sensors.get(name), (old @sensors).get(name))
+  }
+
+  edit sensor = @sensors.get_to_edit(full_name(home, sensor_name)) else return
+  sensor.postpone_outage()
+}
+
 fn Broker.due_sensors(self) -> List<Text> {
   now = Clock.monotonic()
   @sensors.keys_where((_, sensor) => sensor.is_due(now))

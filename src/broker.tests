@@ -93,6 +93,27 @@ test "once the broker has stopped, no reading, outage or timer changes a drawing
   expect broker.ending("ark/tilt", 1) == [:point(Reading { time: 2, value: 0 }), :outage]
 }
 
+test "a postponed outage is marked once, by whatever comes next, and before any reading" {
+  var broker = new_broker(), tx = Tx.for_test()
+  ann = broker.join()
+  _ = broker.subscribe(ann, "ark/tilt", 1)
+  for time in 1..=2 {
+    broker.publish(edit tx, "ark", "tilt", Reading { time, value: 0 })
+  }
+
+  for sensor in ["tilt", "tilt", "unknown"] { broker.postpone_outage("ark", sensor) }
+  expect broker.due_sensors() == ["ark/tilt"]
+
+  if each(true, false) { broker.tick(edit tx, "ark/tilt") }
+  if each(true, false) { broker.declare_outage(edit tx, "ark", "tilt") }
+  for time in 3..=4 {
+    broker.publish(edit tx, "ark", "tilt", Reading { time, value: 0 })
+  }
+
+  expect broker.take_output(ann).text
+    == "point ark/tilt 1 0\npoint ark/tilt 2 0\noutage ark/tilt\npoint ark/tilt 3 0\n"
+}
+
 type Level = Int where -3 <= it <= 3
 type Width = Int where 0 <= it <= 2
 type Step = readings(List<Level>) | gap | outage | wait | subscribe(Width) | leave

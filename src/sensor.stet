@@ -21,7 +21,8 @@ type TimedFeed { feed: Feed, sent_at: MonotonicTime }
 pub type Sensor {
   pub readonly timing: Timing,
   pub readonly latest: Reading? = none,
-  heard_at: MonotonicTime? = none,  // when `latest` arrived, or none during an outage
+  heard_at: MonotonicTime? = none,         // when `latest` arrived, or none during an outage
+  pub readonly owes_outage: Bool = false,  // One has been postponed until the next tick or reading.
   feeds: Map<Tolerance, TimedFeed> = Map(),
 
   // Every reading that has been accepted, and for each outage, the time of the last one before it.
@@ -32,6 +33,14 @@ pub type Sensor {
 
   // One timing holds for the sensor's whole history.
   claim every method { @timing == old @timing }
+
+  // Only marking an outage settles one that's owed, and no reading gets in ahead of that.
+  claim if @owes_outage { not @is_out() }
+  claim every method {
+    if old @owes_outage {
+      if @owes_outage { @readings == old @readings } else { @outages.has((old self).latest_time()) }
+    }
+  }
 
   claim @latest == @readings.last()
   claim every j in 0..@readings.size {
@@ -128,12 +137,14 @@ pub fn Sensor.is_in_order(self, reading: Reading) -> Bool {
 }
 
 spec fn Sensor.is_late(self, reading: Reading, now: MonotonicTime) -> Bool {
-  @is_silent(now) or (@latest is some(latest) and is_gap(latest, reading, @timing.outage_after))
+  @needs_outage(now) or (@latest is some(latest) and is_gap(latest, reading, @timing.outage_after))
 }
 
-// No reading has arrived for longer than `outage_after`, and that isn't an outage yet.
-spec fn Sensor.is_silent(self, now: MonotonicTime) -> Bool {
-  @heard_at is some(heard_at) and (now - heard_at).micros() > @timing.outage_after.micros()
+// An outage is owed, or no reading has arrived for longer than `outage_after` and that isn't an
+// outage yet.
+spec fn Sensor.needs_outage(self, now: MonotonicTime) -> Bool {
+  @owes_outage
+    or (@heard_at is some(heard_at) and (now - heard_at).micros() > @timing.outage_after.micros())
 }
 
 pub fn Sensor.publish(edit self, reading: Reading, now: MonotonicTime) -> List<Update> {
@@ -153,7 +164,7 @@ pub fn Sensor.publish(edit self, reading: Reading, now: MonotonicTime) -> List<U
     }
   }
 
-  // An outage comes first if the reading is late by either clock, and only then.
+  // An outage comes first if one is owed or the reading is late by either clock, and only then.
   claim @outages
     == if (old self).is_late(reading, now) {
       old @outages + [(old self).latest_time()]
@@ -165,14 +176,14 @@ pub fn Sensor.publish(edit self, reading: Reading, now: MonotonicTime) -> List<U
   follows_gap =
     @latest is some(latest) and Duration.from_ms(reading.time - latest.time) > @timing.outage_after
 
-  // A silence may end before any tick has noticed it.
-  if not follows_gap and not @has_gone_silent(now) { return @accept(reading, now) }
+  // The reading may come before any tick has marked an outage that's due.
+  if not follows_gap and not @is_outage_due(now) { return @accept(reading, now) }
   updates = @interrupt()
   updates + @accept(reading, now)
 }
 
 fn Sensor.accept(edit self, reading: Reading, now: MonotonicTime) -> List<Update> {
-  proved require reading.time > @latest_time()
+  proved require reading.time > @latest_time() and not @owes_outage
   proved require if @latest is some(latest) and is_gap(latest, reading, @timing.outage_after) {
     @outages.has(latest.time)
   }
@@ -260,6 +271,7 @@ pub fn Sensor.interrupt(edit self) -> List<Update> {
 
   @outages = proof_only(@outages + [@latest_time()])
   @heard_at = none
+  @owes_outage = false
   var updates = List<Update>()
   for tolerance, edit timed in @feeds {
     invariant feeds_report(updates, old @feeds, @feeds)
@@ -269,6 +281,14 @@ pub fn Sensor.interrupt(edit self) -> List<Update> {
   }
 
   updates
+}
+
+// Leaves an outage for the next tick or reading to mark. Unlike `interrupt`, it takes no memory.
+pub fn Sensor.postpone_outage(edit self) {
+  claim @owes_outage or @is_out()
+  claim identical(self, Sensor { ..old self, owes_outage: @owes_outage })
+
+  @owes_outage = @heard_at is not none
 }
 
 // What one feed would send if there were an outage now. The feed itself is left as it is.
@@ -288,8 +308,8 @@ pub fn Sensor.ending(self, tolerance: Tolerance) -> List<Event> {
   feed.interrupt()
 }
 
-fn Sensor.has_gone_silent(self, now: MonotonicTime) -> Bool {
-  @heard_at is some(heard_at) and now - heard_at > @timing.outage_after
+fn Sensor.is_outage_due(self, now: MonotonicTime) -> Bool {
+  @owes_outage or (@heard_at is some(heard_at) and now - heard_at > @timing.outage_after)
 }
 
 fn TimedFeed.is_overdue(self, now: MonotonicTime, timing: Timing) -> Bool {
@@ -298,32 +318,32 @@ fn TimedFeed.is_overdue(self, now: MonotonicTime, timing: Timing) -> Bool {
 
 // Whether `tick` has anything to do.
 pub fn Sensor.is_due(self, now: MonotonicTime) -> Bool {
-  @has_gone_silent(now) or @feeds.any((_, timed) => timed.is_overdue(now, @timing))
+  @is_outage_due(now) or @feeds.any((_, timed) => timed.is_overdue(now, @timing))
 }
 
 // Does what the passing of time calls for.
 pub fn Sensor.tick(edit self, now: MonotonicTime) -> List<Update> {
   claim reports(result, old self, self) and @readings == old @readings
 
-  // A sensor that has been silent for too long is out, and no other is.
-  claim if (old self).is_silent(now) {
+  // A sensor that owes an outage or has been silent for too long is out, and no other is.
+  claim if (old self).needs_outage(now) {
     @is_out() and @outages == old @outages + [@latest_time()]
   } else {
     @heard_at == old @heard_at and @outages == old @outages
   }
 
   // Otherwise, each feed that has been silent for too long catches up, and no other does.
-  claim if not (old self).is_silent(now) {
+  claim if not (old self).needs_outage(now) {
     every tolerance, before in old @feeds {
       @feeds.get(tolerance) is some(after) and is_ticked(before, after, now, @timing)
     }
   }
 
   // So nothing is missed by ticking only the sensors that are due, once each.
-  claim if not (old self).is_due(now) { result.is_empty() and not (old self).is_silent(now) }
+  claim if not (old self).is_due(now) { result.is_empty() and not (old self).needs_outage(now) }
   claim not @is_due(now)
 
-  if @has_gone_silent(now) { return @interrupt() }
+  if @is_outage_due(now) { return @interrupt() }
   var updates = List<Update>()
   for tolerance, edit timed in @feeds {
     invariant feeds_report(updates, old @feeds, @feeds)

@@ -26,6 +26,7 @@ pub fn handle_connection(edit connection: listener.Connection, tokens: config.To
   // Only a connection that has given a home's token can speak for that home's sensors.
   claim before broker.Broker.publish(_, _, home, _, _) { is_signed_in(home) }
   claim before broker.Broker.declare_outage(_, _, home, _) { is_signed_in(home) }
+  claim before broker.Broker.postpone_outage(_, home, _) { is_signed_in(home) }
 
   connection.mark_idle()
   line = connection.read_line(max_line_size)
@@ -68,11 +69,10 @@ fn serve_home(edit connection: listener.Connection, home: Str) {
 }
 
 fn answer_home(line: [u8], home: Str) -> Text {
-  // A home isn't told that a reading was lost until its sensor's outage has been declared.
+  // A home isn't told that a reading was lost until its sensor's outage is declared or owed.
   claim before Refusal.line(refusal) {
     if refusal is :bad_value | :bad_time | :in_the_future | :full {
-      protocol.sensor_of_reading(line) is some(sensor)
-        and broker.Broker.declare_outage(_, _, home, sensor) called
+      protocol.sensor_of_reading(line) is some(sensor) and is_marked(home, sensor)
     }
   }
 
@@ -82,10 +82,20 @@ fn answer_home(line: [u8], home: Str) -> Text {
       or (protocol.sensor_of_reading(line) == sensor and has_lost_reading())
   }
 
+  claim before broker.Broker.postpone_outage(_, _, sensor) {
+    protocol.sensor_of_reading(line) == sensor and has_lost_reading()
+  }
+
   run_home_command(protocol.parse_command(line), home) catch refusal {
     if refusal.loses_reading() { mark_lost_reading(line, home) }
     reply_to(refusal)
   }
+}
+
+spec fn is_marked(home: Str, sensor: Text) -> Bool {
+  (commit_outage(home, sensor) returned _
+      and broker.Broker.declare_outage(_, _, home, sensor) returned _)
+    or broker.Broker.postpone_outage(_, home, sensor) returned _
 }
 
 spec fn has_lost_reading() -> Bool {
@@ -96,11 +106,15 @@ spec fn has_lost_reading() -> Bool {
 fn mark_lost_reading(line: [u8], home: Str) {
   sensor = protocol.sensor_of_reading(line) else panic("only a reading can be lost")
 
-  // A shutdown ends every drawing at an outage anyway.
-  shared_state.change(
-    Shared,
-    (state, tx) => state.declare_outage(edit tx, home, sensor),
-  ) catch :shutting_down {}
+  // The points that an outage releases may not fit in a broker that's full. In a shutdown, which
+  // refuses it too, every drawing ends at an outage anyway.
+  tasks.isolated(() => commit_outage(home, sensor)) catch _ {
+    shared_state.change(Shared, (state, _) => state.postpone_outage(home, sensor))
+  }
+}
+
+fn commit_outage(home: Str, sensor: Str) {
+  shared_state.change(Shared, (state, tx) => state.declare_outage(edit tx, home, sensor))
 }
 
 fn run_home_command(command: Command, home: Str) -> Text {
@@ -119,9 +133,7 @@ fn run_home_command(command: Command, home: Str) -> Text {
       if not config.has_memory_for_growth() { fail Refusal.full }
       shared_state.change(Shared, (state, tx) => state.publish(edit tx, home, sensor, reading))
     }
-    :outage(sensor) => {
-      shared_state.change(Shared, (state, tx) => state.declare_outage(edit tx, home, sensor))
-    }
+    :outage(sensor) => commit_outage(home, sensor)
     :publish(_) | :subscribe(..) => fail Refusal.bad_command
   }
 

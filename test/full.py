@@ -10,8 +10,9 @@ OTHERS = [f"home-{number}" for number in range(600)]
 
 
 @contextmanager
-def small_broker():
-    with running_broker(["ark"] + OTHERS, ["--outage-after", "1h"], STET_MEMORY="128M") as server:
+def small_broker(may_run_out=False):
+    homes, options = ["ark"] + OTHERS, ["--outage-after", "1h"]
+    with running_broker(homes, options, may_run_out, STET_MEMORY="128M") as server:
         yield
         assert server.poll() is None
 
@@ -51,7 +52,7 @@ def a_reading_is_lost_for_lack_of_memory():
 def outages_release_more_than_the_memory_holds(stalled_count, sensor_count):
     """Each outage releases a full lookahead of points, which stalled subscribers leave queued."""
     names = [f"ark/{sensor}" for sensor in range(sensor_count)]
-    with small_broker():
+    with small_broker(may_run_out=True):
         stalled = [subscribe(names, 1) for _ in range(stalled_count)]
         watcher, ark = subscribe(names[-1:], 1), sign_in("ark")
         readings = zigzag(256)
