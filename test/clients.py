@@ -15,7 +15,7 @@ PORT = int(os.environ["PORT"])
 
 
 @contextmanager
-def running_broker(homes, options=(), may_run_out=False, **settings):
+def running_broker(homes, options=(), may_run_out=False, max_files=None, **settings):
     """Fails at the end if a panic or a limit has stopped any of the broker's tasks.
 
     With `may_run_out`, a change to the broker's state may have been dropped for lack of memory.
@@ -29,6 +29,7 @@ def running_broker(homes, options=(), may_run_out=False, **settings):
         env={**os.environ, "HOME_TOKENS": tokens, **settings},
         stdout=subprocess.PIPE,
         stderr=log_file,
+        preexec_fn=max_files and (lambda: resource.setrlimit(resource.RLIMIT_NOFILE, [max_files] * 2)),
     )
     try:
         assert server.stdout.readline().startswith(b"listening")

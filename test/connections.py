@@ -1,6 +1,26 @@
 #!/usr/bin/env python3
 """Checks that subscribers leave a tenth of the broker's connections for the homes."""
-from clients import Client, run, running_broker, sign_in
+from contextlib import suppress
+from itertools import product
+
+from clients import Client, run, running_broker, sign_in, token
+
+LIMITS = [
+    {"STET_MEMORY": "40M"},
+    {"STET_MEMORY": "76M"},
+    {"STET_MEMORY": "128M"},
+    {"max_files": 64},
+    {"max_files": 200},
+]
+
+# What each subscriber sends again and again after its first line, whatever it's told, and whether
+# it may stay.
+HABITS = {
+    "quiet": (None, True),
+    "subscribing": ("subscribe ark/depth 5", True),
+    "a bad command": ("hello", False),
+    "a long line": ("x" * 600, False),
+}
 
 
 def ask(line):
@@ -39,4 +59,39 @@ def is_open(subscriber):
         return False
 
 
+def homes_that_fit(before_each=lambda: None):
+    homes = []
+    while True:
+        before_each()
+        home, reply = ask(f"publish {token('ark')}")
+        if reply == "error full\n":
+            return len(homes)
+        assert reply == "ok ark\n", reply
+        homes.append(home)
+
+
+def homes_come_after_a_crowd(limit, habit, stays):
+    with running_broker(["ark"], **limit):
+        room = homes_that_fit()
+
+    with running_broker(["ark"], **limit):
+        crowd = []
+
+        def carry_on():
+            for subscriber in crowd if habit else []:
+                with suppress(ConnectionError):
+                    subscriber.send([habit])
+
+        for _ in range(room + 10):
+            crowd.append(ask("subscribe ark/depth 5")[0])
+            carry_on()
+
+        # Subscribers that stay get all of their share. Those that are cut off give theirs back.
+        left, kept = homes_that_fit(carry_on), room - room * 9 // 10
+        assert left == kept if stays else left >= kept, (room, left)
+
+
 forty_subscribers_and_four_homes()
+for limit, (description, (habit, stays)) in product(LIMITS, HABITS.items()):
+    print(f"{limit}, {description}")
+    homes_come_after_a_crowd(limit, habit, stays)
