@@ -2,7 +2,6 @@
 
 ## Open questions about the spec
 - **Who may subscribe?** SPEC.md doesn't say. Publishing takes a home's token, since otherwise anyone could forge a "real" reading. Subscribing takes none, so whoever can reach the port can watch any home, use up a sensor's 1,000 tolerances, or use up the memory that's left for other subscribers. The alternative is a token for each subscriber.
-- **Should homes be protected from a crowd of subscribers?** Today they share one core and one pool of connections. Subscribers can take every connection, and a home that reconnects then gets `full`. One public address can take half, and a private one all. And a reading takes about 2 µs with no subscribers, but up to about 1 ms at 1,000 tolerances, or a second if it releases 256 points at each. The alternatives are a port of their own for homes, and fewer tolerances.
 - **Whose silence is a "long silence"?** We take it to be the broker's: a subscriber who has had no point for a while gets the newest reading. A sensor's own silence is an outage.
 - **Should readings outlive a restart?** SPEC.md asks for a broker and not an archive, so nothing is saved, and a subscriber gets no history.
 
@@ -15,6 +14,7 @@
 6. A slow subscriber never holds up the sensors or me, and never gets a drawing with a hole in it.
 7. No line of mine is drawn over the place where my sensor's reading was refused for its value, a malformed or future time, or lack of memory.
 8. Only a sensor's own home can put it out with a refused reading.
+9. However many subscribers connect, a tenth of the connections are left for homes.
 
 ## Other rules
 - The tolerance is the distance above or below the line at the reading's time. A miss of exactly the tolerance is allowed.

@@ -9,14 +9,16 @@ import server/listener
 import ./broker { Shared }
 import ./outbox
 import ./protocol
+import ./seats { SeatList, Seats }
 import ./sensor { Timing }
 import ./talk
 
-// Lines leave an outbox only to be sent, and a home speaks only through a connection.
+// Lines leave an outbox only to be sent, and a home or a subscriber acts only through a connection.
 claim never uses outbox.Outbox.take_output except [talk.send_output]
 claim never uses broker.Broker.publish except [talk.handle_connection]
 claim never uses broker.Broker.declare_outage except [talk.handle_connection]
 claim never uses broker.Broker.postpone_outage except [talk.handle_connection]
+claim never uses broker.Broker.join except [talk.handle_connection]
 claim never uses broker.Broker.stop except [broker.stop_at_sigterm, talk.serve_subscriber]
 
 type Period = Duration where it > 0s
@@ -39,7 +41,8 @@ fn main() {
     )
   }
 
-  with Shared = broker.new(Timing { outage_after, max_silence }) {
+  seat_list = SeatList(talk.options.effective_max_connections())
+  with Shared = broker.new(Timing { outage_after, max_silence }), Seats = take seat_list {
     has_listened = listener.serve(
       address.host,
       address.port,

@@ -8,6 +8,7 @@ import server/listener
 import ./broker { Shared }
 import ./outbox { max_outbox_size }
 import ./protocol { Command, Refusal, event_line, max_line_size }
+import ./seats { Seats }
 import ./subscribers { SubscriberId }
 
 const time_to_finish = 3s
@@ -28,6 +29,10 @@ pub fn handle_connection(edit connection: listener.Connection, tokens: config.To
   claim before broker.Broker.declare_outage(_, _, home, _) { is_signed_in(home) }
   claim before broker.Broker.postpone_outage(_, home, _) { is_signed_in(home) }
 
+  // Every subscriber has a seat, and no home needs one.
+  claim before broker.Broker.join(_) { Seats.admit returned true }
+  claim before serve_home(_, _) { Seats.admit never called }
+
   connection.mark_idle()
   line = connection.read_line(max_line_size)
 
@@ -35,7 +40,10 @@ pub fn handle_connection(edit connection: listener.Connection, tokens: config.To
   {
     match protocol.parse_command(line) {
       :publish(token) => serve_home(edit connection, sign_in(connection, token, tokens))
-      :subscribe(..) => serve_subscriber(edit connection, line)
+      :subscribe(..) => {
+        if not Seats.admit(connection.socket) { fail Refusal.full }
+        serve_subscriber(edit connection, line)
+      }
       :reading(..) | :outage(_) => fail Refusal.bad_command
     }
   } catch Refusal(refusal) {

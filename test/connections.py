@@ -1,5 +1,6 @@
 #!/usr/bin/env python3
 """Checks that subscribers leave a tenth of the broker's connections for the homes."""
+from concurrent.futures import ThreadPoolExecutor
 from contextlib import suppress
 from itertools import product
 
@@ -91,7 +92,20 @@ def homes_come_after_a_crowd(limit, habit, stays):
         assert left == kept if stays else left >= kept, (room, left)
 
 
+def subscribers_race_for_the_last_seat():
+    with running_broker(["ark"], STET_MEMORY="128M"):
+        inside = [ask("subscribe ark/depth 5") for _ in range(27)]
+        racers = [Client() for _ in range(5)]
+        list(ThreadPoolExecutor(5).map(lambda racer: racer.send(["subscribe a/b 5"]), racers))
+        for racer in racers:
+            racer.expect("error full")  # The winner's subscription is refused for lack of memory.
+        assert sum(map(is_open, racers)) == 1
+        assert all(is_open(client) for client, reply in inside if reply == "error full\n")
+        assert homes_that_fit() == 4
+
+
 forty_subscribers_and_four_homes()
+subscribers_race_for_the_last_seat()
 for limit, (description, (habit, stays)) in product(LIMITS, HABITS.items()):
     print(f"{limit}, {description}")
     homes_come_after_a_crowd(limit, habit, stays)
