@@ -1,5 +1,6 @@
 #!/usr/bin/env python3
 """Checks that subscribers leave a tenth of the broker's connections for the homes."""
+import time
 from concurrent.futures import ThreadPoolExecutor
 from contextlib import suppress
 from itertools import product
@@ -50,6 +51,24 @@ def forty_subscribers_and_four_homes():
             assert is_open(client)
         for home in homes:
             run(home, ["outage tilt"])
+
+        # Each newcomer takes the place of one that had a subscription, and gets one too.
+        newcomers = []
+        for client, reply in inside:
+            if reply == "ok ark/depth\n":
+                client.close()
+                newcomers.append(subscribe_once_there_is_room())
+
+
+def subscribe_once_there_is_room():
+    deadline = time.monotonic() + 5
+    while True:
+        client, reply = ask("subscribe ark/depth 5")
+        if reply == "ok ark/depth\n":
+            return client
+        assert reply == "error full\n" and time.monotonic() < deadline, reply
+        client.close()
+        time.sleep(0.05)
 
 
 def is_open(subscriber):
