@@ -198,7 +198,7 @@ pub fn keep_time() {
   }
 }
 
-pub fn Broker.room_to_grow(self) -> Int { @subscribers.room_to_grow() }
+pub fn Broker.room_to_grow(self, id: SubscriberId) -> Int { @subscribers.room_to_grow(id) }
 
 pub fn Broker.join(edit self) -> SubscriberId { @subscribers.join() }
 

@@ -125,8 +125,9 @@ pub fn Subscribers.visit_tables(edit self, edit visitor: Visitor) {
 // Is woken when a subscriber's outbox gets a line.
 pub fn output_for(id: SubscriberId) -> tasks.Notify { output_added.derive(Int(id)) }
 
-// How much more memory the subscribers could come to take without asking for anything.
-pub fn Subscribers.room_to_grow(self) -> Int {
+// How much more memory the subscribers could come to take without asking for anything, if this one
+// were given a subscription.
+pub fn Subscribers.room_to_grow(self, _id: SubscriberId) -> Int {
   @mailboxes.size() * memory_per_outbox + @audiences.size() * memory_per_feed
 }
 

@@ -13,3 +13,35 @@ test "a feed is unwanted once its last subscriber leaves, and nothing of them is
   expect subscribers.audiences.is_empty()
   expect subscribers.subscriptions.is_empty() and subscribers.mailboxes.is_empty()
 }
+
+type Client = ann | bob | cy
+type Step = subscribe(Client, is_tilt: Bool) | reconnect(Client)
+
+test "memory is kept for each outbox that could grow, and for no other" (steps: List<Step>) {
+  var subscribers = Subscribers(), followers = Set<Client>()
+  var ids = Client.all.map(_ => subscribers.join())
+  for step in steps {
+    match step {
+      :subscribe(client, is_tilt) => {
+        id = ids[Int(client)]
+        name = if is_tilt { "ark/tilt" } else { "ark/depth" }
+        if subscribers.refusal(id, name) is none {
+          subscribers.subscribe(id, name, 1, proof_only([]))
+        }
+
+        followers.add(client)
+      }
+      :reconnect(client) => {
+        for _ in 0..2 { _ = subscribers.leave(ids[Int(client)]) }
+        ids[Int(client)] = subscribers.join()
+        followers.swap_remove(client)
+      }
+    }
+
+    for asker in Client.all {
+      outboxes = Client.all.count(client => client == asker or followers.has(client))
+      expect subscribers.room_to_grow(ids[Int(asker)])
+        == outboxes * memory_per_outbox + subscribers.audiences.size() * memory_per_feed
+    }
+  }
+}

@@ -234,7 +234,7 @@ fn run_subscriber_command(command: Command, id: SubscriberId) -> Text {
   :subscribe(name, tolerance) = command else fail Refusal.bad_command
 
   // Otherwise, subscribers that were let in could later take the memory that readings need.
-  room_to_grow = shared_state.read(Shared, state => state.room_to_grow())
+  room_to_grow = shared_state.read(Shared, state => state.room_to_grow(id))
   if not config.has_memory_for_growth(room_to_grow) { fail Refusal.full }
   first = shared_state.change(Shared, (state, _) => state.subscribe(id, name, tolerance))
   "ok {name}\n{event_line(name, first)}"
