@@ -30,5 +30,5 @@
 - A subscription ends when the subscriber closes its sending side.
 - On SIGTERM, each drawing is brought up to the newest reading and ends with `outage`, unless its subscriber takes over 3 s to read that. Readings are refused from the signal on, and the broker exits within 7 s.
 - A client that stops partway through a line is dropped after a minute.
-- A subscription is refused as `full` unless there's memory for every subscriber's outbox and every feed to grow to its largest, which is 3.5 MiB and 8 KiB. So 1,000 subscribers need a memory limit of about 5 GB.
+- A subscription is refused as `full` unless there's memory for every feed, and the outbox of every connection that has a subscription, to grow to its largest, which is 3.5 MiB and 8 KiB. So 1,000 subscribers need a memory limit of about 5 GB.
 - A home's sensors count toward its limit until the broker restarts.

@@ -32,6 +32,7 @@ pub type Subscribers {
   audiences: Table<FeedKey, Set<SubscriberId>> = Table(),
   subscriptions: Table<SubscriberId, Map<Text, Subscription>> = Table(),
   mailboxes: Table<SubscriberId, Mailbox> = Table(),
+  outboxes_in_use: Size = 0,  // how many subscribers have a subscription
   last_id: SubscriberId = 0,
 }
   claim every id: SubscriberId { @mailboxes.has(id) == @subscriptions.has(id) }
@@ -127,8 +128,9 @@ pub fn output_for(id: SubscriberId) -> tasks.Notify { output_added.derive(Int(id
 
 // How much more memory the subscribers could come to take without asking for anything, if this one
 // were given a subscription.
-pub fn Subscribers.room_to_grow(self, _id: SubscriberId) -> Int {
-  @mailboxes.size() * memory_per_outbox + @audiences.size() * memory_per_feed
+pub fn Subscribers.room_to_grow(self, id: SubscriberId) -> Int {
+  outboxes = @outboxes_in_use + if @subscriptions.at(id).is_empty() { 1 } else { 0 }
+  outboxes * memory_per_outbox + @audiences.size() * memory_per_feed
 }
 
 pub fn Subscribers.wake_all(self, edit tx: Tx) {
@@ -174,6 +176,7 @@ pub fn Subscribers.subscribe(
     }
   }
 
+  if @subscriptions.at(id).is_empty() { @outboxes_in_use += 1 }
   @subscriptions.at_to_edit(id)[name] = Subscription { tolerance, earlier }
   @audiences.get_or_insert((name, tolerance), Set()).add(id)
 }
@@ -214,6 +217,7 @@ pub fn Subscribers.leave(edit self, id: SubscriberId) -> List<FeedKey> {
     if audience.is_empty() { unwanted.push((name, tolerance)) }
   }
 
+  if not subscriptions.is_empty() { @outboxes_in_use -= 1 }
   @subscriptions.remove(id)
   @mailboxes.remove(id)
   unwanted
