@@ -523,7 +523,7 @@ test "a home is told that a reading came too late for a shutdown's drawings" {
   })
 }
 
-test "a reading that's malformed during a shutdown gets its own error, and leaves the ending alone" {
+test "a malformed reading in a shutdown gets its own error, and leaves the ending alone" {
   with_level_depth(() => {
     expect send("ark", "reading depth 3000") == ""
     (_, reply) = tasks.all(

@@ -24,12 +24,16 @@ def running_broker(homes, options=(), may_run_out=False, max_files=None, **setti
     resource.setrlimit(resource.RLIMIT_NOFILE, (min(most_files, 4096), most_files))
     tokens = ",".join(f"{home}:{token(home)}" for home in homes)
     log_file = tempfile.TemporaryFile("w+")
+
+    def limit_files():
+        resource.setrlimit(resource.RLIMIT_NOFILE, (max_files, max_files))
+
     server = subprocess.Popen(
         [os.environ["PROGRAM"], "--listen", f"127.0.0.1:{PORT}", *options],
         env={**os.environ, "HOME_TOKENS": tokens, **settings},
         stdout=subprocess.PIPE,
         stderr=log_file,
-        preexec_fn=max_files and (lambda: resource.setrlimit(resource.RLIMIT_NOFILE, [max_files] * 2)),
+        preexec_fn=limit_files if max_files else None,
     )
     try:
         assert server.stdout.readline().startswith(b"listening")

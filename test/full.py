@@ -51,17 +51,19 @@ def a_reading_is_lost_for_lack_of_memory():
 
 def outages_release_more_than_the_memory_holds(stalled_count, sensor_count):
     """Each outage releases a full lookahead of points, which stalled subscribers leave queued."""
-    names = [f"ark/{sensor}" for sensor in range(sensor_count)]
+    sensors = range(sensor_count)
+    names = [f"ark/{sensor}" for sensor in sensors]
     with small_broker(may_run_out=True):
         stalled = [subscribe(names, 1) for _ in range(stalled_count)]
         watcher, ark = subscribe(names[-1:], 1), sign_in("ark")
         readings = zigzag(256)
-        run(ark, [f"reading {i} {at} {value}" for at, value in readings for i in range(sensor_count)])
+        run(ark, [f"reading {i} {at} {value}" for at, value in readings for i in sensors])
         last_home = fill_memory(250_000)
 
-        for sensor in range(sensor_count):
-            ark.send([f"reading {sensor} 256 9"])
-            ark.expect("error full")
+        # An outage also frees its feed's lookahead, so a good reading might now be accepted.
+        for sensor in sensors:
+            ark.send([f"reading {sensor} 256 nan"])
+            ark.expect("error bad_value")
 
         # Once they've gone, there's memory for every outage that's owed.
         for subscriber in stalled:
