@@ -1,5 +1,8 @@
 # Notes
 
+## Open question
+- Should the history give way when the homes' own sensors leave it less than its quarter of the memory? Today it doesn't, since a sensor forgets early only once the quarter is used up. So a broker whose sensors take over 45% of its limit, which is about 1,700 sensors for each MB, admits no subscription, and refuses readings as `full` once the history has taken the rest. `--history 0s` avoids that.
+
 ## Rules that must always hold
 1. The straight line between two points that I'm sent passes within my tolerance of every reading between them.
 2. Every point that I'm sent is a reading that the sensor really published.
@@ -10,6 +13,9 @@
 7. No line of mine is drawn over the place where my sensor's reading was refused for its value, a malformed or future time, or lack of memory.
 8. Only a sensor's own home can put it out with a refused reading.
 9. However many subscribers connect, a tenth of the connections are left for homes.
+10. A drawing that starts in the past keeps every promise that a live one keeps, and no reading or outage is missed or repeated where the past meets the present.
+11. Readings that were forgotten before they could be drawn for me never get a line over them: my drawing starts after them, or I'm cut off before them.
+12. My asking for the past holds nobody up, and changes no event that anyone else is sent.
 
 ## Other rules
 - The tolerance is the distance above or below the line at the reading's time. A miss of exactly the tolerance is allowed.
@@ -22,13 +28,18 @@
 - Silences are looked for once a second, and a sensor's also when its next reading arrives. A long silence sends nothing if there's no unsent reading, and it sends several points if one line can't reach the newest.
 - A point is also sent once 256 readings in a row have left the range open without falling in it.
 - Subscribing takes no token, so whoever can reach the port can watch any home, use up a sensor's 1,000 tolerances, or take the other subscribers' connections and memory.
-- Subscribers at the same tolerance share one feed. So a newcomer's first point is that feed's last one, which may be older than the newest reading. At a new tolerance it's the newest reading.
+- Subscribers without FROM at the same tolerance share one feed. So a newcomer's first point is that feed's last one, which may be older than the newest reading. At a new tolerance it's the newest reading.
 - A subscription to a sensor that's out, or has never published, begins with `outage`. So does one to a misspelled name.
-- Each subscription is a drawing of its own. Don't join it to an earlier connection's, which it may overlap.
-- A subscription ends when the subscriber closes its sending side.
+- Each subscription is a drawing of its own. Don't join it to an earlier connection's, which it may overlap, unless you gave the time of that one's last point as FROM and the point came back as the first event.
+- A connection is sent one past at a time. Until its `live`, the connection's next line isn't read, and the events of all its sensors wait.
+- A subscriber whose waiting events pass 512 KiB during a past still gets that past, `live` and the events that fitted, before `too_slow`.
+- A long silence is counted from when a subscription with FROM was accepted, however long its past takes.
+- A malformed FROM marks no outage, even if a home sends it.
+- A subscription ends when the subscriber closes its sending side, though a past that's being sent is finished first.
 - On SIGTERM, each drawing is brought up to the newest reading and ends with `outage`, unless its subscriber takes over 3 s to read that. Readings are refused from the signal on, and the broker exits within 7 s.
 - A client that stops partway through a line is dropped after a minute.
-- A subscription is refused as `full` unless there's memory for every feed, and the outbox of every connection that has a subscription, to grow to its largest, which is 3.5 MiB and 8 KiB. So 1,000 subscribers need a memory limit of about 5 GB.
+- A subscription is refused as `full` unless there's memory for every feed, and the outbox of every connection that has a subscription, to grow to its largest, which is 3.5 MiB and 8 KiB, and for the history to fill its quarter. So 1,000 subscribers need a memory limit of about 8 GB, or 5 GB with `--history 0s`.
 - A subscriber that's been cut off counts toward the nine tenths until its connection has closed. If it has all of its lines but doesn't hang up, that takes 2 s, or 8 s if it goes on sending.
-- Nothing is saved across a restart, and a subscriber gets no history.
+- An equal share is the history's quarter of the memory, divided among the sensors that hold more than their newest reading. While the quarter is used up, a sensor that holds more than that forgets its oldest hundredth at a time, even if it has stopped publishing. No sensor forgets its newest reading.
+- Nothing is saved across a restart.
 - A home's sensors count toward its limit until the broker restarts.
