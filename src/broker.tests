@@ -2,7 +2,7 @@ import ./drawing { check_drawing, events_in }
 import ./reading { Value }
 
 fn new_broker() -> Broker {
-  Broker { timing: Timing { outage_after: 1m, max_silence: 20s } }
+  Broker { timing: Timing { outage_after: 1m, max_silence: 20s, history: 72h } }
 }
 
 fn Broker.leave_and_close(edit self, id: SubscriberId) {

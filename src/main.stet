@@ -22,17 +22,19 @@ claim never uses broker.Broker.join except [talk.handle_connection]
 claim never uses broker.Broker.stop except [broker.stop_at_sigterm, talk.serve_subscriber]
 
 type Period = Duration where it > 0s
+type Span = Duration where it >= 0s
 
 data Options is cli.Cli {
   listen: net.Address,        // where sensors and subscribers connect
   outage_after: Period = 1m,  // how long a sensor may go without a reading before that is an outage
   // how long a subscriber may go without a point before it gets the newest reading
   max_silence: Period = 5m,
+  history: Span = 72h,  // how far back from its newest reading a sensor remembers
 }
 
 // The exit code is 2 for a bad option or setting, and 1 for any other failure.
 fn main() {
-  Options { listen: address, outage_after, max_silence } = cli.read<Options>("broker")
+  Options { listen: address, outage_after, max_silence, history } = cli.read<Options>("broker")
   tokens = config.tokens_from_env("HOME_TOKENS")
   if not tokens.names().all(home => protocol.is_name(home)) {
     fail config.exit_error(
@@ -42,7 +44,7 @@ fn main() {
   }
 
   seat_list = SeatList(talk.options.effective_max_connections())
-  with Shared = broker.new(Timing { outage_after, max_silence }), Seats = take seat_list {
+  with Shared = broker.new(Timing { outage_after, max_silence, history }), Seats = take seat_list {
     has_listened = listener.serve(
       address.host,
       address.port,

@@ -885,3 +885,9 @@ test "the broker doesn't start with a period of zero" {
     expect run_command("--listen 127.0.0.1:8090 {option} 0s").exit_code == 2
   })
 }
+
+test "the broker doesn't start with a negative history" {
+  scenarios.run(main, autostart: false, settings: [tokens], () => {
+    expect run_command("--listen 127.0.0.1:8090 --history=-1s").exit_code == 2
+  })
+}

@@ -83,14 +83,26 @@ fn item_at<T: Copy + Owned>(node: Frozen<Node<T>>, index: Int) -> T {
   }
 }
 
-// A pair's right side grows only until it's as large as its left, which keeps the tree shallow.
+// The last leaf stays just below the root until it's full, so that few nodes are copied.
 fn with_last<T: Copy + Owned>(node: Frozen<Node<T>>, take item: T) -> Frozen<Node<T>> {
   claim result.items == node.items + [item]
 
   match node.shape {
     :leaf(items) if items.size < max_leaf_size => leaf(items + [item])
-    :pair(left, right) if right.size < left.size => pair(left, with_last(right, item))
-    else => pair(node, leaf([item]))
+    :leaf(_) => pair(node, leaf([item]))
+    :pair(left, right) if right.size < max_leaf_size => pair(left, with_last(right, item))
+    :pair(left, right) => pair(joined(left, right), leaf([item]))
+  }
+}
+
+// A pair's right side grows only until it's as large as its left, which keeps the tree shallow.
+fn joined<T: Copy + Owned>(node: Frozen<Node<T>>, last: Frozen<Node<T>>) -> Frozen<Node<T>> {
+  claim result.items == node.items + last.items
+
+  if node.shape is :pair(left, right) and right.size < left.size {
+    pair(left, joined(right, last))
+  } else {
+    pair(node, last)
   }
 }
 

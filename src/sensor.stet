@@ -2,6 +2,7 @@
 must only panic explicitly
 
 import ./feed { Event, Feed }
+import ./history { Entry, History }
 import ./promises {
   is_drawn, is_gap, lines_are_within, lines_avoid_gaps, lines_avoid_outages, outages_are_real,
   points_are_in_order, points_are_needed, points_are_real,
@@ -14,7 +15,11 @@ pub data Update { tolerance: Tolerance, events: List<Event> }
 pub data Timing {
   outage_after: Duration,  // the longest that a sensor may go without a reading
   max_silence: Duration,   // the longest that a feed with unsent readings goes without a point
+  history: Duration,       // how far back from its newest reading a sensor remembers
 }
+
+// The earliest time that a reading may have, and still be kept.
+pub fn Timing.oldest_time(self, newest: Reading) -> Int { newest.time - @history.ms() }
 
 type TimedFeed { feed: Feed, sent_at: MonotonicTime }
 
@@ -24,6 +29,7 @@ pub type Sensor {
   heard_at: MonotonicTime? = none,         // when `latest` arrived, or none during an outage
   pub readonly owes_outage: Bool = false,  // One has been postponed until the next tick or reading.
   feeds: Map<Tolerance, TimedFeed> = Map(),
+  pub readonly history: History = History(),
 
   // Every reading that has been accepted, and for each outage, the time of the last one before it.
   pub readonly readings: ProofOnly<List<Reading>> = proof_only([]),
@@ -52,6 +58,12 @@ pub type Sensor {
     if is_gap(@readings[j - 1], @readings[j], @timing.outage_after) {
       @outages.has(@readings[j - 1].time)
     }
+  }
+
+  // The history has been given every reading but the newest, and exactly the outages after them.
+  claim @history.added.size == max(@readings.size - 1, 0)
+  claim every i, entry in @history.added {
+    entry.reading() == @readings[i] and entry.is_before_outage() == @outages.has(entry.time())
   }
 
   claim every outage in @outages { outage <= @latest_time() }
@@ -217,6 +229,10 @@ fn Sensor.accept(edit self, reading: Reading, now: MonotonicTime) -> List<Update
     if events.is_empty() { continue }
     updates.push(Update { tolerance, events })
     timed.sent_at = now
+  }
+
+  if @latest is some(latest) {
+    @history.add(Entry(latest, @heard_at is none), @timing.oldest_time(reading))
   }
 
   @latest = reading

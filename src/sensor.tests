@@ -14,7 +14,7 @@ test "a gap is an outage only if it's longer than the limit, however small or la
   (outage_after, longest_gap) =
     each((1500us, 1), (1m, 60_000), (24h * 365 * 4000, 126_144_000_000_000))
   now = Clock.monotonic()
-  var sensor = watched_sensor(Timing { outage_after, max_silence: 5m }, now)
+  var sensor = watched_sensor(Timing { outage_after, max_silence: 5m, history: 72h }, now)
   expect sensor.publish(at(longest_gap), now).is_empty()
   expect sensor.publish(at(2 * longest_gap + 1), now)
     == sends([:point(at(longest_gap)), :outage]) + sends([:point(at(2 * longest_gap + 1))])
@@ -22,7 +22,7 @@ test "a gap is an outage only if it's longer than the limit, however small or la
 
 test "a sensor is out once its silence is over the limit, whether a tick or a reading finds that" {
   start = Clock.monotonic()
-  var sensor = watched_sensor(Timing { outage_after: 1m, max_silence: 5m }, start)
+  var sensor = watched_sensor(Timing { outage_after: 1m, max_silence: 5m, history: 72h }, start)
   expect not sensor.is_due(start + 1m) and sensor.tick(start + 1m).is_empty()
 
   late = start + 1m + 1us
@@ -32,8 +32,21 @@ test "a sensor is out once its silence is over the limit, whether a tick or a re
 
 test "a feed catches up as soon as its silence reaches the limit" {
   start = Clock.monotonic()
-  var sensor = watched_sensor(Timing { outage_after: 1h, max_silence: 5m }, start)
+  var sensor = watched_sensor(Timing { outage_after: 1h, max_silence: 5m, history: 72h }, start)
   expect sensor.publish(at(1), start + 1m).is_empty()
   expect not sensor.is_due(start + 5m - 1us)
   expect sensor.is_due(start + 5m) and sensor.tick(start + 5m) == sends([:point(at(1))])
+}
+
+test "a sensor remembers its readings and outages with nobody subscribed" {
+  now = Clock.monotonic()
+  var sensor = Sensor(Timing { outage_after: 1m, max_silence: 5m, history: 2m })
+  for time in [0, 1, 2] { _ = sensor.publish(at(time), now) }
+  _ = sensor.interrupt()
+  for time in [3, 120_001] { _ = sensor.publish(at(time), now) }
+
+  history = sensor.history
+  expect history.forgotten == 1 and history.end() == 4
+  expect [1, 2, 3].map(index => history.at(index))
+    == [Entry(at(1), false), Entry(at(2), true), Entry(at(3), true)]
 }
