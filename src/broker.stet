@@ -7,6 +7,7 @@ import ./outbox { Output }
 import ./protocol { Refusal, full_name }
 import ./reading { Reading, Tolerance }
 import ./sensor { Sensor, Timing }
+import ./shares { Shares }
 import ./subscribers { FeedKey, SubscriberId, Subscribers, is_output_of, is_untouched }
 
 const max_sensors_per_home = 1000
@@ -24,6 +25,7 @@ pub type Broker {
   sensors: Table<Text, Sensor> = Table(),     // by their full names
   sensor_counts: Table<Text, Int> = Table(),  // by home, of the sensors that have published
   subscribers: Subscribers = Subscribers(),
+  shares: Shares,
   pub readonly has_stopped: Bool = false,
 }
   // Each subscriber's outbox has been given all that its feed has sent since it joined, in order.
@@ -35,7 +37,8 @@ pub type Broker {
     if @sensors.get(name) is some(sensor) { sensor.timing == @timing }
   }
 
-  // A subscription lasts until its subscriber leaves, and a sensor's readings are never forgotten.
+  // A subscription lasts until its subscriber leaves, and only `publish` changes what was
+  // published.
   claim every method except [leave] { keeps_subscriptions((old self).subscribers, @subscribers) }
   claim every method except [publish] {
     every name: Text { @readings_of(name) == (old self).readings_of(name) }
@@ -102,10 +105,14 @@ fn Broker.visit_tables(edit self, edit visitor: Visitor) {
   @sensors.visit(edit visitor)
   @sensor_counts.visit(edit visitor)
   @subscribers.visit_tables(edit visitor)
+  @shares.visit_tables(edit visitor)
 }
 
-pub fn new(timing: Timing) -> SharedState<Broker> {
-  shared_state.new(Broker { timing }, Broker.visit_tables)
+pub fn new(timing: Timing, memory_limit: Size) -> SharedState<Broker> {
+  // A sensor's newest reading isn't in its history, so with no span there's nothing to keep room
+  // for.
+  budget = if timing.history == 0s { 0 } else { memory_limit / 4 }
+  shared_state.new(Broker { timing, shares: Shares(budget) }, Broker.visit_tables)
 }
 
 pub fn Broker.publish(edit self, edit tx: Tx, home: Str, sensor_name: Str, reading: Reading) {
@@ -133,8 +140,28 @@ pub fn Broker.publish(edit self, edit tx: Tx, home: Str, sensor_name: Str, readi
   if @sensors.get(name)?.latest is none { @count_new_sensor(home) }
   edit sensor = @sensors.get_or_insert(name, Sensor(@timing))
   if not sensor.is_in_order(reading) { fail Refusal.out_of_order }
+  memory_before = sensor.history.memory()
   updates = sensor.publish(reading, Clock.monotonic())
+  @shares.resize(memory_before, sensor.history.memory())
   @subscribers.deliver(edit tx, name, updates)
+}
+
+pub fn Broker.has_to_forget(self) -> Bool { @shares.is_used_up() }
+
+// Has one sensor forget some of its oldest readings, to make up for a reading of `grown`.
+pub fn Broker.forget_early(edit self, grown: Str) {
+  require @has_to_forget()
+
+  // Only a sensor that holds more than an equal share is touched.
+  claim every name: Text {
+    identical(@sensors.get(name), (old @sensors).get(name))
+      or ((old @sensors).get(name) is some(sensor) and (old @shares).is_over_share(sensor))
+  }
+
+  edit sensor = @sensors.at_to_edit(@shares.choose(@sensors, grown))
+  memory_before = sensor.history.memory()
+  sensor.forget_early()
+  @shares.resize(memory_before, sensor.history.memory())
 }
 
 fn Broker.count_new_sensor(edit self, home: Str) {
@@ -198,7 +225,9 @@ pub fn keep_time() {
   }
 }
 
-pub fn Broker.room_to_grow(self, id: SubscriberId) -> Int { @subscribers.room_to_grow(id) }
+pub fn Broker.room_to_grow(self, id: SubscriberId) -> Int {
+  @subscribers.room_to_grow(id) + @shares.room_to_grow()
+}
 
 pub fn Broker.join(edit self) -> SubscriberId { @subscribers.join() }
 

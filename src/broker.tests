@@ -1,8 +1,11 @@
 import ./drawing { check_drawing, events_in }
 import ./reading { Value }
 
-fn new_broker() -> Broker {
-  Broker { timing: Timing { outage_after: 1m, max_silence: 20s, history: 72h } }
+fn new_broker(history_budget: Size = 1 << 30) -> Broker {
+  Broker {
+    timing: Timing { outage_after: 1m, max_silence: 20s, history: 72h },
+    shares: Shares(history_budget),
+  }
 }
 
 fn Broker.leave_and_close(edit self, id: SubscriberId) {
@@ -172,5 +175,63 @@ test "subscribers that come and go are each sent a true drawing" (steps: List<St
     queued = events_in(broker.take_output(watcher.id).text, "ark/tilt")
     sent = [watcher.first] + queued + broker.ending("ark/tilt", watcher.tolerance)
     check_drawing(history[watcher.from..], sent, watcher.tolerance)
+  }
+}
+
+fn Broker.memory_of(self, sensor: Str) -> Int {
+  @sensors.get("ark/{sensor}")?.history.memory() else 0
+}
+
+// Publishes readings `gap` ms apart, and checks who forgets early to make up for each.
+fn Broker.publish_run(edit self, sensor: Str, count: Int, gap: Int = 1) {
+  var tx = Tx.for_test()
+  for _ in 0..count {
+    time = (@sensors.get("ark/{sensor}")?.latest?.time else 0) + gap
+    @publish(edit tx, "ark", sensor, Reading { time, value: 0 })
+    while @has_to_forget() {
+      names = @sensors.keys()
+      before = names.map(name => @sensors.at(name).history.memory())
+      expect before.sum() > @shares.budget
+      @forget_early("ark/{sensor}")
+      for i, name in names {
+        expect @sensors.at(name).history.memory() == before[i]
+          or before[i] * names.size > @shares.budget
+      }
+    }
+  }
+}
+
+test "a sensor that has stopped gives up memory to a newcomer, and a small one gives up none" {
+  var broker = new_broker(100_000)
+  broker.publish_run("small", 100)
+  broker.publish_run("stopped", 6000)
+  expect broker.memory_of("stopped") > 95_000
+
+  broker.publish_run("newcomer", 6000)
+  expect 47_000 < broker.memory_of(each("stopped", "newcomer")) < 50_000
+  expect broker.sensors.at("ark/small").history.forgotten == 0
+}
+
+test "memory is shared among more sensors than are noted as donors at once" {
+  var broker = new_broker(460_000)
+  for sensor in 0..300 { broker.publish_run("{sensor}", 25) }
+  for sensor in 300..330 { broker.publish_run("{sensor}", 15) }
+  for sensor in 300..330 {
+    expect broker.sensors.at("ark/{sensor}").history.forgotten == 0
+  }
+}
+
+type Number = Int where 0 <= it <= 4
+type Count = Int where 0 <= it <= 60
+type Budget = Size where it <= 5000
+data Run { sensor: Number, count: Count, is_after_days: Bool }
+
+test "the histories keep within their budget, whoever publishes" (budget: Budget, runs: List<Run>) {
+  var broker = new_broker(budget)
+  for run in runs {
+    if run.is_after_days { broker.publish_run("{run.sensor}", 1, 300_000_000) }
+    broker.publish_run("{run.sensor}", run.count)
+    used = [0, 1, 2, 3, 4].sum(sensor => broker.memory_of("{sensor}"))
+    expect used <= budget and broker.shares.room_to_grow() == budget - used
   }
 }

@@ -9,6 +9,10 @@ import ./rope { Rope }
 // Forgetting takes as long for one reading as for many, so a hundredth of them go at a time.
 const portions = 100
 
+// The most that a history takes, with some to spare. test/history.py checks that these are enough.
+const memory_per_reading = 20
+const memory_per_history = 1024
+
 // A reading, and whether an outage follows it. That shares the time's word, which saves a third.
 pub type Entry { stamp: Stamp, value: Value }
 
@@ -51,6 +55,12 @@ pub fn History.end(self) -> Size {
   Size.of(@forgotten + @entries.size()) else panic("readings come one at a time")
 }
 
+pub fn History.memory(self) -> Size {
+  count = @entries.size()
+  if count == 0 { return 0 }
+  Size.of(memory_per_history + i128(count) * memory_per_reading) else panic("it's all in memory")
+}
+
 pub fn History.at(self, index: Int) -> Entry {
   require @forgotten <= index < @end()
   claim result == @added[index]
@@ -87,6 +97,12 @@ pub fn History.add(edit self, entry: Entry, oldest_time: Int) {
   if @entries.at(@entries.size() / portions).time() < oldest_time {
     @forget_until(@find(oldest_time))
   }
+}
+
+pub fn History.forget_early(edit self) {
+  claim @added == old @added and @forgotten >= old @forgotten
+
+  @forget_until(@forgotten + @entries.size().ceil_div(portions))
 }
 
 fn History.forget_until(edit self, index: Size) {

@@ -3,6 +3,7 @@
 
 import cli
 import net
+import runtime
 import tasks
 import server/config
 import server/listener
@@ -44,7 +45,9 @@ fn main() {
   }
 
   seat_list = SeatList(talk.options.effective_max_connections())
-  with Shared = broker.new(Timing { outage_after, max_silence, history }), Seats = take seat_list {
+  timing = Timing { outage_after, max_silence, history }
+  memory_limit = runtime.read(:memory_limit) else Size.largest()
+  with Shared = broker.new(timing, memory_limit), Seats = take seat_list {
     has_listened = listener.serve(
       address.host,
       address.port,

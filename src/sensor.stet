@@ -307,6 +307,12 @@ pub fn Sensor.postpone_outage(edit self) {
   @owes_outage = @heard_at is not none
 }
 
+pub fn Sensor.forget_early(edit self) {
+  claim identical(self, Sensor { ..old self, history: @history })
+
+  @history.forget_early()
+}
+
 // What one feed would send if there were an outage now. The feed itself is left as it is.
 pub fn Sensor.ending(self, tolerance: Tolerance) -> List<Event> {
   require @has_feed(tolerance)

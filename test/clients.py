@@ -10,6 +10,7 @@ import sys
 import tempfile
 from contextlib import contextmanager
 from decimal import Decimal
+from itertools import islice
 
 PORT = int(os.environ["PORT"])
 
@@ -96,11 +97,11 @@ def publish(client, sensor, readings):
 
 def run(client, commands):
     """Sends a home's commands in batches. Each has to be accepted."""
-    for first in range(0, len(commands), 1000):
-        batch = commands[first : first + 1000]
+    commands = iter(commands)
+    while batch := list(islice(commands, 1000)):
         client.send(batch)
-        for _ in batch:
-            client.expect("ok")
+        replies = client.lines.read(3 * len(batch))
+        assert replies == "ok\n" * len(batch), replies.replace("ok\n", "")
 
 
 def zigzag(count):

@@ -10,8 +10,8 @@ OTHERS = [f"home-{number}" for number in range(600)]
 
 
 @contextmanager
-def small_broker(may_run_out=False):
-    homes, options = ["ark"] + OTHERS, ["--outage-after", "1h"]
+def small_broker(may_run_out=False, history="72h"):
+    homes, options = ["ark"] + OTHERS, ["--outage-after", "1h", "--history", history]
     with running_broker(homes, options, may_run_out, STET_MEMORY="128M") as server:
         yield
         assert server.poll() is None
@@ -49,11 +49,11 @@ def a_reading_is_lost_for_lack_of_memory():
             run(home, ["outage depth"])
 
 
-def outages_release_more_than_the_memory_holds(stalled_count, sensor_count):
+def outages_release_more_than_the_memory_holds(stalled_count, sensor_count, history):
     """Each outage releases a full lookahead of points, which stalled subscribers leave queued."""
     sensors = range(sensor_count)
     names = [f"ark/{sensor}" for sensor in sensors]
-    with small_broker(may_run_out=True):
+    with small_broker(may_run_out=True, history=history):
         stalled = [subscribe(names, 1) for _ in range(stalled_count)]
         watcher, ark = subscribe(names[-1:], 1), sign_in("ark")
         readings = zigzag(256)
@@ -73,5 +73,5 @@ def outages_release_more_than_the_memory_holds(stalled_count, sensor_count):
 
 
 a_reading_is_lost_for_lack_of_memory()
-for stalled_count, sensor_count in [(3, 1000), (20, 100)]:
-    outages_release_more_than_the_memory_holds(stalled_count, sensor_count)
+for crowd in [(3, 1000, "72h"), (20, 100, "0s"), (14, 100, "72h")]:
+    outages_release_more_than_the_memory_holds(*crowd)

@@ -46,13 +46,23 @@ COMMANDS = [f"reading {i} {at} {value}" for at, value in zigzag(257) for i in ra
     command for at in range(150_000) for command in [f"reading b {at} 0", "outage b"]
 ]
 
-for description, subscriptions_of in CROWDS.items():
-    with running_broker(["a"], STET_MEMORY="128M"):
+
+def a_crowd_leaves_room(description, history, fewest, more_readings=0):
+    with running_broker(["a"], ["--history", history], STET_MEMORY="128M"):
         home = sign_in("a")
-        crowd = join_until_full(subscriptions_of)
-        print(f"{description}: {len(crowd) - 1} subscribers")
-        assert len(crowd) > 6, "the broker has room for more than that"
+        crowd = join_until_full(CROWDS[description])
+        print(f"{description}, with a history of {history}: {len(crowd) - 1} subscribers")
+        assert len(crowd) > fewest, "the broker has room for more than that"
         run(home, COMMANDS)
+        run(home, (f"reading b {150_000 + at} 0" for at in range(more_readings)))
+
+
+for description in CROWDS:
+    a_crowd_leaves_room(description, "0s", fewest=6)
+
+# The crowds that come nearest to the limit also have to leave room for a full history.
+for description in ["outboxes", "outboxes and names", "feeds and outboxes"]:
+    a_crowd_leaves_room(description, "72h", fewest=4, more_readings=1_300_000)
 
 # Once every connection is taken, a newcomer is told so, and those who are in carry on.
 with running_broker(["a"], STET_MEMORY="128M"):

@@ -1,0 +1,44 @@
+#!/usr/bin/env python3
+"""Checks the memory that the sensors' histories really take."""
+import random
+import time
+
+from clients import run, running_broker, sign_in
+
+LIMIT = 128 << 20
+
+
+def resident(server):
+    with open(f"/proc/{server.pid}/statm") as numbers:
+        return int(numbers.read().split()[1]) * 4096
+
+
+def three_days_of_one_sensor():
+    with running_broker(["ark"]) as server:
+        ark = sign_in("ark")
+        run(ark, (f"reading depth {at} 0" for at in range(0, 1_000_000, 1000)))
+        before = resident(server)
+        run(ark, (f"reading depth {1000 * second} 0" for second in range(1000, 3 * 259_200)))
+        print(f"three days take {resident(server) - before} bytes")
+        assert resident(server) - before < 5_200_000
+
+
+def histories_stay_within_a_quarter(home_count, sensor_count):
+    """The sensors take turns at random, until they've published a half more than fits."""
+    names, rng = [f"home-{number}" for number in range(home_count)], random.Random(1)
+    with running_broker(names, ["--outage-after", "1h"], STET_MEMORY="128M") as server:
+        homes = [sign_in(name) for name in names]
+        for home in homes:
+            run(home, (f"reading {sensor} 0 0" for sensor in range(sensor_count)))
+        before, started = resident(server), time.monotonic()
+        for first in range(1, 2_500_000, 1000):
+            times = range(first, first + 1000)
+            run(rng.choice(homes), (f"reading {rng.randrange(sensor_count)} {at} 0" for at in times))
+        used, seconds = resident(server) - before, time.monotonic() - started
+        print(f"{home_count * sensor_count} sensors take {used} bytes, after {seconds:.1f} s")
+        assert used < LIMIT // 4
+
+
+three_days_of_one_sensor()
+for home_count, sensor_count in [(1, 1), (1, 1000), (10, 1000)]:
+    histories_stay_within_a_quarter(home_count, sensor_count)
