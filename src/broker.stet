@@ -6,7 +6,7 @@ import ./feed { Event }
 import ./outbox { Output }
 import ./protocol { Refusal, full_name }
 import ./reading { Reading, Tolerance }
-import ./sensor { Sensor, Timing }
+import ./sensor { FeedId, Sensor, Timing }
 import ./shares { Shares }
 import ./subscribers { FeedKey, SubscriberId, Subscribers, is_output_of, is_untouched }
 
@@ -79,19 +79,18 @@ spec fn is_in_step(
   id: SubscriberId,
   name: Text,
 ) -> Bool {
-  if subscribers.tolerance_of(id, name) is some(tolerance) {
+  if subscribers.feed_of(id, name) is some(feed) {
     sensors.get(name) is some(sensor)
-      and sensor.has_feed(tolerance)
-      and sensor.sent(tolerance) == subscribers.earlier(id, name) + subscribers.queued(id, name)
+      and sensor.has_feed(feed)
+      and sensor.sent(feed) == subscribers.earlier(id, name) + subscribers.queued(id, name)
   }
 }
 
 spec fn keeps_subscriptions(before: Subscribers, after: Subscribers) -> Bool {
   every id: SubscriberId {
     every name: Text {
-      if before.tolerance_of(id, name) is some(tolerance) {
-        after.tolerance_of(id, name) == tolerance
-          and after.earlier(id, name) == before.earlier(id, name)
+      if before.feed_of(id, name) is some(feed) {
+        after.feed_of(id, name) == feed and after.earlier(id, name) == before.earlier(id, name)
       }
     }
   }
@@ -234,19 +233,29 @@ pub fn Broker.join(edit self) -> SubscriberId { @subscribers.join() }
 // Returns the event that the subscriber's drawing starts with. The rest go to its outbox.
 pub fn Broker.subscribe(edit self, id: SubscriberId, name: Str, tolerance: Tolerance) -> Event {
   claim if succeeds {
-    @subscribers.tolerance_of(id, name) == tolerance
+    @subscribers.feed_of(id, name) == FeedId { tolerance }
+      and result == (@subscribers.earlier(id, name).last() else :outage)
+      and @subscribers.queued(id, name).is_empty()
+  }
+
+  @follow(id, name, FeedId { tolerance })
+}
+
+fn Broker.follow(edit self, id: SubscriberId, name: Str, feed: FeedId) -> Event {
+  claim if succeeds {
+    @subscribers.feed_of(id, name) == feed
       and result == (@subscribers.earlier(id, name).last() else :outage)
       and @subscribers.queued(id, name).is_empty()
   }
 
   if @subscribers.refusal(id, name) is some(refusal) { fail refusal }
   edit sensor = @sensors.get_or_insert(name, Sensor(@timing))
-  if not sensor.has_feed(tolerance) and sensor.feed_count() >= max_tolerances_per_sensor {
+  if not sensor.has_feed(feed) and sensor.feed_count() >= max_tolerances_per_sensor {
     fail Refusal.too_many_tolerances
   }
 
-  first = sensor.open_feed(tolerance, Clock.monotonic())
-  @subscribers.subscribe(id, name, tolerance, proof_only(sensor.sent(tolerance)))
+  first = sensor.open_feed(feed, Clock.monotonic())
+  @subscribers.subscribe(id, name, feed, proof_only(sensor.sent(feed)))
   first
 }
 
@@ -270,15 +279,15 @@ pub fn Broker.feeds_of(self, id: SubscriberId) -> List<FeedKey> { @subscribers.f
 
 // The events that end a drawing at a shutdown. They follow those in the outbox, and don't go
 // through it, so that each subscriber can take them at its own pace.
-pub fn Broker.ending(self, name: Str, tolerance: Tolerance) -> List<Event> {
+pub fn Broker.ending(self, name: Str, feed: FeedId) -> List<Event> {
   require @has_stopped
 
-  @sensors.at(name).ending(tolerance)
+  @sensors.at(name).ending(feed)
 }
 
 // Returns the feeds that nobody follows any more, each of which is for `close_if_unwanted`.
 pub fn Broker.leave(edit self, id: SubscriberId) -> List<FeedKey> {
-  claim every name: Text { @subscribers.tolerance_of(id, name) is none }
+  claim every name: Text { @subscribers.feed_of(id, name) is none }
   claim every other: SubscriberId {
     every name: Text {
       other == id or is_untouched(old @subscribers, @subscribers, other, name)
@@ -291,9 +300,9 @@ pub fn Broker.leave(edit self, id: SubscriberId) -> List<FeedKey> {
 // Since `leave` named the feed, someone else may have joined it, or even closed it.
 pub fn Broker.close_if_unwanted(edit self, key: FeedKey) {
   if not @subscribers.remove_empty_audience(key) { return }
-  (name, tolerance) = key
+  (name, feed) = key
   edit sensor = @sensors.at_to_edit(name)
-  sensor.close_feed(tolerance)
+  sensor.close_feed(feed)
   if sensor.is_unused() { @sensors.remove(name) }
 }
 

@@ -34,17 +34,17 @@ test "a feed that's waiting to be closed can be given readings, joined, and left
   var broker = new_broker(), tx = Tx.for_test()
   ann = broker.join()
   _ = broker.subscribe(ann, "ark/tilt", 1)
-  expect broker.leave(ann) == [("ark/tilt", 1)]
+  expect broker.leave(ann) == [("ark/tilt", FeedId { tolerance: 1 })]
   broker.publish(edit tx, "ark", "tilt", Reading { time: 1, value: 0 })
 
   bob = broker.join()
   expect broker.subscribe(bob, "ark/tilt", 1) == :point(Reading { time: 1, value: 0 })
-  broker.close_if_unwanted(("ark/tilt", 1))
+  broker.close_if_unwanted(("ark/tilt", FeedId { tolerance: 1 }))
   broker.declare_outage(edit tx, "ark", "tilt")
   expect broker.take_output(bob).text == "outage ark/tilt\n"
 
   broker.leave_and_close(bob)
-  broker.close_if_unwanted(("ark/tilt", 1))
+  broker.close_if_unwanted(("ark/tilt", FeedId { tolerance: 1 }))
   expect broker.sensors.at("ark/tilt").feed_count() == 0
 }
 
@@ -93,7 +93,8 @@ test "once the broker has stopped, no reading, outage or timer changes a drawing
   _ = tasks.sleep(2m)
   broker.tick(edit tx, "ark/tilt")
   expect broker.take_output(ann).text == "point ark/tilt 1 0\n"
-  expect broker.ending("ark/tilt", 1) == [:point(Reading { time: 2, value: 0 }), :outage]
+  expect broker.ending("ark/tilt", FeedId { tolerance: 1 })
+    == [:point(Reading { time: 2, value: 0 }), :outage]
 }
 
 test "a postponed outage is marked once, by whatever comes next, and before any reading" {
@@ -173,7 +174,8 @@ test "subscribers that come and go are each sent a true drawing" (steps: List<St
   broker.stop(edit tx)
   for watcher in watchers {
     queued = events_in(broker.take_output(watcher.id).text, "ark/tilt")
-    sent = [watcher.first] + queued + broker.ending("ark/tilt", watcher.tolerance)
+    sent =
+      [watcher.first] + queued + broker.ending("ark/tilt", FeedId { tolerance: watcher.tolerance })
     check_drawing(history[watcher.from..], sent, watcher.tolerance)
   }
 }

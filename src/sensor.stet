@@ -8,9 +8,13 @@ import ./promises {
   points_are_in_order, points_are_needed, points_are_real,
 }
 import ./reading { Reading, Tolerance }
+import ./subscribers { SubscriberId }
 
-// What to send to everyone who subscribes at one tolerance.
-pub data Update { tolerance: Tolerance, events: List<Event> }
+// Subscribers at the same tolerance share a feed, apart from one that has an owner.
+pub data FeedId { tolerance: Tolerance, owner: SubscriberId? = none }
+
+// What to send to everyone who follows one feed.
+pub data Update { feed: FeedId, events: List<Event> }
 
 pub data Timing {
   outage_after: Duration,  // the longest that a sensor may go without a reading
@@ -28,14 +32,14 @@ pub type Sensor {
   pub readonly latest: Reading? = none,
   heard_at: MonotonicTime? = none,         // when `latest` arrived, or none during an outage
   pub readonly owes_outage: Bool = false,  // One has been postponed until the next tick or reading.
-  feeds: Map<Tolerance, TimedFeed> = Map(),
+  feeds: Map<FeedId, TimedFeed> = Map(),
   pub readonly history: History = History(),
 
   // Every reading that has been accepted, and for each outage, the time of the last one before it.
   pub readonly readings: ProofOnly<List<Reading>> = proof_only([]),
   pub readonly outages: ProofOnly<List<Int>> = proof_only([]),
 }
-  claim every tolerance, timed in @feeds { timed.feed.tolerance == tolerance }
+  claim every id, timed in @feeds { timed.feed.tolerance == id.tolerance }
 
   // One timing holds for the sensor's whole history.
   claim every method { @timing == old @timing }
@@ -89,39 +93,39 @@ spec fn follows(feed: Feed, readings: [Reading], outages: [Int]) -> Bool {
 
 // A feed keeps its promises about what it was given. This says that they hold of all the sensor's
 // readings and outages, whenever the feed was opened.
-pub proof fn promises_are_kept(sensor: Sensor, tolerance: Tolerance) {
-  claim lines_are_within(sensor.sent(tolerance), sensor.readings, tolerance)
-  claim points_are_real(sensor.sent(tolerance), sensor.readings)
-  claim points_are_in_order(sensor.sent(tolerance))
-  claim lines_avoid_outages(sensor.sent(tolerance), sensor.outages)
-  claim outages_are_real(sensor.sent(tolerance), sensor.outages)
-  claim lines_avoid_gaps(sensor.sent(tolerance), sensor.readings, sensor.timing.outage_after)
+pub proof fn promises_are_kept(sensor: Sensor, id: FeedId) {
+  claim lines_are_within(sensor.sent(id), sensor.readings, id.tolerance)
+  claim points_are_real(sensor.sent(id), sensor.readings)
+  claim points_are_in_order(sensor.sent(id))
+  claim lines_avoid_outages(sensor.sent(id), sensor.outages)
+  claim outages_are_real(sensor.sent(id), sensor.outages)
+  claim lines_avoid_gaps(sensor.sent(id), sensor.readings, sensor.timing.outage_after)
 }
 
 // They hold too for a subscriber that joins late or is cut off, and so gets only `from..to`.
-pub proof fn promises_are_kept_in_part(sensor: Sensor, tolerance: Tolerance, from: Int, to: Int) {
-  require 0 <= from <= to <= sensor.sent(tolerance).size
+pub proof fn promises_are_kept_in_part(sensor: Sensor, id: FeedId, from: Int, to: Int) {
+  require 0 <= from <= to <= sensor.sent(id).size
 
-  spec part = sensor.sent(tolerance)[from..to]
-  claim lines_are_within(part, sensor.readings, tolerance)
+  spec part = sensor.sent(id)[from..to]
+  claim lines_are_within(part, sensor.readings, id.tolerance)
   claim points_are_real(part, sensor.readings)
   claim points_are_in_order(part)
   claim lines_avoid_outages(part, sensor.outages)
   claim lines_avoid_gaps(part, sensor.readings, sensor.timing.outage_after)
 
-  promises_are_kept(sensor, tolerance)
+  promises_are_kept(sensor, id)
 }
 
-// All that the feed at this tolerance has sent.
-pub spec fn Sensor.sent(self, tolerance: Tolerance) -> [Event] { sent_by(@feeds, tolerance) }
+// All that one feed has sent.
+pub spec fn Sensor.sent(self, id: FeedId) -> [Event] { sent_by(@feeds, id) }
 
-spec fn sent_by(feeds: Map<Tolerance, TimedFeed>, tolerance: Tolerance) -> [Event] {
-  if feeds.get(tolerance) is some(timed) { timed.feed.sent } else { [] }
+spec fn sent_by(feeds: Map<FeedId, TimedFeed>, id: FeedId) -> [Event] {
+  if feeds.get(id) is some(timed) { timed.feed.sent } else { [] }
 }
 
-// The events that `updates` have for one tolerance, in order.
-pub spec fn events_for(updates: [Update], tolerance: Tolerance) -> [Event] {
-  updates.flat_map(update => if update.tolerance == tolerance { update.events } else { [] })
+// The events that `updates` have for one feed, in order.
+pub spec fn events_for(updates: [Update], id: FeedId) -> [Event] {
+  updates.flat_map(update => if update.feed == id { update.events } else { [] })
 }
 
 // The updates are exactly what each feed sent between `before` and `after`.
@@ -131,12 +135,12 @@ pub spec fn reports(updates: [Update], before: Sensor, after: Sensor) -> Bool {
 
 spec fn feeds_report(
   updates: [Update],
-  before: Map<Tolerance, TimedFeed>,
-  after: Map<Tolerance, TimedFeed>,
+  before: Map<FeedId, TimedFeed>,
+  after: Map<FeedId, TimedFeed>,
 ) -> Bool {
-  (every update in updates { before.has(update.tolerance) }) and every tolerance: Tolerance {
-    after.has(tolerance) == before.has(tolerance)
-      and sent_by(after, tolerance) == sent_by(before, tolerance) + events_for(updates, tolerance)
+  (every update in updates { before.has(update.feed) }) and every id: FeedId {
+    after.has(id) == before.has(id)
+      and sent_by(after, id) == sent_by(before, id) + events_for(updates, id)
   }
 }
 
@@ -165,14 +169,14 @@ pub fn Sensor.publish(edit self, reading: Reading, now: MonotonicTime) -> List<U
   claim reports(result, old self, self)
 
   // Every feed is given the reading.
-  claim every tolerance, before in old @feeds {
-    @feeds.get(tolerance) is some(after) and takes_reading(before, after, reading, now)
+  claim every id, before in old @feeds {
+    @feeds.get(id) is some(after) and takes_reading(before, after, reading, now)
   }
 
   // Unless there's an outage, a feed sends only what it has to.
   claim if not (old self).is_late(reading, now) {
-    every tolerance, before in old @feeds {
-      @feeds.get(tolerance) is some(after) and sends_sparingly(before.feed, after.feed, reading)
+    every id, before in old @feeds {
+      @feeds.get(id) is some(after) and sends_sparingly(before.feed, after.feed, reading)
     }
   }
 
@@ -202,17 +206,17 @@ fn Sensor.accept(edit self, reading: Reading, now: MonotonicTime) -> List<Update
 
   claim @latest == reading and @readings == old @readings + [reading] and @outages == old @outages
   claim reports(result, old self, self) and @heard_at == now
-  claim every tolerance, before in old @feeds {
-    @feeds.get(tolerance) is some(after)
+  claim every id, before in old @feeds {
+    @feeds.get(id) is some(after)
       and takes_reading(before, after, reading, now)
       and sends_sparingly(before.feed, after.feed, reading)
   }
 
   var updates = List<Update>()
-  for tolerance, edit timed in @feeds {
+  for id, edit timed in @feeds {
     invariant feeds_report(updates, old @feeds, @feeds)
     invariant every key, after in @feeds {
-      after.feed.tolerance == key
+      after.feed.tolerance == key.tolerance
         and if _rest.has(key) {
           identical(after, (old @feeds)[key])
         } else {
@@ -227,7 +231,7 @@ fn Sensor.accept(edit self, reading: Reading, now: MonotonicTime) -> List<Update
     events = timed.feed.add(reading)
     proof follows_reading(before, timed.feed, @readings, @outages, reading)
     if events.is_empty() { continue }
-    updates.push(Update { tolerance, events })
+    updates.push(Update { feed: id, events })
     timed.sent_at = now
   }
 
@@ -277,8 +281,8 @@ pub fn Sensor.interrupt(edit self) -> List<Update> {
   claim reports(result, old self, self)
 
   // Every feed is told of the outage.
-  claim every tolerance, timed in old @feeds {
-    @feeds.get(tolerance) is some(after)
+  claim every id, timed in old @feeds {
+    @feeds.get(id) is some(after)
       and after.feed.readings == timed.feed.readings
       and after.feed.outages == timed.feed.outages + [timed.feed.latest_time()]
       and after.feed.is_caught_up()
@@ -289,11 +293,11 @@ pub fn Sensor.interrupt(edit self) -> List<Update> {
   @heard_at = none
   @owes_outage = false
   var updates = List<Update>()
-  for tolerance, edit timed in @feeds {
+  for id, edit timed in @feeds {
     invariant feeds_report(updates, old @feeds, @feeds)
 
     events = timed.feed.interrupt()
-    if not events.is_empty() { updates.push(Update { tolerance, events }) }
+    if not events.is_empty() { updates.push(Update { feed: id, events }) }
   }
 
   updates
@@ -314,19 +318,19 @@ pub fn Sensor.forget_early(edit self) {
 }
 
 // What one feed would send if there were an outage now. The feed itself is left as it is.
-pub fn Sensor.ending(self, tolerance: Tolerance) -> List<Event> {
-  require @has_feed(tolerance)
+pub fn Sensor.ending(self, id: FeedId) -> List<Event> {
+  require @has_feed(id)
 
   // The drawing keeps its promises to the end, and then has every reading that the feed was given.
-  spec whole = @sent(tolerance) + result
-  claim lines_are_within(whole, @readings, tolerance)
+  spec whole = @sent(id) + result
+  claim lines_are_within(whole, @readings, id.tolerance)
   claim points_are_real(whole, @readings) and points_are_in_order(whole)
   claim lines_avoid_outages(whole, @outages)
   claim lines_avoid_gaps(whole, @readings, @timing.outage_after)
-  claim every reading in @feeds[tolerance].feed.readings { is_drawn(whole, reading) }
+  claim every reading in @feeds[id].feed.readings { is_drawn(whole, reading) }
   claim (whole.last() else :outage) is :outage
 
-  var feed = copy @feeds[tolerance].feed
+  var feed = copy @feeds[id].feed
   feed.interrupt()
 }
 
@@ -356,8 +360,8 @@ pub fn Sensor.tick(edit self, now: MonotonicTime) -> List<Update> {
 
   // Otherwise, each feed that has been silent for too long catches up, and no other does.
   claim if not (old self).needs_outage(now) {
-    every tolerance, before in old @feeds {
-      @feeds.get(tolerance) is some(after) and is_ticked(before, after, now, @timing)
+    every id, before in old @feeds {
+      @feeds.get(id) is some(after) and is_ticked(before, after, now, @timing)
     }
   }
 
@@ -367,11 +371,11 @@ pub fn Sensor.tick(edit self, now: MonotonicTime) -> List<Update> {
 
   if @is_outage_due(now) { return @interrupt() }
   var updates = List<Update>()
-  for tolerance, edit timed in @feeds {
+  for id, edit timed in @feeds {
     invariant feeds_report(updates, old @feeds, @feeds)
     invariant (old self).is_due(now) or updates.is_empty()
     invariant every key, after in @feeds {
-      after.feed.tolerance == key
+      after.feed.tolerance == key.tolerance
         and if _rest.has(key) {
           identical(after, (old @feeds)[key])
         } else {
@@ -383,7 +387,7 @@ pub fn Sensor.tick(edit self, now: MonotonicTime) -> List<Update> {
     }
 
     if not timed.is_overdue(now, @timing) { continue }
-    updates.push(Update { tolerance, events: timed.feed.catch_up() })
+    updates.push(Update { feed: id, events: timed.feed.catch_up() })
     timed.sent_at = now
   }
 
@@ -405,12 +409,12 @@ spec fn times_silence(before: TimedFeed, after: TimedFeed, now: MonotonicTime) -
   after.sent_at == if after.feed.sent == before.feed.sent { before.sent_at } else { now }
 }
 
-// Starts a feed unless there's one at this tolerance, and returns a new subscriber's first event.
-pub fn Sensor.open_feed(edit self, tolerance: Tolerance, now: MonotonicTime) -> Event {
-  claim @has_feed(tolerance) and only_feed_changes(old self, self, tolerance)
+// Starts a feed unless it's open already, and returns a new subscriber's first event.
+pub fn Sensor.open_feed(edit self, id: FeedId, now: MonotonicTime) -> Event {
+  claim @has_feed(id) and only_feed_changes(old self, self, id)
 
   // The drawing begins with the feed's last event, so the next one follows on from it.
-  claim result == (@sent(tolerance).last() else :outage)
+  claim result == (@sent(id).last() else :outage)
 
   // That's a real reading from since the last outage, unless the sensor is out.
   claim (result is :outage) == @is_out()
@@ -419,37 +423,37 @@ pub fn Sensor.open_feed(edit self, tolerance: Tolerance, now: MonotonicTime) -> 
   }
 
   // A feed that others share is left alone. A new one starts now, at the newest reading.
-  claim if (old self).has_feed(tolerance) {
+  claim if (old self).has_feed(id) {
     identical(self, old self)
   } else {
-    @feeds[tolerance].sent_at == now
-      and if result is :point(first) { first == @latest and @sent(tolerance) == [result] }
+    @feeds[id].sent_at == now
+      and if result is :point(first) { first == @latest and @sent(id) == [result] }
   }
 
-  if @feeds.get(tolerance) is some(timed) { return timed.feed.last_event() }
-  var feed = Feed(tolerance)
+  if @feeds.get(id) is some(timed) { return timed.feed.last_event() }
+  var feed = Feed(id.tolerance)
   if @heard_at is not none and @latest is some(latest) { _ = feed.add(latest) }
   first = feed.last_event()
-  @feeds[tolerance] = TimedFeed { feed, sent_at: now }
+  @feeds[id] = TimedFeed { feed, sent_at: now }
   first
 }
 
-pub fn Sensor.close_feed(edit self, tolerance: Tolerance) {
-  claim not @has_feed(tolerance) and only_feed_changes(old self, self, tolerance)
+pub fn Sensor.close_feed(edit self, id: FeedId) {
+  claim not @has_feed(id) and only_feed_changes(old self, self, id)
 
-  @feeds.swap_remove(tolerance)
+  @feeds.swap_remove(id)
 }
 
-spec fn only_feed_changes(before: Sensor, after: Sensor, tolerance: Tolerance) -> Bool {
+spec fn only_feed_changes(before: Sensor, after: Sensor, id: FeedId) -> Bool {
   after.readings == before.readings
     and after.outages == before.outages
     and after.heard_at == before.heard_at
-    and every other: Tolerance {
-      other == tolerance or identical(after.feeds.get(other), before.feeds.get(other))
+    and every other: FeedId {
+      other == id or identical(after.feeds.get(other), before.feeds.get(other))
     }
 }
 
-pub fn Sensor.has_feed(self, tolerance: Tolerance) -> Bool { @feeds.has(tolerance) }
+pub fn Sensor.has_feed(self, id: FeedId) -> Bool { @feeds.has(id) }
 
 pub fn Sensor.feed_count(self) -> Size { @feeds.size }
 

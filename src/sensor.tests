@@ -4,11 +4,13 @@ fn at(time: Int) -> Reading { Reading { time, value: 0 } }
 fn watched_sensor(timing: Timing, now: MonotonicTime) -> Sensor {
   var sensor = Sensor(timing)
   _ = sensor.publish(at(0), now)
-  expect sensor.open_feed(1, now) == :point(at(0))
+  expect sensor.open_feed(FeedId { tolerance: 1 }, now) == :point(at(0))
   sensor
 }
 
-fn sends(take events: List<Event>) -> List<Update> { [Update { tolerance: 1, events }] }
+fn sends(take events: List<Event>) -> List<Update> {
+  [Update { feed: FeedId { tolerance: 1 }, events }]
+}
 
 test "a gap is an outage only if it's longer than the limit, however small or large that is" {
   (outage_after, longest_gap) =

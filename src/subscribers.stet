@@ -5,9 +5,8 @@ import ./feed { Event }
 import ./mailbox { Mailbox }
 import ./outbox { Output, hands_over, max_outbox_size }
 import ./protocol { Refusal, event_line }
-import ./reading { Tolerance }
 import ./segment { max_lookahead }
-import ./sensor { Update, events_for }
+import ./sensor { FeedId, Update, events_for }
 
 const max_subscriptions_per_connection = 1000
 
@@ -20,11 +19,11 @@ const output_added = tasks.Notify.new()
 
 pub type SubscriberId = distinct Int
 
-// A sensor's full name, and a tolerance.
-pub type FeedKey = (Text, Tolerance)
+// A sensor's full name, and one of its feeds.
+pub type FeedKey = (Text, FeedId)
 
 // `earlier` is what the feed had sent before the subscriber joined it.
-data Subscription { tolerance: Tolerance, earlier: ProofOnly<List<Event>> }
+data Subscription { feed: FeedId, earlier: ProofOnly<List<Event>> }
 
 // A change copies each row that it edits, so what a reading only looks at is kept out of the rows
 // that it changes.
@@ -41,8 +40,8 @@ pub type Subscribers {
   // A feed's audience is exactly those who subscribe to it.
   claim every id: SubscriberId {
     every name: Text {
-      every tolerance: Tolerance {
-        listens(@audiences, id, name, tolerance) == (@tolerance_of(id, name) == tolerance)
+      every feed: FeedId {
+        listens(@audiences, id, name, feed) == (@feed_of(id, name) == feed)
       }
     }
   }
@@ -50,7 +49,7 @@ pub type Subscribers {
   // Nobody is sent a sensor that they didn't ask for.
   claim every id: SubscriberId {
     every name: Text {
-      @tolerance_of(id, name) is not none or @queued(id, name).is_empty()
+      @feed_of(id, name) is not none or @queued(id, name).is_empty()
     }
   }
 
@@ -58,17 +57,17 @@ spec fn listens(
   audiences: Table<FeedKey, Set<SubscriberId>>,
   id: SubscriberId,
   name: Text,
-  tolerance: Tolerance,
+  feed: FeedId,
 ) -> Bool {
-  audiences.get((name, tolerance)) is some(audience) and audience.has(id)
+  audiences.get((name, feed)) is some(audience) and audience.has(id)
 }
 
 spec fn Subscribers.subscription(self, id: SubscriberId, name: Text) -> Subscription? {
   (try @subscriptions.get(id)).get(name)
 }
 
-pub spec fn Subscribers.tolerance_of(self, id: SubscriberId, name: Text) -> Tolerance? {
-  @subscription(id, name)?.tolerance
+pub spec fn Subscribers.feed_of(self, id: SubscriberId, name: Text) -> FeedId? {
+  @subscription(id, name)?.feed
 }
 
 // What the feed had sent before the subscriber joined it.
@@ -96,7 +95,7 @@ pub spec fn is_untouched(
   id: SubscriberId,
   name: Text,
 ) -> Bool {
-  after.tolerance_of(id, name) == before.tolerance_of(id, name)
+  after.feed_of(id, name) == before.feed_of(id, name)
     and after.earlier(id, name) == before.earlier(id, name)
     and after.queued(id, name) == before.queued(id, name)
 }
@@ -109,7 +108,7 @@ pub spec fn all_untouched(before: Subscribers, after: Subscribers) -> Bool {
 
 pub fn Subscribers.new() -> Subscribers {
   claim every id: SubscriberId {
-    every name: Text { result.tolerance_of(id, name) is none }
+    every name: Text { result.feed_of(id, name) is none }
   }
 
   Subscribers {}
@@ -150,7 +149,7 @@ pub fn Subscribers.join(edit self) -> SubscriberId {
 }
 
 pub fn Subscribers.refusal(self, id: SubscriberId, name: Str) -> Refusal? {
-  claim (result is some(:already_subscribed)) == (@tolerance_of(id, name) is not none)
+  claim (result is some(:already_subscribed)) == (@feed_of(id, name) is not none)
 
   subscriptions = @subscriptions.at(id)
 
@@ -164,11 +163,11 @@ pub fn Subscribers.subscribe(
   edit self,
   id: SubscriberId,
   name: Str,
-  tolerance: Tolerance,
+  feed: FeedId,
   earlier: ProofOnly<List<Event>>,
 ) {
-  proved require @tolerance_of(id, name) is none
-  claim @tolerance_of(id, name) == tolerance
+  proved require @feed_of(id, name) is none
+  claim @feed_of(id, name) == feed
   claim @earlier(id, name) == earlier and @queued(id, name).is_empty()
   claim every other: SubscriberId {
     every sensor: Text {
@@ -177,12 +176,12 @@ pub fn Subscribers.subscribe(
   }
 
   if @subscriptions.at(id).is_empty() { @outboxes_in_use += 1 }
-  @subscriptions.at_to_edit(id)[name] = Subscription { tolerance, earlier }
-  @audiences.get_or_insert((name, tolerance), Set()).add(id)
+  @subscriptions.at_to_edit(id)[name] = Subscription { feed, earlier }
+  @audiences.get_or_insert((name, feed), Set()).add(id)
 }
 
 pub fn Subscribers.feeds_of(self, id: SubscriberId) -> List<FeedKey> {
-  @subscriptions.at(id).map((name, subscription) => (name, subscription.tolerance))
+  @subscriptions.at(id).map((name, subscription) => (name, subscription.feed))
 }
 
 // Returns the feeds that nobody follows any more. Each keeps its empty audience until it's closed.
@@ -190,7 +189,7 @@ pub fn Subscribers.leave(edit self, id: SubscriberId) -> List<FeedKey> {
   claim every other: SubscriberId {
     every name: Text {
       if other == id {
-        @tolerance_of(id, name) is none
+        @feed_of(id, name) is none
       } else {
         is_untouched(old self, self, other, name)
       }
@@ -203,18 +202,17 @@ pub fn Subscribers.leave(edit self, id: SubscriberId) -> List<FeedKey> {
   for name, subscription in subscriptions {
     invariant every other: SubscriberId {
       every sensor: Text {
-        every tolerance: Tolerance {
-          listens(@audiences, other, sensor, tolerance)
-            == ((old self).tolerance_of(other, sensor) == tolerance
-              and (other != id or _rest.has(sensor)))
+        every feed: FeedId {
+          listens(@audiences, other, sensor, feed)
+            == ((old self).feed_of(other, sensor) == feed and (other != id or _rest.has(sensor)))
         }
       }
     }
 
-    tolerance = subscription.tolerance
-    edit audience = @audiences.at_to_edit((name, tolerance))
+    feed = subscription.feed
+    edit audience = @audiences.at_to_edit((name, feed))
     audience.swap_remove(id)
-    if audience.is_empty() { unwanted.push((name, tolerance)) }
+    if audience.is_empty() { unwanted.push((name, feed)) }
   }
 
   if not subscriptions.is_empty() { @outboxes_in_use -= 1 }
@@ -227,7 +225,7 @@ pub fn Subscribers.leave(edit self, id: SubscriberId) -> List<FeedKey> {
 pub fn Subscribers.remove_empty_audience(edit self, key: FeedKey) -> Bool {
   claim all_untouched(old self, self)
   claim if result {
-    every id: SubscriberId { @tolerance_of(id, key.0) != key.1 }
+    every id: SubscriberId { @feed_of(id, key.0) != key.1 }
   }
 
   is_empty = @audiences.get(key) is some(audience) and audience.is_empty()
@@ -238,13 +236,13 @@ pub fn Subscribers.remove_empty_audience(edit self, key: FeedKey) -> Bool {
 pub fn Subscribers.deliver(edit self, edit tx: Tx, name: Str, updates: [Update]) {
   claim identical(@subscriptions, old @subscriptions)
 
-  // Each of the sensor's subscribers gets the events for its own tolerance, and nobody gets more.
+  // Each of the sensor's subscribers gets the events of its own feed, and nobody gets more.
   claim every id: SubscriberId {
     every sensor: Text {
       @queued(id, sensor)
         == (old self).queued(id, sensor)
-          + if sensor == name and @tolerance_of(id, name) is some(tolerance) {
-            events_for(updates, tolerance)
+          + if sensor == name and @feed_of(id, name) is some(feed) {
+            events_for(updates, feed)
           } else {
             []
           }
@@ -257,15 +255,15 @@ pub fn Subscribers.deliver(edit self, edit tx: Tx, name: Str, updates: [Update])
       every sensor: Text {
         queued_in(@mailboxes, id, sensor)
           == (old self).queued(id, sensor)
-            + if sensor == name and (old self).tolerance_of(id, name) is some(tolerance) {
-              events_for(updates[..at], tolerance)
+            + if sensor == name and (old self).feed_of(id, name) is some(feed) {
+              events_for(updates[..at], feed)
             } else {
               []
             }
       }
     }
 
-    audience = @audiences.at((name, update.tolerance))
+    audience = @audiences.at((name, update.feed))
     send_to_all(edit @mailboxes, edit tx, audience, name, update.events)
   }
 }

@@ -1,15 +1,22 @@
+import ./reading { Tolerance }
+
+fn shared_feed(tolerance: Tolerance) -> FeedId { FeedId { tolerance } }
+
 test "a feed is unwanted once its last subscriber leaves, and nothing of them is kept" {
   var subscribers = Subscribers()
   ann = subscribers.join()
   bob = subscribers.join()
-  for id in [ann, bob] { subscribers.subscribe(id, "ark/tilt", 1, proof_only([])) }
-  subscribers.subscribe(ann, "nobody/depth", 2, proof_only([]))
+  for id in [ann, bob] {
+    subscribers.subscribe(id, "ark/tilt", shared_feed(1), proof_only([]))
+  }
 
-  expect subscribers.leave(ann) == [("nobody/depth", 2)]
+  subscribers.subscribe(ann, "nobody/depth", shared_feed(2), proof_only([]))
+
+  expect subscribers.leave(ann) == [("nobody/depth", shared_feed(2))]
   expect subscribers.leave(ann).is_empty()
-  expect subscribers.leave(bob) == [("ark/tilt", 1)]
-  expect subscribers.remove_empty_audience(("nobody/depth", 2))
-  expect subscribers.remove_empty_audience(("ark/tilt", 1))
+  expect subscribers.leave(bob) == [("ark/tilt", shared_feed(1))]
+  expect subscribers.remove_empty_audience(("nobody/depth", shared_feed(2)))
+  expect subscribers.remove_empty_audience(("ark/tilt", shared_feed(1)))
   expect subscribers.audiences.is_empty()
   expect subscribers.subscriptions.is_empty() and subscribers.mailboxes.is_empty()
 }
@@ -26,7 +33,7 @@ test "memory is kept for each outbox that could grow, and for no other" (steps: 
         id = ids[Int(client)]
         name = if is_tilt { "ark/tilt" } else { "ark/depth" }
         if subscribers.refusal(id, name) is none {
-          subscribers.subscribe(id, name, 1, proof_only([]))
+          subscribers.subscribe(id, name, shared_feed(1), proof_only([]))
         }
 
         followers.add(client)

@@ -200,8 +200,8 @@ fn finish_drawings(edit connection: listener.Connection, id: SubscriberId) {
 
   send_output(edit connection, id)
   var lines = ""
-  for (name, tolerance) in shared_state.read(Shared, state => state.feeds_of(id)) {
-    for event in shared_state.read(Shared, state => state.ending(name, tolerance)) {
+  for (name, feed) in shared_state.read(Shared, state => state.feeds_of(id)) {
+    for event in shared_state.read(Shared, state => state.ending(name, feed)) {
       lines.add(event_line(name, event))
     }
 
