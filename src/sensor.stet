@@ -79,7 +79,7 @@ pub type Sensor {
 pub spec fn Sensor.latest_time(self) -> Int { @latest?.time else -1 }
 
 // A sensor that has never published is out too.
-pub spec fn Sensor.is_out(self) -> Bool { @heard_at is none }
+pub fn Sensor.is_out(self) -> Bool { @heard_at is none }
 
 // From its first reading on, the feed has been given every reading and outage, and no others.
 spec fn follows(feed: Feed, readings: [Reading], outages: [Int]) -> Bool {
