@@ -3,9 +3,11 @@
 import shared_state { SharedState, Table, Tx, Visitor }
 import tasks
 import ./feed { Event }
+import ./history { History }
 import ./outbox { Output }
+import ./past { Past }
 import ./protocol { Refusal, full_name }
-import ./reading { Reading, Tolerance }
+import ./reading { Reading, Time, Tolerance }
 import ./sensor { FeedId, Sensor, Timing }
 import ./shares { Shares }
 import ./subscribers { FeedKey, SubscriberId, Subscribers, is_output_of, is_untouched }
@@ -240,6 +242,22 @@ pub fn Broker.subscribe(edit self, id: SubscriberId, name: Str, tolerance: Toler
 
   @follow(id, name, FeedId { tolerance })
 }
+
+// Returns the past, for the caller to draw. The present goes to the subscriber's outbox, from a
+// feed of its own, which starts at the reading where the past ends.
+pub fn Broker.subscribe_from(
+  edit self,
+  id: SubscriberId,
+  name: Str,
+  tolerance: Tolerance,
+  from: Time,
+) -> Past {
+  _ = @follow(id, name, FeedId { tolerance, owner: id })
+  Past(@sensors.at(name), tolerance, from)
+}
+
+// Don't keep the result across a wait, or what the sensor forgets won't be freed.
+pub fn Broker.history_of(self, name: Str) -> History { @sensors.at(name).history }
 
 fn Broker.follow(edit self, id: SubscriberId, name: Str, feed: FeedId) -> Event {
   claim if succeeds {

@@ -58,6 +58,19 @@ test "a sensor with too many tolerances can still be had at one of them" {
   expect broker.subscribe(broker.join(), "ark/tilt", 1000) fails :too_many_tolerances
 }
 
+test "each subscription with a time counts as one of the sensor's tolerances, until it ends" {
+  var broker = new_broker()
+  _ = broker.subscribe(broker.join(), "ark/tilt", 1)
+  ids = List.filled_by(999, _ => broker.join())
+  for id in ids { _ = broker.subscribe_from(id, "ark/tilt", 1, 0) }
+
+  expect broker.subscribe_from(broker.join(), "ark/tilt", 1, 0) fails :too_many_tolerances
+  expect broker.subscribe(broker.join(), "ark/tilt", 2) fails :too_many_tolerances
+  expect broker.subscribe(broker.join(), "ark/tilt", 1) == :outage
+  broker.leave_and_close(ids[0])
+  expect broker.subscribe_from(broker.join(), "ark/tilt", 1, 0) succeeds
+}
+
 test "a reading may be five minutes ahead of the broker's clock, and no more" {
   var broker = new_broker(), tx = Tx.for_test()
   time = Clock.now().ms() + 300_000

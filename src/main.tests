@@ -775,6 +775,160 @@ test "whatever homes and subscribers do, each subscription is a true drawing" (s
   })
 }
 
+const six_readings = "1000 1200, 2000 1212, 3000 1219, 4000 1230, 5000 1229, 6000 1231"
+const past_of_six = "point 1000 1200, point 4000 1230, point 6000 1231, live"
+
+// Publishes the ark's depth, from times and values with commas between them.
+fn publish_depth(readings: Str) {
+  lines = readings.split(',').map(reading => "reading depth {reading.trim()}\n")
+  expect send("ark", lines.join("")) == "ok\n".repeat(lines.size)
+}
+
+fn with_six_readings(options: [Str] = [], scenario: fn()) {
+  with_server(options, () => {
+    publish_depth(six_readings)
+    scenario()
+  })
+}
+
+// Leaves the name out of each of the ark's depth's events, and puts commas between them.
+fn abridged(lines: Str) -> Text {
+  expect lines.lines().all(line => line.words().get(1) == "ark/depth")
+  lines.replace(" ark/depth", "").lines().join(", ")
+}
+
+fn subscribe_depth(connection: Str, words: Str) -> Text {
+  reply = send(connection, "subscribe ark/depth {words}\n")
+  abridged(reply.strip_prefix("ok ark/depth\n") else panic("the subscription was refused"))
+}
+
+fn receive_depth(connection: Str) -> Text { abridged(receive(connection)) }
+
+test "a past is drawn up to the newest reading, and the drawing goes on from there" {
+  with_six_readings(() => {
+    expect subscribe_depth("owner", "5 1000") == past_of_six
+    publish_depth("7000 1231, 8000 1231")
+    expect send("ark", "outage depth\n") == "ok\n"
+    expect receive_depth("owner") == "point 8000 1231, outage"
+  })
+}
+
+test "a past starts at the latest reading at or before its time, or else with an outage" {
+  with_six_readings(() => {
+    for words in ["5 4000", "5 4999"] {
+      expect subscribe_depth(words, words) == "point 4000 1230, point 6000 1231, live"
+    }
+
+    expect subscribe_depth("early", "5 999") == "outage, {past_of_six}"
+    expect subscribe_depth("future", "5 99999999999999") == "point 6000 1231, live"
+    expect subscribe_depth("coarse", "50 1000") == "point 1000 1200, point 6000 1231, live"
+  })
+}
+
+test "a past has the outages that nobody was subscribed for, once each" {
+  with_six_readings(() => {
+    expect send("ark", "reading depth 7000 nan\n") == "error bad_value\n"
+    publish_depth("8000 1240, 70000 1240")
+    expect send("ark", "outage depth\n") == "ok\n"
+    expect subscribe_depth("owner", "5 6500")
+      == "point 6000 1231, outage, point 8000 1240, outage, point 70000 1240, outage, live"
+
+    expect send("ark", "outage depth\nreading depth 71000 1241\n") == "ok\nok\n"
+    expect receive_depth("owner") == "point 71000 1241"
+  })
+}
+
+test "a past has an outage where the sensor fell silent" {
+  with_six_readings(() => {
+    wait(2m)
+    publish_depth("7000 1231")
+    expect subscribe_depth("owner", "5 6000") == "point 6000 1231, outage, point 7000 1231, live"
+  })
+}
+
+test "asking for the past changes nothing that others at that tolerance are sent" {
+  with_server(() => {
+    expect subscribe_depth("first", "5") == "outage"
+    publish_depth(six_readings)
+    expect receive_depth("first") == "point 1000 1200, point 4000 1230"
+    expect subscribe_depth("second", "5 4000") == "point 4000 1230, point 6000 1231, live"
+    expect receive("first") == ""
+    expect subscribe_depth("third", "5") == "point 4000 1230"
+
+    expect send("ark", "reading depth 7000 1238\noutage depth\n") == "ok\nok\n"
+    for name in ["first", "second", "third"] {
+      expect receive_depth(name) == "point 7000 1238, outage"
+    }
+  })
+}
+
+test "a newcomer without a time doesn't share the feed of one that gave a time" {
+  with_six_readings(() => {
+    _ = subscribe_depth("first", "5 1000")
+    publish_depth("7000 1231")
+    expect subscribe_depth("second", "5") == "point 7000 1231"
+  })
+}
+
+test "only readings within --history of the newest are drawn" {
+  with_six_readings(["--history", "2s"], () => {
+    expect subscribe_depth("kept", "5 4000") == "point 4000 1230, point 6000 1231, live"
+    expect subscribe_depth("early", "5 3999") == "outage, point 4000 1230, point 6000 1231, live"
+  })
+}
+
+test "a history of 0s has only the newest reading" {
+  with_six_readings(["--history", "0s"], () => {
+    expect subscribe_depth("owner", "5 4000") == "outage, point 6000 1231, live"
+  })
+}
+
+test "the history is three days by default" {
+  with_six_readings(() => {
+    publish_depth("259205000 0")
+    expect subscribe_depth("owner", "5 0")
+      == "outage, point 5000 1229, point 6000 1231, outage, point 259205000 0, live"
+  })
+}
+
+test "a subscription with a time is refused as any other is, or for its time" {
+  with_six_readings(() => {
+    expect send("owner", "subscribe ark/tilt 1 0\n")
+      == "ok ark/tilt\noutage ark/tilt\nlive ark/tilt\n"
+    expect send("owner", "subscribe ark/tilt 2 0\n") == "error already_subscribed\n"
+    for from in ["soon", "-1"] {
+      expect send("owner", "subscribe ark/depth 5 {from}\n") == "error bad_time\n"
+    }
+
+    expect subscribe_depth("owner", "5 6000") == "point 6000 1231, live"
+  })
+}
+
+test "a malformed time in a subscription is no outage, whoever sends it" {
+  with_six_readings(() => {
+    expect send_last("stranger", "subscribe ark/depth 5 soon\n") == "error bad_time\n"
+    expect send("ark", "subscribe ark/depth 5 soon\n") == "error bad_time\n"
+    publish_depth("7000 1231")
+    expect subscribe_depth("owner", "5 6000") == "point 6000 1231, point 7000 1231, live"
+  })
+}
+
+test "a drawing from the past has long silences, and an ending at a shutdown" {
+  with_six_readings(["--max-silence", "20s"], () => {
+    wait(30s)
+    expect subscribe_depth("owner", "5 1000") == past_of_six
+    publish_depth("7000 1231")
+    wait(17s)
+    expect receive("owner") == ""
+    wait(3s)
+    expect receive_depth("owner") == "point 7000 1231"
+
+    publish_depth("8000 1231")
+    send_sigterm()
+    expect abridged(send_last("owner", "")) == "point 8000 1231, outage"
+  })
+}
+
 test "each sensor's readings have to come in time order" {
   with_server(() => {
     expect send("ark", "reading tilt 2000 1\nreading depth 1000 1\n") == "ok\nok\n"

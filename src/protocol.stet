@@ -12,7 +12,7 @@ pub type Command =
   | publish(token: Text)
   | reading(sensor: Text, reading: Reading)
   | outage(sensor: Text)
-  | subscribe(name: Text, tolerance: Tolerance)
+  | subscribe(name: Text, tolerance: Tolerance, from: Time?)
 
 pub type Refusal =
   | bad_command
@@ -22,6 +22,7 @@ pub type Refusal =
   | bad_time
   | bad_value
   | bad_tolerance
+  | bad_from  // A client is told `bad_time`, but no reading has been lost.
   | out_of_order
   | in_the_future
   | already_subscribed
@@ -32,7 +33,9 @@ pub type Refusal =
   | full
   | shutting_down
 
-pub fn Refusal.line(self) -> Text { "error {@name}\n" }
+pub fn Refusal.line(self) -> Text {
+  if self is :bad_from { "error bad_time\n" } else { "error {@name}\n" }
+}
 
 // Whether a reading that's refused in this way leaves a hole in what's known of its sensor. One
 // that's out of order doesn't, since a home sends readings again after it reconnects.
@@ -57,7 +60,10 @@ pub fn parse_command(line: [u8]) -> Command {
     ["publish", token] => :publish(token)
     ["reading", sensor, time, value] => :reading(parse_name(sensor), parse_reading(time, value))
     ["outage", sensor] => :outage(parse_name(sensor))
-    ["subscribe", name, tolerance] => :subscribe(parse_full_name(name), parse_tolerance(tolerance))
+    ["subscribe", name, tolerance] =>
+      :subscribe(parse_full_name(name), parse_tolerance(tolerance), none)
+    ["subscribe", name, tolerance, from] =>
+      :subscribe(parse_full_name(name), parse_tolerance(tolerance), parse_from(from))
     else => fail Refusal.bad_command
   }
 }
@@ -93,6 +99,8 @@ fn parse_reading(time: Str, value: Str) -> Reading {
 }
 
 fn parse_time(text: Str) -> Time? { Time.of(try text.to_int()) }
+
+fn parse_from(text: Str) -> Time { parse_time(text) else fail Refusal.bad_from }
 
 fn parse_value(text: Str) -> Value? { Value.of(try Number.read(text)) }
 

@@ -20,9 +20,18 @@ test "a name is short and plain" {
 }
 
 test "a subscription names a home's sensor and a tolerance" {
-  expect parse_command("subscribe ark/tilt 0.050") == :subscribe("ark/tilt", 0.05)
+  expect parse_command("subscribe ark/tilt 0.050") == :subscribe("ark/tilt", 0.05, none)
   expect parse_command("subscribe {each("ark", "ark/", "/tilt", "a/b/c")} 1") fails :bad_name
   expect parse_command("subscribe ark/tilt {each("-0.1", "0.0000001", "x")}") fails :bad_tolerance
+}
+
+test "a subscription may end with a time, which is checked last" {
+  expect parse_command("subscribe ark/tilt 1 1500") == :subscribe("ark/tilt", 1, 1500)
+  expect parse_command(
+    "subscribe ark/tilt 1 {each("-1", "1.5", "253402300800000")}"
+  ) fails :bad_from
+  expect parse_command("subscribe ark/tilt x x") fails :bad_tolerance
+  expect parse_command("subscribe ark/tilt 1 2 3") fails :bad_command
 }
 
 test "a point's line has exactly the reading's time and value" (reading: Reading) {

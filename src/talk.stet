@@ -7,6 +7,7 @@ import server/config
 import server/listener
 import ./broker { Shared }
 import ./outbox { max_outbox_size }
+import ./past { Past }
 import ./protocol { Command, Refusal, event_line, max_line_size }
 import ./seats { Seats }
 import ./subscribers { SubscriberId }
@@ -174,7 +175,7 @@ fn serve_subscriber(edit connection: listener.Connection, first_line: [u8]) {
   allow_silence(edit connection)
   subscriber = Subscriber { id: shared_state.change(Shared, (state, _) => state.join()) }
   id = subscriber.id
-  connection.send(answer_subscriber(first_line, id))
+  answer_subscriber(edit connection, first_line, id)
   while not shared_state.read(Shared, state => state.has_stopped) {
     send_output(edit connection, id)
     input = connection.read_line_or(
@@ -187,7 +188,7 @@ fn serve_subscriber(edit connection: listener.Connection, first_line: [u8]) {
       break
     }
 
-    if input is some(line) { connection.send(answer_subscriber(line, id)) }
+    if input is some(line) { answer_subscriber(edit connection, line, id) }
   }
 
   // A shutdown cancels a connection that was idle, after which its sends couldn't wait.
@@ -232,18 +233,46 @@ fn send_output(edit connection: listener.Connection, id: SubscriberId) {
   if output.is_last { fail Refusal.too_slow }
 }
 
-fn answer_subscriber(line: [u8], id: SubscriberId) -> Text {
-  run_subscriber_command(protocol.parse_command(line), id) catch refusal { reply_to(refusal) }
+fn answer_subscriber(edit connection: listener.Connection, line: [u8], id: SubscriberId) {
+  run_subscriber_command(edit connection, protocol.parse_command(line), id) catch Refusal(refusal) {
+    connection.send(reply_to(refusal))
+  }
 }
 
-fn run_subscriber_command(command: Command, id: SubscriberId) -> Text {
-  :subscribe(name, tolerance) = command else fail Refusal.bad_command
+fn run_subscriber_command(
+  edit connection: listener.Connection,
+  command: Command,
+  id: SubscriberId,
+) {
+  :subscribe(name, tolerance, from) = command else fail Refusal.bad_command
 
   // Otherwise, subscribers that were let in could later take the memory that readings need.
   room_to_grow = shared_state.read(Shared, state => state.room_to_grow(id))
   if not config.has_memory_for_growth(room_to_grow) { fail Refusal.full }
-  first = shared_state.change(Shared, (state, _) => state.subscribe(id, name, tolerance))
-  "ok {name}\n{event_line(name, first)}"
+  if from is some(time) {
+    past =
+      shared_state.change(Shared, (state, _) => state.subscribe_from(id, name, tolerance, time))
+    send_past(edit connection, name, past)
+  } else {
+    first = shared_state.change(Shared, (state, _) => state.subscribe(id, name, tolerance))
+    connection.send("ok {name}\n{event_line(name, first)}")
+  }
+}
+
+// Meanwhile, the present waits in the outbox. The first batch is drawn before any wait, since the
+// sensor's next reading may make it forget its oldest.
+fn send_past(edit connection: listener.Connection, name: Str, take past: Past) {
+  var lines = "ok {name}\n"
+  if past.starts_with_outage { lines.add(event_line(name, :outage)) }
+  loop {
+    events = past.draw(shared_state.read(Shared, state => state.history_of(name)))
+    for event in events { lines.add(event_line(name, event)) }
+    if past.is_complete() { break }
+    connection.send(replace(edit lines, ""))
+    if not tasks.yield_now() { fail listener.EndReason.aborted }
+  }
+
+  connection.send("{lines}live {name}\n")
 }
 
 // A client may be quiet between lines for as long as it likes. TCP keepalive drops a dead one.
@@ -253,9 +282,10 @@ fn allow_silence(edit connection: listener.Connection) {
 }
 
 // Returns the reply to a refused line. It fails if the line isn't a command, which ends the
-// connection, since the client may be speaking some other protocol. So does a shutdown.
+// connection, since the client may be speaking some other protocol. So do a shutdown, and a
+// past that has been forgotten.
 fn reply_to(refusal: Refusal) -> Text {
-  if refusal is :bad_command | :shutting_down { fail refusal }
+  if refusal is :bad_command | :shutting_down | :too_slow { fail refusal }
   refusal.line()
 }
 
