@@ -621,6 +621,7 @@ type Gauge = tilt | depth
 type Client = ann | bob | cy
 type Level = Int where -3 <= it <= 3
 type Width = Int where 0 <= it <= 2
+type Age = Int where -1 <= it <= 10
 
 // Ways to have a reading refused, by NOTES.md's rules. A loss is an outage, and a slip isn't.
 type Loss = too_precise | too_large | not_a_number | split_time | negative_time | future_time
@@ -686,6 +687,7 @@ type Step =
   | slip(Gauge, Slip)
   | pause
   | subscribe(Client, Gauge, Width)
+  | subscribe_from(Client, Gauge, Width, Age)
   | reconnect(Client)
 
 type Steps = List<Step> where it.size <= 24
@@ -697,8 +699,15 @@ fn History.end_drawing(edit self) {
   if @events.last() != Event.outage { @events.push(:outage) }
 }
 
-// A subscription, which was made when its sensor's history had `joined_at` events.
-type Watch { client: Client, gauge: Gauge, tolerance: Tolerance, joined_at: Int }
+// A subscription, which was made when its sensor's history had `joined_at` events. One with a time
+// has to begin at the event `start`.
+type Watch {
+  client: Client,
+  gauge: Gauge,
+  tolerance: Tolerance,
+  joined_at: Int,
+  start: Int? = none,
+}
 
 test "whatever homes and subscribers do, each subscription is a true drawing" (steps: Steps) {
   with_server(["--max-silence", "20s"], () => {
@@ -745,6 +754,23 @@ test "whatever homes and subscribers do, each subscription is a true drawing" (s
           joined_at = histories[Int(gauge)].events.size
           watches.push(Watch { client, gauge, tolerance: Tolerance(width), joined_at })
         }
+        :subscribe_from(client, gauge, width, age) => {
+          History { events, time, .. } = histories[Int(gauge)]
+          from = max(time - age, 0)
+          received[Int(client)].add(
+            send(client.name, "subscribe ark/{gauge.name} {width} {from}\n")
+          )
+          if watches.any(watch => watch.client == client and watch.gauge == gauge) { continue }
+          expect received[Int(client)].contains("live ark/{gauge.name}\n")
+          start = events.find_last_where(event => event is :point(at) and at.time <= from) else 0
+          watches.push(Watch {
+            client,
+            gauge,
+            tolerance: Tolerance(width),
+            joined_at: events.size,
+            start,
+          })
+        }
         :reconnect(client) => if watches.any(watch => watch.client == client) {
           close(client.name)
           received[Int(client)].clear()
@@ -766,6 +792,13 @@ test "whatever homes and subscribers do, each subscription is a true drawing" (s
         }
 
         events = histories[Int(gauge)].events
+        expect lines.count("live ark/{gauge.name}\n") == if watch.start is none { 0 } else { 1 }
+        if watch.start is some(start) {
+          expect sent[0] == events[start]
+          check_drawing(events[start..], sent, watch.tolerance)
+          continue
+        }
+
         expect (sent[0] is :outage) == (events[watch.joined_at - 1] is :outage)
         from = events[..watch.joined_at].find_last_where(event => event == sent[0])
           else panic("that was never published")
@@ -926,6 +959,137 @@ test "a drawing from the past has long silences, and an ending at a shutdown" {
     publish_depth("8000 1231")
     send_sigterm()
     expect abridged(send_last("owner", "")) == "point 8000 1231, outage"
+  })
+}
+
+const long_name = "x".repeat(64)
+
+// Publishes a corner of `long_name` for each millisecond, and returns their points' lines.
+fn publish_corners(first: Int, end: Int) -> Text {
+  times = List.filled_by(end - first, i => first + i)
+  commands = times.map(time => "reading {long_name} {time} {time % 2}\n").join("")
+  expect send("ark", commands) == "ok\n".repeat(times.size)
+  times.map(time => "point ark/{long_name} {time} {time % 2}\n").join("")
+}
+
+// Asks for the whole past of `long_name`, and stops reading as soon as the reply has begun.
+fn ask_and_stall(connection: Str) -> Text {
+  write_bytes(connection, "subscribe ark/{long_name} 0 0\n", 0s).bytes().utf8_lossy()
+}
+
+test "a past that no outbox could hold waits for its subscriber, and the present waits behind it" {
+  with_server(["--outage-after", "1h"], () => {
+    past = publish_corners(0, 8000)
+    begun = ask_and_stall("owner")
+    wait(3m)
+    expect past.size - begun.size > 512 << 10
+
+    present = publish_corners(8000, 8002)
+    expect send("ark", "outage {long_name}\n") == "ok\n"
+    name = "ark/{long_name}"
+    expect begun + receive("owner") == "ok {name}\n{past}live {name}\n{present}outage {name}\n"
+  })
+}
+
+test "a subscriber is cut off, with no hole, if too much of the present waits behind its past" {
+  with_server(() => {
+    past = publish_corners(0, 3000)
+    begun = ask_and_stall("owner")
+    wait(1s)
+    whole = "ok ark/{long_name}\n{past}live ark/{long_name}\n" + publish_corners(3000, 10_000)
+    received =
+      (begun + send_last("owner", "")).strip_suffix("\nerror too_slow\n") else panic("no error")
+    expect whole.starts_with("{received}\n") and received.size > past.size + 500_000
+  })
+}
+
+test "a subscriber is cut off before any readings that are forgotten while it's stalled" {
+  with_server(["--history", "10s"], () => {
+    past = publish_corners(0, 5000)
+    begun = ask_and_stall("owner")
+    wait(1s)
+    _ = publish_corners(14_000, 14_001)
+    received =
+      (begun + send_last("owner", "")).strip_suffix("\nerror too_slow\n") else panic("no error")
+    expect "ok ark/{long_name}\n{past}".starts_with("{received}\n")
+    expect not received.contains(" 3999 ")
+  })
+}
+
+test "a subscriber isn't cut off when readings that it's been drawn are forgotten" {
+  with_server(["--history", "10s"], () => {
+    past = publish_corners(0, 5000)
+    begun = ask_and_stall("owner")
+    wait(1s)
+    _ = publish_corners(10_400, 10_401)
+    expect begun + receive("owner") == "ok ark/{long_name}\n{past}live ark/{long_name}\n"
+  })
+}
+
+test "a shutdown finishes a past that's under way, if its subscriber reads on within 3 s" {
+  with_server(() => {
+    past = publish_corners(0, 3000)
+    begun = ask_and_stall("owner")
+    wait(1s)
+    present = publish_corners(3000, 3002)
+    (_, rest) = tasks.all(
+      () => send_sigterm(),
+      () => {
+        wait(each(0s, 2900ms))
+        send_last("owner", "")
+      },
+    )
+
+    name = "ark/{long_name}"
+    expect begun + rest == "ok {name}\n{past}live {name}\n{present}outage {name}\n"
+  })
+}
+
+test "a shutdown doesn't wait long for a subscriber that never reads its past" {
+  with_server(() => {
+    _ = publish_corners(0, 3000)
+    _ = ask_and_stall("owner")
+    wait(1s)
+    since = checkpoint()
+    send_sigterm()
+    expect since.exit_codes() == [0]
+    expect checkpoint().at - since.at < 7000
+  })
+}
+
+test "subscribers that ask for two pasts while both homes publish miss nothing at the joins" {
+  with_server(() => {
+    sign_in("tern", "tern")
+    var commands: List<Text> = ["", "", ""], heard = ""
+    for time, value in [0, 1, 3, 2, 2, -2, 0, 1, 7, 7, 6, 7] {
+      commands[time / 4].add("reading tilt {time} {value}\n")
+      heard.add("point tilt {time} {value}\n")
+      if time == 7 {
+        commands[1].add("outage tilt\n")
+        heard.add("outage tilt\n")
+      }
+    }
+
+    for home in ["ark", "tern"] { _ = send(home, commands[0]) }
+    tolerances: [Tolerance; 3] = [1, 1, 2]
+    replies = simulate(only: [], () => tasks.map_index(5, i => {
+      if i < 3 {
+        words = "{tolerances[i]} 0"
+        return send("owner-{i}", "subscribe ark/tilt {words}\nsubscribe tern/tilt {words}\n")
+      }
+
+      home = if i == 3 { "ark" } else { "tern" }
+      send(home, commands[1]) + send(home, commands[2])
+    }))
+
+    for home in ["ark", "tern"] { _ = send(home, "outage tilt\n") }
+    for i, tolerance in tolerances {
+      lines = replies[i] + receive("owner-{i}")
+      for name in ["ark/tilt", "tern/tilt"] {
+        expect lines.count("live {name}\n") == 1
+        check_drawing(events_in(heard + "outage tilt\n", "tilt"), events_in(lines, name), tolerance)
+      }
+    }
   })
 }
 
