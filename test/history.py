@@ -3,7 +3,7 @@
 import random
 import time
 
-from clients import run, running_broker, sign_in
+from clients import Client, run, running_broker, sign_in
 
 LIMIT = 128 << 20
 
@@ -39,6 +39,23 @@ def histories_stay_within_a_quarter(home_count, sensor_count):
         assert used < LIMIT // 4
 
 
+def stalled_pasts_hold_nothing_that_is_forgotten():
+    with running_broker(["ark"], ["--history", "200s"]) as server:
+        ark, sensor, stalled = sign_in("ark"), "s" * 64, []
+        for first in range(0, 5_000_000, 1_000_000):
+            run(ark, (f"reading {sensor} {first + at} {at % 2}" for at in range(200_000)))
+            if first == 0:
+                before = resident(server)
+            stalled.append(Client())
+            stalled[-1].send([f"subscribe ark/{sensor} 0 0"])
+            stalled[-1].expect(f"ok ark/{sensor}")
+            time.sleep(0.3)
+        used = resident(server) - before
+        print(f"five stalled pasts take {used} bytes")
+        assert used < 8_000_000, "the four forgotten histories would take 14 MB"
+
+
 three_days_of_one_sensor()
+stalled_pasts_hold_nothing_that_is_forgotten()
 for home_count, sensor_count in [(1, 1), (1, 1000), (10, 1000)]:
     histories_stay_within_a_quarter(home_count, sensor_count)
