@@ -3,12 +3,11 @@
 import shared_state { SharedState, Table, Tx, Visitor }
 import tasks
 import ./feed { Event }
-import ./history { History }
 import ./outbox { Output }
-import ./past { Past }
+import ./past { Past, continues }
 import ./protocol { Refusal, full_name }
 import ./reading { Reading, Time, Tolerance }
-import ./sensor { FeedId, Sensor, Timing }
+import ./sensor { FeedId, Sensor, Timing, only_feed_changes }
 import ./shares { Shares }
 import ./subscribers { FeedKey, SubscriberId, Subscribers, is_output_of, is_untouched }
 
@@ -44,6 +43,15 @@ pub type Broker {
   claim every method except [leave] { keeps_subscriptions((old self).subscribers, @subscribers) }
   claim every method except [publish] {
     every name: Text { @readings_of(name) == (old self).readings_of(name) }
+  }
+
+  // Only a reading, or the want of memory for one, makes a sensor forget.
+  claim every method except [publish, forget_early] {
+    every name: Text {
+      if (old self).sensors.get(name) is some(before) and @sensors.get(name) is some(after) {
+        after.history.forgotten == before.history.forgotten
+      }
+    }
   }
 
   // Once the broker has stopped, each drawing's ending is worked out from its feed. So nothing may
@@ -95,6 +103,30 @@ spec fn keeps_subscriptions(before: Subscribers, after: Subscribers) -> Bool {
         after.feed_of(id, name) == feed and after.earlier(id, name) == before.earlier(id, name)
       }
     }
+  }
+}
+
+// No other subscription, feed or sensor has changed.
+spec fn affects_only(
+  before: Broker,
+  after: Broker,
+  id: SubscriberId,
+  name: Text,
+  feed: FeedId,
+) -> Bool {
+  every other_name: Text {
+    (every other: SubscriberId {
+      (other == id and other_name == name)
+        or is_untouched(before.subscribers, after.subscribers, other, other_name)
+    })
+      and if before.sensors.get(other_name) is some(sensor) {
+        after.sensors.get(other_name) is some(later)
+          and if other_name == name {
+            only_feed_changes(sensor, later, feed)
+          } else {
+            identical(later, sensor)
+          }
+      }
   }
 }
 
@@ -252,12 +284,32 @@ pub fn Broker.subscribe_from(
   tolerance: Tolerance,
   from: Time,
 ) -> Past {
+  // The past meets the present, and the outbox will get just what the past doesn't end with.
+  spec own = FeedId { tolerance, owner: id }
+  claim if succeeds {
+    @subscribers.feed_of(id, name) == own
+      and @subscribers.queued(id, name).is_empty()
+      and @sensors.get(name) is some(sensor)
+      and result.meets(sensor, own)
+      and result.sent().is_empty()
+      and @subscribers.earlier(id, name).size == if sensor.is_out() { 0 } else { 1 }
+  }
+
+  claim affects_only(old self, self, id, name, own)
+
   _ = @follow(id, name, FeedId { tolerance, owner: id })
   Past(@sensors.at(name), tolerance, from)
 }
 
-// Don't keep the result across a wait, or what the sensor forgets won't be freed.
-pub fn Broker.history_of(self, name: Str) -> History { @sensors.at(name).history }
+// Returns the past with one more batch drawn, and that batch's events.
+pub fn Broker.draw(self, name: Str, take past: Past) -> (Past, List<Event>) {
+  claim if succeeds and @sensors.get(name) is some(sensor) {
+    continues(old past, result.0, sensor) and result.0.sent() == (old past).sent() + result.1
+  }
+
+  events = past.draw(@sensors.at(name))
+  (past, events)
+}
 
 fn Broker.follow(edit self, id: SubscriberId, name: Str, feed: FeedId) -> Event {
   claim if succeeds {
@@ -266,8 +318,18 @@ fn Broker.follow(edit self, id: SubscriberId, name: Str, feed: FeedId) -> Event 
       and @subscribers.queued(id, name).is_empty()
   }
 
+  // A feed that has an owner is new, and starts at the newest reading.
+  claim if succeeds and feed.owner is not none {
+    @sensors.get(name) is some(sensor)
+      and sensor.first_index(feed) == sensor.readings.size - (if sensor.is_out() { 0 } else { 1 })
+      and @subscribers.earlier(id, name).size == if sensor.is_out() { 0 } else { 1 }
+  }
+
+  claim affects_only(old self, self, id, name, feed)
+
   if @subscribers.refusal(id, name) is some(refusal) { fail refusal }
   edit sensor = @sensors.get_or_insert(name, Sensor(@timing))
+  if feed.owner is not none and sensor.has_feed(feed) { panic("its owner hasn't subscribed yet") }
   if not sensor.has_feed(feed) and sensor.feed_count() >= max_tolerances_per_sensor {
     fail Refusal.too_many_tolerances
   }

@@ -29,6 +29,13 @@ pub type Feed {
   // No reading is lost: it has been drawn, or is waiting to be.
   claim every reading in @readings { is_drawn(@sent, reading) or is_unsent(@segment, reading) }
 
+  // The drawing starts at the first reading.
+  claim if @readings.is_empty() {
+    @sent.is_empty()
+  } else {
+    @sent.size > 0 and @sent[0] == :point(@readings[0])
+  }
+
   // The rest tie the segment to that history.
   claim every reading in @readings { reading.time <= @latest_time() }
   claim every outage in @outages { outage <= @latest_time() }

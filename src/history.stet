@@ -100,9 +100,10 @@ pub fn History.add(edit self, entry: Entry, oldest_time: Int) {
 }
 
 pub fn History.forget_early(edit self) {
-  claim @added == old @added and @forgotten >= old @forgotten
+  claim @added == old @added and (@forgotten > old @forgotten or @forgotten == @added.size)
 
-  @forget_until(@forgotten + @entries.size().ceil_div(portions))
+  count = @entries.size()
+  @forget_until(@end() - (count - count.ceil_div(portions)))
 }
 
 fn History.forget_until(edit self, index: Size) {

@@ -11,7 +11,7 @@ import ./broker { Shared }
 import ./outbox
 import ./protocol
 import ./seats { SeatList, Seats }
-import ./sensor { Timing }
+import ./sensor { Span, Timing }
 import ./talk
 
 // Lines leave an outbox only to be sent, and a home or a subscriber acts only through a connection.
@@ -23,7 +23,6 @@ claim never uses broker.Broker.join except [talk.handle_connection]
 claim never uses broker.Broker.stop except [broker.stop_at_sigterm, talk.serve_subscriber]
 
 type Period = Duration where it > 0s
-type Span = Duration where it >= 0s
 
 data Options is cli.Cli {
   listen: net.Address,        // where sensors and subscribers connect

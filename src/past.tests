@@ -1,8 +1,8 @@
 import ./drawing { check_drawing }
 import ./reading { Reading, Value }
-import ./sensor { FeedId, Timing }
+import ./sensor { Span, Timing }
 
-fn new_sensor(history: Duration) -> Sensor {
+fn new_sensor(history: Span) -> Sensor {
   Sensor(Timing { outage_after: 1m, max_silence: 5m, history })
 }
 
@@ -19,7 +19,7 @@ fn corners(first: Int, end: Int) -> List<Event> {
 
 fn Past.draw_rest(edit self, sensor: Sensor) -> List<Event> {
   var events = List<Event>()
-  while not @is_complete() { events.append(@draw(sensor.history)) }
+  while not @is_complete() { events.append(@draw(sensor)) }
   events
 }
 
@@ -37,15 +37,15 @@ test "a past is cut off just when a reading that it has yet to draw is forgotten
   var sensor = new_sensor(72h)
   publish_corners(edit sensor, 0, batch_size + 50)
   var past = Past(sensor, 0, 0)
-  expect past.draw(sensor.history) == corners(0, batch_size - 1)
+  expect past.draw(sensor) == corners(0, batch_size - 1)
 
   while sensor.history.forgotten < batch_size { sensor.forget_early() }
   expect sensor.history.forgotten == batch_size
   if each(true, false) {
-    expect past.draw(sensor.history) == corners(batch_size - 1, batch_size + 50)
+    expect past.draw(sensor) == corners(batch_size - 1, batch_size + 50)
   } else {
     sensor.forget_early()
-    expect past.draw(sensor.history) fails :too_slow
+    expect past.draw(sensor) fails :too_slow
   }
 }
 
@@ -53,7 +53,7 @@ test "a past that lacks only its newest reading needs nothing from the history" 
   var sensor = new_sensor(1h)
   publish_corners(edit sensor, 0, batch_size + 1)
   var past = Past(sensor, 0, 0)
-  first = past.draw(sensor.history)
+  first = past.draw(sensor)
   publish_corners(edit sensor, 9_000_000, 9_000_001)
   expect first + past.draw_rest(sensor) == corners(0, batch_size + 1)
 }

@@ -16,10 +16,12 @@ pub data FeedId { tolerance: Tolerance, owner: SubscriberId? = none }
 // What to send to everyone who follows one feed.
 pub data Update { feed: FeedId, events: List<Event> }
 
+pub type Span = Duration where it >= 0s
+
 pub data Timing {
   outage_after: Duration,  // the longest that a sensor may go without a reading
   max_silence: Duration,   // the longest that a feed with unsent readings goes without a point
-  history: Duration,       // how far back from its newest reading a sensor remembers
+  history: Span,           // how far back from its newest reading a sensor remembers
 }
 
 // The earliest time that a reading may have, and still be kept.
@@ -70,7 +72,20 @@ pub type Sensor {
     entry.reading() == @readings[i] and entry.is_before_outage() == @outages.has(entry.time())
   }
 
+  // What has happened stays as it was, and a feed that's open misses none of what follows.
+  claim every method { grows(old self, self) }
+  claim every method except [publish, accept, forget_early] {
+    @history.forgotten == old @history.forgotten
+  }
+
   claim every outage in @outages { outage <= @latest_time() }
+  claim every outage in @outages {
+    every j in 1..@readings.size {
+      outage <= @readings[j - 1].time or @readings[j].time <= outage
+    }
+  }
+
+  claim if @is_out() and @latest is some(latest) { @outages.has(latest.time) }
   claim if not @is_out() { @latest is not none and not @outages.has(@latest_time()) }
   claim every _, timed in @feeds { follows(timed.feed, @readings, @outages) }
   claim every _, timed in @feeds { (timed.feed.last_event() is :outage) == @is_out() }
@@ -80,6 +95,33 @@ pub spec fn Sensor.latest_time(self) -> Int { @latest?.time else -1 }
 
 // A sensor that has never published is out too.
 pub fn Sensor.is_out(self) -> Bool { @heard_at is none }
+
+pub spec fn grows(before: Sensor, after: Sensor) -> Bool {
+  before.readings.is_prefix_of(after.readings)
+    and (every outage in before.outages { after.outages.has(outage) })
+    and (every outage in after.outages {
+      before.outages.has(outage) or outage >= before.latest_time()
+    })
+    and every id: FeedId {
+      if before.has_feed(id) and after.has_feed(id) {
+        after.first_index(id) == before.first_index(id)
+      }
+    }
+}
+
+// How many readings the sensor had accepted before the first that a feed was given.
+pub spec fn Sensor.first_index(self, id: FeedId) -> Int {
+  if @feeds.get(id) is some(timed) { @readings.size - timed.feed.readings.size } else { 0 }
+}
+
+pub spec fn Sensor.is_caught_up(self, id: FeedId) -> Bool {
+  @feeds.get(id) is some(timed) and timed.feed.is_caught_up()
+}
+
+// Whether a reading is at most `history` before the newest.
+pub spec fn Sensor.is_recent(self, reading: Reading) -> Bool {
+  (@latest_time() - reading.time) * 1000 <= @timing.history.micros()
+}
 
 // From its first reading on, the feed has been given every reading and outage, and no others.
 spec fn follows(feed: Feed, readings: [Reading], outages: [Int]) -> Bool {
@@ -102,7 +144,25 @@ pub proof fn promises_are_kept(sensor: Sensor, id: FeedId) {
   claim lines_avoid_gaps(sensor.sent(id), sensor.readings, sensor.timing.outage_after)
 }
 
-// They hold too for a subscriber that joins late or is cut off, and so gets only `from..to`.
+// A feed's drawing starts at the first reading that it was given, and leaves none of the rest out.
+pub proof fn feed_has_its_readings(sensor: Sensor, id: FeedId) {
+  require sensor.has_feed(id)
+
+  spec first = sensor.first_index(id)
+  claim 0 <= first <= sensor.readings.size
+  claim if first == sensor.readings.size {
+    sensor.sent(id).is_empty()
+  } else {
+    sensor.sent(id).size > 0 and sensor.sent(id)[0] == :point(sensor.readings[first])
+  }
+
+  claim if sensor.is_caught_up(id) {
+    every i in first..sensor.readings.size { is_drawn(sensor.sent(id), sensor.readings[i]) }
+  }
+}
+
+// The promises hold too for a subscriber that joins late or is cut off, and so gets only
+// `from..to`.
 pub proof fn promises_are_kept_in_part(sensor: Sensor, id: FeedId, from: Int, to: Int) {
   require 0 <= from <= to <= sensor.sent(id).size
 
@@ -168,6 +228,9 @@ pub fn Sensor.publish(edit self, reading: Reading, now: MonotonicTime) -> List<U
   claim @latest == reading and @readings == old @readings + [reading] and @heard_at == now
   claim reports(result, old self, self)
 
+  // Only what's too old is forgotten.
+  claim every i in old @history.forgotten..@history.forgotten { not @is_recent(@readings[i]) }
+
   // Every feed is given the reading.
   claim every id, before in old @feeds {
     @feeds.get(id) is some(after) and takes_reading(before, after, reading, now)
@@ -206,6 +269,7 @@ fn Sensor.accept(edit self, reading: Reading, now: MonotonicTime) -> List<Update
 
   claim @latest == reading and @readings == old @readings + [reading] and @outages == old @outages
   claim reports(result, old self, self) and @heard_at == now
+  claim every i in old @history.forgotten..@history.forgotten { not @is_recent(@readings[i]) }
   claim every id, before in old @feeds {
     @feeds.get(id) is some(after)
       and takes_reading(before, after, reading, now)
@@ -427,6 +491,7 @@ pub fn Sensor.open_feed(edit self, id: FeedId, now: MonotonicTime) -> Event {
     identical(self, old self)
   } else {
     @feeds[id].sent_at == now
+      and @first_index(id) == @readings.size - (if @is_out() { 0 } else { 1 })
       and if result is :point(first) { first == @latest and @sent(id) == [result] }
   }
 
@@ -444,7 +509,7 @@ pub fn Sensor.close_feed(edit self, id: FeedId) {
   @feeds.swap_remove(id)
 }
 
-spec fn only_feed_changes(before: Sensor, after: Sensor, id: FeedId) -> Bool {
+pub spec fn only_feed_changes(before: Sensor, after: Sensor, id: FeedId) -> Bool {
   after.readings == before.readings
     and after.outages == before.outages
     and after.heard_at == before.heard_at

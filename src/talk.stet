@@ -262,10 +262,13 @@ fn run_subscriber_command(
 // Meanwhile, the present waits in the outbox. The first batch is drawn before any wait, since the
 // sensor's next reading may make it forget its oldest.
 fn send_past(edit connection: listener.Connection, name: Str, take past: Past) {
+  claim broker.Broker.take_output never called
+
   var lines = "ok {name}\n"
   if past.starts_with_outage { lines.add(event_line(name, :outage)) }
   loop {
-    events = past.draw(shared_state.read(Shared, state => state.history_of(name)))
+    (advanced, events) = shared_state.read(Shared, state => state.draw(name, copy past))
+    past = advanced
     for event in events { lines.add(event_line(name, event)) }
     if past.is_complete() { break }
     connection.send(replace(edit lines, ""))
