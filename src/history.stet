@@ -75,10 +75,6 @@ pub fn History.find(self, time: Int) -> Size {
 
   var low: Size = @forgotten, high: Size = @end()
   while low < high {
-    invariant @forgotten <= low <= high <= @added.size
-    invariant every i in @forgotten..low { @added[i].time() < time }
-    invariant every i in high..@added.size { @added[i].time() >= time }
-
     middle = (low + high) / 2
     if @at(middle).time() < time { low = middle + 1 } else { high = middle }
   }

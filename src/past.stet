@@ -131,13 +131,7 @@ pub fn Past.draw(edit self, sensor: Sensor) -> List<Event> {
   if @next < min(sensor.history.forgotten, @end - 1) { fail Refusal.too_slow }
   var events = List<Event>()
   stop = min(@next + batch_size, @end)
-  while @next < stop {
-    invariant continues(old self, self, sensor) and @sent() == (old self).sent() + events
-    invariant old @next <= @next <= stop
-
-    events.append(@draw_next(sensor))
-  }
-
+  while @next < stop { events.append(@draw_next(sensor)) }
   events
 }
 

@@ -395,7 +395,20 @@ pub fn Sensor.ending(self, id: FeedId) -> List<Event> {
   claim (whole.last() else :outage) is :outage
 
   var feed = copy @feeds[id].feed
-  feed.interrupt()
+  events = feed.interrupt()
+
+  // Without this step, the proof needs a long search.
+  proof avoids_outages(feed, @outages)
+  events
+}
+
+// An outage from before a feed's first reading is from before all of its lines.
+proof fn avoids_outages(feed: Feed, outages: [Int]) {
+  require every outage in outages {
+    feed.outages.has(outage) or every reading in feed.readings { outage < reading.time }
+  }
+
+  claim lines_avoid_outages(feed.sent, outages)
 }
 
 fn Sensor.is_outage_due(self, now: MonotonicTime) -> Bool {
