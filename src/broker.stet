@@ -156,6 +156,15 @@ pub fn Broker.publish(edit self, edit tx: Tx, home: Str, sensor_name: Str, readi
         + if succeeds and name == full_name(home, sensor_name) { [reading] } else { [] }
   }
 
+  // It forgets nothing that's within `history` of its newest reading.
+  claim every name: Text {
+    if (old @sensors).get(name) is some(before) and @sensors.get(name) is some(after) {
+      every i in before.history.forgotten..after.history.forgotten {
+        not after.is_recent(after.readings[i])
+      }
+    }
+  }
+
   // Neither of these refusals is given without its cause.
   spec earlier = (old self).readings_of(full_name(home, sensor_name))
   claim if fails :out_of_order {
