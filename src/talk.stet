@@ -140,12 +140,16 @@ fn run_home_command(command: Command, home: Str) -> Text {
   match command {
     :reading(sensor, reading) => {
       if not config.has_memory_for_growth() { fail Refusal.full }
-      shared_state.change(Shared, (state, tx) => state.publish(edit tx, home, sensor, reading))
-      while shared_state.read(Shared, state => state.has_to_forget()) {
-        shared_state.change(
-          Shared,
-          (state, _) => state.forget_early(protocol.full_name(home, sensor)),
-        )
+      var has_to_forget = shared_state.change(Shared, (state, tx) => {
+        state.publish(edit tx, home, sensor, reading)
+        state.has_to_forget()
+      })
+
+      while has_to_forget {
+        has_to_forget = shared_state.change(Shared, (state, _) => {
+          state.forget_early(protocol.full_name(home, sensor))
+          state.has_to_forget()
+        })
       }
     }
     :outage(sensor) => commit_outage(home, sensor)
