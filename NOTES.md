@@ -35,6 +35,7 @@
 - A subscriber whose waiting events pass 512 KiB during a past still gets that past, `live` and the events that fitted, before `too_slow`.
 - A long silence is counted from when a subscription with FROM was accepted, however long its past takes.
 - A malformed FROM marks no outage, even if a home sends it.
+- An outage that's still owed when a past is asked for comes after `live`.
 - A subscription ends when the subscriber closes its sending side, though a past that's being sent is finished first.
 - On SIGTERM, each drawing is brought up to the newest reading and ends with `outage`, unless its subscriber takes over 3 s to read that. Readings are refused from the signal on, and the broker exits within 7 s.
 - A client that stops partway through a line is dropped after a minute.
