@@ -1,7 +1,8 @@
 # Notes
 
-## Open question
-- Should the history give way when the homes' own sensors leave it less than its quarter of the memory? Today it doesn't, since a sensor forgets early only once the quarter is used up. So a broker whose sensors take over 45% of its limit, which is about 1,700 sensors for each MB, admits no subscription, and refuses readings as `full` once the history has taken the rest. `--history 0s` avoids that.
+## Open questions
+- Should a subscriber be told when an erased sensor publishes times that it has already drawn? Sending those readings would break rule 3, so today it stays subscribed, is left at the outage, and goes on from the first reading that's later than its last point. To see a corrected log, it has to reconnect with FROM.
+- Should a past that's under way outlive an `erase`? Subscriptions are meant to stay open, but the rest of that past is gone, and skipping it would break rules 6, 10 and 11. So today its subscriber is cut off as `too_slow`, which ends the connection's other subscriptions too.
 
 ## Rules that must always hold
 1. The straight line between two points that I'm sent passes within my tolerance of every reading between them.
@@ -16,10 +17,12 @@
 10. A drawing that starts in the past keeps every promise that a live one keeps, and no reading or outage is missed or repeated where the past meets the present.
 11. Readings that were forgotten before they could be drawn for me never get a line over them: my drawing starts after them, or I'm cut off before them.
 12. My asking for the past holds nobody up, and changes no event that anyone else is sent.
+13. Only a sensor's own home can erase it, and erasing it changes no event of any other sensor.
+14. If I subscribe after a sensor was erased, with FROM or without, I'm never sent an erased reading.
 
 ## Other rules
 - The tolerance is the distance above or below the line at the reading's time. A miss of exactly the tolerance is allowed.
-- A sensor is out when its home says so or loses a reading (rule 7), when no reading has been accepted for longer than `--outage-after`, or when the times of two readings in a row are further apart than that. The next accepted reading ends the outage, and is sent at once.
+- A sensor is out when its home says so, erases it or loses a reading (rule 7), when no reading has been accepted for longer than `--outage-after`, or when the times of two readings in a row are further apart than that. The next accepted reading ends the outage, and is sent at once to everyone whose last point it's later than.
 - A lost reading's outage is sent at once. But if the broker is too full to queue the points that it releases, it's sent once there's room, and still before the sensor's next reading.
 - A dropped connection isn't an outage by itself, and a home may publish on several connections.
 - An outage is marked once, however long it lasts.
@@ -29,7 +32,8 @@
 - A point is also sent once 256 readings in a row have left the range open without falling in it.
 - Subscribing takes no token, so whoever can reach the port can watch any home, use up a sensor's 1,000 tolerances, or take the other subscribers' connections and memory.
 - Subscribers without FROM at the same tolerance share one feed. So a newcomer's first point is that feed's last one, which may be older than the newest reading. At a new tolerance it's the newest reading.
-- A subscription to a sensor that's out, or has never published, begins with `outage`. So does one to a misspelled name.
+- If an erased sensor's first reading isn't later than a shared feed's last point, those who have had a point keep their feeds to themselves, and each of those counts as a tolerance. Anyone who has had only `outage` is moved to a new feed and is sent that reading, even if that takes the sensor over its 1,000 tolerances.
+- A subscription to a sensor that's out, has been erased or has never published begins with `outage`. So does one to a misspelled name.
 - Each subscription is a drawing of its own. Don't join it to an earlier connection's, which it may overlap, unless you gave the time of that one's last point as FROM and the point came back as the first event.
 - A connection is sent one past at a time. Until its `live`, the connection's next line isn't read, and the events of all its sensors wait.
 - A subscriber whose waiting events pass 512 KiB during a past still gets that past, `live` and the events that fitted, before `too_slow`.
@@ -41,6 +45,7 @@
 - A client that stops partway through a line is dropped after a minute.
 - A subscription is refused as `full` unless there's memory for every feed, and the outbox of every connection that has a subscription, to grow to its largest, which is 3.5 MiB and 8 KiB, and for the history to fill its quarter. So 1,000 subscribers need a memory limit of about 8 GB, or 5 GB with `--history 0s`.
 - A subscriber that's been cut off counts toward the nine tenths until its connection has closed. If it has all of its lines but doesn't hang up, that takes 2 s, or 8 s if it goes on sending.
-- An equal share is the history's quarter of the memory, divided among the sensors that hold more than their newest reading. While the quarter is used up, a sensor that holds more than that forgets its oldest hundredth at a time, even if it has stopped publishing. No sensor forgets its newest reading.
+- An equal share is the history's quarter of the memory, divided among the sensors that hold more than their newest reading. While the quarter is used up, a sensor that holds more than that forgets its oldest hundredth at a time, even if it has stopped publishing. No sensor forgets its newest reading, unless it's erased.
 - Nothing is saved across a restart.
-- A home's sensors count toward its limit until the broker restarts.
+- A home's sensors count toward its limit until they're erased or the broker restarts.
+- An `erase` takes back nothing that's already waiting for a subscriber, and still releases the points that an outage would.
