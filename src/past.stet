@@ -21,6 +21,7 @@ pub type Past {
   pub readonly next: Size,  // the index of the next reading to draw
   end: Size,  // how many readings the sensor had when the past was asked for
   newest: Entry?,  // the last of those, which wasn't in the history yet
+  erasures: Size,  // The indexes count from the sensor's last erasure, so the next one voids them.
   drawn_until: Int = -1,
 }
   claim @next <= @end and (@newest is none) == (@end == 0)
@@ -99,8 +100,9 @@ pub fn Past.new(sensor: Sensor, tolerance: Tolerance, from: Time) -> Past {
   }
 
   feed = Feed(tolerance)
+  erasures = sensor.erasures
   latest = sensor.latest
-    else return Past { feed, starts_with_outage: true, next: 0, end: 0, newest: none }
+    else return Past { feed, starts_with_outage: true, next: 0, end: 0, newest: none, erasures }
 
   end = Size.of(sensor.history.end() + 1) else panic("readings come one at a time")
   oldest = sensor.history.find(sensor.timing.oldest_time(latest))
@@ -111,6 +113,7 @@ pub fn Past.new(sensor: Sensor, tolerance: Tolerance, from: Time) -> Past {
     next: max(first_later - 1, oldest),
     end,
     newest: Entry(latest, sensor.is_out()),
+    erasures,
   }
 }
 
@@ -124,10 +127,17 @@ pub fn Past.draw(edit self, sensor: Sensor) -> List<Event> {
 
   claim continues(old self, self, sensor)
 
-  // It's cut off just when a reading that it needs has been forgotten, and before any line over it.
-  claim fails == (old @next < sensor.history.forgotten and old @next < @end - 1)
+  // It's cut off just when a reading that it needs is gone, and before any line over it.
+  claim fails
+    == if sensor.erasures == @erasures {
+      old @next < sensor.history.forgotten and old @next < @end - 1
+    } else {
+      old @next < @end
+    }
+
   claim if fails { fails :too_slow and @sent() == (old self).sent() }
 
+  if sensor.erasures != @erasures and not @is_complete() { fail Refusal.too_slow }
   if @next < min(sensor.history.forgotten, @end - 1) { fail Refusal.too_slow }
   var events = List<Event>()
   stop = min(@next + batch_size, @end)

@@ -27,7 +27,9 @@ pub data Timing {
 // The earliest time that a reading may have, and still be kept.
 pub fn Timing.oldest_time(self, newest: Reading) -> Int { newest.time - @history.ms() }
 
-type TimedFeed { feed: Feed, sent_at: MonotonicTime }
+// A feed that outlasts an erasure starts again, but only from a reading that's later than all that
+// were erased. Otherwise its points would go back in time.
+type TimedFeed { feed: Feed, sent_at: MonotonicTime, starts_after: Int = -1 }
 
 pub type Sensor {
   pub readonly timing: Timing,
@@ -36,8 +38,9 @@ pub type Sensor {
   pub readonly owes_outage: Bool = false,  // One has been postponed until the next tick or reading.
   feeds: Map<FeedId, TimedFeed> = Map(),
   pub readonly history: History = History(),
+  pub readonly erasures: Size = 0,
 
-  // Every reading that has been accepted, and for each outage, the time of the last one before it.
+  // Every reading since the last erasure, and for each outage, the time of the last one before it.
   pub readonly readings: ProofOnly<List<Reading>> = proof_only([]),
   pub readonly outages: ProofOnly<List<Int>> = proof_only([]),
 }
@@ -291,6 +294,7 @@ fn Sensor.accept(edit self, reading: Reading, now: MonotonicTime) -> List<Update
         }
     }
 
+    if reading.time <= timed.starts_after { continue }
     spec before = timed.feed
     events = timed.feed.add(reading)
     proof follows_reading(before, timed.feed, @readings, @outages, reading)
@@ -364,6 +368,23 @@ pub fn Sensor.interrupt(edit self) -> List<Update> {
     if not events.is_empty() { updates.push(Update { feed: id, events }) }
   }
 
+  updates
+}
+
+// Declares an outage, and then drops every reading. The feeds stay open.
+pub fn Sensor.erase(edit self) -> List<Update> {
+  newest = @latest else return []
+  updates = @interrupt()
+  for id, edit timed in @feeds {
+    timed.feed = Feed(id.tolerance)
+    timed.starts_after = max(timed.starts_after, newest.time)
+  }
+
+  @latest = none
+  @history = History()
+  @erasures += 1
+  @readings = proof_only([])
+  @outages = proof_only([])
   updates
 }
 

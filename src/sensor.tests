@@ -52,3 +52,31 @@ test "a sensor remembers its readings and outages with nobody subscribed" {
   expect [1, 2, 3].map(index => history.at(index))
     == [Entry(at(1), false), Entry(at(2), true), Entry(at(3), true)]
 }
+
+const usual = Timing { outage_after: 1m, max_silence: 5m, history: 72h }
+
+test "an erased sensor goes out once, even if it owed an outage, and keeps no reading" {
+  now = Clock.monotonic()
+  var sensor = watched_sensor(usual, now)
+  for time in 1..=3 { _ = sensor.publish(at(time), now) }
+  if each(true, false) { sensor.postpone_outage() }
+
+  expect sensor.erase() == sends([:point(at(3)), :outage])
+  expect sensor.latest is none and sensor.history.memory() == 0 and sensor.is_in_order(at(0))
+  expect sensor.erase().is_empty() and not sensor.is_due(now + 1h)
+  expect sensor.publish(at(4), now) == sends([:point(at(4))])
+}
+
+test "a feed that outlasts erasures goes on from the first reading that's later than its last" {
+  now = Clock.monotonic()
+  var sensor = watched_sensor(usual, now)
+  _ = sensor.publish(at(5), now)
+  for last in [2, 5] {
+    _ = sensor.erase()
+    for time in 0..=last { expect sensor.publish(at(time), now).is_empty() }
+    expect sensor.ending(FeedId { tolerance: 1 }).is_empty()
+  }
+
+  if each(true, false) { expect sensor.interrupt().is_empty() }
+  expect sensor.publish(at(6), now) == sends([:point(at(6))])
+}
