@@ -24,7 +24,7 @@ pub shared port Shared = SharedState<Broker>
 pub type Broker {
   timing: Timing,
   sensors: Table<Text, Sensor> = Table(),     // by their full names
-  sensor_counts: Table<Text, Int> = Table(),  // by home, of the sensors that have published
+  sensor_counts: Table<Text, Int> = Table(),  // by home, of the sensors that hold a reading
   subscribers: Subscribers = Subscribers(),
   shares: Shares,
   pub readonly has_stopped: Bool = false,
@@ -229,6 +229,18 @@ pub fn Broker.declare_outage(edit self, edit tx: Tx, home: Str, sensor_name: Str
   @subscribers.deliver(edit tx, name, updates)
 }
 
+pub fn Broker.erase(edit self, edit tx: Tx, home: Str, sensor_name: Str) {
+  if @has_stopped { fail Refusal.shutting_down }
+  name = full_name(home, sensor_name)
+  if @sensors.get(name)?.latest is none { return }
+  @sensor_counts.at_to_edit(home) -= 1
+  edit sensor = @sensors.at_to_edit(name)
+  @shares.resize(sensor.history.memory(), 0)
+  updates = sensor.erase()
+  if sensor.is_unused() { @sensors.remove(name) }
+  @subscribers.deliver(edit tx, name, updates)
+}
+
 // For when there isn't the memory to queue an outage's lines.
 pub fn Broker.postpone_outage(edit self, home: Str, sensor_name: Str) {
   claim if @sensors.get(full_name(home, sensor_name)) is some(sensor) {
@@ -250,7 +262,8 @@ fn Broker.due_sensors(self) -> List<Text> {
 
 fn Broker.tick(edit self, edit tx: Tx, name: Str) {
   if @has_stopped { return }
-  updates = @sensors.at_to_edit(name).tick(Clock.monotonic())
+  edit sensor = @sensors.get_to_edit(name) else return  // It has been erased since it was due.
+  updates = sensor.tick(Clock.monotonic())
   @subscribers.deliver(edit tx, name, updates)
 }
 

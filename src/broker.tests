@@ -71,6 +71,20 @@ test "each subscription with a time counts as one of the sensor's tolerances, un
   expect broker.subscribe_from(broker.join(), "ark/tilt", 1, 0) succeeds
 }
 
+test "nothing is kept of an erased sensor once nobody follows it, though its tick was due" {
+  var broker = new_broker(), tx = Tx.for_test()
+  ann = broker.join()
+  if each(true, false) { _ = broker.subscribe(ann, "ark/tilt", 1) }
+  broker.publish_run("tilt", 3)
+  _ = tasks.sleep(2m)
+  expect broker.due_sensors() == ["ark/tilt"]
+
+  for sensor in ["tilt", "tilt", "unknown"] { broker.erase(edit tx, "ark", sensor) }
+  broker.leave_and_close(ann)
+  broker.tick(edit tx, "ark/tilt")
+  expect broker.sensors.is_empty() and broker.sensor_counts.at("ark") == 0
+}
+
 test "a reading may be five minutes ahead of the broker's clock, and no more" {
   var broker = new_broker(), tx = Tx.for_test()
   time = Clock.now().ms() + 300_000
@@ -91,7 +105,7 @@ test "a sensor counts toward its home's limit when it publishes, and not when it
   expect broker.publish(edit tx, "ark", "1000", reading) fails :too_many_sensors
 }
 
-test "once the broker has stopped, no reading, outage or timer changes a drawing's ending" {
+test "once the broker has stopped, no command or timer changes a drawing's ending" {
   var broker = new_broker(), tx = Tx.for_test()
   ann = broker.join()
   _ = broker.subscribe(ann, "ark/tilt", 1)
@@ -103,6 +117,7 @@ test "once the broker has stopped, no reading, outage or timer changes a drawing
 
   expect broker.publish(edit tx, "ark", "tilt", Reading { time: 3, value: 9 }) fails :shutting_down
   expect broker.declare_outage(edit tx, "ark", "tilt") fails :shutting_down
+  expect broker.erase(edit tx, "ark", "tilt") fails :shutting_down
   _ = tasks.sleep(2m)
   broker.tick(edit tx, "ark/tilt")
   expect broker.take_output(ann).text == "point ark/tilt 1 0\n"
@@ -227,6 +242,19 @@ test "a sensor that has stopped gives up memory to a newcomer, and a small one g
   expect broker.sensors.at("ark/small").history.forgotten == 0
 }
 
+test "an erased sensor's memory goes to the others, even if it was about to give some up" {
+  var broker = new_broker(100_000), tx = Tx.for_test()
+  broker.publish_run("stopped", 6000)
+  broker.publish_run("newcomer", 1000)
+  if each(true, false) { _ = broker.subscribe(broker.join(), "ark/stopped", 1) }
+  broker.erase(edit tx, "ark", "stopped")
+
+  broker.publish_run("newcomer", 3900)
+  expect broker.sensors.at("ark/newcomer").history.forgotten == 0
+  broker.publish_run("newcomer", 1000)
+  expect 95_000 < broker.memory_of("newcomer") <= 100_000
+}
+
 test "memory is shared among more sensors than are noted as donors at once" {
   var broker = new_broker(460_000)
   for sensor in 0..300 { broker.publish_run("{sensor}", 25) }
@@ -239,14 +267,16 @@ test "memory is shared among more sensors than are noted as donors at once" {
 type Number = Int where 0 <= it <= 4
 type Count = Int where 0 <= it <= 60
 type Budget = Size where it <= 5000
-data Run { sensor: Number, count: Count, is_after_days: Bool }
+data Run { sensor: Number, count: Count, is_after_days: Bool, erased: Number? }
 
 test "the histories keep within their budget, whoever publishes" (budget: Budget, runs: List<Run>) {
-  var broker = new_broker(budget)
+  var broker = new_broker(budget), tx = Tx.for_test()
   for run in runs {
     if run.is_after_days { broker.publish_run("{run.sensor}", 1, 300_000_000) }
     broker.publish_run("{run.sensor}", run.count)
+    if run.erased is some(sensor) { broker.erase(edit tx, "ark", "{sensor}") }
     used = [0, 1, 2, 3, 4].sum(sensor => broker.memory_of("{sensor}"))
     expect used <= budget and broker.shares.room_to_grow() == budget - used
+    expect broker.shares.holders == [0, 1, 2, 3, 4].count(i => broker.memory_of("{i}") > 0)
   }
 }

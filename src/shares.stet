@@ -39,7 +39,9 @@ pub fn Shares.choose(edit self, sensors: Table<Text, Sensor>, grown: Str) -> Tex
   claim @budget == old @budget and @used == old @used and @holders == old @holders
   claim sensors.get(result) is some(sensor) and @is_over_share(sensor)
 
-  while @donors.first() is some(name) and not @is_over_share(sensors.at(name)) {
+  // A donor may have been erased since it was noted.
+  while @donors.first() is some(name)
+      and not (sensors.get(name) is some(donor) and @is_over_share(donor)) {
     @donors.pop_front()
   }
 
