@@ -179,7 +179,11 @@ pub fn Broker.publish(edit self, edit tx: Tx, home: Str, sensor_name: Str, readi
   if @has_stopped { fail Refusal.shutting_down }
   if reading.time > (Clock.now() + max_clock_lead).ms() { fail Refusal.in_the_future }
   name = full_name(home, sensor_name)
-  if @sensors.get(name)?.latest is none { @count_new_sensor(home) }
+  if @sensors.get(name)?.latest is none {
+    @count_new_sensor(home)
+    @rewind_for(name, reading)
+  }
+
   edit sensor = @sensors.get_or_insert(name, Sensor(@timing))
   if not sensor.is_in_order(reading) { fail Refusal.out_of_order }
   memory_before = sensor.history.memory()
@@ -210,6 +214,21 @@ fn Broker.count_new_sensor(edit self, home: Str) {
   edit count = @sensor_counts.get_or_insert(home, 0)
   if count >= max_sensors_per_home { fail Refusal.too_many_sensors }
   count += 1
+}
+
+// If an erased sensor goes back in time, a feed that has sent later points has to skip readings.
+// Those who joined it during the outage have had none of those points, so they get a new feed.
+fn Broker.rewind_for(edit self, name: Str, first: Reading) {
+  for feed in (@sensors.get_to_edit(name) else return).rewind_for(first) {
+    edit sensor = @sensors.at_to_edit(name)
+    fresh = sensor.shared_feed(feed.tolerance)
+    for id in @subscribers.newcomers(name, feed, sensor.sent_count(feed)) {
+      _ = sensor.open_feed(fresh, Clock.monotonic())
+      @subscribers.transfer(id, name, fresh)
+    }
+
+    @close_if_unwanted((name, feed))
+  }
 }
 
 pub fn Broker.declare_outage(edit self, edit tx: Tx, home: Str, sensor_name: Str) {
@@ -294,7 +313,7 @@ pub fn Broker.subscribe(edit self, id: SubscriberId, name: Str, tolerance: Toler
       and @subscribers.queued(id, name).is_empty()
   }
 
-  @follow(id, name, FeedId { tolerance })
+  @follow(id, name, @sensors.get(name)?.shared_feed(tolerance) else FeedId { tolerance })
 }
 
 // Returns the past, for the caller to draw. The present goes to the subscriber's outbox, from a
@@ -357,7 +376,7 @@ fn Broker.follow(edit self, id: SubscriberId, name: Str, feed: FeedId) -> Event 
   }
 
   first = sensor.open_feed(feed, Clock.monotonic())
-  @subscribers.subscribe(id, name, feed, proof_only(sensor.sent(feed)))
+  @subscribers.subscribe(id, name, feed, sensor.sent_count(feed), proof_only(sensor.sent(feed)))
   first
 }
 

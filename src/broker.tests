@@ -85,6 +85,66 @@ test "nothing is kept of an erased sensor once nobody follows it, though its tic
   expect broker.sensors.is_empty() and broker.sensor_counts.at("ark") == 0
 }
 
+fn Broker.publish_tilt(edit self, times: [Time]) {
+  var tx = Tx.for_test()
+  for time in times { @publish(edit tx, "ark", "tilt", Reading { time, value: 0 }) }
+}
+
+fn Broker.follow_tilt(edit self, tolerance: Tolerance, first: Event) -> SubscriberId {
+  id = @join()
+  expect @subscribe(id, "ark/tilt", tolerance) == first
+  id
+}
+
+fn Broker.take_tilt(edit self, id: SubscriberId) -> List<Event> {
+  events_in(@take_output(id).text, "ark/tilt")
+}
+
+fn point(time: Time) -> Event { :point(Reading { time, value: 0 }) }
+
+test "when an erased sensor goes back in time, only those who have had a later point skip any" {
+  var broker = new_broker(), tx = Tx.for_test()
+  broker.publish_tilt([5])
+  veteran = broker.follow_tilt(1, point(5))
+  broker.declare_outage(edit tx, "ark", "tilt")
+  before = broker.follow_tilt(each(1, 2), :outage)
+  broker.erase(edit tx, "ark", "tilt")
+  between = broker.follow_tilt(each(1, 3), :outage)
+  broker.publish_tilt([4, 5])
+  after = broker.follow_tilt(4, point(5))
+  broker.publish_tilt([6, 7])
+  broker.declare_outage(edit tx, "ark", "tilt")
+
+  expect broker.take_tilt(veteran) == [:outage, point(6), point(7), :outage]
+  for id in [before, between] { expect broker.take_tilt(id) == [point(4), point(7), :outage] }
+  expect broker.take_tilt(after) == [point(7), :outage]
+  for id in [veteran, before, between, after] { broker.leave_and_close(id) }
+  expect broker.sensors.at("ark/tilt").feed_count() == 0
+}
+
+test "a newcomer shares a feed that outlasted an erasure, unless the sensor went back in time" {
+  var broker = new_broker(), tx = Tx.for_test()
+  broker.publish_tilt([5])
+  _ = broker.follow_tilt(1, point(5))
+  broker.erase(edit tx, "ark", "tilt")
+  (first_time, shown, feed_count) = each((6, 6, 1), (5, 7, 2))
+  broker.publish_tilt([first_time, 7])
+  for _ in 0..2 { _ = broker.follow_tilt(1, point(shown)) }
+  expect broker.sensors.at("ark/tilt").feed_count() == feed_count
+}
+
+test "an erased sensor may go back in time while its only feed is waiting to be closed" {
+  var broker = new_broker(), tx = Tx.for_test()
+  broker.publish_tilt([5])
+  unwanted = broker.leave(broker.follow_tilt(1, point(5)))
+  broker.erase(edit tx, "ark", "tilt")
+  broker.publish_tilt([1])
+  ann = broker.follow_tilt(1, point(1))
+  for key in unwanted { broker.close_if_unwanted(key) }
+  broker.declare_outage(edit tx, "ark", "tilt")
+  expect broker.take_tilt(ann) == [:outage]
+}
+
 test "a reading may be five minutes ahead of the broker's clock, and no more" {
   var broker = new_broker(), tx = Tx.for_test()
   time = Clock.now().ms() + 300_000

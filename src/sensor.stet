@@ -10,8 +10,9 @@ import ./promises {
 import ./reading { Reading, Tolerance }
 import ./subscribers { SubscriberId }
 
-// Subscribers at the same tolerance share a feed, apart from one that has an owner.
-pub data FeedId { tolerance: Tolerance, owner: SubscriberId? = none }
+// Subscribers at the same tolerance share a feed, apart from one that has an owner. A new era
+// begins when an erased sensor goes back in time, and newcomers don't join an earlier era's feeds.
+pub data FeedId { tolerance: Tolerance, owner: SubscriberId? = none, era: Size = 0 }
 
 // What to send to everyone who follows one feed.
 pub data Update { feed: FeedId, events: List<Event> }
@@ -29,7 +30,7 @@ pub fn Timing.oldest_time(self, newest: Reading) -> Int { newest.time - @history
 
 // A feed that outlasts an erasure starts again, but only from a reading that's later than all that
 // were erased. Otherwise its points would go back in time.
-type TimedFeed { feed: Feed, sent_at: MonotonicTime, starts_after: Int = -1 }
+type TimedFeed { feed: Feed, sent_at: MonotonicTime, sent_count: Size, starts_after: Int = -1 }
 
 pub type Sensor {
   pub readonly timing: Timing,
@@ -39,6 +40,7 @@ pub type Sensor {
   feeds: Map<FeedId, TimedFeed> = Map(),
   pub readonly history: History = History(),
   pub readonly erasures: Size = 0,
+  pub readonly era: Size = 0,
 
   // Every reading since the last erasure, and for each outage, the time of the last one before it.
   pub readonly readings: ProofOnly<List<Reading>> = proof_only([]),
@@ -299,8 +301,9 @@ fn Sensor.accept(edit self, reading: Reading, now: MonotonicTime) -> List<Update
     events = timed.feed.add(reading)
     proof follows_reading(before, timed.feed, @readings, @outages, reading)
     if events.is_empty() { continue }
-    updates.push(Update { feed: id, events })
+    timed.sent_count += events.size
     timed.sent_at = now
+    updates.push(Update { feed: id, events })
   }
 
   if @latest is some(latest) {
@@ -365,6 +368,7 @@ pub fn Sensor.interrupt(edit self) -> List<Update> {
     invariant feeds_report(updates, old @feeds, @feeds)
 
     events = timed.feed.interrupt()
+    timed.sent_count += events.size
     if not events.is_empty() { updates.push(Update { feed: id, events }) }
   }
 
@@ -386,6 +390,15 @@ pub fn Sensor.erase(edit self) -> List<Update> {
   @readings = proof_only([])
   @outages = proof_only([])
   updates
+}
+
+// Begins a new era if a feed that newcomers join would skip this first reading. Returns the shared
+// feeds of the era that has ended, if one has.
+pub fn Sensor.rewind_for(edit self, first: Reading) -> List<FeedId> {
+  joined = @feeds.keys().filter(id => id == @shared_feed(id.tolerance))
+  if joined.all(id => @feeds[id].starts_after < first.time) { return [] }
+  @era += 1
+  joined
 }
 
 // Leaves an outage for the next tick or reading to mark. Unlike `interrupt`, it takes no memory.
@@ -485,8 +498,10 @@ pub fn Sensor.tick(edit self, now: MonotonicTime) -> List<Update> {
     }
 
     if not timed.is_overdue(now, @timing) { continue }
-    updates.push(Update { feed: id, events: timed.feed.catch_up() })
+    events = timed.feed.catch_up()
+    timed.sent_count += events.size
     timed.sent_at = now
+    updates.push(Update { feed: id, events })
   }
 
   updates
@@ -533,7 +548,7 @@ pub fn Sensor.open_feed(edit self, id: FeedId, now: MonotonicTime) -> Event {
   var feed = Feed(id.tolerance)
   if @heard_at is not none and @latest is some(latest) { _ = feed.add(latest) }
   first = feed.last_event()
-  @feeds[id] = TimedFeed { feed, sent_at: now }
+  @feeds[id] = TimedFeed { feed, sent_at: now, sent_count: if first is :outage { 0 } else { 1 } }
   first
 }
 
@@ -553,6 +568,15 @@ pub spec fn only_feed_changes(before: Sensor, after: Sensor, id: FeedId) -> Bool
 }
 
 pub fn Sensor.has_feed(self, id: FeedId) -> Bool { @feeds.has(id) }
+
+// The feed that a newcomer without a time joins.
+pub fn Sensor.shared_feed(self, tolerance: Tolerance) -> FeedId { FeedId { tolerance, era: @era } }
+
+pub fn Sensor.sent_count(self, id: FeedId) -> Size {
+  require @has_feed(id)
+
+  @feeds[id].sent_count
+}
 
 pub fn Sensor.feed_count(self) -> Size { @feeds.size }
 

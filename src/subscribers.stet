@@ -22,8 +22,8 @@ pub type SubscriberId = distinct Int
 // A sensor's full name, and one of its feeds.
 pub type FeedKey = (Text, FeedId)
 
-// `earlier` is what the feed had sent before the subscriber joined it.
-data Subscription { feed: FeedId, earlier: ProofOnly<List<Event>> }
+// `earlier` is what the feed had sent before the subscriber joined it, and `joined_at` is its size.
+data Subscription { feed: FeedId, joined_at: Size, earlier: ProofOnly<List<Event>> }
 
 // A change copies each row that it edits, so what a reading only looks at is kept out of the rows
 // that it changes.
@@ -164,6 +164,7 @@ pub fn Subscribers.subscribe(
   id: SubscriberId,
   name: Str,
   feed: FeedId,
+  joined_at: Size,
   earlier: ProofOnly<List<Event>>,
 ) {
   proved require @feed_of(id, name) is none
@@ -176,8 +177,28 @@ pub fn Subscribers.subscribe(
   }
 
   if @subscriptions.at(id).is_empty() { @outboxes_in_use += 1 }
-  @subscriptions.at_to_edit(id)[name] = Subscription { feed, earlier }
+  @subscriptions.at_to_edit(id)[name] = Subscription { feed, joined_at, earlier }
   @audiences.get_or_insert((name, feed), Set()).add(id)
+}
+
+// Those who joined a feed after the last of the `sent_count` events that it has sent.
+pub fn Subscribers.newcomers(
+  self,
+  name: Str,
+  feed: FeedId,
+  sent_count: Size,
+) -> List<SubscriberId> {
+  @audiences.at((name, feed))
+    .keys()
+    .filter(id => @subscriptions.at(id)[name].joined_at == sent_count)
+}
+
+// Has a subscriber follow a feed that has yet to send anything, in place of its own.
+pub fn Subscribers.transfer(edit self, id: SubscriberId, name: Str, feed: FeedId) {
+  edit subscription = @subscriptions.at_to_edit(id)[name]
+  @audiences.at_to_edit((name, subscription.feed)).swap_remove(id)
+  @audiences.get_or_insert((name, feed), Set()).add(id)
+  subscription = Subscription { feed, joined_at: 0, earlier: proof_only([]) }
 }
 
 pub fn Subscribers.feeds_of(self, id: SubscriberId) -> List<FeedKey> {

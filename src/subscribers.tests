@@ -7,10 +7,10 @@ test "a feed is unwanted once its last subscriber leaves, and nothing of them is
   ann = subscribers.join()
   bob = subscribers.join()
   for id in [ann, bob] {
-    subscribers.subscribe(id, "ark/tilt", shared_feed(1), proof_only([]))
+    subscribers.subscribe(id, "ark/tilt", shared_feed(1), 0, proof_only([]))
   }
 
-  subscribers.subscribe(ann, "nobody/depth", shared_feed(2), proof_only([]))
+  subscribers.subscribe(ann, "nobody/depth", shared_feed(2), 0, proof_only([]))
 
   expect subscribers.leave(ann) == [("nobody/depth", shared_feed(2))]
   expect subscribers.leave(ann).is_empty()
@@ -33,7 +33,7 @@ test "memory is kept for each outbox that could grow, and for no other" (steps: 
         id = ids[Int(client)]
         name = if is_tilt { "ark/tilt" } else { "ark/depth" }
         if subscribers.refusal(id, name) is none {
-          subscribers.subscribe(id, name, shared_feed(1), proof_only([]))
+          subscribers.subscribe(id, name, shared_feed(1), 0, proof_only([]))
         }
 
         followers.add(client)
