@@ -1093,6 +1093,131 @@ test "subscribers that ask for two pasts while both homes publish miss nothing a
   })
 }
 
+fn erase_depth() { expect send("ark", "erase depth\n") == "ok\n" }
+
+test "an erased sensor is like one that has never published" {
+  with_six_readings(() => {
+    erase_depth()
+    expect subscribe_depth("present", "5") == "outage"
+    expect subscribe_depth("past", "5 1000") == "outage, live"
+  })
+}
+
+test "a corrected log can be published once the false one is erased" {
+  with_six_readings(() => {
+    expect send("ark", "reading depth 1000 120\n") == "error out_of_order\n"
+    erase_depth()
+    publish_depth("1000 120, 2000 121, 3000 122")
+    expect send("ark", "reading depth 3000 122\n") == "error out_of_order\n"
+    expect subscribe_depth("early", "5 1000") == "point 1000 120, point 3000 122, live"
+    expect subscribe_depth("late", "5 6000") == "point 3000 122, live"
+  })
+}
+
+test "a subscriber sees an erased sensor go out once, and follows it on from there" {
+  with_server(() => {
+    expect subscribe_depth("owner", "5") == "outage"
+    publish_depth(six_readings)
+    expect receive_depth("owner") == "point 1000 1200, point 4000 1230"
+    erase_depth()
+    expect receive_depth("owner") == "point 6000 1231, outage"
+    erase_depth()
+    expect receive("owner") == ""
+
+    publish_depth("7000 123")
+    expect receive_depth("owner") == "point 7000 123"
+    expect subscribe_depth("late", "5 1000") == "outage, point 7000 123, live"
+  })
+}
+
+test "only a sensor's own home can erase it, and only by its name" {
+  with_six_readings(() => {
+    sign_in("tern", "tern")
+    expect send("tern", "reading depth 1000 900\nerase depth\nerase ark/depth\n")
+      == "ok\nok\nerror bad_name\n"
+    expect send("ark", "reading tilt 1000 3\nerase tilt\nerase nothing\n") == "ok\nok\nok\n"
+    expect subscribe_depth("owner", "5 1000") == past_of_six
+    for name in ["owner", "stranger"] {
+      expect send_last(name, "erase depth\n") == "error bad_command\n"
+    }
+
+    expect send_last("ark", each("erase\n", "erase depth now\n")) == "error bad_command\n"
+    expect subscribe_depth("other", "5 1000") == past_of_six
+  })
+}
+
+test "an erased sensor doesn't count toward its home's limit, until it publishes again" {
+  with_server(() => {
+    lines = List.filled_by(1000, i => "reading s{i + 1} 1000 1\n").join("")
+    expect send("ark", lines) == "ok\n".repeat(1000)
+    if each(false, true) {
+      _ = send("owner", "subscribe ark/s1 1\nsubscribe ark/nothing 1\n")
+    }
+
+    extra = "reading extra 1000 1\n"
+    refused = "error too_many_sensors\n"
+    expect send("ark", "{extra}erase nothing\n{extra}") == "{refused}ok\n{refused}"
+    expect send("ark", "erase s1\n{extra}") == "ok\nok\n"
+    expect send("ark", "reading s1 2000 1\n") == refused
+    expect send("ark", "erase s1\nreading s1 2000 1\n") == "ok\n{refused}"
+  })
+}
+
+test "a corrected log takes no subscriber back in time, and is sent whole to those who come for it" {
+  with_six_readings(() => {
+    expect subscribe_depth("present", "5") == "point 6000 1231"
+    expect send("ark", "outage depth\n") == "ok\n"
+    expect receive_depth("present") == "outage"
+    expect subscribe_depth("past", "5 6000") == "point 6000 1231, outage, live"
+    expect subscribe_depth("during the outage", "5") == "outage"
+    erase_depth()
+    expect subscribe_depth("erased", "5") == "outage"
+    expect subscribe_depth("erased past", "5 0") == "outage, live"
+
+    publish_depth("1000 120, 6000 123")
+    for name in ["present", "past"] { expect receive(name) == "" }
+    publish_depth("7000 123, 8000 123")
+    for name in ["present", "past"] { expect receive_depth(name) == "point 7000 123" }
+    for name in ["during the outage", "erased", "erased past"] {
+      expect receive_depth(name) == "point 1000 120"
+    }
+
+    send_sigterm()
+    for name in ["present", "past", "during the outage", "erased", "erased past"] {
+      expect abridged(send_last(name, "")) == "point 8000 123, outage"
+    }
+  })
+}
+
+test "a subscriber whose past is erased under it is cut off, and gets none of the new readings" {
+  with_server(() => {
+    past = publish_corners(0, 3000)
+    begun = ask_and_stall("owner")
+    wait(1s)
+    expect send("ark", "erase {long_name}\n") == "ok\n"
+    if each(true, false) { _ = publish_corners(4000, 8000) }
+    received =
+      (begun + send_last("owner", "")).strip_suffix("\nerror too_slow\n") else panic("no error")
+    expect "ok ark/{long_name}\n{past}".starts_with("{received}\n")
+  })
+}
+
+test "a home is told that an erasure came too late for a shutdown" {
+  with_level_depth(() => {
+    expect send("ark", "erase dep") == ""
+    (_, reply) = tasks.all(
+      () => send_sigterm(),
+      () => {
+        wait(1s)
+        send_last("ark", "th\n")
+      },
+    )
+
+    expect reply == "error shutting_down\n"
+    expect send_last("owner", "") == "point ark/depth 2000 1200\noutage ark/depth\n"
+  })
+}
+
 test "each sensor's readings have to come in time order" {
   with_server(() => {
     expect send("ark", "reading tilt 2000 1\nreading depth 1000 1\n") == "ok\nok\n"

@@ -12,6 +12,7 @@ pub type Command =
   | publish(token: Text)
   | reading(sensor: Text, reading: Reading)
   | outage(sensor: Text)
+  | erase(sensor: Text)
   | subscribe(name: Text, tolerance: Tolerance, from: Time?)
 
 pub type Refusal =
@@ -60,6 +61,7 @@ pub fn parse_command(line: [u8]) -> Command {
     ["publish", token] => :publish(token)
     ["reading", sensor, time, value] => :reading(parse_name(sensor), parse_reading(time, value))
     ["outage", sensor] => :outage(parse_name(sensor))
+    ["erase", sensor] => :erase(parse_name(sensor))
     ["subscribe", name, tolerance] =>
       :subscribe(parse_full_name(name), parse_tolerance(tolerance), none)
     ["subscribe", name, tolerance, from] =>

@@ -45,7 +45,7 @@ pub fn handle_connection(edit connection: listener.Connection, tokens: config.To
         if not Seats.admit(connection.socket) { fail Refusal.full }
         serve_subscriber(edit connection, line)
       }
-      :reading(..) | :outage(_) => fail Refusal.bad_command
+      :reading(..) | :outage(_) | :erase(_) => fail Refusal.bad_command
     }
   } catch Refusal(refusal) {
     connection.send(refusal.line())
@@ -153,6 +153,7 @@ fn run_home_command(command: Command, home: Str) -> Text {
       }
     }
     :outage(sensor) => commit_outage(home, sensor)
+    :erase(sensor) => shared_state.change(Shared, (state, tx) => state.erase(edit tx, home, sensor))
     :publish(_) | :subscribe(..) => fail Refusal.bad_command
   }
 
@@ -290,7 +291,7 @@ fn allow_silence(edit connection: listener.Connection) {
 
 // Returns the reply to a refused line. It fails if the line isn't a command, which ends the
 // connection, since the client may be speaking some other protocol. So do a shutdown, and a
-// past that has been forgotten.
+// past that has been forgotten or erased.
 fn reply_to(refusal: Refusal) -> Text {
   if refusal is :bad_command | :shutting_down | :too_slow { fail refusal }
   refusal.line()
