@@ -1,4 +1,4 @@
-import ./drawing { check_drawing, events_in }
+import ./drawing { check_drawing, events_in, moving_forward }
 import ./reading { Value }
 
 fn new_broker(history_budget: Size = 1 << 30) -> Broker {
@@ -208,7 +208,8 @@ test "a postponed outage is marked once, by whatever comes next, and before any 
 
 type Level = Int where -3 <= it <= 3
 type Width = Int where 0 <= it <= 2
-type Step = readings(List<Level>) | gap | outage | wait | subscribe(Width) | leave
+type Age = Int where 0 <= it <= 10
+type Step = readings(List<Level>) | gap | outage | erase(Age) | wait | subscribe(Width) | leave
 
 // A subscriber, whose drawing has to begin at `history[from]`.
 type Watcher { id: SubscriberId, tolerance: Tolerance, first: Event, from: Int }
@@ -240,6 +241,11 @@ test "subscribers that come and go are each sent a true drawing" (steps: List<St
         end_drawing(edit history)
         broker.declare_outage(edit tx, "ark", "tilt")
       }
+      :erase(age) => {
+        end_drawing(edit history)
+        broker.erase(edit tx, "ark", "tilt")
+        time = max(time - age, 0)
+      }
       :wait => {
         _ = tasks.sleep(35s)
         silent_for += 35s
@@ -252,6 +258,7 @@ test "subscribers that come and go are each sent a true drawing" (steps: List<St
         expect (first is :outage) == (history.last() == Event.outage)
         from =
           history.find_last_where(event => event == first) else panic("that was never published")
+        expect not history[from + 1..].has(:outage)
         watchers.push(Watcher { id, tolerance: Tolerance(width), first, from })
       }
       :leave => if not watchers.is_empty() { broker.leave_and_close(watchers.remove(0).id) }
@@ -262,9 +269,9 @@ test "subscribers that come and go are each sent a true drawing" (steps: List<St
   broker.stop(edit tx)
   for watcher in watchers {
     queued = events_in(broker.take_output(watcher.id).text, "ark/tilt")
-    sent =
-      [watcher.first] + queued + broker.ending("ark/tilt", FeedId { tolerance: watcher.tolerance })
-    check_drawing(history[watcher.from..], sent, watcher.tolerance)
+    (name, feed) = broker.feeds_of(watcher.id)[0]
+    sent = [watcher.first] + queued + broker.ending(name, feed)
+    check_drawing(moving_forward(history[watcher.from..]), sent, watcher.tolerance)
   }
 }
 

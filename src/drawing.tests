@@ -22,6 +22,21 @@ pub fn events_in(lines: Str, name: Str) -> List<Event> {
   events
 }
 
+// What a subscriber may be drawn of `heard`, whose times can go back after an erasure.
+pub fn moving_forward(heard: [Event]) -> List<Event> {
+  var kept = List<Event>(), latest = -1
+  for event in heard {
+    if event is :point(reading) {
+      if reading.time <= latest { continue }
+      latest = reading.time
+    }
+
+    if kept.last() != event { kept.push(event) }
+  }
+
+  kept
+}
+
 // `heard` has every reading and outage, in order. `sent` has to be the same list, less some
 // readings, each of which is within `tolerance` of the line that passes over it.
 pub fn check_drawing(heard: [Event], sent: [Event], tolerance: Tolerance) {

@@ -5,7 +5,7 @@ import tasks
 import server/scenarios {
   checkpoint, close, move_clock, run_command, send_sigterm, wait, write_bytes, write_bytes_until,
 }
-import ./drawing { check_drawing, events_in }
+import ./drawing { check_drawing, events_in, moving_forward }
 import ./feed { Event }
 import ./reading { Reading, Tolerance, Value }
 
@@ -683,6 +683,7 @@ type Step =
   | readings(Gauge, Level, Level, Level)
   | gap(Gauge)
   | outage(Gauge)
+  | erase(Gauge, Age)
   | loss(Gauge, Loss)
   | slip(Gauge, Slip)
   | pause
@@ -692,8 +693,8 @@ type Step =
 
 type Steps = List<Step> where it.size <= 24
 
-// All that has happened to a sensor, by NOTES.md's rules.
-type History { events: List<Event> = [:outage], time: Int = 0, pauses: Int = 0 }
+// All that has happened to a sensor, by NOTES.md's rules. The events before `kept` were erased.
+type History { events: List<Event> = [:outage], kept: Int = 0, time: Int = 0, pauses: Int = 0 }
 
 fn History.end_drawing(edit self) {
   if @events.last() != Event.outage { @events.push(:outage) }
@@ -733,13 +734,23 @@ test "whatever homes and subscribers do, each subscription is a true drawing" (s
           histories[Int(gauge)].end_drawing()
           expect send("ark", "outage {gauge.name}\n") == "ok\n"
         }
+        :erase(gauge, age) => {
+          edit history = histories[Int(gauge)]
+          history.end_drawing()
+          history.kept = history.events.size - 1
+          history.time = max(history.time - age, 0)
+          expect send("ark", "erase {gauge.name}\n") == "ok\n"
+        }
         :loss(gauge, loss) => {
           edit history = histories[Int(gauge)]
           history.end_drawing()
           (words, refusal) = loss.words(history.time + 1)
           expect send("ark", "reading {gauge.name} {words}\n") == "error {refusal}\n"
         }
-        :slip(gauge, slip) => if histories[Int(gauge)].events.size > 1 { slip.make(gauge.name) }
+        :slip(gauge, slip) => {
+          History { events, kept, .. } = histories[Int(gauge)]
+          if events[kept..].size > 1 { slip.make(gauge.name) }
+        }
         :pause => {
           // One is a long silence, and two are an outage. All other steps take under 10 s together.
           wait(35s)
@@ -755,14 +766,15 @@ test "whatever homes and subscribers do, each subscription is a true drawing" (s
           watches.push(Watch { client, gauge, tolerance: Tolerance(width), joined_at })
         }
         :subscribe_from(client, gauge, width, age) => {
-          History { events, time, .. } = histories[Int(gauge)]
+          History { events, kept, time, .. } = histories[Int(gauge)]
           from = max(time - age, 0)
           received[Int(client)].add(
             send(client.name, "subscribe ark/{gauge.name} {width} {from}\n")
           )
           if watches.any(watch => watch.client == client and watch.gauge == gauge) { continue }
           expect received[Int(client)].contains("live ark/{gauge.name}\n")
-          start = events.find_last_where(event => event is :point(at) and at.time <= from) else 0
+          found = events[kept..].find_last_where(event => event is :point(at) and at.time <= from)
+          start = kept + (found else 0)
           watches.push(Watch {
             client,
             gauge,
@@ -795,14 +807,14 @@ test "whatever homes and subscribers do, each subscription is a true drawing" (s
         expect lines.count("live ark/{gauge.name}\n") == if watch.start is none { 0 } else { 1 }
         if watch.start is some(start) {
           expect sent[0] == events[start]
-          check_drawing(events[start..], sent, watch.tolerance)
+          check_drawing(moving_forward(events[start..]), sent, watch.tolerance)
           continue
         }
 
         expect (sent[0] is :outage) == (events[watch.joined_at - 1] is :outage)
         from = events[..watch.joined_at].find_last_where(event => event == sent[0])
           else panic("that was never published")
-        check_drawing(events[from..], sent, watch.tolerance)
+        check_drawing(moving_forward(events[from..]), sent, watch.tolerance)
       }
     }
   })
@@ -1185,6 +1197,35 @@ test "a corrected log takes no subscriber back in time, and is sent whole to tho
     send_sigterm()
     for name in ["present", "past", "during the outage", "erased", "erased past"] {
       expect abridged(send_last(name, "")) == "point 8000 123, outage"
+    }
+  })
+}
+
+test "subscribers that join while a log is corrected each get a drawing from before it or after" {
+  with_six_readings(() => {
+    expect subscribe_depth("veteran", "5") == "point 6000 1231"
+    sign_in("ark-2", "ark")
+    requests = ["5", "5", "5 1000"]
+    replies = simulate(only: [], () => tasks.map_index(5, i => {
+      if i < 3 { return subscribe_depth("owner-{i}", requests[i]) }
+      if i == 3 { return send("ark-2", "reading tilt 1 0\nerase tilt\n") }
+      erase_depth()
+      publish_depth("1000 120")
+      ""
+    }))
+
+    publish_depth("7000 120")
+    expect send("ark", "outage depth\n") == "ok\n"
+    expect receive_depth("veteran") == "outage, point 7000 120, outage"
+    for i, request in requests {
+      whole = "{replies[i]}, {receive_depth("owner-{i}")}"
+      starts: [Str; 3] = if request == "5" {
+        ["point 6000 1231, outage", "outage, point 1000 120", "point 1000 120"]
+      } else {
+        ["{past_of_six}, outage", "outage, live, point 1000 120", "point 1000 120, live"]
+      }
+
+      expect starts.any(start => whole == "{start}, point 7000 120, outage")
     }
   })
 }
