@@ -32,7 +32,7 @@
 - A point is also sent once 256 readings in a row have left the range open without falling in it.
 - Subscribing takes no token, so whoever can reach the port can watch any home, use up a sensor's 1,000 tolerances, or take the other subscribers' connections and memory.
 - Subscribers without FROM at the same tolerance share one feed. So a newcomer's first point is that feed's last one, which may be older than the newest reading. At a new tolerance it's the newest reading.
-- If an erased sensor's first reading isn't later than a shared feed's last point, those who have had a point keep their feeds to themselves, and each of those counts as a tolerance. Anyone who has had only `outage` is moved to a new feed and is sent that reading, even if that takes the sensor over its 1,000 tolerances.
+- While a shared feed skips an erased sensor's new readings, because they aren't later than the erased ones, newcomers at that tolerance share another feed, which counts as a tolerance too. Anyone on the first who has had only `outage` is moved to the other, and skips nothing, even if that takes the sensor over its 1,000 tolerances.
 - A subscription to a sensor that's out, has been erased or has never published begins with `outage`. So does one to a misspelled name.
 - Each subscription is a drawing of its own. Don't join it to an earlier connection's, which it may overlap, unless you gave the time of that one's last point as FROM and the point came back as the first event.
 - A connection is sent one past at a time. Until its `live`, the connection's next line isn't read, and the events of all its sensors wait.

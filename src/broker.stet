@@ -217,14 +217,20 @@ fn Broker.count_new_sensor(edit self, home: Str) {
 }
 
 // If an erased sensor goes back in time, a feed that has sent later points has to skip readings.
-// Those who joined it during the outage have had none of those points, so they get a new feed.
+// Those who joined it during the outage have had none of those points, so they change feeds.
 fn Broker.rewind_for(edit self, name: Str, first: Reading) {
-  for feed in (@sensors.get_to_edit(name) else return).rewind_for(first) {
+  for feed in @sensors.get(name)?.shared_feeds_that_skip(first) else [] {
     edit sensor = @sensors.at_to_edit(name)
-    fresh = sensor.shared_feed(feed.tolerance)
+    other = sensor.shared_feed(feed.tolerance, first)
     for id in @subscribers.newcomers(name, feed, sensor.sent_count(feed)) {
-      _ = sensor.open_feed(fresh, Clock.monotonic())
-      @subscribers.transfer(id, name, fresh)
+      _ = sensor.open_feed(other, Clock.monotonic())
+      @subscribers.transfer(
+        id,
+        name,
+        other,
+        sensor.sent_count(other),
+        proof_only(sensor.sent(other)),
+      )
     }
 
     @close_if_unwanted((name, feed))
@@ -313,7 +319,13 @@ pub fn Broker.subscribe(edit self, id: SubscriberId, name: Str, tolerance: Toler
       and @subscribers.queued(id, name).is_empty()
   }
 
-  @follow(id, name, @sensors.get(name)?.shared_feed(tolerance) else FeedId { tolerance })
+  feed = if @sensors.get(name) is some(sensor) {
+    sensor.shared_feed(tolerance, sensor.latest)
+  } else {
+    FeedId { tolerance }
+  }
+
+  @follow(id, name, feed)
 }
 
 // Returns the past, for the caller to draw. The present goes to the subscriber's outbox, from a
@@ -343,12 +355,18 @@ pub fn Broker.subscribe_from(
 }
 
 // Returns the past with one more batch drawn, and that batch's events.
-pub fn Broker.draw(self, name: Str, take past: Past) -> (Past, List<Event>) {
+pub fn Broker.draw(self, id: SubscriberId, name: Str, take past: Past) -> (Past, List<Event>) {
   claim if succeeds and @sensors.get(name) is some(sensor) {
     continues(old past, result.0, sensor) and result.0.sent() == (old past).sent() + result.1
   }
 
-  events = past.draw(@sensors.at(name))
+  // After an erasure, the past's indexes would be those of other readings.
+  sensor = @sensors.at(name)
+  if sensor.is_erased_under(FeedId { tolerance: past.tolerance(), owner: id }) {
+    fail Refusal.too_slow
+  }
+
+  events = past.draw(sensor)
   (past, events)
 }
 

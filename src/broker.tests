@@ -122,15 +122,25 @@ test "when an erased sensor goes back in time, only those who have had a later p
   expect broker.sensors.at("ark/tilt").feed_count() == 0
 }
 
-test "a newcomer shares a feed that outlasted an erasure, unless the sensor went back in time" {
+test "a newcomer shares a feed that outlasted an erasure, unless it's skipping readings" {
   var broker = new_broker(), tx = Tx.for_test()
   broker.publish_tilt([5])
   _ = broker.follow_tilt(1, point(5))
   broker.erase(edit tx, "ark", "tilt")
-  (first_time, shown, feed_count) = each((6, 6, 1), (5, 7, 2))
-  broker.publish_tilt([first_time, 7])
+  (first_time, shown, feed_count) = each((6, 6, 1), (5, 6, 1), (4, 5, 2))
+  broker.publish_tilt([first_time, first_time + 1])
   for _ in 0..2 { _ = broker.follow_tilt(1, point(shown)) }
   expect broker.sensors.at("ark/tilt").feed_count() == feed_count
+}
+
+test "a past is cut off by an erasure, however much has been published since" {
+  var broker = new_broker(), tx = Tx.for_test()
+  broker.publish_run("tilt", each(513, 2000))
+  ann = broker.join()
+  (past, _) = broker.draw(ann, "ark/tilt", broker.subscribe_from(ann, "ark/tilt", 0, 0))
+  broker.erase(edit tx, "ark", "tilt")
+  broker.publish_run("tilt", each(0, 1, 3000))
+  expect broker.draw(ann, "ark/tilt", past) fails :too_slow
 }
 
 test "an erased sensor may go back in time while its only feed is waiting to be closed" {

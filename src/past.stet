@@ -21,7 +21,6 @@ pub type Past {
   pub readonly next: Size,  // the index of the next reading to draw
   end: Size,  // how many readings the sensor had when the past was asked for
   newest: Entry?,  // the last of those, which wasn't in the history yet
-  erasures: Size,  // The indexes count from the sensor's last erasure, so the next one voids them.
   drawn_until: Int = -1,
 }
   claim @next <= @end and (@newest is none) == (@end == 0)
@@ -33,7 +32,7 @@ pub type Past {
 // The events after any first `outage`, which is only there to say that the start is missing.
 pub spec fn Past.sent(self) -> [Event] { @feed.sent }
 
-pub spec fn Past.tolerance(self) -> Tolerance { @feed.tolerance }
+pub fn Past.tolerance(self) -> Tolerance { @feed.tolerance }
 
 // The index of the reading that the drawing starts at.
 pub spec fn Past.start(self) -> Int { @next - @feed.readings.size }
@@ -100,9 +99,8 @@ pub fn Past.new(sensor: Sensor, tolerance: Tolerance, from: Time) -> Past {
   }
 
   feed = Feed(tolerance)
-  erasures = sensor.erasures
   latest = sensor.latest
-    else return Past { feed, starts_with_outage: true, next: 0, end: 0, newest: none, erasures }
+    else return Past { feed, starts_with_outage: true, next: 0, end: 0, newest: none }
 
   end = Size.of(sensor.history.end() + 1) else panic("readings come one at a time")
   oldest = sensor.history.find(sensor.timing.oldest_time(latest))
@@ -113,7 +111,6 @@ pub fn Past.new(sensor: Sensor, tolerance: Tolerance, from: Time) -> Past {
     next: max(first_later - 1, oldest),
     end,
     newest: Entry(latest, sensor.is_out()),
-    erasures,
   }
 }
 
@@ -127,17 +124,10 @@ pub fn Past.draw(edit self, sensor: Sensor) -> List<Event> {
 
   claim continues(old self, self, sensor)
 
-  // It's cut off just when a reading that it needs is gone, and before any line over it.
-  claim fails
-    == if sensor.erasures == @erasures {
-      old @next < sensor.history.forgotten and old @next < @end - 1
-    } else {
-      old @next < @end
-    }
-
+  // It's cut off just when a reading that it needs has been forgotten, and before any line over it.
+  claim fails == (old @next < sensor.history.forgotten and old @next < @end - 1)
   claim if fails { fails :too_slow and @sent() == (old self).sent() }
 
-  if sensor.erasures != @erasures and not @is_complete() { fail Refusal.too_slow }
   if @next < min(sensor.history.forgotten, @end - 1) { fail Refusal.too_slow }
   var events = List<Event>()
   stop = min(@next + batch_size, @end)

@@ -58,16 +58,6 @@ test "a past that lacks only its newest reading needs nothing from the history" 
   expect first + past.draw_rest(sensor) == corners(0, batch_size + 1)
 }
 
-test "a past is cut off by an erasure, however much has been published since" {
-  var sensor = new_sensor(72h)
-  publish_corners(edit sensor, 0, each(batch_size + 1, 2000))
-  var past = Past(sensor, 0, 0)
-  _ = past.draw(sensor)
-  _ = sensor.erase()
-  publish_corners(edit sensor, 0, each(0, 1, 3000))
-  expect past.draw(sensor) fails :too_slow
-}
-
 test "a past starts exactly at the edge of what's kept, though more may not be forgotten yet" {
   var sensor = new_sensor(each(1000ms, 1000500us))
   for end in 1..1050 {

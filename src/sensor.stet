@@ -10,8 +10,8 @@ import ./promises {
 import ./reading { Reading, Tolerance }
 import ./subscribers { SubscriberId }
 
-// Subscribers at the same tolerance share a feed, apart from one that has an owner. A new era
-// begins when an erased sensor goes back in time, and newcomers don't join an earlier era's feeds.
+// Subscribers at the same tolerance share a feed, apart from one that has an owner. If that feed
+// skips readings after an erasure, newcomers share one of the next era.
 pub data FeedId { tolerance: Tolerance, owner: SubscriberId? = none, era: Size = 0 }
 
 // What to send to everyone who follows one feed.
@@ -32,6 +32,8 @@ pub fn Timing.oldest_time(self, newest: Reading) -> Int { newest.time - @history
 // were erased. Otherwise its points would go back in time.
 type TimedFeed { feed: Feed, sent_at: MonotonicTime, sent_count: Size, starts_after: Int = -1 }
 
+fn TimedFeed.skips(self, reading: Reading) -> Bool { reading.time <= @starts_after }
+
 pub type Sensor {
   pub readonly timing: Timing,
   pub readonly latest: Reading? = none,
@@ -39,8 +41,6 @@ pub type Sensor {
   pub readonly owes_outage: Bool = false,  // One has been postponed until the next tick or reading.
   feeds: Map<FeedId, TimedFeed> = Map(),
   pub readonly history: History = History(),
-  pub readonly erasures: Size = 0,
-  pub readonly era: Size = 0,
 
   // Every reading since the last erasure, and for each outage, the time of the last one before it.
   pub readonly readings: ProofOnly<List<Reading>> = proof_only([]),
@@ -296,7 +296,7 @@ fn Sensor.accept(edit self, reading: Reading, now: MonotonicTime) -> List<Update
         }
     }
 
-    if reading.time <= timed.starts_after { continue }
+    if timed.skips(reading) { continue }
     spec before = timed.feed
     events = timed.feed.add(reading)
     proof follows_reading(before, timed.feed, @readings, @outages, reading)
@@ -386,19 +386,9 @@ pub fn Sensor.erase(edit self) -> List<Update> {
 
   @latest = none
   @history = History()
-  @erasures += 1
   @readings = proof_only([])
   @outages = proof_only([])
   updates
-}
-
-// Begins a new era if a feed that newcomers join would skip this first reading. Returns the shared
-// feeds of the era that has ended, if one has.
-pub fn Sensor.rewind_for(edit self, first: Reading) -> List<FeedId> {
-  joined = @feeds.keys().filter(id => id == @shared_feed(id.tolerance))
-  if joined.all(id => @feeds[id].starts_after < first.time) { return [] }
-  @era += 1
-  joined
 }
 
 // Leaves an outage for the next tick or reading to mark. Unlike `interrupt`, it takes no memory.
@@ -569,8 +559,26 @@ pub spec fn only_feed_changes(before: Sensor, after: Sensor, id: FeedId) -> Bool
 
 pub fn Sensor.has_feed(self, id: FeedId) -> Bool { @feeds.has(id) }
 
-// The feed that a newcomer without a time joins.
-pub fn Sensor.shared_feed(self, tolerance: Tolerance) -> FeedId { FeedId { tolerance, era: @era } }
+// The feed for a newcomer without a time, who has to be drawn any readings from `first` on.
+pub fn Sensor.shared_feed(self, tolerance: Tolerance, first: Reading?) -> FeedId {
+  var id = FeedId { tolerance }
+  for open, timed in @feeds {
+    if open.tolerance != tolerance or open.owner is not none { continue }
+    is_skipping = first is some(reading) and timed.skips(reading)
+    id.era = max(id.era, open.era + if is_skipping { 1 } else { 0 })
+  }
+
+  id
+}
+
+pub fn Sensor.shared_feeds_that_skip(self, reading: Reading) -> List<FeedId> {
+  @feeds.keys().filter(id => id.owner is none and @feeds[id].skips(reading))
+}
+
+// Whether the sensor has been erased since this feed was opened.
+pub fn Sensor.is_erased_under(self, id: FeedId) -> Bool {
+  @feeds.get(id) is some(timed) and timed.starts_after >= 0
+}
 
 pub fn Sensor.sent_count(self, id: FeedId) -> Size {
   require @has_feed(id)

@@ -193,12 +193,19 @@ pub fn Subscribers.newcomers(
     .filter(id => @subscriptions.at(id)[name].joined_at == sent_count)
 }
 
-// Has a subscriber follow a feed that has yet to send anything, in place of its own.
-pub fn Subscribers.transfer(edit self, id: SubscriberId, name: Str, feed: FeedId) {
+// Has a subscriber follow another of a sensor's feeds, in place of its own.
+pub fn Subscribers.transfer(
+  edit self,
+  id: SubscriberId,
+  name: Str,
+  feed: FeedId,
+  joined_at: Size,
+  earlier: ProofOnly<List<Event>>,
+) {
   edit subscription = @subscriptions.at_to_edit(id)[name]
   @audiences.at_to_edit((name, subscription.feed)).swap_remove(id)
   @audiences.get_or_insert((name, feed), Set()).add(id)
-  subscription = Subscription { feed, joined_at: 0, earlier: proof_only([]) }
+  subscription = Subscription { feed, joined_at, earlier }
 }
 
 pub fn Subscribers.feeds_of(self, id: SubscriberId) -> List<FeedKey> {

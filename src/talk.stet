@@ -257,7 +257,7 @@ fn run_subscriber_command(
   if from is some(time) {
     past =
       shared_state.change(Shared, (state, _) => state.subscribe_from(id, name, tolerance, time))
-    send_past(edit connection, name, past)
+    send_past(edit connection, id, name, past)
   } else {
     first = shared_state.change(Shared, (state, _) => state.subscribe(id, name, tolerance))
     connection.send("ok {name}\n{event_line(name, first)}")
@@ -266,13 +266,13 @@ fn run_subscriber_command(
 
 // Meanwhile, the present waits in the outbox. The first batch is drawn before any wait, since the
 // sensor's next reading may make it forget its oldest.
-fn send_past(edit connection: listener.Connection, name: Str, take past: Past) {
+fn send_past(edit connection: listener.Connection, id: SubscriberId, name: Str, take past: Past) {
   claim broker.Broker.take_output never called
 
   var lines = "ok {name}\n"
   if past.starts_with_outage { lines.add(event_line(name, :outage)) }
   loop {
-    (advanced, events) = shared_state.read(Shared, state => state.draw(name, copy past))
+    (advanced, events) = shared_state.read(Shared, state => state.draw(id, name, copy past))
     past = advanced
     for event in events { lines.add(event_line(name, event)) }
     if past.is_complete() { break }
