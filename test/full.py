@@ -49,6 +49,17 @@ def a_reading_is_lost_for_lack_of_memory():
             run(home, ["outage depth"])
 
 
+def erasing_makes_room():
+    with small_broker():
+        ark = sign_in("ark")
+        run(ark, (f"reading depth {at} 0" for at in range(500_000)))
+        last_home = fill_memory(300_000)
+        ark.send(["reading depth 0 0"])
+        ark.expect("error full")
+        run(ark, ["erase depth", "reading depth 0 0"])
+        run(last_home, (f"reading {sensor:064} 2000 0" for sensor in range(1000)))
+
+
 def outages_release_more_than_the_memory_holds(stalled_count, sensor_count, history):
     """Each outage releases a full lookahead of points, which stalled subscribers leave queued."""
     sensors = range(sensor_count)
@@ -73,5 +84,6 @@ def outages_release_more_than_the_memory_holds(stalled_count, sensor_count, hist
 
 
 a_reading_is_lost_for_lack_of_memory()
+erasing_makes_room()
 for crowd in [(3, 1000, "72h"), (20, 100, "0s"), (14, 100, "72h")]:
     outages_release_more_than_the_memory_holds(*crowd)

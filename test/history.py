@@ -55,7 +55,27 @@ def stalled_pasts_hold_nothing_that_is_forgotten():
         assert used < 8_000_000, "the four forgotten histories would take 14 MB"
 
 
+def erased_sensors_hold_nothing():
+    """Each has a stalled past, and then a great many are published once and erased."""
+    with running_broker(["ark"]) as server:
+        ark, stalled = sign_in("ark"), []
+        for number in range(5):
+            sensor = f"{number:064}"
+            run(ark, (f"reading {sensor} {at} {at % 2}" for at in range(200_000)))
+            if number == 0:
+                before = resident(server)
+            stalled.append(Client())
+            stalled[-1].send([f"subscribe ark/{sensor} 0 0"])
+            stalled[-1].expect(f"ok ark/{sensor}")
+            run(ark, [f"erase {sensor}"])
+        run(ark, (line for i in range(200_000) for line in [f"reading {i} 0 0", f"erase {i}"]))
+        used = resident(server) - before
+        print(f"the erased sensors take {used} bytes")
+        assert used < 8_000_000, "the last four histories would take 14 MB, and the names 50 MB"
+
+
 three_days_of_one_sensor()
+erased_sensors_hold_nothing()
 stalled_pasts_hold_nothing_that_is_forgotten()
 for home_count, sensor_count in [(1, 1), (1, 1000), (10, 1000)]:
     histories_stay_within_a_quarter(home_count, sensor_count)
