@@ -9,7 +9,9 @@ import ./protocol { Refusal, full_name }
 import ./reading { Reading, Time, Tolerance }
 import ./sensor { FeedId, Sensor, Timing, only_feed_changes }
 import ./shares { Shares }
-import ./subscribers { FeedKey, SubscriberId, Subscribers, is_output_of, is_untouched }
+import ./subscribers {
+  FeedKey, SubscriberId, Subscribers, all_untouched, is_output_of, is_untouched,
+}
 
 const max_sensors_per_home = 1000
 const max_tolerances_per_sensor = 1000
@@ -38,15 +40,20 @@ pub type Broker {
     if @sensors.get(name) is some(sensor) { sensor.timing == @timing }
   }
 
-  // A subscription lasts until its subscriber leaves, and only `publish` changes what was
-  // published.
-  claim every method except [leave] { keeps_subscriptions((old self).subscribers, @subscribers) }
-  claim every method except [publish] {
+  // A subscription lasts until its subscriber leaves, and only a sensor's first reading can
+  // move it to another feed.
+  claim every method except [leave] { keeps_subscriptions(old self, self, may_move: true) }
+  claim every method except [leave, publish, rewind_for, move_newcomers] {
+    keeps_subscriptions(old self, self, may_move: false)
+  }
+
+  // Only `publish` and `erase` change what was published.
+  claim every method except [publish, erase] {
     every name: Text { @readings_of(name) == (old self).readings_of(name) }
   }
 
-  // Only a reading, or the want of memory for one, makes a sensor forget.
-  claim every method except [publish, forget_early] {
+  // Only a reading, the want of memory for one, or an erasure makes a sensor forget.
+  claim every method except [publish, forget_early, erase] {
     every name: Text {
       if (old self).sensors.get(name) is some(before) and @sensors.get(name) is some(after) {
         after.history.forgotten == before.history.forgotten
@@ -92,18 +99,47 @@ spec fn is_in_step(
   if subscribers.feed_of(id, name) is some(feed) {
     sensors.get(name) is some(sensor)
       and sensor.has_feed(feed)
-      and sensor.sent(feed) == subscribers.earlier(id, name) + subscribers.queued(id, name)
+      and sensor.all_sent(feed) == subscribers.earlier(id, name) + subscribers.queued(id, name)
   }
 }
 
-spec fn keeps_subscriptions(before: Subscribers, after: Subscribers) -> Bool {
+spec fn keeps_subscriptions(before: Broker, after: Broker, may_move: Bool) -> Bool {
   every id: SubscriberId {
     every name: Text {
-      if before.feed_of(id, name) is some(feed) {
-        after.feed_of(id, name) == feed and after.earlier(id, name) == before.earlier(id, name)
+      if before.subscribers.feed_of(id, name) is some(feed) {
+        (after.subscribers.feed_of(id, name) == feed
+            and after.subscribers.earlier(id, name) == before.subscribers.earlier(id, name))
+          or (may_move and is_moved(before, after, id, name, feed))
       }
     }
   }
+}
+
+// A subscriber that had had only `outage` is now on a feed at the same tolerance, which was out
+// too.
+spec fn is_moved(
+  before: Broker,
+  after: Broker,
+  id: SubscriberId,
+  name: Text,
+  feed: FeedId,
+) -> Bool {
+  before.sensors.get(name) is some(sensor)
+    and sensor.readings.is_empty()
+    and feed.owner is none
+    and before.subscribers.queued(id, name).is_empty()
+    and after.subscribers.feed_of(id, name) is some(other)
+    and other.tolerance == feed.tolerance
+    and (after.subscribers.earlier(id, name).last() else :outage) is :outage
+}
+
+// The subscriber has had only a shared feed's first event, and that feed skips this reading.
+spec fn Broker.would_miss(self, id: SubscriberId, name: Text, reading: Reading) -> Bool {
+  @subscribers.feed_of(id, name) is some(feed)
+    and feed.owner is none
+    and @subscribers.queued(id, name).is_empty()
+    and @sensors.get(name) is some(sensor)
+    and reading.time <= sensor.starts_after(feed)
 }
 
 // No other subscription, feed or sensor has changed.
@@ -165,8 +201,13 @@ pub fn Broker.publish(edit self, edit tx: Tx, home: Str, sensor_name: Str, readi
     }
   }
 
-  // Neither of these refusals is given without its cause.
+  // A first reading isn't skipped for anyone on a shared feed who has had only `outage`.
   spec earlier = (old self).readings_of(full_name(home, sensor_name))
+  claim if succeeds and earlier.is_empty() {
+    every id: SubscriberId { not @would_miss(id, full_name(home, sensor_name), reading) }
+  }
+
+  // Neither of these refusals is given without its cause.
   claim if fails :out_of_order {
     any other in earlier { other.time >= reading.time }
   }
@@ -219,22 +260,55 @@ fn Broker.count_new_sensor(edit self, home: Str) {
 // If an erased sensor goes back in time, a feed that has sent later points has to skip readings.
 // Those who joined it during the outage have had none of those points, so they change feeds.
 fn Broker.rewind_for(edit self, name: Str, first: Reading) {
-  for feed in @sensors.get(name)?.shared_feeds_that_skip(first) else [] {
-    edit sensor = @sensors.at_to_edit(name)
-    other = sensor.shared_feed(feed.tolerance, first)
-    for id in @subscribers.newcomers(name, feed, sensor.sent_count(feed)) {
-      _ = sensor.open_feed(other, Clock.monotonic())
-      @subscribers.transfer(
-        id,
-        name,
-        other,
-        sensor.sent_count(other),
-        proof_only(sensor.sent(other)),
-      )
+  proved require @readings_of(name).is_empty()
+  claim is_rewinding(old self, self, name)
+  claim every id: SubscriberId { not @would_miss(id, name, first) }
+
+  skipping = @sensors.get(name)?.shared_feeds_that_skip(first) else []
+  for at, feed in skipping {
+    invariant is_rewinding(old self, self, name)
+    invariant every id: SubscriberId {
+      if @would_miss(id, name, first) {
+        @subscribers.feed_of(id, name) is some(own) and skipping[at..].has(own)
+      }
     }
 
+    @move_newcomers(name, feed, first)
     @close_if_unwanted((name, feed))
   }
+}
+
+// All that has changed is which feeds of one sensor, which has no readings, its newcomers are on.
+spec fn is_rewinding(before: Broker, after: Broker, name: Text) -> Bool {
+  after.readings_of(name).is_empty()
+    and after.has_stopped == before.has_stopped
+    and keeps_subscriptions(before, after, may_move: true)
+    and every other: Text {
+      (other == name or identical(after.sensors.get(other), before.sensors.get(other)))
+        and every id: SubscriberId {
+          after.subscribers.queued(id, other) == before.subscribers.queued(id, other)
+        }
+    }
+}
+
+fn Broker.move_newcomers(edit self, name: Str, feed: FeedId, first: Reading) {
+  proved require @readings_of(name).is_empty() and feed.owner is none
+  claim is_rewinding(old self, self, name)
+  claim every id: SubscriberId {
+    if @would_miss(id, name, first) {
+      (old self).would_miss(id, name, first)
+        and @subscribers.feed_of(id, name) == (old self).subscribers.feed_of(id, name)
+        and @subscribers.feed_of(id, name) != feed
+    }
+  }
+
+  edit sensor = @sensors.at_to_edit(name)
+  newcomers = @subscribers.newcomers(name, feed, sensor.sent_count(feed))
+  if newcomers.is_empty() { return }
+  other = sensor.shared_feed(feed.tolerance, first)
+  _ = sensor.open_feed(other, Clock.monotonic())
+  spec earlier = sensor.all_sent(other)
+  @subscribers.transfer(newcomers, name, other, sensor.sent_count(other), proof_only(earlier))
 }
 
 pub fn Broker.declare_outage(edit self, edit tx: Tx, home: Str, sensor_name: Str) {
@@ -255,6 +329,18 @@ pub fn Broker.declare_outage(edit self, edit tx: Tx, home: Str, sensor_name: Str
 }
 
 pub fn Broker.erase(edit self, edit tx: Tx, home: Str, sensor_name: Str) {
+  spec erased = full_name(home, sensor_name)
+  claim fails == old @has_stopped
+  claim if succeeds { @readings_of(erased).is_empty() }
+  claim if fails or (old self).readings_of(erased).is_empty() { identical(self, old self) }
+
+  // Nothing changes of any other sensor, or of what anyone is sent of it.
+  claim every name: Text {
+    name == erased
+      or (identical(@sensors.get(name), (old @sensors).get(name))
+        and every id: SubscriberId { is_untouched(old @subscribers, @subscribers, id, name) })
+  }
+
   if @has_stopped { fail Refusal.shutting_down }
   name = full_name(home, sensor_name)
   if @sensors.get(name)?.latest is none { return }
@@ -314,9 +400,16 @@ pub fn Broker.join(edit self) -> SubscriberId { @subscribers.join() }
 // Returns the event that the subscriber's drawing starts with. The rest go to its outbox.
 pub fn Broker.subscribe(edit self, id: SubscriberId, name: Str, tolerance: Tolerance) -> Event {
   claim if succeeds {
-    @subscribers.feed_of(id, name) == FeedId { tolerance }
+    @subscribers.feed_of(id, name) is some(joined)
+      and joined == FeedId { tolerance, era: joined.era }
       and result == (@subscribers.earlier(id, name).last() else :outage)
       and @subscribers.queued(id, name).is_empty()
+  }
+
+  // That's never an erased reading, and it's `outage` only if the sensor is out.
+  claim if succeeds and result is :point(first) { @readings_of(name).has(first) }
+  claim if succeeds {
+    @sensors.get(name) is some(after) and (result is :outage) == after.is_out()
   }
 
   feed = if @sensors.get(name) is some(sensor) {
@@ -357,7 +450,14 @@ pub fn Broker.subscribe_from(
 // Returns the past with one more batch drawn, and that batch's events.
 pub fn Broker.draw(self, id: SubscriberId, name: Str, take past: Past) -> (Past, List<Event>) {
   claim if succeeds and @sensors.get(name) is some(sensor) {
-    continues(old past, result.0, sensor) and result.0.sent() == (old past).sent() + result.1
+    continues(old past, result.0, sensor)
+      and result.0.sent() == (old past).sent() + result.1
+      and not sensor.is_erased_under(FeedId { tolerance: (old past).tolerance(), owner: id })
+  }
+
+  claim if fails and @sensors.get(name) is some(sensor) {
+    (old past).next < sensor.history.forgotten
+      or sensor.is_erased_under(FeedId { tolerance: (old past).tolerance(), owner: id })
   }
 
   // After an erasure, the past's indexes would be those of other readings.
@@ -394,7 +494,7 @@ fn Broker.follow(edit self, id: SubscriberId, name: Str, feed: FeedId) -> Event 
   }
 
   first = sensor.open_feed(feed, Clock.monotonic())
-  @subscribers.subscribe(id, name, feed, sensor.sent_count(feed), proof_only(sensor.sent(feed)))
+  @subscribers.subscribe(id, name, feed, sensor.sent_count(feed), proof_only(sensor.all_sent(feed)))
   first
 }
 
@@ -438,6 +538,17 @@ pub fn Broker.leave(edit self, id: SubscriberId) -> List<FeedKey> {
 
 // Since `leave` named the feed, someone else may have joined it, or even closed it.
 pub fn Broker.close_if_unwanted(edit self, key: FeedKey) {
+  claim all_untouched(old @subscribers, @subscribers)
+  claim every name: Text {
+    name == key.0 or identical(@sensors.get(name), (old @sensors).get(name))
+  }
+
+  claim if @sensors.get(key.0) is some(after) {
+    (old @sensors).get(key.0) is some(before) and every id: FeedId {
+      not after.has_feed(id) or after.starts_after(id) == before.starts_after(id)
+    }
+  }
+
   if not @subscribers.remove_empty_audience(key) { return }
   (name, feed) = key
   edit sensor = @sensors.at_to_edit(name)

@@ -19,6 +19,7 @@ claim never uses outbox.Outbox.take_output except [talk.send_output]
 claim never uses broker.Broker.publish except [talk.handle_connection]
 claim never uses broker.Broker.declare_outage except [talk.handle_connection]
 claim never uses broker.Broker.postpone_outage except [talk.handle_connection]
+claim never uses broker.Broker.erase except [talk.handle_connection]
 claim never uses broker.Broker.join except [talk.handle_connection]
 claim never uses broker.Broker.stop except [broker.stop_at_sigterm, talk.serve_subscriber]
 

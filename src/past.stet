@@ -10,7 +10,9 @@ import ./promises {
 }
 import ./protocol { Refusal }
 import ./reading { Time, Tolerance }
-import ./sensor { FeedId, Sensor, feed_has_its_readings, grows, promises_are_kept }
+import ./sensor {
+  FeedId, Sensor, feed_has_its_readings, grows, promises_are_kept, promises_outlast_erasures,
+}
 
 // Nobody else is served while a batch is drawn, and its lines have to take less than an outbox.
 const batch_size = 512
@@ -69,6 +71,7 @@ pub spec fn Past.is_of(self, sensor: Sensor) -> Bool {
 pub spec fn Past.meets(self, sensor: Sensor, id: FeedId) -> Bool {
   @is_of(sensor)
     and sensor.has_feed(id)
+    and not sensor.is_erased_under(id)
     and id.tolerance == @tolerance()
     and sensor.first_index(id) == @end - (if @last_event() is :outage { 0 } else { 1 })
 }
@@ -201,4 +204,14 @@ pub proof fn whole_keeps_promises(past: Past, sensor: Sensor, id: FeedId) {
   past_keeps_promises(past, sensor)
   promises_are_kept(sensor, id)
   feed_has_its_readings(sensor, id)
+}
+
+// Nor does the present go back over the past's times once the sensor has been erased.
+pub proof fn past_stays_behind(past: Past, erased: Sensor, later: Sensor, id: FeedId) {
+  require past.is_of(erased), later.starts_after(id) >= erased.latest_time()
+  claim points_are_in_order(past.sent() + later.sent(id))
+
+  past_keeps_promises(past, erased)
+  promises_outlast_erasures(later, id)
+  promises_are_kept(later, id)
 }

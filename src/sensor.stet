@@ -30,9 +30,26 @@ pub fn Timing.oldest_time(self, newest: Reading) -> Int { newest.time - @history
 
 // A feed that outlasts an erasure starts again, but only from a reading that's later than all that
 // were erased. Otherwise its points would go back in time.
-type TimedFeed { feed: Feed, sent_at: MonotonicTime, sent_count: Size, starts_after: Int = -1 }
+type TimedFeed {
+  feed: Feed,
+  sent_at: MonotonicTime,
+  sent_count: Size,
+  starts_after: Int = -1,
+  sent_before: ProofOnly<List<Event>> = proof_only([]),  // up to the last erasure
+}
+  claim @sent_count == @sent_before.size + @feed.sent.size and @starts_after >= -1
+  claim points_are_in_order(@sent_before) and (@sent_before.last() else :outage) is :outage
+  claim every event in @sent_before {
+    if event is :point(point) { point.time <= @starts_after }
+  }
+
+  claim every reading in @feed.readings { reading.time > @starts_after }
 
 fn TimedFeed.skips(self, reading: Reading) -> Bool { reading.time <= @starts_after }
+
+fn count_with(count: Size, events: [Event]) -> Size {
+  Size.of(count + events.size) else panic("each was sent")
+}
 
 pub type Sensor {
   pub readonly timing: Timing,
@@ -53,7 +70,7 @@ pub type Sensor {
 
   // Only marking an outage settles one that's owed, and no reading gets in ahead of that.
   claim if @owes_outage { not @is_out() }
-  claim every method {
+  claim every method except [erase] {
     if old @owes_outage {
       if @owes_outage { @readings == old @readings } else { @outages.has((old self).latest_time()) }
     }
@@ -77,9 +94,9 @@ pub type Sensor {
     entry.reading() == @readings[i] and entry.is_before_outage() == @outages.has(entry.time())
   }
 
-  // What has happened stays as it was, and a feed that's open misses none of what follows.
-  claim every method { grows(old self, self) }
-  claim every method except [publish, accept, forget_early] {
+  // Until an erasure, what has happened stays as it was, and an open feed misses none of the rest.
+  claim every method except [erase] { grows(old self, self) }
+  claim every method except [publish, accept, forget_early, erase] {
     @history.forgotten == old @history.forgotten
   }
 
@@ -93,7 +110,20 @@ pub type Sensor {
   claim if @is_out() and @latest is some(latest) { @outages.has(latest.time) }
   claim if not @is_out() { @latest is not none and not @outages.has(@latest_time()) }
   claim every _, timed in @feeds { follows(timed.feed, @readings, @outages) }
-  claim every _, timed in @feeds { (timed.feed.last_event() is :outage) == @is_out() }
+  claim every _, timed in @feeds {
+    (timed.feed.last_event() is :outage) == (@is_out() or @latest_time() <= timed.starts_after)
+  }
+
+  // A feed that has outlasted an erasure has skipped only what it had to.
+  claim every _, timed in @feeds { misses_none(timed, @readings) }
+
+spec fn misses_none(timed: TimedFeed, readings: [Reading]) -> Bool {
+  skipped = readings.size - timed.feed.readings.size
+  timed.starts_after < 0 or skipped <= 0 or readings[skipped - 1].time <= timed.starts_after
+}
+
+// The latest time of any reading that was erased while the feed was open, or else -1.
+pub spec fn Sensor.starts_after(self, id: FeedId) -> Int { @feeds.get(id)?.starts_after else -1 }
 
 // The time of the latest reading, or one that's before any reading's.
 pub spec fn Sensor.latest_time(self) -> Int { @latest?.time else -1 }
@@ -109,7 +139,8 @@ pub spec fn grows(before: Sensor, after: Sensor) -> Bool {
     })
     and every id: FeedId {
       if before.has_feed(id) and after.has_feed(id) {
-        after.first_index(id) == before.first_index(id)
+        after.starts_after(id) == before.starts_after(id)
+          and (before.is_erased_under(id) or after.first_index(id) == before.first_index(id))
       }
     }
 }
@@ -181,11 +212,31 @@ pub proof fn promises_are_kept_in_part(sensor: Sensor, id: FeedId, from: Int, to
   promises_are_kept(sensor, id)
 }
 
-// All that one feed has sent.
-pub spec fn Sensor.sent(self, id: FeedId) -> [Event] { sent_by(@feeds, id) }
+// However often its sensor is erased, a feed's points stay in time order, and no line joins two
+// from either side of an erasure. It's given every new reading that's later than the erased ones.
+pub proof fn promises_outlast_erasures(sensor: Sensor, id: FeedId) {
+  spec whole = sensor.all_sent(id)
+  spec split = whole.size - sensor.sent(id).size
+  claim points_are_in_order(whole)
+  claim split >= 0
+    and whole[split..] == sensor.sent(id)
+    and (split == 0 or whole[split - 1] is :outage)
+  claim if sensor.is_erased_under(id) {
+    every i, reading in sensor.readings {
+      (i >= sensor.first_index(id)) == (reading.time > sensor.starts_after(id))
+    }
+  }
+}
+
+// What one feed has sent since the last erasure.
+pub spec fn Sensor.sent(self, id: FeedId) -> [Event] {
+  if @feeds.get(id) is some(timed) { timed.feed.sent } else { [] }
+}
+
+pub spec fn Sensor.all_sent(self, id: FeedId) -> [Event] { sent_by(@feeds, id) }
 
 spec fn sent_by(feeds: Map<FeedId, TimedFeed>, id: FeedId) -> [Event] {
-  if feeds.get(id) is some(timed) { timed.feed.sent } else { [] }
+  if feeds.get(id) is some(timed) { timed.sent_before + timed.feed.sent } else { [] }
 }
 
 // The events that `updates` have for one feed, in order.
@@ -236,7 +287,7 @@ pub fn Sensor.publish(edit self, reading: Reading, now: MonotonicTime) -> List<U
   // Only what's too old is forgotten.
   claim every i in old @history.forgotten..@history.forgotten { not @is_recent(@readings[i]) }
 
-  // Every feed is given the reading.
+  // Every feed is given the reading, unless it has to skip it.
   claim every id, before in old @feeds {
     @feeds.get(id) is some(after) and takes_reading(before, after, reading, now)
   }
@@ -244,7 +295,7 @@ pub fn Sensor.publish(edit self, reading: Reading, now: MonotonicTime) -> List<U
   // Unless there's an outage, a feed sends only what it has to.
   claim if not (old self).is_late(reading, now) {
     every id, before in old @feeds {
-      @feeds.get(id) is some(after) and sends_sparingly(before.feed, after.feed, reading)
+      @feeds.get(id) is some(after) and sends_sparingly(before, after.feed, reading)
     }
   }
 
@@ -278,7 +329,7 @@ fn Sensor.accept(edit self, reading: Reading, now: MonotonicTime) -> List<Update
   claim every id, before in old @feeds {
     @feeds.get(id) is some(after)
       and takes_reading(before, after, reading, now)
-      and sends_sparingly(before.feed, after.feed, reading)
+      and sends_sparingly(before, after.feed, reading)
   }
 
   var updates = List<Update>()
@@ -290,18 +341,20 @@ fn Sensor.accept(edit self, reading: Reading, now: MonotonicTime) -> List<Update
           identical(after, (old @feeds)[key])
         } else {
           follows(after.feed, @readings + [reading], @outages)
-            and after.feed.last_event() is :point(_)
+            and misses_none(after, @readings + [reading])
+            and (after.feed.last_event() is :outage) == after.skips(reading)
             and takes_reading((old @feeds)[key], after, reading, now)
-            and sends_sparingly((old @feeds)[key].feed, after.feed, reading)
+            and sends_sparingly((old @feeds)[key], after.feed, reading)
         }
     }
 
     if timed.skips(reading) { continue }
     spec before = timed.feed
     events = timed.feed.add(reading)
+    prove timed.sent_before + timed.feed.sent == (timed.sent_before + before.sent) + events
     proof follows_reading(before, timed.feed, @readings, @outages, reading)
     if events.is_empty() { continue }
-    timed.sent_count += events.size
+    timed.sent_count = count_with(timed.sent_count, events)
     timed.sent_at = now
     updates.push(Update { feed: id, events })
   }
@@ -322,12 +375,18 @@ spec fn takes_reading(
   reading: Reading,
   now: MonotonicTime,
 ) -> Bool {
-  after.feed.readings == before.feed.readings + [reading] and times_silence(before, after, now)
+  after.feed.readings
+      == before.feed.readings + (if reading.time > before.starts_after { [reading] } else { [] })
+    and after.starts_after == before.starts_after
+    and times_silence(before, after, now)
 }
 
 // The first reading after an outage is sent at once. Any other causes only points that are needed.
-spec fn sends_sparingly(before: Feed, after: Feed, reading: Reading) -> Bool {
-  if before.last_event() is :outage {
+spec fn sends_sparingly(timed: TimedFeed, after: Feed, reading: Reading) -> Bool {
+  before = timed.feed
+  if reading.time <= timed.starts_after {
+    after.sent == before.sent
+  } else if before.last_event() is :outage {
     after.sent == before.sent + [:point(reading)]
   } else {
     points_are_needed(after.sent, before.sent.size, reading, after.readings, after.tolerance)
@@ -355,6 +414,7 @@ pub fn Sensor.interrupt(edit self) -> List<Update> {
   claim every id, timed in old @feeds {
     @feeds.get(id) is some(after)
       and after.feed.readings == timed.feed.readings
+      and after.starts_after == timed.starts_after
       and after.feed.outages == timed.feed.outages + [timed.feed.latest_time()]
       and after.feed.is_caught_up()
       and after.feed.last_event() is :outage
@@ -368,7 +428,7 @@ pub fn Sensor.interrupt(edit self) -> List<Update> {
     invariant feeds_report(updates, old @feeds, @feeds)
 
     events = timed.feed.interrupt()
-    timed.sent_count += events.size
+    timed.sent_count = count_with(timed.sent_count, events)
     if not events.is_empty() { updates.push(Update { feed: id, events }) }
   }
 
@@ -377,11 +437,27 @@ pub fn Sensor.interrupt(edit self) -> List<Update> {
 
 // Declares an outage, and then drops every reading. The feeds stay open.
 pub fn Sensor.erase(edit self) -> List<Update> {
+  claim @readings.is_empty() and @latest is none and @history.added.is_empty() and @is_out()
+  claim reports(result, old self, self)
+  claim if old @latest is none { identical(self, old self) }
+
+  // Each feed sends what an outage would have had it send.
+  claim if old @latest is not none { result == updates_of_outage(old self) }
+
+  // From here on, it skips just the readings that aren't later than one that has been erased.
+  claim every id, _ in old @feeds {
+    @starts_after(id) == max((old self).starts_after(id), (old self).latest_time())
+  }
+
   newest = @latest else return []
   updates = @interrupt()
-  for id, edit timed in @feeds {
-    timed.feed = Feed(id.tolerance)
-    timed.starts_after = max(timed.starts_after, newest.time)
+  for _, edit timed in @feeds {
+    timed = TimedFeed {
+      ..timed,
+      feed: Feed(timed.feed.tolerance),
+      starts_after: max(timed.starts_after, newest.time),
+      sent_before: proof_only(timed.sent_before + timed.feed.sent),
+    }
   }
 
   @latest = none
@@ -389,6 +465,11 @@ pub fn Sensor.erase(edit self) -> List<Update> {
   @readings = proof_only([])
   @outages = proof_only([])
   updates
+}
+
+spec fn updates_of_outage(sensor: Sensor) -> [Update] {
+  var interrupted = sensor
+  interrupted.interrupt()
 }
 
 // Leaves an outage for the next tick or reading to mark. Unlike `interrupt`, it takes no memory.
@@ -481,7 +562,8 @@ pub fn Sensor.tick(edit self, now: MonotonicTime) -> List<Update> {
           identical(after, (old @feeds)[key])
         } else {
           follows(after.feed, @readings, @outages)
-            and (after.feed.last_event() is :outage) == @is_out()
+            and (after.feed.last_event() is :outage)
+              == (@is_out() or @latest_time() <= after.starts_after)
             and is_ticked((old @feeds)[key], after, now, @timing)
             and not after.is_overdue(now, @timing)
         }
@@ -489,7 +571,7 @@ pub fn Sensor.tick(edit self, now: MonotonicTime) -> List<Update> {
 
     if not timed.is_overdue(now, @timing) { continue }
     events = timed.feed.catch_up()
-    timed.sent_count += events.size
+    timed.sent_count = count_with(timed.sent_count, events)
     timed.sent_at = now
     updates.push(Update { feed: id, events })
   }
@@ -499,6 +581,7 @@ pub fn Sensor.tick(edit self, now: MonotonicTime) -> List<Update> {
 
 spec fn is_ticked(before: TimedFeed, after: TimedFeed, now: MonotonicTime, timing: Timing) -> Bool {
   after.feed.readings == before.feed.readings
+    and after.starts_after == before.starts_after
     and times_silence(before, after, now)
     and if (now - before.sent_at).micros() >= timing.max_silence.micros() {
       after.feed.is_caught_up()
@@ -517,10 +600,11 @@ pub fn Sensor.open_feed(edit self, id: FeedId, now: MonotonicTime) -> Event {
   claim @has_feed(id) and only_feed_changes(old self, self, id)
 
   // The drawing begins with the feed's last event, so the next one follows on from it.
-  claim result == (@sent(id).last() else :outage)
+  claim result == (@all_sent(id).last() else :outage)
 
-  // That's a real reading from since the last outage, unless the sensor is out.
-  claim (result is :outage) == @is_out()
+  // That's a real reading from since the last outage, unless the sensor is out or the feed skips
+  // it.
+  claim (result is :outage) == (@is_out() or @latest_time() <= @starts_after(id))
   claim if result is :point(first) {
     @readings.has(first) and every outage in @outages { outage < first.time }
   }
@@ -530,6 +614,8 @@ pub fn Sensor.open_feed(edit self, id: FeedId, now: MonotonicTime) -> Event {
     identical(self, old self)
   } else {
     @feeds[id].sent_at == now
+      and @starts_after(id) == -1
+      and @all_sent(id) == @sent(id)
       and @first_index(id) == @readings.size - (if @is_out() { 0 } else { 1 })
       and if result is :point(first) { first == @latest and @sent(id) == [result] }
   }
@@ -561,17 +647,36 @@ pub fn Sensor.has_feed(self, id: FeedId) -> Bool { @feeds.has(id) }
 
 // The feed for a newcomer without a time, who has to be drawn any readings from `first` on.
 pub fn Sensor.shared_feed(self, tolerance: Tolerance, first: Reading?) -> FeedId {
+  claim result.tolerance == tolerance and result.owner is none
+  claim if first is some(reading) { reading.time > @starts_after(result) }
+
+  // Unless an erasure has got in the way, it's the one feed at that tolerance.
+  claim result.era == 0 or any id, _ in @feeds { id.era > 0 or @is_erased_under(id) }
+
   var id = FeedId { tolerance }
   for open, timed in @feeds {
+    invariant id.tolerance == tolerance and id.owner is none
+    invariant id.era == 0 or any key, _ in @feeds { key.era > 0 or @is_erased_under(key) }
+    invariant every key, seen in @feeds {
+      if key.tolerance == tolerance and key.owner is none and not _rest.has(key) {
+        key.era < id.era
+          or (key.era == id.era and not (first is some(reading) and seen.skips(reading)))
+      }
+    }
+
     if open.tolerance != tolerance or open.owner is not none { continue }
-    is_skipping = first is some(reading) and timed.skips(reading)
-    id.era = max(id.era, open.era + if is_skipping { 1 } else { 0 })
+    era = if first is some(reading) and timed.skips(reading) { open.era + 1 } else { open.era }
+    id.era = max(id.era, Size.of(era) else panic("eras come one at a time"))
   }
 
   id
 }
 
 pub fn Sensor.shared_feeds_that_skip(self, reading: Reading) -> List<FeedId> {
+  claim every id: FeedId {
+    result.has(id) == (id.owner is none and reading.time <= @starts_after(id))
+  }
+
   @feeds.keys().filter(id => id.owner is none and @feeds[id].skips(reading))
 }
 
@@ -582,6 +687,7 @@ pub fn Sensor.is_erased_under(self, id: FeedId) -> Bool {
 
 pub fn Sensor.sent_count(self, id: FeedId) -> Size {
   require @has_feed(id)
+  claim result == @all_sent(id).size
 
   @feeds[id].sent_count
 }

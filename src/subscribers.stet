@@ -23,7 +23,8 @@ pub type SubscriberId = distinct Int
 pub type FeedKey = (Text, FeedId)
 
 // `earlier` is what the feed had sent before the subscriber joined it, and `joined_at` is its size.
-data Subscription { feed: FeedId, joined_at: Size, earlier: ProofOnly<List<Event>> }
+type Subscription { feed: FeedId, joined_at: Size, earlier: ProofOnly<List<Event>> }
+  claim @joined_at == @earlier.size
 
 // A change copies each row that it edits, so what a reading only looks at is kept out of the rows
 // that it changes.
@@ -167,7 +168,7 @@ pub fn Subscribers.subscribe(
   joined_at: Size,
   earlier: ProofOnly<List<Event>>,
 ) {
-  proved require @feed_of(id, name) is none
+  proved require @feed_of(id, name) is none and joined_at == earlier.size
   claim @feed_of(id, name) == feed
   claim @earlier(id, name) == earlier and @queued(id, name).is_empty()
   claim every other: SubscriberId {
@@ -182,30 +183,77 @@ pub fn Subscribers.subscribe(
 }
 
 // Those who joined a feed after the last of the `sent_count` events that it has sent.
-pub fn Subscribers.newcomers(
-  self,
-  name: Str,
-  feed: FeedId,
-  sent_count: Size,
-) -> List<SubscriberId> {
-  @audiences.at((name, feed))
-    .keys()
-    .filter(id => @subscriptions.at(id)[name].joined_at == sent_count)
+pub fn Subscribers.newcomers(self, name: Str, feed: FeedId, sent_count: Size) -> Set<SubscriberId> {
+  claim every id: SubscriberId {
+    result.has(id) == (@feed_of(id, name) == feed and @earlier(id, name).size == sent_count)
+  }
+
+  audience = @audiences.at((name, feed))
+  var found = Set<SubscriberId>()
+  for id in audience {
+    invariant every other: SubscriberId {
+      found.has(other)
+        == (audience.has(other)
+          and not _rest.has(other)
+          and @earlier(other, name).size == sent_count)
+    }
+
+    if @subscriptions.at(id)[name].joined_at == sent_count { found.add(id) }
+  }
+
+  found
 }
 
-// Has a subscriber follow another of a sensor's feeds, in place of its own.
+// Has some subscribers follow another of a sensor's feeds, in place of their own.
 pub fn Subscribers.transfer(
   edit self,
-  id: SubscriberId,
+  ids: Set<SubscriberId>,
   name: Str,
   feed: FeedId,
   joined_at: Size,
   earlier: ProofOnly<List<Event>>,
 ) {
+  proved require joined_at == earlier.size
+  claim identical(@mailboxes, old @mailboxes)
+  claim every id: SubscriberId {
+    every sensor: Text {
+      if ids.has(id) and sensor == name {
+        @feed_of(id, name) == feed and @earlier(id, name) == earlier
+      } else {
+        is_untouched(old self, self, id, sensor)
+      }
+    }
+  }
+
+  for id in ids {
+    invariant identical(@mailboxes, old @mailboxes)
+    invariant every other: SubscriberId {
+      every sensor: Text {
+        if ids.has(other) and not _rest.has(other) and sensor == name {
+          @feed_of(other, name) == feed and @earlier(other, name) == earlier
+        } else {
+          is_untouched(old self, self, other, sensor)
+        }
+      }
+    }
+
+    @replace_subscription(id, name, Subscription { feed, joined_at, earlier })
+  }
+}
+
+fn Subscribers.replace_subscription(edit self, id: SubscriberId, name: Str, new: Subscription) {
+  claim identical(@mailboxes, old @mailboxes)
+  claim @feed_of(id, name) == new.feed and @earlier(id, name) == new.earlier
+  claim every other: SubscriberId {
+    every sensor: Text {
+      (other == id and sensor == name) or is_untouched(old self, self, other, sensor)
+    }
+  }
+
   edit subscription = @subscriptions.at_to_edit(id)[name]
   @audiences.at_to_edit((name, subscription.feed)).swap_remove(id)
-  @audiences.get_or_insert((name, feed), Set()).add(id)
-  subscription = Subscription { feed, joined_at, earlier }
+  @audiences.get_or_insert((name, new.feed), Set()).add(id)
+  subscription = new
 }
 
 pub fn Subscribers.feeds_of(self, id: SubscriberId) -> List<FeedKey> {

@@ -29,6 +29,7 @@ pub fn handle_connection(edit connection: listener.Connection, tokens: config.To
   claim before broker.Broker.publish(_, _, home, _, _) { is_signed_in(home) }
   claim before broker.Broker.declare_outage(_, _, home, _) { is_signed_in(home) }
   claim before broker.Broker.postpone_outage(_, home, _) { is_signed_in(home) }
+  claim before broker.Broker.erase(_, _, home, _) { is_signed_in(home) }
 
   // Every subscriber has a seat, and no home needs one.
   claim before broker.Broker.join(_) { Seats.admit returned true }
@@ -93,6 +94,10 @@ fn answer_home(line: [u8], home: Str) -> Text {
 
   claim before broker.Broker.postpone_outage(_, _, sensor) {
     protocol.sensor_of_reading(line) == sensor and has_lost_reading()
+  }
+
+  claim before broker.Broker.erase(_, _, _, sensor) {
+    last protocol.parse_command returned :erase(named) and named == sensor
   }
 
   run_home_command(protocol.parse_command(line), home) catch refusal {
