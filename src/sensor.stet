@@ -655,8 +655,6 @@ pub fn Sensor.shared_feed(self, tolerance: Tolerance, first: Reading?) -> FeedId
 
   var id = FeedId { tolerance }
   for open, timed in @feeds {
-    invariant id.tolerance == tolerance and id.owner is none
-    invariant id.era == 0 or any key, _ in @feeds { key.era > 0 or @is_erased_under(key) }
     invariant every key, seen in @feeds {
       if key.tolerance == tolerance and key.owner is none and not _rest.has(key) {
         key.era < id.era

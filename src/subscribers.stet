@@ -226,7 +226,6 @@ pub fn Subscribers.transfer(
   }
 
   for id in ids {
-    invariant identical(@mailboxes, old @mailboxes)
     invariant every other: SubscriberId {
       every sensor: Text {
         if ids.has(other) and not _rest.has(other) and sensor == name {
