@@ -115,8 +115,7 @@ spec fn keeps_subscriptions(before: Broker, after: Broker, may_move: Bool) -> Bo
   }
 }
 
-// A subscriber that had had only `outage` is now on a feed at the same tolerance, which was out
-// too.
+// A subscriber that had had only `outage` has joined another feed at its tolerance, which was out.
 spec fn is_moved(
   before: Broker,
   after: Broker,

@@ -602,8 +602,7 @@ pub fn Sensor.open_feed(edit self, id: FeedId, now: MonotonicTime) -> Event {
   // The drawing begins with the feed's last event, so the next one follows on from it.
   claim result == (@all_sent(id).last() else :outage)
 
-  // That's a real reading from since the last outage, unless the sensor is out or the feed skips
-  // it.
+  // That's a real reading from since the last outage, unless the sensor or just this feed is out.
   claim (result is :outage) == (@is_out() or @latest_time() <= @starts_after(id))
   claim if result is :point(first) {
     @readings.has(first) and every outage in @outages { outage < first.time }
