@@ -49,3 +49,47 @@ These are as README.md or NOTES.md describes them, but could hurt a user.
 - **A reading with no value gets a line over it.** `reading depth 2000 ` is what a script sends when its gauge returns nothing. It's `bad_command`, which marks no outage. The home reconnected, and a subscriber's line ran from 1000 to 3000. `reading depth 2000 NaN` does mark one. A value with a space or invalid UTF-8 in it, or a line of over 512 bytes, is also drawn over. Should these be outages?
 - **A subscriber that stays through an erasure isn't told that it's skipping readings.** With its last point at 6000, it got `outage` and then nothing for corrected readings at 1000 and 2000. It can't tell that from a real outage, so it keeps the false drawing and has no reason to reconnect. This is the first open question in NOTES.md.
 - **Anyone who can reach the port can watch any home,** with its last three days, and no token. Is a private network enough for that?
+
+## 2027-01-07, a second review, of commit 761697d
+
+Two more bugs, both seen in the built broker. Both come when many homes do the same thing at once, as they would when a shared link goes down or comes back. The code hasn't changed since the review above, and I didn't try its three bugs again.
+
+### What I tried
+- Three days of 1,000 sensors, which is 259 million readings in 4.4 GB. One subscriber got all 1,000 pasts in 15 s, and the broker exited 1.5 s after SIGTERM.
+- From 3 to 100,000 sensors sharing a full history. Their shares stayed equal, and readings stayed quick.
+- 200 subscribers resuming 1,000 sensors each, 900 pasts at once, and subscribers coming and going at the limit on connections. As the 900 pasts began, a home waited 0.9 s for one reply, where README.md gives at most 0.1 s.
+- Requests that wait over a minute behind a stalled past, lines split between packets, and clients that close their sending side early.
+- SIGINT, SIGTERM twice, and SIGTERM during a past or a backlog. Each drawing ended at exactly the last reading that got `ok`.
+- Odd `HOME_TOKENS`, a log sent twice, a clock that jumps, and a home that never reads its replies.
+- Many sensors' timers running out together, and many homes' backlogs arriving together, which found the bugs below.
+
+### Bug 4: when many sensors fall silent together, the broker stops marking outages and keeps dropping its clients
+**Input.** `STET_MEMORY=128M`, and default options. No subscriber is stalled.
+1. One subscriber follows `ark/depth` at tolerance 5. Another follows 100 sensors of `home-0`.
+2. `home-0` to `home-339` each publish one reading for each of 1,000 sensors with 64-character names, as fast as they can. All 340,000 get `ok`, so the broker isn't full. They send nothing more.
+3. The ark publishes `depth` once a second, and reconnects if it's dropped. Wait for over a minute.
+
+**Right answer.** After a minute, the second subscriber gets `outage` for each of its sensors, since "a sensor that goes longer than this without a reading is out" (README.md). The ark and its subscriber carry on. At worst, a reading gets `error full`, which marks an outage and leaves the home connected.
+
+**What it did.** From 60 s on, in each of three runs:
+- None of the 100 outages came, so those sensors still looked alive.
+- About half of the ark's readings got no reply, and its connection was reset. So were some of its sign-ins.
+- The ark's subscriber got a line over the first such reading, with no outage, and then its connection was reset too.
+- The log grew by about 400 MB a minute, with `the timers of … failed` and `Panic … "the shared state can't grow, because the process is near its memory limit"`.
+
+It hadn't recovered when I stopped it, three minutes later. The ark was also dropped with 470,000 sensors that had 4-character names, and with 2.7 million long ones at `STET_MEMORY=1G`. With 270,000 sensors, or the 340,000 spread over about 8 s, the outages were marked, but the ark lost a few readings as `full` meanwhile. With 240,000, nothing went wrong.
+
+### Bug 5: when several homes send backlogs, a subscriber that's keeping up is cut off as `too_slow`
+**Input.** Default options, with 50 homes.
+1. One subscriber follows `depth` of each home at tolerance 0. It has a 4 MB receive buffer, and reads as fast as `cat` can.
+2. Each home signs in. Then each sends an hour's backlog in one write: 3,600 readings, a second apart, alternately 1200 and 1201. All get `ok`.
+
+**Right answer.** The subscriber gets its points and stays connected. `too_slow` is for one that "fell 512 KiB behind" (README.md), and this one was waiting for the broker.
+
+**What it did.** In 9 of 10 runs, it sent about 530 KiB in all, of some 7 MB, and then `error too_slow`. So the subscriber had been sent under 30 KiB when it was found to be 512 KiB behind, and reading faster couldn't have helped. With 100 homes and five minutes' backlog each, it happened in all 10 runs, and with 30 homes and an hour's, in 2. Ordinary noise does it too: 200 homes with an hour's readings that vary by 2 mm, at tolerance 1, in all 4 runs. The subscriber has to resume with FROM.
+
+### For the owner to decide
+These follow from README.md and NOTES.md, but could hurt a user.
+- **A sensor's clock that jumps gets a line over real readings.** The ark sent 0 at times 1000, 2000 and 33000, then 500 at 4000 and 5000, and 0 at 34000. The two 500s were `out_of_order`, which marks no outage, so the drawing at tolerance 5 was one flat line. Should a refused reading be an outage if it isn't a repeat of one that was accepted?
+- **A log that's sent again leaves a false outage.** A home may send its readings again after it reconnects, but `outage` has no time. The ark sent a reading at 1000, `outage depth`, and readings at 2000 and 3000. It reconnected, sent those four again, and then a reading at 4000. The history now has an outage between 3000 and 4000 as well. Should README.md warn against sending `outage` again?
+- **A home that doesn't read its replies loses readings without noticing.** README.md's examples publish that way. Replacing a three-day log as they do, with `cat log >&4`, succeeded for `cat`, but the broker had stopped at 131,200 of the 259,200 readings. A client that sent 1,000 readings and closed at once had 272 of them taken. Should README.md say that a home has to read its replies as it sends?
