@@ -1,9 +1,10 @@
 #!/usr/bin/env python3
 """Checks what becomes of readings once the homes' own sensors have filled the memory."""
+import time
 from contextlib import contextmanager
 
 from clients import (
-    check_drawing, points_until_outage, run, running_broker, sign_in, subscribe, zigzag,
+    Client, check_drawing, points_until_outage, run, running_broker, sign_in, subscribe, zigzag,
 )
 
 OTHERS = [f"home-{number}" for number in range(600)]
@@ -83,7 +84,54 @@ def outages_release_more_than_the_memory_holds(stalled_count, sensor_count, hist
         run(last_home, ["outage depth"])
 
 
+def answer(home, command):
+    home.send([command])
+    return home.lines.readline()
+
+
+def run_once_there_is_room(home, command):
+    deadline = time.monotonic() + 20
+    while (reply := answer(home, command)) != "ok\n":
+        assert reply == "error full\n" and time.monotonic() < deadline, reply
+        time.sleep(0.1)
+
+
+def a_home_ends_its_drawings_in_a_full_broker(verb, replies):
+    """Twenty stalled subscribers are owed a full lookahead of each sensor."""
+    names, readings = [f"ark/{sensor}" for sensor in range(100)], zigzag(256)
+    with small_broker(may_run_out=True, history="0s"):
+        stalled = [subscribe(names, 1) for _ in range(20)]
+        watcher, ark = subscribe(["ark/99"], 1), sign_in("ark")
+        run(ark, [f"reading {i} {at} {value}" for at, value in readings for i in range(100)])
+        fill_memory(250_000).close()
+        answers = [answer(ark, f"{verb} {sensor}") for sensor in range(100)]
+        assert set(answers) <= replies, set(answers)
+
+        for subscriber in stalled:
+            subscriber.close()
+        for sensor, reply in enumerate(answers):
+            if reply != "ok\n":
+                run_once_there_is_room(ark, f"{verb} {sensor}")
+        if verb == "erase":
+            check_nothing_is_kept("ark/99")
+
+        run_once_there_is_room(ark, "reading 99 300 0")
+        check_drawing(readings, points_until_outage(watcher, "ark/99"), "1")
+        watcher.expect("point ark/99 300 0")
+
+
+def check_nothing_is_kept(name):
+    client, deadline = Client(), time.monotonic() + 20
+    while (reply := answer(client, f"subscribe {name} 1 0")) != f"ok {name}\n":
+        assert reply == "error full\n" and time.monotonic() < deadline, reply
+        time.sleep(0.1)
+    client.expect(f"outage {name}")
+    client.expect(f"live {name}")
+
+
 a_reading_is_lost_for_lack_of_memory()
 erasing_makes_room()
+a_home_ends_its_drawings_in_a_full_broker("outage", {"ok\n"})
+a_home_ends_its_drawings_in_a_full_broker("erase", {"ok\n", "error full\n"})
 for crowd in [(3, 1000, "72h"), (20, 100, "0s"), (14, 100, "72h")]:
     outages_release_more_than_the_memory_holds(*crowd)
