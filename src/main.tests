@@ -1,6 +1,8 @@
 // These tests run the real main on a simulated network and clock, so a wait takes no time and a
 // race can be repeated.
 import net
+import runtime
+import sim
 import tasks
 import server/scenarios {
   checkpoint, close, move_clock, run_command, send_sigterm, wait, write_bytes, write_bytes_until,
@@ -1256,6 +1258,63 @@ test "a home is told that an erasure came too late for a shutdown" {
 
     expect reply == "error shutting_down\n"
     expect send_last("owner", "") == "point ark/depth 2000 1200\noutage ark/depth\n"
+  })
+}
+
+type Cause = outage | erase | loss | silence
+
+// A zigzag, whose points are still unsent when something puts the sensor out.
+data Stretch { size: StretchSize, cause: Cause, is_memory_short: Bool, is_retried_early: Bool }
+
+type StretchSize = Int where 1 <= it <= 80
+type Stretches = List<Stretch> where it.size <= 4
+
+test "however short memory is, a home is answered and no line crosses an outage" (
+  stretches: Stretches,
+) {
+  sim.allow_panics(1000)
+  with_server(() => {
+    var received = send("owner", "subscribe ark/{long_name} 1\n"), time = 0
+    var heard: List<Event> = [:outage]
+    for Stretch { size, cause, is_memory_short, is_retried_early } in stretches {
+      var commands = ""
+      for step in 0..size {
+        time += 1
+        commands.add("reading {long_name} {time} {zigzag(step)}\n")
+        heard.push(:point(Reading { time, value: Value(zigzag(step)) }))
+      }
+
+      expect send("ark", commands) == "ok\n".repeat(size)
+      runtime.simulate_memory_shortage(is_memory_short)
+      match cause {
+        :outage => expect send("ark", "outage {long_name}\n") == "ok\n"
+        :loss => expect send("ark", "reading {long_name} {time + 1} nan\n") == "error bad_value\n"
+        :silence => wait(62s)
+        :erase => {
+          reply = send("ark", "erase {long_name}\n")
+          if reply != "ok\n" {
+            expect reply == "error full\n" and is_memory_short
+            runtime.simulate_memory_shortage(false)
+
+            // It has changed nothing.
+            expect send("ark", "reading {long_name} {time} 0\n") == "error out_of_order\n"
+            expect send("ark", "erase {long_name}\n") == "ok\n"
+          }
+        }
+      }
+
+      heard.push(:outage)
+      if is_memory_short and is_retried_early {
+        runtime.simulate_memory_shortage(true)
+        expect send("ark", "reading {long_name} {time + 1} 0\n") == "error full\n"
+      }
+
+      runtime.simulate_memory_shortage(false)
+      received.add(receive("owner"))
+    }
+
+    wait(1s)
+    check_drawing(heard, events_in(received + receive("owner"), "ark/{long_name}"), 1)
   })
 }
 
