@@ -32,10 +32,15 @@ pub type Refusal =
   | too_many_tolerances
   | too_slow
   | full
+  | too_full_to_erase  // A home is told `full`, but no reading has been lost.
   | shutting_down
 
 pub fn Refusal.line(self) -> Text {
-  if self is :bad_from { "error bad_time\n" } else { "error {@name}\n" }
+  match self {
+    :bad_from => "error bad_time\n"
+    :too_full_to_erase => "error full\n"
+    else => "error {@name}\n"
+  }
 }
 
 // Whether a reading that's refused in this way leaves a hole in what's known of its sensor. One

@@ -93,7 +93,8 @@ fn answer_home(line: [u8], home: Str) -> Text {
   }
 
   claim before broker.Broker.postpone_outage(_, _, sensor) {
-    protocol.sensor_of_reading(line) == sensor and has_lost_reading()
+    (last protocol.parse_command returned :outage(named) and named == sensor)
+      or (protocol.sensor_of_reading(line) == sensor and has_lost_reading())
   }
 
   claim before broker.Broker.erase(_, _, _, sensor) {
@@ -120,11 +121,32 @@ spec fn has_lost_reading() -> Bool {
 fn mark_lost_reading(line: [u8], home: Str) {
   sensor = protocol.sensor_of_reading(line) else panic("only a reading can be lost")
 
-  // The points that an outage releases may not fit in a broker that's full. In a shutdown, which
-  // refuses it too, every drawing ends at an outage anyway.
-  tasks.isolated(() => commit_outage(home, sensor)) catch _ {
-    shared_state.change(Shared, (state, _) => state.postpone_outage(home, sensor))
+  // In a shutdown, which refuses the outage, every drawing ends at one anyway.
+  mark_outage(home, sensor) catch :shutting_down { postpone_outage(home, sensor) }
+}
+
+// The points that an outage releases may not fit in a broker that's full.
+fn mark_outage(home: Str, sensor: Str) {
+  tasks.isolated(() => commit_outage(home, sensor)) catch tasks.StopReport(_) {
+    if listener.is_stopping() { fail Refusal.shutting_down }
+    postpone_outage(home, sensor)
   }
+}
+
+fn postpone_outage(home: Str, sensor: Str) {
+  shared_state.change(Shared, (state, _) => state.postpone_outage(home, sensor))
+}
+
+// An erasure can't be postponed, since its `ok` says that the readings are gone.
+fn erase(home: Str, sensor: Str) {
+  tasks.isolated(() => commit_erasure(home, sensor)) catch tasks.StopReport(_) {
+    if listener.is_stopping() { fail Refusal.shutting_down }
+    fail Refusal.too_full_to_erase
+  }
+}
+
+fn commit_erasure(home: Str, sensor: Str) {
+  shared_state.change(Shared, (state, tx) => state.erase(edit tx, home, sensor))
 }
 
 fn commit_outage(home: Str, sensor: Str) {
@@ -142,6 +164,12 @@ fn run_home_command(command: Command, home: Str) -> Text {
 
   claim never fails :bad_value | :bad_time
 
+  // An outage that gets `ok` is declared or owed, and an erasure that does has been carried out.
+  claim if succeeds and command is :outage(sensor) { is_marked(home, sensor) }
+  claim if succeeds and command is :erase(sensor) {
+    commit_erasure(home, sensor) returned _ and broker.Broker.erase(_, _, home, sensor) returned _
+  }
+
   match command {
     :reading(sensor, reading) => {
       if not config.has_memory_for_growth() { fail Refusal.full }
@@ -157,8 +185,8 @@ fn run_home_command(command: Command, home: Str) -> Text {
         })
       }
     }
-    :outage(sensor) => commit_outage(home, sensor)
-    :erase(sensor) => shared_state.change(Shared, (state, tx) => state.erase(edit tx, home, sensor))
+    :outage(sensor) => mark_outage(home, sensor)
+    :erase(sensor) => erase(home, sensor)
     :publish(_) | :subscribe(..) => fail Refusal.bad_command
   }
 
