@@ -6,25 +6,31 @@ import shared_state { Queue, Visitor }
 
 pub const max_outbox_size = 512 << 10
 
+// A queue takes up to 80 bytes for each item, so lines are joined into chunks of about this size.
+// Each change to an outbox copies its last chunk.
+const chunk_size = 2048
+
 pub type Outbox {
-  lines: Queue<Text> = Queue(),
+  chunks: Queue<Text> = Queue(),
+  last_chunk: Text = "",
   size: Size = 0,
   pub readonly has_overflowed: Bool = false,
 
-  // Every line that has been added, those that have been taken, and those that `lines` holds.
+  // Every line that has been added, those that have been taken, and those that the chunks hold.
   pub readonly added: ProofOnly<List<Text>> = proof_only([]),
   pub readonly taken: ProofOnly<List<Text>> = proof_only([]),
   pub readonly waiting: ProofOnly<List<Text>> = proof_only([]),
+  chunk_list: ProofOnly<List<Text>> = proof_only([]),
 }
   // There's no hole: lines leave whole, once and in order, and only the last ones can be lost.
   claim (@taken + @waiting).is_prefix_of(@added)
   claim @has_overflowed or @taken + @waiting == @added
 
-  claim holds(@lines, @waiting)
+  claim holds(@chunks, @chunk_list) and joined(@chunk_list) + @last_chunk.bytes == joined(@waiting)
   claim @size == joined(@waiting).size and @size <= max_outbox_size
 
-spec fn holds(queue: Queue<Text>, lines: [Text]) -> Bool {
-  queue.size() == lines.size and every i: Int { queue.get(i) == lines.get(i) }
+spec fn holds(queue: Queue<Text>, chunks: [Text]) -> Bool {
+  queue.size() == chunks.size and every i: Int { queue.get(i) == chunks.get(i) }
 }
 
 pub spec fn joined(lines: [Text]) -> [u8] { lines.flat_map(line => line.bytes) }
@@ -52,13 +58,13 @@ pub fn Outbox.visit_tables(edit self, edit visitor: Visitor) {
   claim @added == old @added and @taken == old @taken and @waiting == old @waiting
   claim @has_overflowed == old @has_overflowed
 
-  @lines.visit(edit visitor)
+  @chunks.visit(edit visitor)
 }
 
 pub fn Outbox.has_output(self) -> Bool {
-  claim result == (@has_overflowed or @taken != @added)
+  claim result == (@has_overflowed or not joined(@waiting).is_empty())
 
-  @has_overflowed or not @lines.is_empty()
+  @has_overflowed or @size > 0
 }
 
 // Once a line is dropped, so is every later one, or the subscriber would draw across the hole.
@@ -72,48 +78,56 @@ pub fn Outbox.add(edit self, line: Str) {
   @added = proof_only(@added + [line])
   if @size + line.size > max_outbox_size { @has_overflowed = true }
   if @has_overflowed { return }
-  @lines.push_back(line)
+  @last_chunk.add(line)
   @size += line.size
   @waiting = proof_only(@waiting + [line])
+  if @last_chunk.size >= chunk_size {
+    @last_chunk.shrink_to_fit()
+    @chunk_list = proof_only(@chunk_list + [@last_chunk])
+    @chunks.push_back(replace(edit @last_chunk, ""))
+  }
 }
 
 pub fn Outbox.take_output(edit self) -> Output {
   claim hands_over(old self, self, result)
 
   var text = ""
+  text.reserve(@size)
   spec var done = 0
   loop {
-    invariant 0 <= done <= @waiting.size and holds(@lines, @waiting[done..])
-    invariant text == joined(@waiting[..done])
+    invariant 0 <= done <= @chunk_list.size and holds(@chunks, @chunk_list[done..])
+    invariant text == joined(@chunk_list[..done])
 
-    text.add(pop_line(edit @lines, proof_only(@waiting[done..])) else break)
+    text.add(pop_chunk(edit @chunks, proof_only(@chunk_list[done..])) else break)
     spec done += 1
   }
 
+  text.add(replace(edit @last_chunk, ""))
   @size = 0
+  @chunk_list = proof_only([])
   @taken = proof_only(@taken + @waiting)
   @waiting = proof_only([])
   Output { text, is_last: @has_overflowed }
 }
 
 // This is `pop_front`, which has no claims of its own.
-fn pop_line(edit queue: Queue<Text>, lines: ProofOnly<List<Text>>) -> Text? {
-  proved require holds(queue, lines)
-  claim result == lines.get(0)
-  claim holds(queue, if lines.is_empty() { [] } else { lines[1..] })
+fn pop_chunk(edit queue: Queue<Text>, chunks: ProofOnly<List<Text>>) -> Text? {
+  proved require holds(queue, chunks)
+  claim result == chunks.get(0)
+  claim holds(queue, if chunks.is_empty() { [] } else { chunks[1..] })
 
   spec before = queue
-  line = try queue.pop_front()
+  chunk = try queue.pop_front()
 
   // Every item moves up by one, and a queue's indexes wrap around.
-  prove every i: Int { queue.get(i) == lines[1..].get(i) } by {
-    holds_at(before, lines, if i == Int.max_value() { Int.min_value() } else { i + 1 })
+  prove every i: Int { queue.get(i) == chunks[1..].get(i) } by {
+    holds_at(before, chunks, if i == Int.max_value() { Int.min_value() } else { i + 1 })
   }
 
-  line
+  chunk
 }
 
-proof fn holds_at(queue: Queue<Text>, lines: [Text], i: Int) {
-  require holds(queue, lines)
-  claim queue.get(i) == lines.get(i)
+proof fn holds_at(queue: Queue<Text>, chunks: [Text], i: Int) {
+  require holds(queue, chunks)
+  claim queue.get(i) == chunks.get(i)
 }

@@ -17,3 +17,15 @@ test "nothing follows a dropped line, even if it would fit" {
   outbox.add("third")
   expect outbox.take_output() == Output { text: "", is_last: true }
 }
+
+type LineSize = Int where 1 <= it <= 3000
+
+test "lines of any sizes leave whole and in order" (batches: List<List<LineSize>>) {
+  var outbox = Outbox()
+  for sizes in batches {
+    lines = List.filled_by(sizes.size, i => "{i}\n".pad_start(sizes[i], 'x'))
+    for line in lines { outbox.add(line) }
+    expect outbox.has_output() == not lines.is_empty()
+    expect outbox.take_output() == Output { text: lines.join(""), is_last: false }
+  }
+}
