@@ -29,6 +29,7 @@ pub type Broker {
   sensor_counts: Table<Text, Int> = Table(),  // by home, of the sensors that hold a reading
   subscribers: Subscribers = Subscribers(),
   shares: Shares,
+  headroom: Size = 0,  // between the memory at which readings are refused, and any growth is
   pub readonly has_stopped: Bool = false,
 }
   // Each subscriber's outbox has been given all that its feed has sent since it joined, in order.
@@ -180,7 +181,10 @@ pub fn new(timing: Timing, memory_limit: Size) -> SharedState<Broker> {
   // A sensor's newest reading isn't in its history, so with no span there's nothing to keep room
   // for.
   budget = if timing.history == 0s { 0 } else { memory_limit / 4 }
-  shared_state.new(Broker { timing, shares: Shares(budget) }, Broker.visit_tables)
+
+  // `has_memory_for_growth` turns false at 70%, and a change that adds rows panics at 75%.
+  headroom = memory_limit / 20
+  shared_state.new(Broker { timing, shares: Shares(budget), headroom }, Broker.visit_tables)
 }
 
 pub fn Broker.publish(edit self, edit tx: Tx, home: Str, sensor_name: Str, reading: Reading) {
@@ -389,6 +393,10 @@ pub fn keep_time() {
     }
   }
 }
+
+// The memory that a reading has to leave free. Outages and timers can't be refused, and their lines
+// may yet fill every outbox.
+pub fn Broker.room_to_keep(self) -> Int { max(@subscribers.room_to_stall() - @headroom, 0) }
 
 pub fn Broker.room_to_grow(self, id: SubscriberId) -> Int {
   @subscribers.room_to_grow(id) + @shares.room_to_grow()

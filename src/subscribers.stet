@@ -10,8 +10,12 @@ import ./sensor { FeedId, Update, events_for }
 
 const max_subscriptions_per_connection = 1000
 
-// The most that a full outbox and a full lookahead take, with some to spare. test/memory.py checks
-// that these are enough.
+// A full outbox, and as much again that's being sent, with some to spare. Readings leave this free
+// for each subscriber, even once its outbox has filled. test/full.py checks that it's enough.
+const memory_per_stall = 9 * max_outbox_size / 4
+
+// What a subscriber has to find free, so that it can't later get a reading refused: over twice the
+// above, and a full lookahead for each feed. test/memory.py checks that these are enough.
 const memory_per_outbox = 7 * max_outbox_size
 const memory_per_feed = 32 * max_lookahead
 
@@ -132,6 +136,8 @@ pub fn Subscribers.room_to_grow(self, id: SubscriberId) -> Int {
   outboxes = @outboxes_in_use + if @subscriptions.at(id).is_empty() { 1 } else { 0 }
   outboxes * memory_per_outbox + @audiences.size() * memory_per_feed
 }
+
+pub fn Subscribers.room_to_stall(self) -> Int { @outboxes_in_use * memory_per_stall }
 
 pub fn Subscribers.wake_all(self, edit tx: Tx) {
   for id in @mailboxes.keys() { tx.wake_all(output_for(id)) }

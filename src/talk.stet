@@ -172,7 +172,8 @@ fn run_home_command(command: Command, home: Str) -> Text {
 
   match command {
     :reading(sensor, reading) => {
-      if not config.has_memory_for_growth() { fail Refusal.full }
+      room_to_keep = shared_state.read(Shared, state => state.room_to_keep())
+      if not config.has_memory_for_growth(room_to_keep) { fail Refusal.full }
       var has_to_forget = shared_state.change(Shared, (state, tx) => {
         state.publish(edit tx, home, sensor, reading)
         state.has_to_forget()

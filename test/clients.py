@@ -16,11 +16,8 @@ PORT = int(os.environ["PORT"])
 
 
 @contextmanager
-def running_broker(homes, options=(), may_run_out=False, max_files=None, **settings):
-    """Fails at the end if a panic or a limit has stopped any of the broker's tasks.
-
-    With `may_run_out`, a change to the broker's state may have been dropped for lack of memory.
-    """
+def running_broker(homes, options=(), max_files=None, **settings):
+    """Fails at the end if a panic or a limit has stopped any of the broker's tasks."""
     _, most_files = resource.getrlimit(resource.RLIMIT_NOFILE)
     resource.setrlimit(resource.RLIMIT_NOFILE, (min(most_files, 4096), most_files))
     tokens = ",".join(f"{home}:{token(home)}" for home in homes)
@@ -45,8 +42,7 @@ def running_broker(homes, options=(), may_run_out=False, max_files=None, **setti
         log_file.seek(0)
         log = log_file.read()
         sys.stderr.write(log)
-    stops = [line for line in log.splitlines() if "task stopped" in line]
-    assert all(may_run_out and "the shared state can't grow" in line for line in stops)
+    assert "task stopped" not in log
 
 
 def token(home):

@@ -11,9 +11,9 @@ OTHERS = [f"home-{number}" for number in range(600)]
 
 
 @contextmanager
-def small_broker(may_run_out=False, history="72h"):
+def small_broker(history="72h"):
     homes, options = ["ark"] + OTHERS, ["--outage-after", "1h", "--history", history]
-    with running_broker(homes, options, may_run_out, STET_MEMORY="128M") as server:
+    with running_broker(homes, options, STET_MEMORY="128M") as server:
         yield
         assert server.poll() is None
 
@@ -61,11 +61,11 @@ def erasing_makes_room():
         run(last_home, (f"reading {sensor:064} 2000 0" for sensor in range(1000)))
 
 
-def outages_release_more_than_the_memory_holds(stalled_count, sensor_count, history):
+def outages_fill_the_outboxes(stalled_count, sensor_count, history):
     """Each outage releases a full lookahead of points, which stalled subscribers leave queued."""
     sensors = range(sensor_count)
     names = [f"ark/{sensor}" for sensor in sensors]
-    with small_broker(may_run_out=True, history=history):
+    with small_broker(history=history):
         stalled = [subscribe(names, 1) for _ in range(stalled_count)]
         watcher, ark = subscribe(names[-1:], 1), sign_in("ark")
         readings = zigzag(256)
@@ -77,10 +77,9 @@ def outages_release_more_than_the_memory_holds(stalled_count, sensor_count, hist
             ark.send([f"reading {sensor} 256 nan"])
             ark.expect("error bad_value")
 
-        # Once they've gone, there's memory for every outage that's owed.
+        check_drawing(readings, points_until_outage(watcher, names[-1]), "1")
         for subscriber in stalled:
             subscriber.close()
-        check_drawing(readings, points_until_outage(watcher, names[-1]), "1")
         run(last_home, ["outage depth"])
 
 
@@ -99,7 +98,7 @@ def run_once_there_is_room(home, command):
 def a_home_ends_its_drawings_in_a_full_broker(verb, replies):
     """Twenty stalled subscribers are owed a full lookahead of each sensor."""
     names, readings = [f"ark/{sensor}" for sensor in range(100)], zigzag(256)
-    with small_broker(may_run_out=True, history="0s"):
+    with small_broker(history="0s"):
         stalled = [subscribe(names, 1) for _ in range(20)]
         watcher, ark = subscribe(["ark/99"], 1), sign_in("ark")
         run(ark, [f"reading {i} {at} {value}" for at, value in readings for i in range(100)])
@@ -134,4 +133,4 @@ erasing_makes_room()
 a_home_ends_its_drawings_in_a_full_broker("outage", {"ok\n"})
 a_home_ends_its_drawings_in_a_full_broker("erase", {"ok\n", "error full\n"})
 for crowd in [(3, 1000, "72h"), (20, 100, "0s"), (14, 100, "72h")]:
-    outages_release_more_than_the_memory_holds(*crowd)
+    outages_fill_the_outboxes(*crowd)
