@@ -17,7 +17,7 @@ PORT = int(os.environ["PORT"])
 
 @contextmanager
 def running_broker(homes, options=(), max_files=None, **settings):
-    """Fails at the end if a panic or a limit has stopped any of the broker's tasks."""
+    """Fails at the end if a panic or a limit has stopped a task, or the log is over 1 MB."""
     _, most_files = resource.getrlimit(resource.RLIMIT_NOFILE)
     resource.setrlimit(resource.RLIMIT_NOFILE, (min(most_files, 4096), most_files))
     tokens = ",".join(f"{home}:{token(home)}" for home in homes)
@@ -41,8 +41,8 @@ def running_broker(homes, options=(), max_files=None, **settings):
         server.wait()
         log_file.seek(0)
         log = log_file.read()
-        sys.stderr.write(log)
-    assert "task stopped" not in log
+        sys.stderr.write(log[:10_000])
+    assert "task stopped" not in log and len(log) < 1 << 20
 
 
 def token(home):
@@ -98,6 +98,21 @@ def run(client, commands):
         client.send(batch)
         replies = client.lines.read(3 * len(batch))
         assert replies == "ok\n" * len(batch), replies.replace("ok\n", "")
+
+
+def answer(client, command):
+    client.send([command])
+    return client.lines.readline()
+
+
+def add_sensors(home_name, name_size):
+    """Publishes one reading for each of 1,000 sensors, and returns how many were accepted."""
+    home = sign_in(home_name)
+    home.send(f"reading {sensor:0{name_size}} 1000 0" for sensor in range(1000))
+    replies = [home.lines.readline() for _ in range(1000)]
+    assert set(replies) <= {"ok\n", "error full\n"}, set(replies)
+    home.close()
+    return replies.count("ok\n")
 
 
 def zigzag(count):

@@ -4,7 +4,8 @@ import time
 from contextlib import contextmanager
 
 from clients import (
-    Client, check_drawing, points_until_outage, run, running_broker, sign_in, subscribe, zigzag,
+    Client, answer, check_drawing, points_until_outage, run, running_broker, sign_in, subscribe,
+    zigzag,
 )
 
 OTHERS = [f"home-{number}" for number in range(600)]
@@ -81,11 +82,6 @@ def outages_fill_the_outboxes(stalled_count, sensor_count, history):
         for subscriber in stalled:
             subscriber.close()
         run(last_home, ["outage depth"])
-
-
-def answer(home, command):
-    home.send([command])
-    return home.lines.readline()
 
 
 def run_once_there_is_room(home, command):
