@@ -1,10 +1,13 @@
 #!/usr/bin/env python3
-"""Checks that a broker that's nearly full carries on when all of its sensors fall silent."""
+"""Checks that a broker that's full, or nearly so, carries on when its sensors fall silent."""
 import time
 
-from clients import add_sensors, answer, run, running_broker, sign_in, subscribe
+from clients import (
+    Client, add_sensors, answer, check_drawing, points_until_outage, run, running_broker, sign_in,
+    subscribe, zigzag,
+)
 
-OTHERS = [f"home-{number}" for number in range(340)]
+OTHERS = [f"home-{number}" for number in range(600)]
 
 
 def many_sensors_fall_silent(outage_after=5, seconds=10):
@@ -12,7 +15,7 @@ def many_sensors_fall_silent(outage_after=5, seconds=10):
     options = ["--outage-after", f"{outage_after}s"]
     with running_broker(["ark"] + OTHERS, options, STET_MEMORY="128M"):
         owner, watcher, ark = subscribe(["ark/depth"], 5), subscribe(names, 5), sign_in("ark")
-        for home in OTHERS:
+        for home in OTHERS[:340]:
             add_sensors(home, 64)
 
         # The readings are level, so only the ends of each run of them are points.
@@ -43,4 +46,29 @@ def ending(sent, latest):
     return [point, "outage ark/depth"][sent[-1] == point:]
 
 
+def every_drawing_ends(megabytes, name_size, stalled_count):
+    """The homes fill the broker, and then the timers fill the stalled subscribers' outboxes."""
+    sensors, readings = [f"{sensor:064}" for sensor in range(100)], zigzag(256)
+    names = [f"ark/{sensor}" for sensor in sensors]
+    options = ["--outage-after", "2s", "--history", "0s"]
+    with running_broker(["ark"] + OTHERS, options, STET_MEMORY=f"{megabytes}M"):
+        stalled = [subscribe(names, 1) for _ in range(stalled_count)]
+        watchers, ark = {name: subscribe([name], 1) for name in names[::99]}, sign_in("ark")
+        run(ark, [f"reading {sensor} {at} {value}" for sensor in sensors for at, value in readings])
+        assert any(add_sensors(home, name_size) == 0 for home in OTHERS), "it never filled up"
+
+        for name, watcher in watchers.items():
+            check_drawing(readings, points_until_outage(watcher, name), "1")
+        assert answer(Client(), "subscribe ark/depth 1") in ["ok ark/depth\n", "error full\n"]
+        run(ark, [f"erase {sensor}" for sensor in sensors])
+        for subscriber in stalled:
+            assert subscriber.lines.readlines()[-1] == "error too_slow\n"
+
+
 many_sensors_fall_silent()
+
+# The table of sensors grows in steps, and these limits fall at each place in one.
+for megabytes in range(48, 56):
+    every_drawing_ends(megabytes, name_size=3, stalled_count=0)
+for crowd in [(48, 3, 6), (48, 64, 0), (128, 3, 22), (128, 64, 22)]:
+    every_drawing_ends(*crowd)
