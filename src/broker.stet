@@ -142,7 +142,8 @@ spec fn Broker.would_miss(self, id: SubscriberId, name: Text, reading: Reading) 
     and reading.time <= sensor.starts_after(feed)
 }
 
-// No other subscription, feed or sensor has changed.
+// No other subscription, feed or sensor has changed, though a sensor that nobody followed may have
+// been found to be out.
 spec fn affects_only(
   before: Broker,
   after: Broker,
@@ -158,7 +159,7 @@ spec fn affects_only(
       and if before.sensors.get(other_name) is some(sensor) {
         after.sensors.get(other_name) is some(later)
           and if other_name == name {
-            only_feed_changes(sensor, later, feed)
+            only_feed_changes(sensor, later, feed) or sensor.feed_count() == 0
           } else {
             identical(later, sensor)
           }
@@ -369,9 +370,11 @@ pub fn Broker.postpone_outage(edit self, home: Str, sensor_name: Str) {
   sensor.postpone_outage()
 }
 
+// There may not be the memory to list every sensor. So one that nobody follows is left until its
+// next reading or subscription, which is the first that anyone could know of its outage.
 fn Broker.due_sensors(self) -> List<Text> {
   now = Clock.monotonic()
-  @sensors.keys_where((_, sensor) => sensor.is_due(now))
+  @sensors.keys_where((_, sensor) => sensor.feed_count() > 0 and sensor.is_due(now))
 }
 
 fn Broker.tick(edit self, edit tx: Tx, name: Str) {
@@ -500,7 +503,9 @@ fn Broker.follow(edit self, id: SubscriberId, name: Str, feed: FeedId) -> Event 
     fail Refusal.too_many_tolerances
   }
 
-  first = sensor.open_feed(feed, Clock.monotonic())
+  now = Clock.monotonic()
+  if sensor.feed_count() == 0 { _ = sensor.tick(now) }
+  first = sensor.open_feed(feed, now)
   @subscribers.subscribe(id, name, feed, sensor.sent_count(feed), proof_only(sensor.all_sent(feed)))
   first
 }

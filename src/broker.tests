@@ -74,10 +74,11 @@ test "each subscription with a time counts as one of the sensor's tolerances, un
 test "nothing is kept of an erased sensor once nobody follows it, though its tick was due" {
   var broker = new_broker(), tx = Tx.for_test()
   ann = broker.join()
-  if each(true, false) { _ = broker.subscribe(ann, "ark/tilt", 1) }
+  is_followed = each(true, false)
+  if is_followed { _ = broker.subscribe(ann, "ark/tilt", 1) }
   broker.publish_run("tilt", 3)
   _ = tasks.sleep(2m)
-  expect broker.due_sensors() == ["ark/tilt"]
+  expect broker.due_sensors() == if is_followed { ["ark/tilt"] } else { [] }
 
   for sensor in ["tilt", "tilt", "unknown"] { broker.erase(edit tx, "ark", sensor) }
   broker.leave_and_close(ann)

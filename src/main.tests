@@ -893,6 +893,15 @@ test "a past has an outage where the sensor fell silent" {
   })
 }
 
+test "a sensor that fell silent with nobody following it is out for its first subscriber" {
+  with_six_readings(() => {
+    wait(61s)
+    (words, drawing) = each(("5", "outage"), ("5 6000", "point 6000 1231, outage, live"))
+    expect subscribe_depth("owner", words) == drawing
+    expect receive("owner") == ""
+  })
+}
+
 test "asking for the past changes nothing that others at that tolerance are sent" {
   with_server(() => {
     expect subscribe_depth("first", "5") == "outage"
