@@ -21,6 +21,10 @@ const max_clock_lead = 5m
 
 const tick_interval = 1s
 
+// A large table grows by an eighth at a time, and this is that much of a sensor's row, with some to
+// spare. test/silence.py checks that it's enough.
+const growth_per_sensor = 24
+
 pub shared port Shared = SharedState<Broker>
 
 pub type Broker {
@@ -398,8 +402,10 @@ pub fn keep_time() {
 }
 
 // The memory that a reading has to leave free. Outages and timers can't be refused, and their lines
-// may yet fill every outbox.
-pub fn Broker.room_to_keep(self) -> Int { max(@subscribers.room_to_stall() - @headroom, 0) }
+// may yet fill every outbox, even if this reading makes the table of sensors grow.
+pub fn Broker.room_to_keep(self) -> Int {
+  max(@subscribers.room_to_stall() + @sensors.size() * growth_per_sensor - @headroom, 0)
+}
 
 pub fn Broker.room_to_grow(self, id: SubscriberId) -> Int {
   @subscribers.room_to_grow(id) + @shares.room_to_grow()

@@ -41,7 +41,7 @@ def a_reading_is_lost_for_lack_of_memory():
         subscriber, ark = subscribe(["ark/depth"], 5), sign_in("ark")
         run(ark, ["reading depth 1000 1200", "reading depth 2000 1200"])
         subscriber.expect("point ark/depth 1000 1200")
-        last_home = fill_memory(350_000)
+        last_home = fill_memory(325_000)
 
         ark.send(["reading depth 3000 1450"])
         ark.expect("error full")
