@@ -54,8 +54,12 @@ def millionths(text):
 
 
 class Client:
-    def __init__(self):
-        self.socket = socket.create_connection(("127.0.0.1", PORT), timeout=60)
+    def __init__(self, receive_buffer=None):
+        self.socket = socket.socket()
+        if receive_buffer:
+            self.socket.setsockopt(socket.SOL_SOCKET, socket.SO_RCVBUF, receive_buffer)
+        self.socket.settimeout(60)
+        self.socket.connect(("127.0.0.1", PORT))
         self.lines = self.socket.makefile()
 
     def send(self, commands):
@@ -77,13 +81,30 @@ def sign_in(home):
     return client
 
 
-def subscribe(names, tolerance):
-    client = Client()
+def subscribe(names, tolerance, receive_buffer=None):
+    client = Client(receive_buffer)
     client.send(f"subscribe {name} {tolerance}" for name in names)
     for name in names:
         client.expect(f"ok {name}")
         client.expect(f"outage {name}")
     return client
+
+
+class QuickSubscriber:
+    """Has `cat` read its events into a file, until the broker closes the connection."""
+
+    def __init__(self, names, tolerance):
+        client = subscribe(names, tolerance, receive_buffer=4 << 20)
+        client.socket.setblocking(True)
+        self.file = tempfile.TemporaryFile("w+")
+        self.cat = subprocess.Popen(["cat"], stdin=client.socket, stdout=self.file)
+        client.close()
+
+    def text(self):
+        self.cat.wait(60)
+        with self.file:
+            self.file.seek(0)
+            return self.file.read()
 
 
 def publish(client, sensor, readings):
