@@ -375,6 +375,53 @@ test "a subscriber that stops reading for minutes, but isn't too far behind, mis
   })
 }
 
+type Burst = jumps | gaps | outages | erasures | losses | silence
+
+// What a home sends to release the points that one of its sensors has left unsent, and the reply.
+fn Burst.exchange(self, sensor: Str) -> (Text, Text) {
+  match self {
+    :jumps => ("reading {sensor} 256 9\n", "ok\n")
+    :gaps => ("reading {sensor} 100000 0\n", "ok\n")
+    :outages => ("outage {sensor}\n", "ok\n")
+    :erasures => ("erase {sensor}\n", "ok\n")
+    :losses => ("reading {sensor} 256 nan\n", "error bad_value\n")
+    :silence => ("", "")
+  }
+}
+
+test "whatever releases more than an outbox holds, only a subscriber that has stalled is cut off" {
+  set_time_limit(120s)
+  with_server(["--outage-after", "30s"], () => {
+    burst = each(Burst.all)
+    home_count = each(1, 10)
+    for i in 0..home_count { sign_in("ark-{i}", "ark") }
+    subscribers: List<Str> = if each(true, false) { ["stalled", "quick"] } else { ["quick"] }
+    _ = leave_unsent(subscribers, 60, 255)
+
+    var commands = List<Text>.filled(home_count, ""), replies = List<Text>.filled(home_count, "")
+    for i in 0..60 {
+      (command, reply) = burst.exchange("{i}".pad_start(64, 'x'))
+      commands[i % home_count].add(command)
+      replies[i % home_count].add(reply)
+    }
+
+    (reply, _) = tasks.all(
+      () => write_bytes_until("quick", "", 70s, _ => false),
+      () => {
+        expect tasks.map_index(home_count, i => send("ark-{i}", commands[i])) == replies
+      },
+    )
+
+    received = reply.bytes().utf8_lossy()
+    expect not reply.is_closed() and received.count("outage ") >= 60
+    expect received.count(" 255 -1\n") == 60 and received.count("point ") >= 60 * 255
+    if subscribers.has("stalled") {
+      start = send_last("stalled", "").strip_suffix("error too_slow\n") else panic("no error")
+      expect received.starts_with(start)
+    }
+  })
+}
+
 test "one connection's subscriptions can't fill the broker" {
   with_server(() => {
     lines = List.filled_by(1001, i => "subscribe ark/{i} 1\n").join("")
