@@ -21,6 +21,9 @@ const max_clock_lead = 5m
 
 const tick_interval = 1s
 
+// Every other task runs, and every socket is looked at, during a sleep of this long.
+const turn_length = 5ms
+
 // A large table grows by an eighth at a time, and this is that much of a sensor's row, with some to
 // spare. test/silence.py checks that it's enough.
 const growth_per_sensor = 24
@@ -392,14 +395,26 @@ fn Broker.tick(edit self, edit tx: Tx, name: Str) {
 pub fn keep_time() {
   while tasks.sleep(tick_interval) is :woke {
     for name in shared_state.read(Shared, state => state.due_sensors()) {
-      tasks.isolated(
-        () => shared_state.change(Shared, (state, tx) => state.tick(edit tx, name))
-      ) catch why {
+      tasks.isolated(() => {
+        wait_for_subscribers(name)
+        shared_state.change(Shared, (state, tx) => state.tick(edit tx, name))
+      }) catch why {
         Log.line("the timers of {name} failed: {why}")
       }
     }
   }
 }
+
+// Call this just before a change that may send a sensor's events. Many homes can fill an outbox
+// before its subscriber's task has run, however quickly that subscriber reads.
+pub fn wait_for_subscribers(name: Str) {
+  while shared_state.read(Shared, state => state.subscribers.turn_to_await(name)) is some(turn) {
+    if tasks.sleep(turn_length) is not :woke { fail Refusal.shutting_down }
+    shared_state.change(Shared, (state, _) => state.end_turn(turn))
+  }
+}
+
+fn Broker.end_turn(edit self, turn: Size) { @subscribers.end_turn(turn) }
 
 // The memory that a reading has to leave free. Outages and timers can't be refused, and their lines
 // may yet fill every outbox, even if this reading makes the table of sensors grow.

@@ -46,6 +46,12 @@ pub fn Mailbox.add(edit self, name: Str, events: [Event], lines: [Text]) {
   }
 }
 
+pub fn Mailbox.miss_turn(edit self) {
+  claim @notices == old @notices
+
+  @outbox.miss_turn()
+}
+
 pub fn Mailbox.take_output(edit self) -> Output {
   claim hands_over(old @outbox, @outbox, result) and @notices == old @notices
 

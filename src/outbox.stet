@@ -6,6 +6,14 @@ import shared_state { Queue, Visitor }
 
 pub const max_outbox_size = 512 << 10
 
+// One change adds at most a full lookahead of points, an outage and one more point. With the
+// longest lines, that's 44 KB.
+const max_release_size = 64 << 10
+
+// A subscriber's task takes its lines as soon as it runs. So one that leaves them for this many
+// turns is waiting for its own connection, or sending a past.
+const max_missed_turns = 5
+
 // A queue takes up to 80 bytes for each item, so lines are joined into chunks of about this size.
 // Each change to an outbox copies its last chunk.
 const chunk_size = 2048
@@ -14,6 +22,7 @@ pub type Outbox {
   chunks: Queue<Text> = Queue(),
   last_chunk: Text = "",
   size: Size = 0,
+  missed_turns: Size = 0,
   pub readonly has_overflowed: Bool = false,
 
   // Every line that has been added, those that have been taken, and those that the chunks hold.
@@ -25,6 +34,9 @@ pub type Outbox {
   // There's no hole: lines leave whole, once and in order, and only the last ones can be lost.
   claim (@taken + @waiting).is_prefix_of(@added)
   claim @has_overflowed or @taken + @waiting == @added
+
+  // Only a subscriber that has had its turns is cut off.
+  claim if @has_overflowed { @is_stalled() }
 
   claim holds(@chunks, @chunk_list) and joined(@chunk_list) + @last_chunk.bytes == joined(@waiting)
   claim @size == joined(@waiting).size and @size <= max_outbox_size
@@ -67,6 +79,19 @@ pub fn Outbox.has_output(self) -> Bool {
   @has_overflowed or @size > 0
 }
 
+pub fn Outbox.is_stalled(self) -> Bool { @missed_turns >= max_missed_turns }
+
+// Whether a change has to wait, since its lines might not fit, and the subscriber isn't to blame.
+pub fn Outbox.is_crowded(self) -> Bool {
+  @size > max_outbox_size - max_release_size and not @is_stalled()
+}
+
+pub fn Outbox.miss_turn(edit self) {
+  claim identical(self, Outbox { ..old self, missed_turns: @missed_turns })
+
+  if not @is_stalled() { @missed_turns += 1 }
+}
+
 // Once a line is dropped, so is every later one, or the subscriber would draw across the hole.
 pub fn Outbox.add(edit self, line: Str) {
   claim @added == old @added + [line] and @taken == old @taken
@@ -76,7 +101,11 @@ pub fn Outbox.add(edit self, line: Str) {
     == (old @has_overflowed or joined(old @waiting).size + line.size > 512 * 1024)
 
   @added = proof_only(@added + [line])
-  if @size + line.size > max_outbox_size { @has_overflowed = true }
+  if @size + line.size > max_outbox_size {
+    if not @is_stalled() { panic("a change waits while an outbox is crowded") }
+    @has_overflowed = true
+  }
+
   if @has_overflowed { return }
   @last_chunk.add(line)
   @size += line.size
@@ -103,6 +132,7 @@ pub fn Outbox.take_output(edit self) -> Output {
   }
 
   text.add(replace(edit @last_chunk, ""))
+  if not @has_overflowed { @missed_turns = 0 }
   @size = 0
   @chunk_list = proof_only([])
   @taken = proof_only(@taken + @waiting)

@@ -36,11 +36,14 @@ pub type Subscribers {
   audiences: Table<FeedKey, Set<SubscriberId>> = Table(),
   subscriptions: Table<SubscriberId, Map<Text, Subscription>> = Table(),
   mailboxes: Table<SubscriberId, Mailbox> = Table(),
+  crowded: Set<SubscriberId> = Set(),
+  turn: Size = 0,             // how many the subscribers have been given to take their lines
   outboxes_in_use: Size = 0,  // how many subscribers have a subscription
   last_id: SubscriberId = 0,
 }
   claim every id: SubscriberId { @mailboxes.has(id) == @subscriptions.has(id) }
   claim every id: SubscriberId { id <= @last_id or not @subscriptions.has(id) }
+  claim lists_crowded(@crowded, @mailboxes)
 
   // A feed's audience is exactly those who subscribe to it.
   claim every id: SubscriberId {
@@ -57,6 +60,12 @@ pub type Subscribers {
       @feed_of(id, name) is not none or @queued(id, name).is_empty()
     }
   }
+
+spec fn lists_crowded(crowded: Set<SubscriberId>, mailboxes: Table<SubscriberId, Mailbox>) -> Bool {
+  every id: SubscriberId {
+    crowded.has(id) == (mailboxes.get(id) is some(mailbox) and mailbox.outbox.is_crowded())
+  }
+}
 
 spec fn listens(
   audiences: Table<FeedKey, Set<SubscriberId>>,
@@ -299,6 +308,7 @@ pub fn Subscribers.leave(edit self, id: SubscriberId) -> List<FeedKey> {
   if not subscriptions.is_empty() { @outboxes_in_use -= 1 }
   @subscriptions.remove(id)
   @mailboxes.remove(id)
+  @crowded.swap_remove(id)
   unwanted
 }
 
@@ -331,6 +341,7 @@ pub fn Subscribers.deliver(edit self, edit tx: Tx, name: Str, updates: [Update])
   }
 
   for at, update in updates {
+    invariant lists_crowded(@crowded, @mailboxes)
     invariant every id: SubscriberId { @mailboxes.has(id) == (old @mailboxes).has(id) }
     invariant every id: SubscriberId {
       every sensor: Text {
@@ -345,17 +356,20 @@ pub fn Subscribers.deliver(edit self, edit tx: Tx, name: Str, updates: [Update])
     }
 
     audience = @audiences.at((name, update.feed))
-    send_to_all(edit @mailboxes, edit tx, audience, name, update.events)
+    send_to_all(edit @mailboxes, edit @crowded, edit tx, audience, name, update.events)
   }
 }
 
 fn send_to_all(
   edit mailboxes: Table<SubscriberId, Mailbox>,
+  edit crowded: Set<SubscriberId>,
   edit tx: Tx,
   audience: Set<SubscriberId>,
   name: Str,
   events: [Event],
 ) {
+  proved require lists_crowded(crowded, mailboxes)
+  claim lists_crowded(crowded, mailboxes)
   claim every id: SubscriberId { mailboxes.has(id) == (old mailboxes).has(id) }
   claim every id: SubscriberId {
     every sensor: Text {
@@ -367,6 +381,7 @@ fn send_to_all(
 
   lines = events.map(event => event_line(name, event))
   for id in audience {
+    invariant lists_crowded(crowded, mailboxes)
     invariant every other: SubscriberId { mailboxes.has(other) == (old mailboxes).has(other) }
     invariant every other: SubscriberId {
       every sensor: Text {
@@ -380,8 +395,40 @@ fn send_to_all(
       }
     }
 
-    mailboxes.at_to_edit(id).add(name, events, lines)
+    edit mailbox = mailboxes.at_to_edit(id)
+    mailbox.add(name, events, lines)
+    if mailbox.outbox.is_crowded() { crowded.add(id) }
     tx.wake_all(output_for(id))
+  }
+}
+
+// The turn that a change to this sensor has to wait out, if any.
+pub fn Subscribers.turn_to_await(self, name: Str) -> Size? {
+  // It waits for the sensor's own subscribers alone, and not for one that has stalled.
+  claim (result is not none) == any id: SubscriberId {
+    @feed_of(id, name) is not none and @mailboxes.at(id).outbox.is_crowded()
+  }
+
+  for id in @crowded {
+    if @subscriptions.at(id).has(name) { return @turn }
+  }
+
+  none
+}
+
+// A turn counts once, however many have waited it out. It counts for every subscriber, so that
+// those who stall together are waited for just once.
+pub fn Subscribers.end_turn(edit self, turn: Size) {
+  claim all_untouched(old self, self)
+
+  if turn != @turn { return }
+  @turn += 1
+  for id in @mailboxes.keys_where((_, mailbox) => mailbox.outbox.has_output()) {
+    invariant all_untouched(old self, self)
+
+    edit mailbox = @mailboxes.at_to_edit(id)
+    mailbox.miss_turn()
+    if mailbox.outbox.is_stalled() { @crowded.swap_remove(id) }
   }
 }
 
@@ -403,5 +450,6 @@ pub spec fn is_output_of(
 pub fn Subscribers.take_output(edit self, id: SubscriberId) -> Output {
   claim is_output_of(id, old self, self, result) and all_untouched(old self, self)
 
+  @crowded.swap_remove(id)
   @mailboxes.at_to_edit(id).take_output()
 }

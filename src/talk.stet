@@ -146,10 +146,12 @@ fn erase(home: Str, sensor: Str) {
 }
 
 fn commit_erasure(home: Str, sensor: Str) {
+  broker.wait_for_subscribers(protocol.full_name(home, sensor))
   shared_state.change(Shared, (state, tx) => state.erase(edit tx, home, sensor))
 }
 
 fn commit_outage(home: Str, sensor: Str) {
+  broker.wait_for_subscribers(protocol.full_name(home, sensor))
   shared_state.change(Shared, (state, tx) => state.declare_outage(edit tx, home, sensor))
 }
 
@@ -172,6 +174,8 @@ fn run_home_command(command: Command, home: Str) -> Text {
 
   match command {
     :reading(sensor, reading) => {
+      name = protocol.full_name(home, sensor)
+      broker.wait_for_subscribers(name)
       room_to_keep = shared_state.read(Shared, state => state.room_to_keep())
       if not config.has_memory_for_growth(room_to_keep) { fail Refusal.full }
       var has_to_forget = shared_state.change(Shared, (state, tx) => {
@@ -181,7 +185,7 @@ fn run_home_command(command: Command, home: Str) -> Text {
 
       while has_to_forget {
         has_to_forget = shared_state.change(Shared, (state, _) => {
-          state.forget_early(protocol.full_name(home, sensor))
+          state.forget_early(name)
           state.has_to_forget()
         })
       }
