@@ -2,7 +2,7 @@
 """Checks long pasts on real sockets: their pace, their memory, and that they hold nobody up."""
 import time
 
-from clients import Client, run, running_broker, sign_in, zigzag
+from clients import Client, run, running_broker, sign_in, subscribe, zigzag
 
 SIX = [(1000, 1200), (2000, 1212), (3000, 1219), (4000, 1230), (5000, 1229), (6000, 1231)]
 
@@ -71,6 +71,22 @@ def a_busy_home_fills_the_history():
             assert 135_000 < kept < 170_000, kept
 
 
+def an_erased_past_costs_no_other_events():
+    with running_broker(["ark", "bark"]):
+        ark = sign_in("ark")
+        run(ark, (f"reading depth {1000 * second} {second % 2}" for second in range(259_200)))
+        owner = subscribe(["bark/tilt"], 0)
+        owner.send(["subscribe ark/depth 0 0"])
+        time.sleep(1)
+        run(sign_in("bark"), ["reading tilt 1000 3", "outage tilt"])
+        run(ark, ["reading depth 259200000 7", "erase depth"])
+
+        owner.expect("ok ark/depth")
+        lines = owner.lines.read().splitlines()
+        assert lines[-3:] == ["point bark/tilt 1000 3", "outage bark/tilt", "error too_slow"]
+        assert lines[:-3] == [f"point ark/depth {1000 * i} {i % 2}" for i in range(len(lines) - 3)]
+
+
 def a_crowd_asks_for_the_past():
     """These readings are slow to draw, and at this tolerance no socket fills up."""
     with running_broker(["ark"]):
@@ -104,6 +120,7 @@ def a_shutdown_finishes_a_past():
 for check in [
     a_long_past_waits_for_its_subscriber,
     a_busy_home_fills_the_history,
+    an_erased_past_costs_no_other_events,
     a_crowd_asks_for_the_past,
     a_shutdown_finishes_a_past,
 ]:
