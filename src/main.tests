@@ -13,7 +13,8 @@ import ./reading { Reading, Tolerance, Value }
 
 with scenarios
 
-const tokens = "HOME_TOKENS=ark:secret-token-of-the-ark,tern:secret-token-of-the-tern"
+const tokens = "HOME_TOKENS="
+  + ["ark", "bark", "tern"].map(home => "{home}:secret-token-of-the-{home}").join(",")
 
 // Starts the broker, and signs the home `ark` in on a connection of that name.
 fn with_server(options: [Str] = [], scenario: fn()) {
@@ -1298,6 +1299,56 @@ test "a subscriber whose past is erased under it is cut off, and gets none of th
     received =
       (begun + send_last("owner", "")).strip_suffix("\nerror too_slow\n") else panic("no error")
     expect "ok ark/{long_name}\n{past}".starts_with("{received}\n")
+  })
+}
+
+// The sensor whose past is cut off, and others whose names are easily taken for its name.
+type Source = own | shorter_name | longer_home | other_home
+
+fn Source.names(self) -> (Text, Text) {
+  match self {
+    :own => ("ark", long_name)
+    :shorter_name => ("ark", long_name[1..])
+    :longer_home => ("bark", long_name)
+    :other_home => ("tern", "ark")
+  }
+}
+
+type Sources = List<Source> where it.size <= 5
+
+test "however a past is cut off, the events of every other sensor are still sent" (
+  earlier: Sources,
+  later: Sources,
+  is_erased: Bool,
+) {
+  with_server(["--history", "10s"], () => {
+    for home in ["bark", "tern"] { sign_in(home, home) }
+    for source in Source.all[1..] {
+      (home, sensor) = source.names()
+      _ = send("owner", "subscribe {home}/{sensor} 0\n")
+    }
+
+    past = "ok ark/{long_name}\n" + publish_corners(0, 1600)
+    begun = ask_and_stall("owner")
+    wait(1s)
+
+    var waiting = "", time = 1600
+    for sources in [earlier, later] {
+      for source in sources {
+        (home, sensor) = source.names()
+        time += 1
+        expect send(home, "reading {sensor} {time} 5\noutage {sensor}\n") == "ok\nok\n"
+        if source is :own { continue }
+        waiting.add("point {home}/{sensor} {time} 5\noutage {home}/{sensor}\n")
+      }
+
+      time += 20_000
+      cut = if is_erased { "erase {long_name}\n" } else { "reading {long_name} {time} 5\n" }
+      expect send("ark", cut) == "ok\n"
+    }
+
+    start = (begun + send_last("owner", "")).strip_suffix("{waiting}error too_slow\n")
+    expect start is some(lines) and past.starts_with(lines) and lines.ends_with("\n")
   })
 }
 
