@@ -15,7 +15,7 @@ import ./sensor { Span, Timing }
 import ./talk
 
 // Lines leave an outbox only to be sent, and a home or a subscriber acts only through a connection.
-claim never uses outbox.Outbox.take_output except [talk.send_output]
+claim never uses outbox.Outbox.take_output except [talk.send_output, talk.send_other_output]
 claim never uses broker.Broker.publish except [talk.handle_connection]
 claim never uses broker.Broker.declare_outage except [talk.handle_connection]
 claim never uses broker.Broker.postpone_outage except [talk.handle_connection]

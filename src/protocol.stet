@@ -57,6 +57,16 @@ pub fn event_line(name: Str, event: Event) -> Text {
   }
 }
 
+// Returns the events' lines, less those of one sensor.
+pub fn without_events_of(name: Str, lines: Str) -> Text {
+  var others = ""
+  for line in lines.split('\n') {
+    if line.words().get(1) is some(sensor) and sensor != name { others.add("{line}\n") }
+  }
+
+  others
+}
+
 pub fn parse_command(line: [u8]) -> Command {
   claim if succeeds and result is :reading(sensor, _) { sensor_of_reading(line) == sensor }
   claim if fails :bad_time | :bad_value { sensor_of_reading(line) is some(name) and is_name(name) }

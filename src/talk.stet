@@ -276,6 +276,20 @@ fn send_output(edit connection: listener.Connection, id: SubscriberId) {
   if output.is_last { fail Refusal.too_slow }
 }
 
+// The rest of `lost`'s past is gone, so its present would leave a hole.
+fn send_other_output(edit connection: listener.Connection, id: SubscriberId, lost: Str) {
+  claim before listener.Connection.send(_, bytes) {
+    last broker.Broker.take_output(_, taken_for) returned output
+      and taken_for == id
+      and bytes == protocol.without_events_of(lost, output.text)
+  }
+
+  claim if succeeds { listener.Connection.send.calls.size == 1 }
+
+  output = shared_state.change(Shared, (state, _) => state.take_output(id))
+  connection.send(protocol.without_events_of(lost, output.text))
+}
+
 fn answer_subscriber(edit connection: listener.Connection, line: [u8], id: SubscriberId) {
   run_subscriber_command(edit connection, protocol.parse_command(line), id) catch Refusal(refusal) {
     connection.send(reply_to(refusal))
@@ -287,6 +301,9 @@ fn run_subscriber_command(
   command: Command,
   id: SubscriberId,
 ) {
+  // A subscriber whose past is cut off is first sent what's waiting of its other sensors.
+  claim if fails :too_slow { send_other_output(_, id, _) returned _ }
+
   :subscribe(name, tolerance, from) = command else fail Refusal.bad_command
 
   // Otherwise, subscribers that were let in could later take the memory that readings need.
@@ -295,7 +312,10 @@ fn run_subscriber_command(
   if from is some(time) {
     past =
       shared_state.change(Shared, (state, _) => state.subscribe_from(id, name, tolerance, time))
-    send_past(edit connection, id, name, past)
+    send_past(edit connection, id, name, past) catch Refusal.too_slow {
+      send_other_output(edit connection, id, name)
+      fail Refusal.too_slow
+    }
   } else {
     first = shared_state.change(Shared, (state, _) => state.subscribe(id, name, tolerance))
     connection.send("ok {name}\n{event_line(name, first)}")
