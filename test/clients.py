@@ -97,7 +97,9 @@ class QuickSubscriber:
         client = subscribe(names, tolerance, receive_buffer=4 << 20)
         client.socket.setblocking(True)
         self.file = tempfile.TemporaryFile("w+")
-        self.cat = subprocess.Popen(["cat"], stdin=client.socket, stdout=self.file)
+        self.cat = subprocess.Popen(
+            ["cat"], stdin=client.socket, stdout=self.file, stderr=subprocess.DEVNULL
+        )
         client.close()
 
     def text(self):

@@ -1,26 +1,52 @@
 #!/usr/bin/env python3
-"""Checks the endings that a crowd of quick subscribers is sent at SIGTERM."""
-from clients import QuickSubscriber, run, running_broker, sign_in, zigzag
+"""Checks the endings that crowds of quick subscribers are sent at SIGTERM."""
+import random
+import time
+from functools import cache
 
+from clients import QuickSubscriber, add_sensors, run, running_broker, sign_in, zigzag
+
+OTHERS = [f"home-{number}" for number in range(1000)]
 READINGS = zigzag(256)
 
 
-def thirty_subscribers_get_their_endings():
-    sensors = range(1000)
-    names = [f"ark/{sensor}" for sensor in sensors]
-    with running_broker(["ark"], ["--outage-after", "1h"]) as server:
-        crowd = [QuickSubscriber(names, 1) for _ in range(30)]
-        run(sign_in("ark"), (f"reading {i} {at} {value}" for i in sensors for at, value in READINGS))
-        server.terminate()
-        assert server.wait(7) == 0
-
-    whole = "".join(f"point {name} 0 0\n" for name in names) + "".join(map(ending, names))
-    assert [subscriber.text() == whole for subscriber in crowd] == [True] * 30
-
-
+@cache
 def ending(name):
     points = "".join(f"point {name} {at} {value}\n" for at, value in READINGS[1:])
     return f"{points}outage {name}\n"
 
 
-thirty_subscribers_get_their_endings()
+def a_crowd_is_shut_down(description, crowd, is_too_large=False, is_full=False):
+    """Each of the crowd is some sensors and a tolerance, at which every reading is a point."""
+    sensors = sorted({sensor for followed, _ in crowd for sensor in followed})
+    options = ["--outage-after", "1h", "--history", "0s"]
+    memory = "256M" if is_full else "8G"
+    with running_broker(["ark"] + OTHERS, options, STET_MEMORY=memory) as server:
+        names = [[f"ark/{sensor}" for sensor in followed] for followed, _ in crowd]
+        subscribers = [QuickSubscriber(own, tolerance) for own, (_, tolerance) in zip(names, crowd)]
+        run(sign_in("ark"), (f"reading {i} {at} {value}" for i in sensors for at, value in READINGS))
+        assert not is_full or any(add_sensors(home, 64) == 0 for home in OTHERS)
+        started = time.monotonic()
+        server.terminate()
+        assert server.wait(7) == 0
+        print(f"{description}: {time.monotonic() - started:.1f} s")
+
+    for subscriber, own in zip(subscribers, names):
+        whole = "".join(f"point {name} 0 0\n" for name in own) + "".join(map(ending, own))
+        text = subscriber.text()
+        assert whole.startswith(text) and (text == whole or is_too_large), description
+
+
+rng, thousand = random.Random(1), range(1000)
+a_crowd_is_shut_down("thirty alike", [(thousand, "1")] * 30)
+a_crowd_is_shut_down("thirty in a full broker", [(thousand, "1")] * 30, is_full=True)
+a_crowd_is_shut_down(
+    "each with its own sensors, in its own order",
+    [(rng.sample(thousand, 500), rng.choice(["1", "1.000001"])) for _ in range(60)],
+)
+a_crowd_is_shut_down("many of a few sensors", [(range(50), "1")] * 600)
+a_crowd_is_shut_down(
+    "too many tolerances",
+    [(range(100), f"1.{step:06}") for step in range(600)],
+    is_too_large=True,
+)
