@@ -2,10 +2,11 @@
 // a draft, so if it fails or panics, the state stays as it was and the other connections carry on.
 import shared_state { SharedState, Table, Tx, Visitor }
 import tasks
+import server/config
 import ./feed { Event }
 import ./outbox { Output }
 import ./past { Past, continues }
-import ./protocol { Refusal, full_name }
+import ./protocol { Refusal, event_line, full_name }
 import ./reading { Reading, Time, Tolerance }
 import ./sensor { FeedId, Sensor, Timing, only_feed_changes }
 import ./shares { Shares }
@@ -38,6 +39,7 @@ pub type Broker {
   shares: Shares,
   headroom: Size = 0,  // between the memory at which readings are refused, and any growth is
   pub readonly has_stopped: Bool = false,
+  endings: Table<FeedKey, Text> = Table(),  // the lines of those that have been worked out
 }
   // Each subscriber's outbox has been given all that its feed has sent since it joined, in order.
   claim every id: SubscriberId {
@@ -183,6 +185,7 @@ fn Broker.visit_tables(edit self, edit visitor: Visitor) {
   @sensor_counts.visit(edit visitor)
   @subscribers.visit_tables(edit visitor)
   @shares.visit_tables(edit visitor)
+  @endings.visit(edit visitor)
 }
 
 pub fn new(timing: Timing, memory_limit: Size) -> SharedState<Broker> {
@@ -555,6 +558,24 @@ pub fn Broker.ending(self, name: Str, feed: FeedId) -> List<Event> {
   require @has_stopped
 
   @sensors.at(name).ending(feed)
+}
+
+// An ending can take a hundred times as long to work out as to send. So it's kept for the feed's
+// other subscribers, if there's the memory.
+pub fn ending_lines(key: FeedKey) -> Text {
+  if shared_state.read(Shared, state => copy state.endings.get(key)) is some(kept) { return kept }
+  (name, feed) = key
+  events = shared_state.read(Shared, state => state.ending(name, feed))
+  lines = events.map(event => event_line(name, event)).join("")
+  if config.has_memory_for_growth(lines.size) {
+    shared_state.change(Shared, (state, _) => state.keep_ending(key, lines))
+  }
+
+  lines
+}
+
+fn Broker.keep_ending(edit self, key: FeedKey, lines: Str) {
+  if @subscribers.is_shared(key) { @endings.put(key, lines) }
 }
 
 // Returns the feeds that nobody follows any more, each of which is for `close_if_unwanted`.

@@ -270,6 +270,8 @@ fn Subscribers.replace_subscription(edit self, id: SubscriberId, name: Str, new:
   subscription = new
 }
 
+pub fn Subscribers.is_shared(self, key: FeedKey) -> Bool { @audiences.at(key).size > 1 }
+
 pub fn Subscribers.feeds_of(self, id: SubscriberId) -> List<FeedKey> {
   @subscriptions.at(id).map((name, subscription) => (name, subscription.feed))
 }

@@ -1,5 +1,6 @@
 // Handles one connection: it reads each line, parses it, and sends the reply.
 import net
+import runtime
 import shared_state
 import tasks
 import server/auth_throttle
@@ -12,7 +13,10 @@ import ./protocol { Command, Refusal, event_line, max_line_size }
 import ./seats { Seats }
 import ./subscribers { SubscriberId }
 
-const time_to_finish = 3s
+// From the signal, and from when a subscriber last read anything.
+const time_to_finish = 6s
+const longest_last_stall = 3s
+
 const batch_size = 64 << 10
 
 // A connection has no limit of its own on memory, since a home's task makes the lines for all of
@@ -235,20 +239,20 @@ fn serve_subscriber(edit connection: listener.Connection, first_line: [u8]) {
   }
 
   // A shutdown cancels a connection that was idle, after which its sends couldn't wait.
-  tasks.uncanceled(time_to_finish, () => finish_drawings(edit connection, id))
+  since_signal = Duration.from_ms(runtime.read(:since_sigterm_ms) else 0)
+  connection.write_timeout = longest_last_stall
+  tasks.uncanceled(time_to_finish - since_signal, () => finish_drawings(edit connection, id))
 }
 
 fn finish_drawings(edit connection: listener.Connection, id: SubscriberId) {
   // An ending would leave a hole unless all that was in the outbox has been sent.
-  claim before broker.Broker.ending(_, _, _) { send_output(_, id) returned _ }
+  claim before broker.ending_lines(_) { send_output(_, id) returned _ }
 
   send_output(edit connection, id)
   var lines = ""
-  for (name, feed) in shared_state.read(Shared, state => state.feeds_of(id)) {
-    for event in shared_state.read(Shared, state => state.ending(name, feed)) {
-      lines.add(event_line(name, event))
-    }
-
+  for key in shared_state.read(Shared, state => state.feeds_of(id)) {
+    if not tasks.yield_now() { fail listener.EndReason.aborted }
+    lines.add(broker.ending_lines(key))
     if lines.size >= batch_size { connection.send(replace(edit lines, "")) }
   }
 

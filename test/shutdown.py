@@ -22,8 +22,9 @@ def a_crowd_is_shut_down(description, crowd, is_too_large=False, is_full=False):
     options = ["--outage-after", "1h", "--history", "0s"]
     memory = "256M" if is_full else "8G"
     with running_broker(["ark"] + OTHERS, options, STET_MEMORY=memory) as server:
-        names = [[f"ark/{sensor}" for sensor in followed] for followed, _ in crowd]
-        subscribers = [QuickSubscriber(own, tolerance) for own, (_, tolerance) in zip(names, crowd)]
+        subscribers = [
+            QuickSubscriber([f"ark/{i}" for i in followed], tolerance) for followed, tolerance in crowd
+        ]
         run(sign_in("ark"), (f"reading {i} {at} {value}" for i in sensors for at, value in READINGS))
         assert not is_full or any(add_sensors(home, 64) == 0 for home in OTHERS)
         started = time.monotonic()
@@ -31,8 +32,9 @@ def a_crowd_is_shut_down(description, crowd, is_too_large=False, is_full=False):
         assert server.wait(7) == 0
         print(f"{description}: {time.monotonic() - started:.1f} s")
 
-    for subscriber, own in zip(subscribers, names):
-        whole = "".join(f"point {name} 0 0\n" for name in own) + "".join(map(ending, own))
+    for subscriber, (followed, _) in zip(subscribers, crowd):
+        starts = "".join(f"point ark/{sensor} 0 0\n" for sensor in sorted(followed))
+        whole = starts + "".join(ending(f"ark/{sensor}") for sensor in followed)
         text = subscriber.text()
         assert whole.startswith(text) and (text == whole or is_too_large), description
 
