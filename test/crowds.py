@@ -7,8 +7,8 @@ import time
 from itertools import product
 
 from clients import (
-    Client, check_drawing, points_until_outage, publish, run, running_broker, sign_in, subscribe,
-    zigzag,
+    Client, answer, check_drawing, points_until_outage, publish, run, running_broker, sign_in,
+    subscribe, zigzag,
 )
 
 NAMES = [f"ark/{sensor}" for sensor in range(1000)]
@@ -97,11 +97,33 @@ def a_log_is_corrected_before_a_crowd():
             assert points_until_outage(newcomer, name) == [(0, 7_000_000), (299, 7_000_000)]
 
 
+def newcomers_count_as_a_tolerance():
+    """They'd need a feed of their own if the erased sensor went back in time."""
+    name = "ark/depth"
+    with running_broker(["ark"], STET_MEMORY="8G"):
+        ark, veterans = sign_in("ark"), [Client() for _ in range(999)]
+        run(ark, ["reading depth 6000 1231"])
+        for tolerance, veteran in enumerate(veterans):
+            assert answer(veteran, f"subscribe {name} {tolerance}") == f"ok {name}\n"
+        run(ark, ["erase depth"])
+        newcomers = [subscribe([name], 5) for _ in range(2)]
+        assert answer(Client(), f"subscribe {name} 6") == "error too_many_tolerances\n"
+
+        run(ark, ["reading depth 1000 120"])
+        for newcomer in newcomers:
+            newcomer.expect(f"point {name} 1000 120")
+        for veteran in veterans:
+            veteran.expect(f"point {name} 6000 1231")
+            veteran.expect(f"outage {name}")
+            assert answer(veteran, f"subscribe {name} 0") == "error already_subscribed\n"
+
+
 for check in [
     a_subscriber_leaves_a_crowd,
     a_shutdown_in_a_crowd,
     a_home_is_watched_by_a_crowd,
     a_log_is_corrected_before_a_crowd,
+    newcomers_count_as_a_tolerance,
 ]:
     started = time.monotonic()
     check()
