@@ -33,6 +33,7 @@ pub shared port Shared = SharedState<Broker>
 
 pub type Broker {
   timing: Timing,
+  max_tolerances: Size = max_tolerances_per_sensor,
   sensors: Table<Text, Sensor> = Table(),     // by their full names
   sensor_counts: Table<Text, Int> = Table(),  // by home, of the sensors that hold a reading
   subscribers: Subscribers = Subscribers(),
@@ -523,7 +524,7 @@ fn Broker.follow(edit self, id: SubscriberId, name: Str, feed: FeedId) -> Event 
   if @subscribers.refusal(id, name) is some(refusal) { fail refusal }
   edit sensor = @sensors.get_or_insert(name, Sensor(@timing))
   if feed.owner is not none and sensor.has_feed(feed) { panic("its owner hasn't subscribed yet") }
-  if not sensor.has_feed(feed) and sensor.feed_count() >= max_tolerances_per_sensor {
+  if not sensor.has_feed(feed) and sensor.feed_count() >= @max_tolerances {
     fail Refusal.too_many_tolerances
   }
 

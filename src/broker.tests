@@ -286,6 +286,70 @@ test "subscribers that come and go are each sent a true drawing" (steps: List<St
   }
 }
 
+type Limit = Int where 1 <= it <= 4
+type Move = reading | outage | erase(Age) | subscribe(Width) | subscribe_from(Width) | leave(Age)
+
+fn Broker.feed_count(self) -> Int { @sensors.get("ark/tilt")?.feed_count() else 0 }
+
+// How many feeds there'd be if the sensor were erased now, and went back to the start of time.
+fn Broker.feeds_at_worst(self) -> Int {
+  var rewound = copy self, tx = Tx.for_test()
+  rewound.erase(edit tx, "ark", "tilt")
+  rewound.publish_tilt([0])
+  rewound.feed_count()
+}
+
+fn Broker.admits(edit self, id: SubscriberId, tolerance: Tolerance, has_time: Bool) -> Bool {
+  {
+    if has_time {
+      _ = @subscribe_from(id, "ark/tilt", tolerance, 0)
+    } else {
+      _ = @subscribe(id, "ark/tilt", tolerance)
+    }
+  } catch :too_many_tolerances {
+    return false
+  }
+
+  true
+}
+
+test "just the subscriptions that could go over the limit are refused, and the rest have memory" (
+  limit: Limit,
+  moves: List<Move>,
+) {
+  var broker = Broker { ..new_broker(), max_tolerances: limit }, tx = Tx.for_test()
+  var ids = List<SubscriberId>(), time = 0
+  asker = broker.join()
+  for move in moves {
+    match move {
+      :reading => {
+        time += 1
+        broker.publish_tilt([time])
+      }
+      :outage => broker.declare_outage(edit tx, "ark", "tilt")
+      :erase(age) => {
+        broker.erase(edit tx, "ark", "tilt")
+        time = max(time - age, 0)
+      }
+      :subscribe(width) | :subscribe_from(width) => {
+        id = broker.join()
+        var unlimited = Broker { ..broker, max_tolerances: 1000 }
+        expect unlimited.admits(id, Tolerance(width), move is :subscribe_from(_))
+        is_admitted = broker.admits(id, Tolerance(width), move is :subscribe_from(_))
+        expect is_admitted == (unlimited.feeds_at_worst() <= limit)
+        if is_admitted { ids.push(id) }
+      }
+      :leave(at) => if not ids.is_empty() { broker.leave_and_close(ids.remove(at % ids.size)) }
+    }
+
+    expect broker.feed_count() <= broker.feeds_at_worst() <= limit
+
+    // By NOTES.md, that's 3.5 MiB for each outbox and 8 KiB for each feed.
+    expect broker.subscribers.room_to_grow(asker)
+      == (ids.size + 1) * 3584 * 1024 + broker.feeds_at_worst() * 8 * 1024
+  }
+}
+
 fn Broker.memory_of(self, sensor: Str) -> Int {
   @sensors.get("ark/{sensor}")?.history.memory() else 0
 }
