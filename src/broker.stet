@@ -524,14 +524,22 @@ fn Broker.follow(edit self, id: SubscriberId, name: Str, feed: FeedId) -> Event 
   if @subscribers.refusal(id, name) is some(refusal) { fail refusal }
   edit sensor = @sensors.get_or_insert(name, Sensor(@timing))
   if feed.owner is not none and sensor.has_feed(feed) { panic("its owner hasn't subscribed yet") }
-  if not sensor.has_feed(feed) and sensor.feed_count() >= @max_tolerances {
-    fail Refusal.too_many_tolerances
+
+  // Those who join a feed's veterans during an outage count as one more tolerance between them.
+  key: FeedKey = (name, feed)
+  is_newcomer = sensor.is_out()
+    and sensor.has_feed(feed)
+    and @subscribers.has_veterans(key, sensor.sent_count(feed))
+  if not sensor.has_feed(feed) or (is_newcomer and not @subscribers.is_split(key)) {
+    tolerances = sensor.feed_count() + @subscribers.split_count(name, sensor.feed_ids())
+    if tolerances >= @max_tolerances { fail Refusal.too_many_tolerances }
   }
 
   now = Clock.monotonic()
   if sensor.feed_count() == 0 { _ = sensor.tick(now) }
   first = sensor.open_feed(feed, now)
   @subscribers.subscribe(id, name, feed, sensor.sent_count(feed), proof_only(sensor.all_sent(feed)))
+  if is_newcomer { @subscribers.add_to_split(key, id) }
   first
 }
 

@@ -689,6 +689,8 @@ pub fn Sensor.sent_count(self, id: FeedId) -> Size {
   @feeds[id].sent_count
 }
 
+pub fn Sensor.feed_ids(self) -> List<FeedId> { @feeds.keys() }
+
 pub fn Sensor.feed_count(self) -> Size { @feeds.size }
 
 // Whether forgetting this sensor would lose nothing.

@@ -36,6 +36,11 @@ pub type Subscribers {
   audiences: Table<FeedKey, Set<SubscriberId>> = Table(),
   subscriptions: Table<SubscriberId, Map<Text, Subscription>> = Table(),
   mailboxes: Table<SubscriberId, Mailbox> = Table(),
+
+  // The newcomers of each feed that's out, and has sent points to the rest of its audience. If its
+  // sensor is erased and goes back in time, they'll need a feed of their own.
+  splits: Table<FeedKey, Set<SubscriberId>> = Table(),
+
   crowded: Set<SubscriberId> = Set(),
   turn: Size = 0,             // how many the subscribers have been given to take their lines
   outboxes_in_use: Size = 0,  // how many subscribers have a subscription
@@ -133,6 +138,7 @@ pub fn Subscribers.visit_tables(edit self, edit visitor: Visitor) {
 
   @audiences.visit(edit visitor)
   @subscriptions.visit(edit visitor)
+  @splits.visit(edit visitor)
   @mailboxes.visit_with_rows(edit visitor, Mailbox.visit_tables)
 }
 
@@ -143,7 +149,7 @@ pub fn output_for(id: SubscriberId) -> tasks.Notify { output_added.derive(Int(id
 // were given a subscription.
 pub fn Subscribers.room_to_grow(self, id: SubscriberId) -> Int {
   outboxes = @outboxes_in_use + if @subscriptions.at(id).is_empty() { 1 } else { 0 }
-  outboxes * memory_per_outbox + @audiences.size() * memory_per_feed
+  outboxes * memory_per_outbox + (@audiences.size() + @splits.size()) * memory_per_feed
 }
 
 pub fn Subscribers.room_to_stall(self) -> Int { @outboxes_in_use * memory_per_stall }
@@ -195,6 +201,40 @@ pub fn Subscribers.subscribe(
   if @subscriptions.at(id).is_empty() { @outboxes_in_use += 1 }
   @subscriptions.at_to_edit(id)[name] = Subscription { feed, joined_at, earlier }
   @audiences.get_or_insert((name, feed), Set()).add(id)
+}
+
+// Whether anyone joined a feed before the last of the `sent_count` events that it has sent.
+pub fn Subscribers.has_veterans(self, key: FeedKey, sent_count: Size) -> Bool {
+  if @splits.has(key) { return true }
+
+  // Otherwise, all of the audience are alike in that, if the feed is out.
+  for id in @audiences.at(key) { return @subscriptions.at(id)[key.0].joined_at < sent_count }
+  false
+}
+
+pub fn Subscribers.is_split(self, key: FeedKey) -> Bool { @splits.has(key) }
+
+// How many more feeds a sensor's subscribers could come to need, besides these.
+pub fn Subscribers.split_count(self, name: Str, feeds: [FeedId]) -> Int {
+  if @splits.is_empty() { 0 } else { feeds.count(feed => @splits.has((name, feed))) }
+}
+
+pub fn Subscribers.add_to_split(edit self, key: FeedKey, id: SubscriberId) {
+  claim identical(self, Subscribers { ..old self, splits: @splits })
+
+  @splits.get_or_insert(key, Set()).add(id)
+}
+
+// For when a subscriber has left an audience. It's no longer split if those who remain are alike.
+fn remove_from_split(
+  edit splits: Table<FeedKey, Set<SubscriberId>>,
+  key: FeedKey,
+  id: SubscriberId,
+  audience_size: Size,
+) {
+  edit newcomers = splits.get_to_edit(key) else return
+  newcomers.swap_remove(id)
+  if newcomers.is_empty() or newcomers.size == audience_size { splits.remove(key) }
 }
 
 // Those who joined a feed after the last of the `sent_count` events that it has sent.
@@ -265,7 +305,9 @@ fn Subscribers.replace_subscription(edit self, id: SubscriberId, name: Str, new:
   }
 
   edit subscription = @subscriptions.at_to_edit(id)[name]
-  @audiences.at_to_edit((name, subscription.feed)).swap_remove(id)
+  edit audience = @audiences.at_to_edit((name, subscription.feed))
+  audience.swap_remove(id)
+  remove_from_split(edit @splits, (name, subscription.feed), id, audience.size)
   @audiences.get_or_insert((name, new.feed), Set()).add(id)
   subscription = new
 }
@@ -304,6 +346,7 @@ pub fn Subscribers.leave(edit self, id: SubscriberId) -> List<FeedKey> {
     feed = subscription.feed
     edit audience = @audiences.at_to_edit((name, feed))
     audience.swap_remove(id)
+    remove_from_split(edit @splits, (name, feed), id, audience.size)
     if audience.is_empty() { unwanted.push((name, feed)) }
   }
 
@@ -357,7 +400,9 @@ pub fn Subscribers.deliver(edit self, edit tx: Tx, name: Str, updates: [Update])
       }
     }
 
-    audience = @audiences.at((name, update.feed))
+    key: FeedKey = (name, update.feed)
+    @splits.remove(key)  // Its newcomers are getting a point.
+    audience = @audiences.at(key)
     send_to_all(edit @mailboxes, edit @crowded, edit tx, audience, name, update.events)
   }
 }

@@ -81,14 +81,14 @@ def a_home_is_watched_by_a_crowd():
 
 
 def a_log_is_corrected_before_a_crowd():
-    """The erasure releases a full lookahead at the most tolerances, and some have a newcomer."""
-    name, tolerances = "ark/depth", [f"1.{step:06}" for step in range(1000)]
+    """The erasure releases a full lookahead at 900 tolerances, and newcomers take the other 100."""
+    name, tolerances = "ark/depth", [f"1.{step:06}" for step in range(900)]
     false_log, true_log = zigzag(256), [(at, "7") for at in range(300)]
     with running_broker(["ark"]):
         ark = sign_in("ark")
         veterans = [subscribe([name], tolerance) for tolerance in tolerances]
         run(ark, [f"reading depth {at} {value}" for at, value in false_log] + ["erase depth"])
-        newcomers = [subscribe([name], tolerance) for tolerance in tolerances[::10]]
+        newcomers = [subscribe([name], tolerance) for tolerance in tolerances[::9]]
         publish(ark, "depth", true_log)
         for veteran, tolerance in list(zip(veterans, tolerances))[::111]:
             check_drawing(false_log, points_until_outage(veteran, name), tolerance)
