@@ -40,7 +40,11 @@ pub fn Mailbox.add(edit self, name: Str, events: [Event], lines: [Text]) {
     @events(other) == (old self).events(other) + if other == name { events } else { [] }
   }
 
+  claim if (old @outbox).is_crowded() { @outbox.is_crowded() }
+
   for at, line in lines {
+    invariant if (old @outbox).is_crowded() { @outbox.is_crowded() }
+
     @outbox.add(line)
     @notices = proof_only(@notices + [Notice { name, event: events[at] }])
   }

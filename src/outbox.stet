@@ -100,12 +100,12 @@ pub fn Outbox.add(edit self, line: Str) {
   claim @has_overflowed
     == (old @has_overflowed or joined(old @waiting).size + line.size > 512 * 1024)
 
-  @added = proof_only(@added + [line])
   if @size + line.size > max_outbox_size {
     if not @is_stalled() { panic("a change waits while an outbox is crowded") }
     @has_overflowed = true
   }
 
+  @added = proof_only(@added + [line])
   if @has_overflowed { return }
   @last_chunk.add(line)
   @size += line.size
