@@ -117,6 +117,10 @@ spec fn is_marked(home: Str, sensor: Text) -> Bool {
     or broker.Broker.postpone_outage(_, home, sensor) returned _
 }
 
+spec fn is_erased(home: Str, sensor: Text) -> Bool {
+  commit_erasure(home, sensor) returned _ and broker.Broker.erase(_, _, home, sensor) returned _
+}
+
 spec fn has_lost_reading() -> Bool {
   protocol.parse_command failed :bad_value | :bad_time
     or run_home_command failed :in_the_future | :full
@@ -131,6 +135,8 @@ fn mark_lost_reading(line: [u8], home: Str) {
 
 // The points that an outage releases may not fit in a broker that's full.
 fn mark_outage(home: Str, sensor: Str) {
+  claim if succeeds { is_marked(home, sensor) } else { fails :shutting_down }
+
   tasks.isolated(() => commit_outage(home, sensor)) catch tasks.StopReport(_) {
     if listener.is_stopping() { fail Refusal.shutting_down }
     postpone_outage(home, sensor)
@@ -143,6 +149,8 @@ fn postpone_outage(home: Str, sensor: Str) {
 
 // An erasure can't be postponed, since its `ok` says that the readings are gone.
 fn erase(home: Str, sensor: Str) {
+  claim if succeeds { is_erased(home, sensor) } else { fails :shutting_down | :too_full_to_erase }
+
   tasks.isolated(() => commit_erasure(home, sensor)) catch tasks.StopReport(_) {
     if listener.is_stopping() { fail Refusal.shutting_down }
     fail Refusal.too_full_to_erase
@@ -150,11 +158,15 @@ fn erase(home: Str, sensor: Str) {
 }
 
 fn commit_erasure(home: Str, sensor: Str) {
+  claim if fails { fails :shutting_down }
+
   broker.wait_for_subscribers(protocol.full_name(home, sensor))
   shared_state.change(Shared, (state, tx) => state.erase(edit tx, home, sensor))
 }
 
 fn commit_outage(home: Str, sensor: Str) {
+  claim if fails { fails :shutting_down }
+
   broker.wait_for_subscribers(protocol.full_name(home, sensor))
   shared_state.change(Shared, (state, tx) => state.declare_outage(edit tx, home, sensor))
 }
@@ -172,9 +184,7 @@ fn run_home_command(command: Command, home: Str) -> Text {
 
   // An outage that gets `ok` is declared or owed, and an erasure that does has been carried out.
   claim if succeeds and command is :outage(sensor) { is_marked(home, sensor) }
-  claim if succeeds and command is :erase(sensor) {
-    commit_erasure(home, sensor) returned _ and broker.Broker.erase(_, _, home, sensor) returned _
-  }
+  claim if succeeds and command is :erase(sensor) { is_erased(home, sensor) }
 
   match command {
     :reading(sensor, reading) => {
