@@ -38,9 +38,9 @@ pub type Broker {
   sensor_counts: Table<Text, Int> = Table(),  // by home, of the sensors that hold a reading
   subscribers: Subscribers = Subscribers(),
   shares: Shares,
-  headroom: Size = 0,  // between the memory at which readings are refused, and any growth is
+  headroom: Size = 0,  // the memory that only outages and timers may use
   pub readonly has_stopped: Bool = false,
-  endings: Table<FeedKey, Text> = Table(),  // the lines of those that have been worked out
+  endings: Table<FeedKey, Text> = Table(),  // lines that are kept during a shutdown
 }
   // Each subscriber's outbox has been given all that its feed has sent since it joined, in order.
   claim every id: SubscriberId {

@@ -11,7 +11,7 @@ import ./sensor { FeedId, Update, events_for }
 const max_subscriptions_per_connection = 1000
 
 // A full outbox, and as much again that's being sent, with some to spare. Readings leave this free
-// for each subscriber, even once its outbox has filled. test/full.py checks that it's enough.
+// for each subscriber, even once its outbox has filled. test/silence.py checks that it's enough.
 const memory_per_stall = 9 * max_outbox_size / 4
 
 // What a subscriber has to find free, so that it can't later get a reading refused: over twice the

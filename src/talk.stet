@@ -13,7 +13,7 @@ import ./protocol { Command, Refusal, event_line, max_line_size }
 import ./seats { Seats }
 import ./subscribers { SubscriberId }
 
-// From the signal, and from when a subscriber last read anything.
+// At a shutdown, the endings have this long from the signal, unless their subscriber stalls.
 const time_to_finish = 6s
 const longest_last_stall = 3s
 
