@@ -42,91 +42,100 @@ fn sign_in(connection: Str, home: Str) {
 
 fn receive(connection: Str) -> Text { send(connection, "") }
 
-// Subscribes to the ark's tilt, and returns the first event.
-fn subscribe(connection: Str, tolerance: Str) -> Text {
-  send(connection, "subscribe ark/tilt {tolerance}\n").strip_prefix("ok ark/tilt\n")
-    else panic("the subscription was refused")
+// Most tests are about the ark's depth. This leaves that name out of each of its events, and puts
+// commas between them.
+fn abridged(lines: Str) -> Text {
+  expect lines.is_empty() or lines.ends_with("\n")
+  expect lines.lines().all(line => line.words().get(1) == "ark/depth")
+  lines.trim_suffix("\n").replace(" ark/depth", "").replace("\n", ", ")
 }
 
-// Publishes the ark's tilt, with a reading for each millisecond from `first_time` on.
-fn publish(first_time: Int, values: Str) {
-  words = values.words().list()
-  lines = List.filled_by(words.size, i => "reading tilt {first_time + i} {words[i]}\n")
-  expect send("ark", lines.join("")) == "ok\n".repeat(words.size)
+fn next_events(connection: Str) -> Text { abridged(receive(connection)) }
+
+// Subscribes to the ark's depth, with a tolerance and perhaps a time, and returns the first events.
+fn subscribe(connection: Str, words: Str) -> Text {
+  reply = send(connection, "subscribe ark/depth {words}\n")
+  abridged(reply.strip_prefix("ok ark/depth\n") else panic("the subscription was refused"))
+}
+
+// Publishes the ark's depth, from times and values with commas between them.
+fn publish(readings: Str) {
+  lines = readings.split(',').map(reading => "reading depth {reading.trim()}\n")
+  expect send("ark", lines.join("")) == "ok\n".repeat(lines.size)
 }
 
 test "each subscriber gets the points that its own tolerance needs" {
   with_server(() => {
-    publish(0, "0")
-    expect subscribe("engineer", "0.01") == "point ark/tilt 0 0\n"
-    expect subscribe("owner", "1") == "point ark/tilt 0 0\n"
+    publish("0 0")
+    expect subscribe("engineer", "0.01") == "point 0 0"
+    expect subscribe("owner", "1") == "point 0 0"
 
-    publish(1, "0.25 0.5 0.25 0 0 -7")
-    expect receive("engineer") == "point ark/tilt 2 0.5\npoint ark/tilt 4 0\npoint ark/tilt 5 0\n"
-    expect receive("owner") == "point ark/tilt 5 0\n"
+    publish("1 0.25, 2 0.5, 3 0.25, 4 0, 5 0, 6 -7")
+    expect next_events("engineer") == "point 2 0.5, point 4 0, point 5 0"
+    expect next_events("owner") == "point 5 0"
   })
 }
 
 test "a late subscriber starts where the next line will" {
   with_server(() => {
-    expect subscribe("early", "1") == "outage ark/tilt\n"
-    publish(0, "0 0 0")
-    expect subscribe("same", "1.0") == "point ark/tilt 0 0\n"
-    expect subscribe("other", "2") == "point ark/tilt 2 0\n"
+    expect subscribe("early", "1") == "outage"
+    publish("0 0, 1 0, 2 0")
+    expect subscribe("same", "1.0") == "point 0 0"
+    expect subscribe("other", "2") == "point 2 0"
 
-    publish(3, "0 50")
-    expect receive("early") == "point ark/tilt 0 0\npoint ark/tilt 3 0\n"
-    expect receive(each("same", "other")) == "point ark/tilt 3 0\n"
+    publish("3 0, 4 50")
+    expect next_events("early") == "point 0 0, point 3 0"
+    expect next_events(each("same", "other")) == "point 3 0"
   })
 }
 
 test "a subscriber may follow several sensors, but each only once, and can't publish" {
   with_server(() => {
     _ = subscribe("owner", "1")
-    expect send("owner", "subscribe ark/tilt 2\n") == "error already_subscribed\n"
-    expect send("owner", "subscribe ark/depth 2\n") == "ok ark/depth\noutage ark/depth\n"
-    _ = send("ark", "reading depth 1 1500\nreading heat 1 20\nreading tilt 1 0.5\n")
-    expect receive("owner") == "point ark/depth 1 1500\npoint ark/tilt 1 0.5\n"
-    expect send_last("owner", "reading tilt 2 0\n") == "error bad_command\n"
+    expect send("owner", "subscribe ark/depth 2\n") == "error already_subscribed\n"
+    expect send("owner", "subscribe ark/tilt 2\n") == "ok ark/tilt\noutage ark/tilt\n"
+    _ = send("ark", "reading tilt 1 1500\nreading heat 1 20\nreading depth 1 0.5\n")
+    expect receive("owner") == "point ark/tilt 1 1500\npoint ark/depth 1 0.5\n"
+    expect send_last("owner", "reading depth 2 0\n") == "error bad_command\n"
   })
 }
 
 test "a subscriber that reconnects starts afresh" {
   with_server(() => {
     _ = subscribe("owner", "1")
-    publish(0, "0 0 0")
+    publish("0 0, 1 0, 2 0")
     close("owner")
-    publish(3, "0")
-    expect subscribe("owner", "1") == "point ark/tilt 3 0\n"
+    publish("3 0")
+    expect subscribe("owner", "1") == "point 3 0"
   })
 }
 
 test "an outage that a home declares is marked once, even in a straight line" {
   with_server(() => {
-    publish(0, "5")
+    publish("0 5")
     _ = subscribe("owner", "1")
-    publish(1, "5 5")
-    expect send("ark", "outage tilt\noutage tilt\noutage unknown\n") == "ok\nok\nok\n"
-    expect receive("owner") == "point ark/tilt 2 5\noutage ark/tilt\n"
-    expect subscribe("late", each("1", "2")) == "outage ark/tilt\n"
+    publish("1 5, 2 5")
+    expect send("ark", "outage depth\noutage depth\noutage unknown\n") == "ok\nok\nok\n"
+    expect next_events("owner") == "point 2 5, outage"
+    expect subscribe("late", each("1", "2")) == "outage"
 
-    expect send("ark", "reading tilt 2 5\n") == "error out_of_order\n"
-    publish(3, "5 5")
-    for name in ["owner", "late"] { expect receive(name) == "point ark/tilt 3 5\n" }
+    expect send("ark", "reading depth 2 5\n") == "error out_of_order\n"
+    publish("3 5, 4 5")
+    for name in ["owner", "late"] { expect next_events(name) == "point 3 5" }
   })
 }
 
 test "a sensor that falls silent is out after a minute, whether or not it's connected" {
   with_server(() => {
-    publish(0, "5")
+    publish("0 5")
     _ = subscribe("owner", "1")
     wait(50s)
-    publish(1, "5")
+    publish("1 5")
     if each(true, false) { close("ark") }
     wait(58s)
     expect receive("owner") == ""
     wait(2s)
-    expect receive("owner") == "point ark/tilt 1 5\noutage ark/tilt\n"
+    expect next_events("owner") == "point 1 5, outage"
     wait(5m)
     expect receive("owner") == ""
   })
@@ -149,24 +158,24 @@ test "a silence that begins and ends between two looks at the clock is an outage
   with_server(["--outage-after", "300ms"], () => {
     _ = subscribe("owner", "1")
     for time in 0..4 {
-      publish(time, "5")
+      publish("{time} 5")
       wait(300ms)
     }
 
     wait(1s)
     expect receive("owner")
-      == List.filled_by(4, time => "point ark/tilt {time} 5\noutage ark/tilt\n").join("")
+      == List.filled_by(4, time => "point ark/depth {time} 5\noutage ark/depth\n").join("")
   })
 }
 
 test "a refused reading isn't a sign of life" {
   with_server(() => {
-    publish(0, "5")
+    publish("0 5")
     _ = subscribe("owner", "1")
     wait(40s)
-    expect send("ark", "reading tilt 0 5\n") == "error out_of_order\n"
+    expect send("ark", "reading depth 0 5\n") == "error out_of_order\n"
     wait(22s)
-    expect receive("owner") == "outage ark/tilt\n"
+    expect next_events("owner") == "outage"
   })
 }
 
@@ -175,7 +184,7 @@ fn with_level_depth(scenario: fn()) {
   with_server(() => {
     expect send("owner", "subscribe ark/depth 5\n") == "ok ark/depth\noutage ark/depth\n"
     expect send("ark", "reading depth 1000 1200\nreading depth 2000 1200\n") == "ok\nok\n"
-    expect receive("owner") == "point ark/depth 1000 1200\n"
+    expect next_events("owner") == "point 1000 1200"
     scenario()
   })
 }
@@ -183,12 +192,11 @@ fn with_level_depth(scenario: fn()) {
 test "no line is drawn over a lurch that was refused for its value" {
   with_level_depth(() => {
     expect send("ark", "reading depth 3000 1450.0000001\n") == "error bad_value\n"
-    expect receive("owner") == "point ark/depth 2000 1200\noutage ark/depth\n"
+    expect next_events("owner") == "point 2000 1200, outage"
 
     expect send("ark", "reading depth 4000 1200\nreading depth 5000 1200\noutage depth\n")
       == "ok\nok\nok\n"
-    expect receive("owner")
-      == "point ark/depth 4000 1200\npoint ark/depth 5000 1200\noutage ark/depth\n"
+    expect next_events("owner") == "point 4000 1200, point 5000 1200, outage"
   })
 }
 
@@ -196,11 +204,11 @@ test "several lost readings are one outage, and leave their times free" {
   with_level_depth(() => {
     lines = "reading depth 3000.5 1200\nreading depth 99999999999999 1200\nreading depth 3000 nan\n"
     expect send("ark", lines) == "error bad_time\nerror in_the_future\nerror bad_value\n"
-    expect receive("owner") == "point ark/depth 2000 1200\noutage ark/depth\n"
+    expect next_events("owner") == "point 2000 1200, outage"
     expect send("late", "subscribe ark/depth 1\n") == "ok ark/depth\noutage ark/depth\n"
 
     expect send("ark", "reading depth 3000 1201\n") == "ok\n"
-    for name in ["owner", "late"] { expect receive(name) == "point ark/depth 3000 1201\n" }
+    for name in ["owner", "late"] { expect next_events(name) == "point 3000 1201" }
   })
 }
 
@@ -208,7 +216,7 @@ test "a reading that's out of order isn't an outage" {
   with_level_depth(() => {
     expect send("ark", "reading depth 2000 1450\n") == "error out_of_order\n"
     expect send("ark", "reading depth 3000 1200\noutage depth\n") == "ok\nok\n"
-    expect receive("owner") == "point ark/depth 3000 1200\noutage ark/depth\n"
+    expect next_events("owner") == "point 3000 1200, outage"
   })
 }
 
@@ -225,9 +233,7 @@ test "only a sensor's own home can put it out with a refused reading" {
 
     expect send_last("stranger", "reading depth 3000 nan\n") == "error bad_value\n"
     expect send("ark", "reading depth 3000 1200\noutage depth\n") == "ok\nok\n"
-    for name in ["owner", "neighbor"] {
-      expect receive(name) == "point ark/depth 3000 1200\noutage ark/depth\n"
-    }
+    for name in ["owner", "neighbor"] { expect next_events(name) == "point 3000 1200, outage" }
   })
 }
 
@@ -260,44 +266,44 @@ test "a reading that's lost on one of a home's connections is marked among anoth
 
 test "a gap of over a minute in a backlog is an outage" {
   with_server(() => {
-    publish(0, "5")
+    publish("0 5")
     _ = subscribe("owner", "1")
-    _ = send("ark", "reading tilt 60000 5\nreading tilt 120001 5\n")
-    expect receive("owner") == "point ark/tilt 60000 5\noutage ark/tilt\npoint ark/tilt 120001 5\n"
+    _ = send("ark", "reading depth 60000 5\nreading depth 120001 5\n")
+    expect next_events("owner") == "point 60000 5, outage, point 120001 5"
   })
 }
 
 test "a quick reconnection, a change of date and another home's word aren't outages" {
   with_server(() => {
-    publish(0, "5")
+    publish("0 5")
     _ = subscribe("owner", "1")
     close("ark")
     move_clock(1h)
     sign_in("tern", "tern")
-    expect send("tern", "outage tilt\noutage ark/tilt\n") == "ok\nerror bad_name\n"
+    expect send("tern", "outage depth\noutage ark/depth\n") == "ok\nerror bad_name\n"
     wait(10s)
     sign_in("ark", "ark")
-    publish(1, "5")
+    publish("1 5")
     expect receive("owner") == ""
   })
 }
 
 test "after a long silence, a subscriber gets the newest reading, once" {
   with_server(["--max-silence", "20s", "--outage-after", "1h"], () => {
-    publish(0, "0")
+    publish("0 0")
     _ = subscribe("owner", "1")
-    publish(1, "0.1 0.2")
+    publish("1 0.1, 2 0.2")
     wait(17s)
     expect receive("owner") == ""
     wait(3s)
-    expect receive("owner") == "point ark/tilt 2 0.2\n"
+    expect next_events("owner") == "point 2 0.2"
     wait(2m)
     expect receive("owner") == ""
 
-    publish(3, "0.3")
+    publish("3 0.3")
     wait(1s)
-    expect receive("owner") == "point ark/tilt 3 0.3\n"
-    publish(4, "0.4")
+    expect next_events("owner") == "point 3 0.3"
+    publish("4 0.4")
     wait(17s)
     expect receive("owner") == ""
   })
@@ -305,13 +311,13 @@ test "after a long silence, a subscriber gets the newest reading, once" {
 
 test "a long silence is five minutes by default" {
   with_server(["--outage-after", "1h"], () => {
-    publish(0, "0")
+    publish("0 0")
     _ = subscribe("owner", "1")
-    publish(1, "0")
+    publish("1 0")
     wait(298s)
     expect receive("owner") == ""
     wait(2s)
-    expect receive("owner") == "point ark/tilt 1 0\n"
+    expect next_events("owner") == "point 1 0"
   })
 }
 
@@ -319,21 +325,21 @@ test "a home and a subscriber may both be quiet for days" {
   with_server(() => {
     _ = subscribe("owner", "1")
     wait(72h)
-    publish(0, "0")
-    expect receive("owner") == "point ark/tilt 0 0\n"
+    publish("0 0")
+    expect next_events("owner") == "point 0 0"
   })
 }
 
 test "each tolerance's silence is counted from its own last point" {
   with_server(["--max-silence", "20s"], () => {
-    publish(0, "0")
+    publish("0 0")
     _ = subscribe("engineer", "0.01")
     _ = subscribe("owner", "5")
     wait(15s)
-    publish(1, "1 0")
-    expect receive("engineer") == "point ark/tilt 1 1\n"
+    publish("1 1, 2 0")
+    expect next_events("engineer") == "point 1 1"
     wait(7s)
-    expect receive("owner") == "point ark/tilt 2 0\n"
+    expect next_events("owner") == "point 2 0"
     expect receive("engineer") == ""
   })
 }
@@ -427,21 +433,21 @@ test "one connection's subscriptions can't fill the broker" {
   with_server(() => {
     lines = List.filled_by(1001, i => "subscribe ark/{i} 1\n").join("")
     expect send("owner", lines).ends_with("outage ark/999\nerror too_many_subscriptions\n")
-    expect subscribe("other", "1") == "outage ark/tilt\n"
+    expect subscribe("other", "1") == "outage"
   })
 }
 
 test "a shutdown finishes each drawing, and doesn't wait for idle clients" {
   with_server(() => {
-    publish(0, "0")
+    publish("0 0")
     for name in ["1", "2", "2.0"] { _ = subscribe(name, name) }
-    publish(1, "0.1 0.2")
+    publish("1 0.1, 2 0.2")
     since = checkpoint()
     send_sigterm()
     expect since.exit_codes() == [0]
     expect checkpoint().at - since.at < 1000
     for name in ["1", "2", "2.0"] {
-      expect send_last(name, "") == "point ark/tilt 2 0.2\noutage ark/tilt\n"
+      expect send_last(name, "") == "point ark/depth 2 0.2\noutage ark/depth\n"
     }
   })
 }
@@ -459,12 +465,12 @@ test "a shutdown finishes all of a subscriber's drawings" {
 
 test "a shutdown finishes the drawing of a subscriber that's partway through a line" {
   with_server(() => {
-    publish(0, "0")
+    publish("0 0")
     _ = subscribe("owner", "1")
-    publish(1, "0")
+    publish("1 0")
     expect send("owner", "subscribe ark/de") == ""
     send_sigterm()
-    expect send_last("owner", "") == "point ark/tilt 1 0\noutage ark/tilt\n"
+    expect send_last("owner", "") == "point ark/depth 1 0\noutage ark/depth\n"
   })
 }
 
@@ -557,19 +563,19 @@ test "a subscriber that has stopped reading doesn't hold up another's last point
 test "a home is told that a reading came too late for a shutdown's drawings" {
   with_server(() => {
     _ = subscribe("owner", "1")
-    publish(0, "0 0")
+    publish("0 0, 1 0")
     _ = receive("owner")
-    expect send("ark", "reading tilt 2") == ""
+    expect send("ark", "reading depth 2") == ""
     (_, reply) = tasks.all(
       () => send_sigterm(),
       () => {
         wait(1s)
-        send_last("ark", " 9\nreading tilt 3 9\n")
+        send_last("ark", " 9\nreading depth 3 9\n")
       },
     )
 
     expect reply == "error shutting_down\n"
-    expect send_last("owner", "") == "point ark/tilt 1 0\noutage ark/tilt\n"
+    expect send_last("owner", "") == "point ark/depth 1 0\noutage ark/depth\n"
   })
 }
 
@@ -616,7 +622,7 @@ test "at a shutdown, how soon a subscriber has its whole drawing depends only on
     match neighbor {
       :idle => _ = subscribe("neighbor", "1")
       :stalled => stall("neighbor")
-      :subscriber_in_mid_line => _ = send("neighbor", "subscribe ark/tilt 1\nsubscr")
+      :subscriber_in_mid_line => _ = send("neighbor", "subscribe ark/depth 1\nsubscr")
       :home_in_mid_line => _ = send("ark", "reading til")
     }
 
@@ -715,9 +721,9 @@ test "every kind of loss is an outage, which the next reading ends" {
   with_level_depth(() => {
     (words, refusal) = each(Loss.all).words(3000)
     expect send("ark", "reading depth {words}\n") == "error {refusal}\n"
-    expect receive("owner") == "point ark/depth 2000 1200\noutage ark/depth\n"
+    expect next_events("owner") == "point 2000 1200, outage"
     expect send("ark", "reading depth 3000 1200\n") == "ok\n"
-    expect receive("owner") == "point ark/depth 3000 1200\n"
+    expect next_events("owner") == "point 3000 1200"
   })
 }
 
@@ -725,7 +731,7 @@ test "no kind of slip is an outage" {
   with_level_depth(() => {
     each(Slip.all).make("depth")
     expect send("ark", "reading depth 3000 1200\noutage depth\n") == "ok\nok\n"
-    expect receive("owner") == "point ark/depth 3000 1200\noutage ark/depth\n"
+    expect next_events("owner") == "point 3000 1200, outage"
   })
 }
 
@@ -873,71 +879,52 @@ test "whatever homes and subscribers do, each subscription is a true drawing" (s
 const six_readings = "1000 1200, 2000 1212, 3000 1219, 4000 1230, 5000 1229, 6000 1231"
 const past_of_six = "point 1000 1200, point 4000 1230, point 6000 1231, live"
 
-// Publishes the ark's depth, from times and values with commas between them.
-fn publish_depth(readings: Str) {
-  lines = readings.split(',').map(reading => "reading depth {reading.trim()}\n")
-  expect send("ark", lines.join("")) == "ok\n".repeat(lines.size)
-}
-
 fn with_six_readings(options: [Str] = [], scenario: fn()) {
   with_server(options, () => {
-    publish_depth(six_readings)
+    publish(six_readings)
     scenario()
   })
 }
 
-// Leaves the name out of each of the ark's depth's events, and puts commas between them.
-fn abridged(lines: Str) -> Text {
-  expect lines.lines().all(line => line.words().get(1) == "ark/depth")
-  lines.replace(" ark/depth", "").lines().join(", ")
-}
-
-fn subscribe_depth(connection: Str, words: Str) -> Text {
-  reply = send(connection, "subscribe ark/depth {words}\n")
-  abridged(reply.strip_prefix("ok ark/depth\n") else panic("the subscription was refused"))
-}
-
-fn receive_depth(connection: Str) -> Text { abridged(receive(connection)) }
-
 test "a past is drawn up to the newest reading, and the drawing goes on from there" {
   with_six_readings(() => {
-    expect subscribe_depth("owner", "5 1000") == past_of_six
-    publish_depth("7000 1231, 8000 1231")
+    expect subscribe("owner", "5 1000") == past_of_six
+    publish("7000 1231, 8000 1231")
     expect send("ark", "outage depth\n") == "ok\n"
-    expect receive_depth("owner") == "point 8000 1231, outage"
+    expect next_events("owner") == "point 8000 1231, outage"
   })
 }
 
 test "a past starts at the latest reading at or before its time, or else with an outage" {
   with_six_readings(() => {
     for words in ["5 4000", "5 4999"] {
-      expect subscribe_depth(words, words) == "point 4000 1230, point 6000 1231, live"
+      expect subscribe(words, words) == "point 4000 1230, point 6000 1231, live"
     }
 
-    expect subscribe_depth("early", "5 999") == "outage, {past_of_six}"
-    expect subscribe_depth("future", "5 99999999999999") == "point 6000 1231, live"
-    expect subscribe_depth("coarse", "50 1000") == "point 1000 1200, point 6000 1231, live"
+    expect subscribe("early", "5 999") == "outage, {past_of_six}"
+    expect subscribe("future", "5 99999999999999") == "point 6000 1231, live"
+    expect subscribe("coarse", "50 1000") == "point 1000 1200, point 6000 1231, live"
   })
 }
 
 test "a past has the outages that nobody was subscribed for, once each" {
   with_six_readings(() => {
     expect send("ark", "reading depth 7000 nan\n") == "error bad_value\n"
-    publish_depth("8000 1240, 70000 1240")
+    publish("8000 1240, 70000 1240")
     expect send("ark", "outage depth\n") == "ok\n"
-    expect subscribe_depth("owner", "5 6500")
+    expect subscribe("owner", "5 6500")
       == "point 6000 1231, outage, point 8000 1240, outage, point 70000 1240, outage, live"
 
     expect send("ark", "outage depth\nreading depth 71000 1241\n") == "ok\nok\n"
-    expect receive_depth("owner") == "point 71000 1241"
+    expect next_events("owner") == "point 71000 1241"
   })
 }
 
 test "a past has an outage where the sensor fell silent" {
   with_six_readings(() => {
     wait(2m)
-    publish_depth("7000 1231")
-    expect subscribe_depth("owner", "5 6000") == "point 6000 1231, outage, point 7000 1231, live"
+    publish("7000 1231")
+    expect subscribe("owner", "5 6000") == "point 6000 1231, outage, point 7000 1231, live"
   })
 }
 
@@ -945,52 +932,52 @@ test "a sensor that fell silent with nobody following it is out for its first su
   with_six_readings(() => {
     wait(61s)
     (words, drawing) = each(("5", "outage"), ("5 6000", "point 6000 1231, outage, live"))
-    expect subscribe_depth("owner", words) == drawing
+    expect subscribe("owner", words) == drawing
     expect receive("owner") == ""
   })
 }
 
 test "asking for the past changes nothing that others at that tolerance are sent" {
   with_server(() => {
-    expect subscribe_depth("first", "5") == "outage"
-    publish_depth(six_readings)
-    expect receive_depth("first") == "point 1000 1200, point 4000 1230"
-    expect subscribe_depth("second", "5 4000") == "point 4000 1230, point 6000 1231, live"
+    expect subscribe("first", "5") == "outage"
+    publish(six_readings)
+    expect next_events("first") == "point 1000 1200, point 4000 1230"
+    expect subscribe("second", "5 4000") == "point 4000 1230, point 6000 1231, live"
     expect receive("first") == ""
-    expect subscribe_depth("third", "5") == "point 4000 1230"
+    expect subscribe("third", "5") == "point 4000 1230"
 
     expect send("ark", "reading depth 7000 1238\noutage depth\n") == "ok\nok\n"
     for name in ["first", "second", "third"] {
-      expect receive_depth(name) == "point 7000 1238, outage"
+      expect next_events(name) == "point 7000 1238, outage"
     }
   })
 }
 
 test "a newcomer without a time doesn't share the feed of one that gave a time" {
   with_six_readings(() => {
-    _ = subscribe_depth("first", "5 1000")
-    publish_depth("7000 1231")
-    expect subscribe_depth("second", "5") == "point 7000 1231"
+    _ = subscribe("first", "5 1000")
+    publish("7000 1231")
+    expect subscribe("second", "5") == "point 7000 1231"
   })
 }
 
 test "only readings within --history of the newest are drawn" {
   with_six_readings(["--history", "2s"], () => {
-    expect subscribe_depth("kept", "5 4000") == "point 4000 1230, point 6000 1231, live"
-    expect subscribe_depth("early", "5 3999") == "outage, point 4000 1230, point 6000 1231, live"
+    expect subscribe("kept", "5 4000") == "point 4000 1230, point 6000 1231, live"
+    expect subscribe("early", "5 3999") == "outage, point 4000 1230, point 6000 1231, live"
   })
 }
 
 test "a history of 0s has only the newest reading" {
   with_six_readings(["--history", "0s"], () => {
-    expect subscribe_depth("owner", "5 4000") == "outage, point 6000 1231, live"
+    expect subscribe("owner", "5 4000") == "outage, point 6000 1231, live"
   })
 }
 
 test "the history is three days by default" {
   with_six_readings(() => {
-    publish_depth("259205000 0")
-    expect subscribe_depth("owner", "5 0")
+    publish("259205000 0")
+    expect subscribe("owner", "5 0")
       == "outage, point 5000 1229, point 6000 1231, outage, point 259205000 0, live"
   })
 }
@@ -1004,7 +991,7 @@ test "a subscription with a time is refused as any other is, or for its time" {
       expect send("owner", "subscribe ark/depth 5 {from}\n") == "error bad_time\n"
     }
 
-    expect subscribe_depth("owner", "5 6000") == "point 6000 1231, live"
+    expect subscribe("owner", "5 6000") == "point 6000 1231, live"
   })
 }
 
@@ -1012,22 +999,22 @@ test "a malformed time in a subscription is no outage, whoever sends it" {
   with_six_readings(() => {
     expect send_last("stranger", "subscribe ark/depth 5 soon\n") == "error bad_time\n"
     expect send("ark", "subscribe ark/depth 5 soon\n") == "error bad_time\n"
-    publish_depth("7000 1231")
-    expect subscribe_depth("owner", "5 6000") == "point 6000 1231, point 7000 1231, live"
+    publish("7000 1231")
+    expect subscribe("owner", "5 6000") == "point 6000 1231, point 7000 1231, live"
   })
 }
 
 test "a drawing from the past has long silences, and an ending at a shutdown" {
   with_six_readings(["--max-silence", "20s"], () => {
     wait(30s)
-    expect subscribe_depth("owner", "5 1000") == past_of_six
-    publish_depth("7000 1231")
+    expect subscribe("owner", "5 1000") == past_of_six
+    publish("7000 1231")
     wait(17s)
     expect receive("owner") == ""
     wait(3s)
-    expect receive_depth("owner") == "point 7000 1231"
+    expect next_events("owner") == "point 7000 1231"
 
-    publish_depth("8000 1231")
+    publish("8000 1231")
     send_sigterm()
     expect abridged(send_last("owner", "")) == "point 8000 1231, outage"
   })
@@ -1169,8 +1156,8 @@ fn erase_depth() { expect send("ark", "erase depth\n") == "ok\n" }
 test "an erased sensor is like one that has never published" {
   with_six_readings(() => {
     erase_depth()
-    expect subscribe_depth("present", "5") == "outage"
-    expect subscribe_depth("past", "5 1000") == "outage, live"
+    expect subscribe("present", "5") == "outage"
+    expect subscribe("past", "5 1000") == "outage, live"
   })
 }
 
@@ -1178,26 +1165,26 @@ test "a corrected log can be published once the false one is erased" {
   with_six_readings(() => {
     expect send("ark", "reading depth 1000 120\n") == "error out_of_order\n"
     erase_depth()
-    publish_depth("1000 120, 2000 121, 3000 122")
+    publish("1000 120, 2000 121, 3000 122")
     expect send("ark", "reading depth 3000 122\n") == "error out_of_order\n"
-    expect subscribe_depth("early", "5 1000") == "point 1000 120, point 3000 122, live"
-    expect subscribe_depth("late", "5 6000") == "point 3000 122, live"
+    expect subscribe("early", "5 1000") == "point 1000 120, point 3000 122, live"
+    expect subscribe("late", "5 6000") == "point 3000 122, live"
   })
 }
 
 test "a subscriber sees an erased sensor go out once, and follows it on from there" {
   with_server(() => {
-    expect subscribe_depth("owner", "5") == "outage"
-    publish_depth(six_readings)
-    expect receive_depth("owner") == "point 1000 1200, point 4000 1230"
+    expect subscribe("owner", "5") == "outage"
+    publish(six_readings)
+    expect next_events("owner") == "point 1000 1200, point 4000 1230"
     erase_depth()
-    expect receive_depth("owner") == "point 6000 1231, outage"
+    expect next_events("owner") == "point 6000 1231, outage"
     erase_depth()
     expect receive("owner") == ""
 
-    publish_depth("7000 123")
-    expect receive_depth("owner") == "point 7000 123"
-    expect subscribe_depth("late", "5 1000") == "outage, point 7000 123, live"
+    publish("7000 123")
+    expect next_events("owner") == "point 7000 123"
+    expect subscribe("late", "5 1000") == "outage, point 7000 123, live"
   })
 }
 
@@ -1207,13 +1194,13 @@ test "only a sensor's own home can erase it, and only by its name" {
     expect send("tern", "reading depth 1000 900\nerase depth\nerase ark/depth\n")
       == "ok\nok\nerror bad_name\n"
     expect send("ark", "reading tilt 1000 3\nerase tilt\nerase nothing\n") == "ok\nok\nok\n"
-    expect subscribe_depth("owner", "5 1000") == past_of_six
+    expect subscribe("owner", "5 1000") == past_of_six
     for name in ["owner", "stranger"] {
       expect send_last(name, "erase depth\n") == "error bad_command\n"
     }
 
     expect send_last("ark", each("erase\n", "erase depth now\n")) == "error bad_command\n"
-    expect subscribe_depth("other", "5 1000") == past_of_six
+    expect subscribe("other", "5 1000") == past_of_six
   })
 }
 
@@ -1236,21 +1223,21 @@ test "an erased sensor doesn't count toward its home's limit, until it publishes
 
 test "a corrected log takes no subscriber back in time, and is sent whole to those who come for it" {
   with_six_readings(() => {
-    expect subscribe_depth("present", "5") == "point 6000 1231"
+    expect subscribe("present", "5") == "point 6000 1231"
     expect send("ark", "outage depth\n") == "ok\n"
-    expect receive_depth("present") == "outage"
-    expect subscribe_depth("past", "5 6000") == "point 6000 1231, outage, live"
-    expect subscribe_depth("during the outage", "5") == "outage"
+    expect next_events("present") == "outage"
+    expect subscribe("past", "5 6000") == "point 6000 1231, outage, live"
+    expect subscribe("during the outage", "5") == "outage"
     erase_depth()
-    expect subscribe_depth("erased", "5") == "outage"
-    expect subscribe_depth("erased past", "5 0") == "outage, live"
+    expect subscribe("erased", "5") == "outage"
+    expect subscribe("erased past", "5 0") == "outage, live"
 
-    publish_depth("1000 120, 6000 123")
+    publish("1000 120, 6000 123")
     for name in ["present", "past"] { expect receive(name) == "" }
-    publish_depth("7000 123, 8000 123")
-    for name in ["present", "past"] { expect receive_depth(name) == "point 7000 123" }
+    publish("7000 123, 8000 123")
+    for name in ["present", "past"] { expect next_events(name) == "point 7000 123" }
     for name in ["during the outage", "erased", "erased past"] {
-      expect receive_depth(name) == "point 1000 120"
+      expect next_events(name) == "point 1000 120"
     }
 
     send_sigterm()
@@ -1262,22 +1249,22 @@ test "a corrected log takes no subscriber back in time, and is sent whole to tho
 
 test "subscribers that join while a log is corrected each get a drawing from before it or after" {
   with_six_readings(() => {
-    expect subscribe_depth("veteran", "5") == "point 6000 1231"
+    expect subscribe("veteran", "5") == "point 6000 1231"
     sign_in("ark-2", "ark")
     requests = ["5", "5", "5 1000"]
     replies = simulate(only: [], () => tasks.map_index(5, i => {
-      if i < 3 { return subscribe_depth("owner-{i}", requests[i]) }
+      if i < 3 { return subscribe("owner-{i}", requests[i]) }
       if i == 3 { return send("ark-2", "reading tilt 1 0\nerase tilt\n") }
       erase_depth()
-      publish_depth("1000 120")
+      publish("1000 120")
       ""
     }))
 
-    publish_depth("7000 120")
+    publish("7000 120")
     expect send("ark", "outage depth\n") == "ok\n"
-    expect receive_depth("veteran") == "outage, point 7000 120, outage"
+    expect next_events("veteran") == "outage, point 7000 120, outage"
     for i, request in requests {
-      whole = "{replies[i]}, {receive_depth("owner-{i}")}"
+      whole = "{replies[i]}, {next_events("owner-{i}")}"
       starts: [Str; 3] = if request == "5" {
         ["point 6000 1231, outage", "outage, point 1000 120", "point 1000 120"]
       } else {
