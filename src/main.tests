@@ -52,6 +52,8 @@ fn abridged(lines: Str) -> Text {
 
 fn next_events(connection: Str) -> Text { abridged(receive(connection)) }
 
+fn last_events(connection: Str) -> Text { abridged(send_last(connection, "")) }
+
 // Subscribes to the ark's depth, with a tolerance and perhaps a time, and returns the first events.
 fn subscribe(connection: Str, words: Str) -> Text {
   reply = send(connection, "subscribe ark/depth {words}\n")
@@ -62,6 +64,39 @@ fn subscribe(connection: Str, words: Str) -> Text {
 fn publish(readings: Str) {
   lines = readings.split(',').map(reading => "reading depth {reading.trim()}\n")
   expect send("ark", lines.join("")) == "ok\n".repeat(lines.size)
+}
+
+const long_name = "x".repeat(64)
+
+fn numbered_long_name(number: Int) -> Text { "{number}".pad_start(64, 'x') }
+
+// Publishes a corner for each millisecond, and returns their points' lines at tolerance 0.
+fn publish_corners(first: Int, end: Int, sensor: Str = long_name) -> Text {
+  times = List.filled_by(end - first, i => first + i)
+  commands = times.map(time => "reading {sensor} {time} {time % 2}\n").join("")
+  expect send("ark", commands) == "ok\n".repeat(times.size)
+  times.map(time => "point ark/{sensor} {time} {time % 2}\n").join("")
+}
+
+// Returns all that a subscriber is sent before it's cut off, which has to be whole lines. `begun`
+// is what it has read already.
+fn receive_until_too_slow(connection: Str, begun: Str = "") -> Text {
+  received = begun + send_last(connection, "")
+  expect received.ends_with("\nerror too_slow\n")
+  received.trim_suffix("error too_slow\n")
+}
+
+// Sends SIGTERM, and returns the result of what a client does a while later.
+fn in_shutdown<T>(pause: Duration, client: fn() -> T) -> T {
+  (_, result) = tasks.all(
+    () => send_sigterm(),
+    () => {
+      wait(pause)
+      client()
+    },
+  )
+
+  result
 }
 
 test "each subscriber gets the points that its own tolerance needs" {
@@ -346,39 +381,28 @@ test "each tolerance's silence is counted from its own last point" {
 
 test "a subscriber that stops reading holds nobody up, and is cut off with no hole in its drawing" {
   with_server(() => {
-    name = "x".repeat(64)
-    for subscriber in ["stalled", "quick"] { _ = send(subscriber, "subscribe ark/{name} 0\n") }
+    for name in ["stalled", "quick"] { _ = send(name, "subscribe ark/{long_name} 0\n") }
 
-    // Each of these readings is a corner, and the outage sends the last of each batch.
+    // The outage sends the last corner of each batch.
     var all_lines = ""
     for first in 0..9000 by 500 {
-      var commands = "", lines = ""
-      for time in first..first + 500 {
-        commands.add("reading {name} {time} {time % 2}\n")
-        lines.add("point ark/{name} {time} {time % 2}\n")
-      }
-
-      lines.add("outage ark/{name}\n")
-      expect send("ark", commands + "outage {name}\n") == "ok\n".repeat(501)
+      lines = publish_corners(first, first + 500) + "outage ark/{long_name}\n"
+      expect send("ark", "outage {long_name}\n") == "ok\n"
       expect receive("quick") == lines
       all_lines.add(lines)
     }
 
-    received = send_last("stalled", "").strip_suffix("\nerror too_slow\n") else panic("no error")
-    expect all_lines.starts_with("{received}\n") and received.size > 500_000
+    received = receive_until_too_slow("stalled")
+    expect all_lines.starts_with(received) and received.size > 500_000
   })
 }
 
 test "a subscriber that stops reading for minutes, but isn't too far behind, misses nothing" {
   with_server(() => {
-    name = "x".repeat(64)
-    _ = send("owner", "subscribe ark/{name} 0\n")
-    commands = List.filled_by(3000, time => "reading {name} {time} {time % 2}\n").join("")
-    expect send("ark", commands) == "ok\n".repeat(3000)
+    _ = send("owner", "subscribe ark/{long_name} 0\n")
+    lines = publish_corners(0, 3000)
     wait(9m)
-
-    lines = List.filled_by(3000, time => "point ark/{name} {time} {time % 2}\n").join("")
-    expect receive("owner") == lines + "outage ark/{name}\n"
+    expect receive("owner") == lines + "outage ark/{long_name}\n"
   })
 }
 
@@ -407,7 +431,7 @@ test "whatever releases more than an outbox holds, only a subscriber that has st
 
     var commands = List<Text>.filled(home_count, ""), replies = List<Text>.filled(home_count, "")
     for i in 0..60 {
-      (command, reply) = burst.exchange("{i}".pad_start(64, 'x'))
+      (command, reply) = burst.exchange(numbered_long_name(i))
       commands[i % home_count].add(command)
       replies[i % home_count].add(reply)
     }
@@ -423,8 +447,7 @@ test "whatever releases more than an outbox holds, only a subscriber that has st
     expect not reply.is_closed() and received.count("outage ") >= 60
     expect received.count(" 255 -1\n") == 60 and received.count("point ") >= 60 * 255
     if subscribers.has("stalled") {
-      start = send_last("stalled", "").strip_suffix("error too_slow\n") else panic("no error")
-      expect received.starts_with(start)
+      expect received.starts_with(receive_until_too_slow("stalled"))
     }
   })
 }
@@ -446,9 +469,7 @@ test "a shutdown finishes each drawing, and doesn't wait for idle clients" {
     send_sigterm()
     expect since.exit_codes() == [0]
     expect checkpoint().at - since.at < 1000
-    for name in ["1", "2", "2.0"] {
-      expect send_last(name, "") == "point ark/depth 2 0.2\noutage ark/depth\n"
-    }
+    for name in ["1", "2", "2.0"] { expect last_events(name) == "point 2 0.2, outage" }
   })
 }
 
@@ -470,25 +491,16 @@ test "a shutdown finishes the drawing of a subscriber that's partway through a l
     publish("1 0")
     expect send("owner", "subscribe ark/de") == ""
     send_sigterm()
-    expect send_last("owner", "") == "point ark/depth 1 0\noutage ark/depth\n"
+    expect last_events("owner") == "point 1 0, outage"
   })
 }
 
 test "a subscriber that's behind at a shutdown, but reads on, gets its whole drawing" {
   with_server(() => {
-    name = "x".repeat(64)
-    _ = send("owner", "subscribe ark/{name} 0\n")
-    _ = send("ark", List.filled_by(3000, time => "reading {name} {time} {time % 2}\n").join(""))
-    (_, received) = tasks.all(
-      () => send_sigterm(),
-      () => {
-        wait(1s)
-        send_last("owner", "")
-      },
-    )
-
-    lines = List.filled_by(3000, time => "point ark/{name} {time} {time % 2}\n").join("")
-    expect received == lines + "outage ark/{name}\n"
+    _ = send("owner", "subscribe ark/{long_name} 0\n")
+    lines = publish_corners(0, 3000)
+    received = in_shutdown(1s, () => send_last("owner", ""))
+    expect received == lines + "outage ark/{long_name}\n"
   })
 }
 
@@ -500,7 +512,7 @@ fn zigzag(time: Int) -> Int {
 // Has each subscriber follow `count` sensors with long names, and leaves each with `unsent` points
 // still to come. Returns the lines that a shutdown then owes it.
 fn leave_unsent(subscribers: [Str], count: Int, unsent: Int) -> Text {
-  sensors = List.filled_by(count, i => "{i}".pad_start(64, 'x'))
+  sensors = List.filled_by(count, numbered_long_name)
   for subscriber in subscribers {
     _ = send(subscriber, sensors.map(sensor => "subscribe ark/{sensor} 1\n").join(""))
   }
@@ -524,7 +536,7 @@ test "a shutdown sends a quick subscriber all that it's owed, even if no outbox 
   with_server(() => {
     owed = leave_unsent(["owner"], 700, 10)
     expect owed.size > 512 << 10
-    (_, received) = tasks.all(() => send_sigterm(), () => send_last("owner", ""))
+    received = in_shutdown(0s, () => send_last("owner", ""))
     expect received == owed
   })
 }
@@ -532,30 +544,23 @@ test "a shutdown sends a quick subscriber all that it's owed, even if no outbox 
 test "a shutdown waits for a thin connection that wasn't behind when it began" {
   with_server(() => {
     owed = leave_unsent(["owner"], 100, 10)
-    (_, received) = tasks.all(
-      () => send_sigterm(),
-      () => {
-        wait(1s)
-        send_last("owner", "")
-      },
-    )
-
+    received = in_shutdown(1s, () => send_last("owner", ""))
     expect received == owed
   })
 }
 
 // Has a subscriber fall so far behind that the broker's send to it waits.
 fn stall(subscriber: Str) {
-  name = "y".repeat(64)
+  name = numbered_long_name(1000)  // `leave_unsent` doesn't use this one.
   _ = send(subscriber, "subscribe ark/{name} 0\n")
-  _ = send("ark", List.filled_by(1000, time => "reading {name} {time} {time % 2}\n").join(""))
+  _ = publish_corners(0, 1000, name)
 }
 
 test "a subscriber that has stopped reading doesn't hold up another's last points" {
   with_server(() => {
     stall("stalled")
     owed = leave_unsent(["owner"], 1, 1)
-    (_, received) = tasks.all(() => send_sigterm(), () => receive("owner"))
+    received = in_shutdown(0s, () => receive("owner"))
     expect received == owed
   })
 }
@@ -566,32 +571,18 @@ test "a home is told that a reading came too late for a shutdown's drawings" {
     publish("0 0, 1 0")
     _ = receive("owner")
     expect send("ark", "reading depth 2") == ""
-    (_, reply) = tasks.all(
-      () => send_sigterm(),
-      () => {
-        wait(1s)
-        send_last("ark", " 9\nreading depth 3 9\n")
-      },
-    )
-
+    reply = in_shutdown(1s, () => send_last("ark", " 9\nreading depth 3 9\n"))
     expect reply == "error shutting_down\n"
-    expect send_last("owner", "") == "point ark/depth 1 0\noutage ark/depth\n"
+    expect last_events("owner") == "point 1 0, outage"
   })
 }
 
 test "a malformed reading in a shutdown gets its own error, and leaves the ending alone" {
   with_level_depth(() => {
     expect send("ark", "reading depth 3000") == ""
-    (_, reply) = tasks.all(
-      () => send_sigterm(),
-      () => {
-        wait(1s)
-        send_last("ark", " nan\nreading depth 4000 1200\n")
-      },
-    )
-
+    reply = in_shutdown(1s, () => send_last("ark", " nan\nreading depth 4000 1200\n"))
     expect reply == "error bad_value\nerror shutting_down\n"
-    expect send_last("owner", "") == "point ark/depth 2000 1200\noutage ark/depth\n"
+    expect last_events("owner") == "point 2000 1200, outage"
   })
 }
 
@@ -626,14 +617,7 @@ test "at a shutdown, how soon a subscriber has its whole drawing depends only on
       :home_in_mid_line => _ = send("ark", "reading til")
     }
 
-    (_, reply) = tasks.all(
-      () => send_sigterm(),
-      () => {
-        wait(Duration.from_ms(pause_ms))
-        write_bytes("owner", "", 200ms)
-      },
-    )
-
+    reply = in_shutdown(Duration.from_ms(pause_ms), () => write_bytes("owner", "", 200ms))
     expect reply.bytes().size == owed.size and reply.bytes() == owed.bytes
   })
 }
@@ -750,13 +734,13 @@ type Step =
 type Steps = List<Step> where it.size <= 24
 
 // All that has happened to a sensor, by NOTES.md's rules. The events before `kept` were erased.
-type History { events: List<Event> = [:outage], kept: Int = 0, time: Int = 0, pauses: Int = 0 }
+type Timeline { events: List<Event> = [:outage], kept: Int = 0, time: Int = 0, pauses: Int = 0 }
 
-fn History.end_drawing(edit self) {
+fn Timeline.end_drawing(edit self) {
   if @events.last() != Event.outage { @events.push(:outage) }
 }
 
-// A subscription, which was made when its sensor's history had `joined_at` events. One with a time
+// A subscription, which was made when its sensor's timeline had `joined_at` events. One with a time
 // has to begin at the event `start`.
 type Watch {
   client: Client,
@@ -768,61 +752,61 @@ type Watch {
 
 test "whatever homes and subscribers do, each subscription is a true drawing" (steps: Steps) {
   with_server(["--max-silence", "20s"], () => {
-    var histories = [History {}, History {}], received: List<Text> = ["", "", ""]
+    var timelines = [Timeline {}, Timeline {}], received: List<Text> = ["", "", ""]
     var watches = List<Watch>()
     for step in steps {
       match step {
         :readings(gauge, first, second, third) => {
-          edit history = histories[Int(gauge)]
-          history.pauses = 0
+          edit timeline = timelines[Int(gauge)]
+          timeline.pauses = 0
           for level in [first, second, third] {
-            history.time += 1
-            if history.events.last() is some(:point(last)) and history.time - last.time > 60_000 {
-              history.end_drawing()
+            timeline.time += 1
+            if timeline.events.last() is some(:point(last)) and timeline.time - last.time > 60_000 {
+              timeline.end_drawing()
             }
 
-            history.events.push(:point(Reading { time: history.time, value: Value(level) }))
-            expect send("ark", "reading {gauge.name} {history.time} {level}\n") == "ok\n"
+            timeline.events.push(:point(Reading { time: timeline.time, value: Value(level) }))
+            expect send("ark", "reading {gauge.name} {timeline.time} {level}\n") == "ok\n"
           }
         }
-        :gap(gauge) => histories[Int(gauge)].time += 60_000
+        :gap(gauge) => timelines[Int(gauge)].time += 60_000
         :outage(gauge) => {
-          histories[Int(gauge)].end_drawing()
+          timelines[Int(gauge)].end_drawing()
           expect send("ark", "outage {gauge.name}\n") == "ok\n"
         }
         :erase(gauge, age) => {
-          edit history = histories[Int(gauge)]
-          history.end_drawing()
-          history.kept = history.events.size - 1
-          history.time = max(history.time - age, 0)
+          edit timeline = timelines[Int(gauge)]
+          timeline.end_drawing()
+          timeline.kept = timeline.events.size - 1
+          timeline.time = max(timeline.time - age, 0)
           expect send("ark", "erase {gauge.name}\n") == "ok\n"
         }
         :loss(gauge, loss) => {
-          edit history = histories[Int(gauge)]
-          history.end_drawing()
-          (words, refusal) = loss.words(history.time + 1)
+          edit timeline = timelines[Int(gauge)]
+          timeline.end_drawing()
+          (words, refusal) = loss.words(timeline.time + 1)
           expect send("ark", "reading {gauge.name} {words}\n") == "error {refusal}\n"
         }
         :slip(gauge, slip) => {
-          History { events, kept, .. } = histories[Int(gauge)]
+          Timeline { events, kept, .. } = timelines[Int(gauge)]
           if events[kept..].size > 1 { slip.make(gauge.name) }
         }
         :pause => {
           // One is a long silence, and two are an outage. All other steps take under 10 s together.
           wait(35s)
-          for edit history in histories {
-            history.pauses += 1
-            if history.pauses >= 2 { history.end_drawing() }
+          for edit timeline in timelines {
+            timeline.pauses += 1
+            if timeline.pauses >= 2 { timeline.end_drawing() }
           }
         }
         :subscribe(client, gauge, width) => {
           received[Int(client)].add(send(client.name, "subscribe ark/{gauge.name} {width}\n"))
           if watches.any(watch => watch.client == client and watch.gauge == gauge) { continue }
-          joined_at = histories[Int(gauge)].events.size
+          joined_at = timelines[Int(gauge)].events.size
           watches.push(Watch { client, gauge, tolerance: Tolerance(width), joined_at })
         }
         :subscribe_from(client, gauge, width, age) => {
-          History { events, kept, time, .. } = histories[Int(gauge)]
+          Timeline { events, kept, time, .. } = timelines[Int(gauge)]
           from = max(time - age, 0)
           received[Int(client)].add(
             send(client.name, "subscribe ark/{gauge.name} {width} {from}\n")
@@ -848,7 +832,7 @@ test "whatever homes and subscribers do, each subscription is a true drawing" (s
     }
 
     send_sigterm()
-    for edit history in histories { history.end_drawing() }
+    for edit timeline in timelines { timeline.end_drawing() }
     for client in Client.all {
       if not watches.any(watch => watch.client == client) { continue }
       lines = received[Int(client)] + send_last(client.name, "")
@@ -859,7 +843,7 @@ test "whatever homes and subscribers do, each subscription is a true drawing" (s
           continue
         }
 
-        events = histories[Int(gauge)].events
+        events = timelines[Int(gauge)].events
         expect lines.count("live ark/{gauge.name}\n") == if watch.start is none { 0 } else { 1 }
         if watch.start is some(start) {
           expect sent[0] == events[start]
@@ -1016,18 +1000,8 @@ test "a drawing from the past has long silences, and an ending at a shutdown" {
 
     publish("8000 1231")
     send_sigterm()
-    expect abridged(send_last("owner", "")) == "point 8000 1231, outage"
+    expect last_events("owner") == "point 8000 1231, outage"
   })
-}
-
-const long_name = "x".repeat(64)
-
-// Publishes a corner of `long_name` for each millisecond, and returns their points' lines.
-fn publish_corners(first: Int, end: Int) -> Text {
-  times = List.filled_by(end - first, i => first + i)
-  commands = times.map(time => "reading {long_name} {time} {time % 2}\n").join("")
-  expect send("ark", commands) == "ok\n".repeat(times.size)
-  times.map(time => "point ark/{long_name} {time} {time % 2}\n").join("")
 }
 
 // Asks for the whole past of `long_name`, and stops reading as soon as the reply has begun.
@@ -1055,9 +1029,8 @@ test "a subscriber is cut off, with no hole, if too much of the present waits be
     begun = ask_and_stall("owner")
     wait(1s)
     whole = "ok ark/{long_name}\n{past}live ark/{long_name}\n" + publish_corners(3000, 10_000)
-    received =
-      (begun + send_last("owner", "")).strip_suffix("\nerror too_slow\n") else panic("no error")
-    expect whole.starts_with("{received}\n") and received.size > past.size + 500_000
+    received = receive_until_too_slow("owner", begun)
+    expect whole.starts_with(received) and received.size > past.size + 500_000
   })
 }
 
@@ -1067,9 +1040,8 @@ test "a subscriber is cut off before any readings that are forgotten while it's 
     begun = ask_and_stall("owner")
     wait(1s)
     _ = publish_corners(14_000, 14_001)
-    received =
-      (begun + send_last("owner", "")).strip_suffix("\nerror too_slow\n") else panic("no error")
-    expect "ok ark/{long_name}\n{past}".starts_with("{received}\n")
+    received = receive_until_too_slow("owner", begun)
+    expect "ok ark/{long_name}\n{past}".starts_with(received)
     expect not received.contains(" 3999 ")
   })
 }
@@ -1090,14 +1062,7 @@ test "a shutdown finishes a past that's under way, if its subscriber reads on wi
     begun = ask_and_stall("owner")
     wait(1s)
     present = publish_corners(3000, 3002)
-    (_, rest) = tasks.all(
-      () => send_sigterm(),
-      () => {
-        wait(each(0s, 2900ms))
-        send_last("owner", "")
-      },
-    )
-
+    rest = in_shutdown(each(0s, 2900ms), () => send_last("owner", ""))
     name = "ark/{long_name}"
     expect begun + rest == "ok {name}\n{past}live {name}\n{present}outage {name}\n"
   })
@@ -1242,7 +1207,7 @@ test "a corrected log takes no subscriber back in time, and is sent whole to tho
 
     send_sigterm()
     for name in ["present", "past", "during the outage", "erased", "erased past"] {
-      expect abridged(send_last(name, "")) == "point 8000 123, outage"
+      expect last_events(name) == "point 8000 123, outage"
     }
   })
 }
@@ -1283,9 +1248,8 @@ test "a subscriber whose past is erased under it is cut off, and gets none of th
     wait(1s)
     expect send("ark", "erase {long_name}\n") == "ok\n"
     if each(true, false) { _ = publish_corners(4000, 8000) }
-    received =
-      (begun + send_last("owner", "")).strip_suffix("\nerror too_slow\n") else panic("no error")
-    expect "ok ark/{long_name}\n{past}".starts_with("{received}\n")
+    received = receive_until_too_slow("owner", begun)
+    expect "ok ark/{long_name}\n{past}".starts_with(received)
   })
 }
 
@@ -1334,7 +1298,7 @@ test "however a past is cut off, the events of every other sensor are still sent
       expect send("ark", cut) == "ok\n"
     }
 
-    start = (begun + send_last("owner", "")).strip_suffix("{waiting}error too_slow\n")
+    start = receive_until_too_slow("owner", begun).strip_suffix(waiting)
     expect start is some(lines) and past.starts_with(lines) and lines.ends_with("\n")
   })
 }
@@ -1342,16 +1306,9 @@ test "however a past is cut off, the events of every other sensor are still sent
 test "a home is told that an erasure came too late for a shutdown" {
   with_level_depth(() => {
     expect send("ark", "erase dep") == ""
-    (_, reply) = tasks.all(
-      () => send_sigterm(),
-      () => {
-        wait(1s)
-        send_last("ark", "th\n")
-      },
-    )
-
+    reply = in_shutdown(1s, () => send_last("ark", "th\n"))
     expect reply == "error shutting_down\n"
-    expect send_last("owner", "") == "point ark/depth 2000 1200\noutage ark/depth\n"
+    expect last_events("owner") == "point 2000 1200, outage"
   })
 }
 
