@@ -1,5 +1,5 @@
-// These tests run the real main on a simulated network and clock, so a wait takes no time and a
-// race can be repeated.
+// These tests, and those in scenes/, run the real main on a simulated network and clock, so a wait
+// takes no time and a race can be repeated.
 import net
 import runtime
 import sim
@@ -10,6 +10,11 @@ import server/scenarios {
 import ./drawing { check_drawing, events_in, moving_forward }
 import ./feed { Event }
 import ./reading { Reading, Tolerance, Value }
+import ./scenes/clients {
+  ask_and_stall, last_events, leave_unsent, long_name, next_events, numbered_long_name, past_of_six,
+  publish, publish_corners, receive, receive_until_too_slow, send, send_last, sign_in, six_readings,
+  subscribe, with_level_depth, with_six_readings, zigzag,
+}
 
 with scenarios
 
@@ -17,86 +22,11 @@ const tokens = "HOME_TOKENS="
   + ["ark", "bark", "tern"].map(home => "{home}:secret-token-of-the-{home}").join(",")
 
 // Starts the broker, and signs the home `ark` in on a connection of that name.
-fn with_server(options: [Str] = [], scenario: fn()) {
+pub fn with_server(options: [Str] = [], scenario: fn()) {
   scenarios.run(main, settings: ["--listen", "127.0.0.1:8090", tokens] + options, () => {
     sign_in("ark", "ark")
     scenario()
   })
-}
-
-// Sends text on the named connection, which stays open, and returns what arrives within a second.
-fn send(connection: Str, text: Str) -> Text {
-  write_bytes(connection, text, 1s).bytes().utf8_lossy()
-}
-
-// Sends text, and returns all that arrives before the broker closes the connection, as it has to.
-fn send_last(connection: Str, text: Str) -> Text {
-  reply = write_bytes_until(connection, text, 10s, _ => false)
-  expect reply.is_closed()
-  reply.bytes().utf8_lossy()
-}
-
-fn sign_in(connection: Str, home: Str) {
-  expect send(connection, "publish secret-token-of-the-{home}\n") == "ok {home}\n"
-}
-
-fn receive(connection: Str) -> Text { send(connection, "") }
-
-// Most tests are about the ark's depth. This leaves that name out of each of its events, and puts
-// commas between them.
-fn abridged(lines: Str) -> Text {
-  expect lines.is_empty() or lines.ends_with("\n")
-  expect lines.lines().all(line => line.words().get(1) == "ark/depth")
-  lines.trim_suffix("\n").replace(" ark/depth", "").replace("\n", ", ")
-}
-
-fn next_events(connection: Str) -> Text { abridged(receive(connection)) }
-
-fn last_events(connection: Str) -> Text { abridged(send_last(connection, "")) }
-
-// Subscribes to the ark's depth, with a tolerance and perhaps a time, and returns the first events.
-fn subscribe(connection: Str, words: Str) -> Text {
-  reply = send(connection, "subscribe ark/depth {words}\n")
-  abridged(reply.strip_prefix("ok ark/depth\n") else panic("the subscription was refused"))
-}
-
-// Publishes the ark's depth, from times and values with commas between them.
-fn publish(readings: Str) {
-  lines = readings.split(',').map(reading => "reading depth {reading.trim()}\n")
-  expect send("ark", lines.join("")) == "ok\n".repeat(lines.size)
-}
-
-const long_name = "x".repeat(64)
-
-fn numbered_long_name(number: Int) -> Text { "{number}".pad_start(64, 'x') }
-
-// Publishes a corner for each millisecond, and returns their points' lines at tolerance 0.
-fn publish_corners(first: Int, end: Int, sensor: Str = long_name) -> Text {
-  times = List.filled_by(end - first, i => first + i)
-  commands = times.map(time => "reading {sensor} {time} {time % 2}\n").join("")
-  expect send("ark", commands) == "ok\n".repeat(times.size)
-  times.map(time => "point ark/{sensor} {time} {time % 2}\n").join("")
-}
-
-// Returns all that a subscriber is sent before it's cut off, which has to be whole lines. `begun`
-// is what it has read already.
-fn receive_until_too_slow(connection: Str, begun: Str = "") -> Text {
-  received = begun + send_last(connection, "")
-  expect received.ends_with("\nerror too_slow\n")
-  received.trim_suffix("error too_slow\n")
-}
-
-// Sends SIGTERM, and returns the result of what a client does a while later.
-fn in_shutdown<T>(pause: Duration, client: fn() -> T) -> T {
-  (_, result) = tasks.all(
-    () => send_sigterm(),
-    () => {
-      wait(pause)
-      client()
-    },
-  )
-
-  result
 }
 
 test "each subscriber gets the points that its own tolerance needs" {
@@ -211,16 +141,6 @@ test "a refused reading isn't a sign of life" {
     expect send("ark", "reading depth 0 5\n") == "error out_of_order\n"
     wait(22s)
     expect next_events("owner") == "outage"
-  })
-}
-
-// Starts the broker with a subscriber of the ark's depth, which has yet to be sent reading 2000.
-fn with_level_depth(scenario: fn()) {
-  with_server(() => {
-    expect send("owner", "subscribe ark/depth 5\n") == "ok ark/depth\noutage ark/depth\n"
-    expect send("ark", "reading depth 1000 1200\nreading depth 2000 1200\n") == "ok\nok\n"
-    expect next_events("owner") == "point 1000 1200"
-    scenario()
   })
 }
 
@@ -457,168 +377,6 @@ test "one connection's subscriptions can't fill the broker" {
     lines = List.filled_by(1001, i => "subscribe ark/{i} 1\n").join("")
     expect send("owner", lines).ends_with("outage ark/999\nerror too_many_subscriptions\n")
     expect subscribe("other", "1") == "outage"
-  })
-}
-
-test "a shutdown finishes each drawing, and doesn't wait for idle clients" {
-  with_server(() => {
-    publish("0 0")
-    for name in ["1", "2", "2.0"] { _ = subscribe(name, name) }
-    publish("1 0.1, 2 0.2")
-    since = checkpoint()
-    send_sigterm()
-    expect since.exit_codes() == [0]
-    expect checkpoint().at - since.at < 1000
-    for name in ["1", "2", "2.0"] { expect last_events(name) == "point 2 0.2, outage" }
-  })
-}
-
-test "a shutdown finishes all of a subscriber's drawings" {
-  with_server(() => {
-    _ = send("owner", "subscribe ark/tilt 1\nsubscribe ark/depth 1\n")
-    _ = send("ark", "reading tilt 0 0\nreading depth 0 9\nreading tilt 1 0\nreading depth 1 9\n")
-    _ = receive("owner")
-    send_sigterm()
-    expect send_last("owner", "")
-      == "point ark/tilt 1 0\noutage ark/tilt\npoint ark/depth 1 9\noutage ark/depth\n"
-  })
-}
-
-test "a shutdown finishes the drawing of a subscriber that's partway through a line" {
-  with_server(() => {
-    publish("0 0")
-    _ = subscribe("owner", "1")
-    publish("1 0")
-    expect send("owner", "subscribe ark/de") == ""
-    send_sigterm()
-    expect last_events("owner") == "point 1 0, outage"
-  })
-}
-
-test "a subscriber that's behind at a shutdown, but reads on, gets its whole drawing" {
-  with_server(() => {
-    _ = send("owner", "subscribe ark/{long_name} 0\n")
-    lines = publish_corners(0, 3000)
-    received = in_shutdown(1s, () => send_last("owner", ""))
-    expect received == lines + "outage ark/{long_name}\n"
-  })
-}
-
-// Readings that leave the range open at tolerance 1, though each of them will have to be a point.
-fn zigzag(time: Int) -> Int {
-  if time == 0 { 0 } else if time % 2 == 0 { 1 } else { -1 }
-}
-
-// Has each subscriber follow `count` sensors with long names, and leaves each with `unsent` points
-// still to come. Returns the lines that a shutdown then owes it.
-fn leave_unsent(subscribers: [Str], count: Int, unsent: Int) -> Text {
-  sensors = List.filled_by(count, numbered_long_name)
-  for subscriber in subscribers {
-    _ = send(subscriber, sensors.map(sensor => "subscribe ark/{sensor} 1\n").join(""))
-  }
-
-  var commands = "", owed = ""
-  for sensor in sensors {
-    for time in 0..=unsent {
-      commands.add("reading {sensor} {time} {zigzag(time)}\n")
-      if time > 0 { owed.add("point ark/{sensor} {time} {zigzag(time)}\n") }
-    }
-
-    owed.add("outage ark/{sensor}\n")
-  }
-
-  expect send("ark", commands) == "ok\n".repeat(count * (unsent + 1))
-  for subscriber in subscribers { _ = receive(subscriber) }
-  owed
-}
-
-test "a shutdown sends a quick subscriber all that it's owed, even if no outbox could hold that" {
-  with_server(() => {
-    owed = leave_unsent(["owner"], 700, 10)
-    expect owed.size > 512 << 10
-    received = in_shutdown(0s, () => send_last("owner", ""))
-    expect received == owed
-  })
-}
-
-test "a shutdown waits for a thin connection that wasn't behind when it began" {
-  with_server(() => {
-    owed = leave_unsent(["owner"], 100, 10)
-    received = in_shutdown(1s, () => send_last("owner", ""))
-    expect received == owed
-  })
-}
-
-// Has a subscriber fall so far behind that the broker's send to it waits.
-fn stall(subscriber: Str) {
-  name = numbered_long_name(1000)  // `leave_unsent` doesn't use this one.
-  _ = send(subscriber, "subscribe ark/{name} 0\n")
-  _ = publish_corners(0, 1000, name)
-}
-
-test "a subscriber that has stopped reading doesn't hold up another's last points" {
-  with_server(() => {
-    stall("stalled")
-    owed = leave_unsent(["owner"], 1, 1)
-    received = in_shutdown(0s, () => receive("owner"))
-    expect received == owed
-  })
-}
-
-test "a home is told that a reading came too late for a shutdown's drawings" {
-  with_server(() => {
-    _ = subscribe("owner", "1")
-    publish("0 0, 1 0")
-    _ = receive("owner")
-    expect send("ark", "reading depth 2") == ""
-    reply = in_shutdown(1s, () => send_last("ark", " 9\nreading depth 3 9\n"))
-    expect reply == "error shutting_down\n"
-    expect last_events("owner") == "point 1 0, outage"
-  })
-}
-
-test "a malformed reading in a shutdown gets its own error, and leaves the ending alone" {
-  with_level_depth(() => {
-    expect send("ark", "reading depth 3000") == ""
-    reply = in_shutdown(1s, () => send_last("ark", " nan\nreading depth 4000 1200\n"))
-    expect reply == "error bad_value\nerror shutting_down\n"
-    expect last_events("owner") == "point 2000 1200, outage"
-  })
-}
-
-test "a shutdown doesn't wait long for subscribers that never read" {
-  with_server(() => {
-    _ = leave_unsent(["owner"], 100, 10)
-    if each(true, false) { stall("stalled") }
-    since = checkpoint()
-    send_sigterm()
-    expect since.exit_codes() == [0]
-    expect checkpoint().at - since.at < 7000
-  })
-}
-
-type Neighbor = idle | stalled | subscriber_in_mid_line | home_in_mid_line
-
-// The last of these counts is more than the connection can take without waiting.
-type SensorCount = Int where it == 1 or it == 10 or it == 100
-type Pause = Int where 0 <= it <= 2500
-
-test "at a shutdown, how soon a subscriber has its whole drawing depends only on its own pace" (
-  neighbor: Neighbor,
-  count: SensorCount,
-  pause_ms: Pause,
-) {
-  with_server(() => {
-    owed = leave_unsent(["owner"], count, 10)
-    match neighbor {
-      :idle => _ = subscribe("neighbor", "1")
-      :stalled => stall("neighbor")
-      :subscriber_in_mid_line => _ = send("neighbor", "subscribe ark/depth 1\nsubscr")
-      :home_in_mid_line => _ = send("ark", "reading til")
-    }
-
-    reply = in_shutdown(Duration.from_ms(pause_ms), () => write_bytes("owner", "", 200ms))
-    expect reply.bytes().size == owed.size and reply.bytes() == owed.bytes
   })
 }
 
@@ -860,16 +618,6 @@ test "whatever homes and subscribers do, each subscription is a true drawing" (s
   })
 }
 
-const six_readings = "1000 1200, 2000 1212, 3000 1219, 4000 1230, 5000 1229, 6000 1231"
-const past_of_six = "point 1000 1200, point 4000 1230, point 6000 1231, live"
-
-fn with_six_readings(options: [Str] = [], scenario: fn()) {
-  with_server(options, () => {
-    publish(six_readings)
-    scenario()
-  })
-}
-
 test "a past is drawn up to the newest reading, and the drawing goes on from there" {
   with_six_readings(() => {
     expect subscribe("owner", "5 1000") == past_of_six
@@ -988,27 +736,6 @@ test "a malformed time in a subscription is no outage, whoever sends it" {
   })
 }
 
-test "a drawing from the past has long silences, and an ending at a shutdown" {
-  with_six_readings(["--max-silence", "20s"], () => {
-    wait(30s)
-    expect subscribe("owner", "5 1000") == past_of_six
-    publish("7000 1231")
-    wait(17s)
-    expect receive("owner") == ""
-    wait(3s)
-    expect next_events("owner") == "point 7000 1231"
-
-    publish("8000 1231")
-    send_sigterm()
-    expect last_events("owner") == "point 8000 1231, outage"
-  })
-}
-
-// Asks for the whole past of `long_name`, and stops reading as soon as the reply has begun.
-fn ask_and_stall(connection: Str) -> Text {
-  write_bytes(connection, "subscribe ark/{long_name} 0 0\n", 0s).bytes().utf8_lossy()
-}
-
 test "a past that no outbox could hold waits for its subscriber, and the present waits behind it" {
   with_server(["--outage-after", "1h"], () => {
     past = publish_corners(0, 8000)
@@ -1053,30 +780,6 @@ test "a subscriber isn't cut off when readings that it's been drawn are forgotte
     wait(1s)
     _ = publish_corners(10_400, 10_401)
     expect begun + receive("owner") == "ok ark/{long_name}\n{past}live ark/{long_name}\n"
-  })
-}
-
-test "a shutdown finishes a past that's under way, if its subscriber reads on within 3 s" {
-  with_server(() => {
-    past = publish_corners(0, 3000)
-    begun = ask_and_stall("owner")
-    wait(1s)
-    present = publish_corners(3000, 3002)
-    rest = in_shutdown(each(0s, 2900ms), () => send_last("owner", ""))
-    name = "ark/{long_name}"
-    expect begun + rest == "ok {name}\n{past}live {name}\n{present}outage {name}\n"
-  })
-}
-
-test "a shutdown doesn't wait long for a subscriber that never reads its past" {
-  with_server(() => {
-    _ = publish_corners(0, 3000)
-    _ = ask_and_stall("owner")
-    wait(1s)
-    since = checkpoint()
-    send_sigterm()
-    expect since.exit_codes() == [0]
-    expect checkpoint().at - since.at < 7000
   })
 }
 
@@ -1300,15 +1003,6 @@ test "however a past is cut off, the events of every other sensor are still sent
 
     start = receive_until_too_slow("owner", begun).strip_suffix(waiting)
     expect start is some(lines) and past.starts_with(lines) and lines.ends_with("\n")
-  })
-}
-
-test "a home is told that an erasure came too late for a shutdown" {
-  with_level_depth(() => {
-    expect send("ark", "erase dep") == ""
-    reply = in_shutdown(1s, () => send_last("ark", "th\n"))
-    expect reply == "error shutting_down\n"
-    expect last_events("owner") == "point 2000 1200, outage"
   })
 }
 
