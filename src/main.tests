@@ -1,20 +1,18 @@
 // These tests, and those in scenes/, run the real main on a simulated network and clock, so a wait
 // takes no time and a race can be repeated.
 import net
-import runtime
-import sim
 import tasks
 import server/scenarios {
-  checkpoint, close, move_clock, run_command, send_sigterm, wait, write_bytes, write_bytes_until,
+  checkpoint, close, run_command, send_sigterm, wait, write_bytes, write_bytes_until,
 }
 import ./drawing { check_drawing, events_in, moving_forward }
 import ./feed { Event }
 import ./reading { Reading, Tolerance, Value }
 import ./scenes/clients {
   leave_unsent, long_name, next_events, numbered_long_name, publish, publish_corners, receive,
-  receive_until_too_slow, send, send_last, sign_in, subscribe, with_level_depth, with_six_readings,
-  zigzag,
+  receive_until_too_slow, send, send_last, sign_in, subscribe,
 }
+import ./scenes/outages { Loss, Slip }
 
 with scenarios
 
@@ -72,230 +70,6 @@ test "a subscriber that reconnects starts afresh" {
     close("owner")
     publish("3 0")
     expect subscribe("owner", "1") == "point 3 0"
-  })
-}
-
-test "an outage that a home declares is marked once, even in a straight line" {
-  with_server(() => {
-    publish("0 5")
-    _ = subscribe("owner", "1")
-    publish("1 5, 2 5")
-    expect send("ark", "outage depth\noutage depth\noutage unknown\n") == "ok\nok\nok\n"
-    expect next_events("owner") == "point 2 5, outage"
-    expect subscribe("late", each("1", "2")) == "outage"
-
-    expect send("ark", "reading depth 2 5\n") == "error out_of_order\n"
-    publish("3 5, 4 5")
-    for name in ["owner", "late"] { expect next_events(name) == "point 3 5" }
-  })
-}
-
-test "a sensor that falls silent is out after a minute, whether or not it's connected" {
-  with_server(() => {
-    publish("0 5")
-    _ = subscribe("owner", "1")
-    wait(50s)
-    publish("1 5")
-    if each(true, false) { close("ark") }
-    wait(58s)
-    expect receive("owner") == ""
-    wait(2s)
-    expect next_events("owner") == "point 1 5, outage"
-    wait(5m)
-    expect receive("owner") == ""
-  })
-}
-
-test "sensors that fall silent together are all out within a second" {
-  with_server(() => {
-    wait(each(0ms, 1s))
-    _ = send("owner", List.filled_by(50, i => "subscribe ark/{i} 1\n").join(""))
-    _ = send("ark", List.filled_by(50, i => "reading {i} 0 5\n").join(""))
-    wait(61s)
-
-    // This can't wait for a later tick.
-    lines = write_bytes("owner", "", 10ms).bytes().utf8_lossy()
-    for i in 0..50 { expect lines.contains("outage ark/{i}\n") }
-  })
-}
-
-test "a silence that begins and ends between two looks at the clock is an outage" {
-  with_server(["--outage-after", "300ms"], () => {
-    _ = subscribe("owner", "1")
-    for time in 0..4 {
-      publish("{time} 5")
-      wait(300ms)
-    }
-
-    wait(1s)
-    expect receive("owner")
-      == List.filled_by(4, time => "point ark/depth {time} 5\noutage ark/depth\n").join("")
-  })
-}
-
-test "a refused reading isn't a sign of life" {
-  with_server(() => {
-    publish("0 5")
-    _ = subscribe("owner", "1")
-    wait(40s)
-    expect send("ark", "reading depth 0 5\n") == "error out_of_order\n"
-    wait(22s)
-    expect next_events("owner") == "outage"
-  })
-}
-
-test "no line is drawn over a lurch that was refused for its value" {
-  with_level_depth(() => {
-    expect send("ark", "reading depth 3000 1450.0000001\n") == "error bad_value\n"
-    expect next_events("owner") == "point 2000 1200, outage"
-
-    expect send("ark", "reading depth 4000 1200\nreading depth 5000 1200\noutage depth\n")
-      == "ok\nok\nok\n"
-    expect next_events("owner") == "point 4000 1200, point 5000 1200, outage"
-  })
-}
-
-test "several lost readings are one outage, and leave their times free" {
-  with_level_depth(() => {
-    lines = "reading depth 3000.5 1200\nreading depth 99999999999999 1200\nreading depth 3000 nan\n"
-    expect send("ark", lines) == "error bad_time\nerror in_the_future\nerror bad_value\n"
-    expect next_events("owner") == "point 2000 1200, outage"
-    expect send("late", "subscribe ark/depth 1\n") == "ok ark/depth\noutage ark/depth\n"
-
-    expect send("ark", "reading depth 3000 1201\n") == "ok\n"
-    for name in ["owner", "late"] { expect next_events(name) == "point 3000 1201" }
-  })
-}
-
-test "a reading that's out of order isn't an outage" {
-  with_level_depth(() => {
-    expect send("ark", "reading depth 2000 1450\n") == "error out_of_order\n"
-    expect send("ark", "reading depth 3000 1200\noutage depth\n") == "ok\nok\n"
-    expect next_events("owner") == "point 3000 1200, outage"
-  })
-}
-
-test "only a sensor's own home can put it out with a refused reading" {
-  with_level_depth(() => {
-    expect send("ark", "reading tilt 3000 nan\nreading ark/depth 3000 nan\n")
-      == "error bad_value\nerror bad_name\n"
-
-    sign_in("tern", "tern")
-    _ = send("neighbor", "subscribe ark/depth 5\n")
-    for name in ["tern", "neighbor"] {
-      expect send(name, "reading depth 3000 nan\n") == "error bad_value\n"
-    }
-
-    expect send_last("stranger", "reading depth 3000 nan\n") == "error bad_value\n"
-    expect send("ark", "reading depth 3000 1200\noutage depth\n") == "ok\nok\n"
-    for name in ["owner", "neighbor"] { expect next_events(name) == "point 3000 1200, outage" }
-  })
-}
-
-test "a lost reading doesn't count as a new sensor" {
-  with_level_depth(() => {
-    (words, refusal) = each(Loss.not_a_number, Loss.future_time).words(1000)
-    lines = List.filled_by(1000, i => "reading s{i + 1} {words}\n").join("")
-    expect send("ark", lines) == "error {refusal}\n".repeat(1000)
-    expect send("ark", "reading tilt 1000 0.4\n") == "ok\n"
-  })
-}
-
-test "a reading that's lost on one of a home's connections is marked among another's readings" {
-  with_level_depth(() => {
-    sign_in("ark-2", "ark")
-    _ = simulate(
-      only: [],
-      () => tasks.all(
-        () => send("ark", "reading depth 3000 1200\n"),
-        () => send("ark-2", "reading depth 2500 nan\n"),
-      ),
-    )
-
-    loss_first = "point ark/depth 2000 1200\noutage ark/depth\npoint ark/depth 3000 1200\n"
-    loss_last = "point ark/depth 3000 1200\noutage ark/depth\n"
-    received = receive("owner")
-    expect received == loss_first or received == loss_last
-  })
-}
-
-test "a gap of over a minute in a backlog is an outage" {
-  with_server(() => {
-    publish("0 5")
-    _ = subscribe("owner", "1")
-    _ = send("ark", "reading depth 60000 5\nreading depth 120001 5\n")
-    expect next_events("owner") == "point 60000 5, outage, point 120001 5"
-  })
-}
-
-test "a quick reconnection, a change of date and another home's word aren't outages" {
-  with_server(() => {
-    publish("0 5")
-    _ = subscribe("owner", "1")
-    close("ark")
-    move_clock(1h)
-    sign_in("tern", "tern")
-    expect send("tern", "outage depth\noutage ark/depth\n") == "ok\nerror bad_name\n"
-    wait(10s)
-    sign_in("ark", "ark")
-    publish("1 5")
-    expect receive("owner") == ""
-  })
-}
-
-test "after a long silence, a subscriber gets the newest reading, once" {
-  with_server(["--max-silence", "20s", "--outage-after", "1h"], () => {
-    publish("0 0")
-    _ = subscribe("owner", "1")
-    publish("1 0.1, 2 0.2")
-    wait(17s)
-    expect receive("owner") == ""
-    wait(3s)
-    expect next_events("owner") == "point 2 0.2"
-    wait(2m)
-    expect receive("owner") == ""
-
-    publish("3 0.3")
-    wait(1s)
-    expect next_events("owner") == "point 3 0.3"
-    publish("4 0.4")
-    wait(17s)
-    expect receive("owner") == ""
-  })
-}
-
-test "a long silence is five minutes by default" {
-  with_server(["--outage-after", "1h"], () => {
-    publish("0 0")
-    _ = subscribe("owner", "1")
-    publish("1 0")
-    wait(298s)
-    expect receive("owner") == ""
-    wait(2s)
-    expect next_events("owner") == "point 1 0"
-  })
-}
-
-test "a home and a subscriber may both be quiet for days" {
-  with_server(() => {
-    _ = subscribe("owner", "1")
-    wait(72h)
-    publish("0 0")
-    expect next_events("owner") == "point 0 0"
-  })
-}
-
-test "each tolerance's silence is counted from its own last point" {
-  with_server(["--max-silence", "20s"], () => {
-    publish("0 0")
-    _ = subscribe("engineer", "0.01")
-    _ = subscribe("owner", "5")
-    wait(15s)
-    publish("1 1, 2 0")
-    expect next_events("engineer") == "point 1 1"
-    wait(7s)
-    expect next_events("owner") == "point 2 0"
-    expect receive("engineer") == ""
   })
 }
 
@@ -420,62 +194,6 @@ type Client = ann | bob | cy
 type Level = Int where -3 <= it <= 3
 type Width = Int where 0 <= it <= 2
 type Age = Int where -1 <= it <= 10
-
-// Ways to have a reading refused, by NOTES.md's rules. A loss is an outage, and a slip isn't.
-type Loss = too_precise | too_large | not_a_number | split_time | negative_time | future_time
-type Slip = sent_again | full_name | wrong_home | not_signed_in | missing_value
-
-// Returns the reading's time and value, and the refusal.
-fn Loss.words(self, time: Int) -> (Text, Text) {
-  match self {
-    :too_precise => ("{time} 1.0000001", "bad_value")
-    :too_large => ("{time} 1000000001", "bad_value")
-    :not_a_number => ("{time} nan", "bad_value")
-    :split_time => ("{time}.5 0", "bad_time")
-    :negative_time => ("-1 nan", "bad_time")
-    :future_time => ("99999999999999 0", "in_the_future")
-  }
-}
-
-// Makes a slip about one of the ark's sensors, which has to have had a reading since time 0.
-fn Slip.make(self, sensor: Str) {
-  match self {
-    :sent_again => expect send("ark", "reading {sensor} 0 9\n") == "error out_of_order\n"
-    :full_name => expect send("ark", "reading ark/{sensor} 1 nan\n") == "error bad_name\n"
-    :wrong_home => {
-      sign_in("other", "tern")
-      expect send("other", "reading {sensor} 1 nan\n") == "error bad_value\n"
-      close("other")
-    }
-    :not_signed_in => {
-      expect send_last("other", "reading {sensor} 1 nan\n") == "error bad_value\n"
-      close("other")
-    }
-    :missing_value => {
-      sign_in("other", "ark")
-      expect send_last("other", "reading {sensor} 1\n") == "error bad_command\n"
-      close("other")
-    }
-  }
-}
-
-test "every kind of loss is an outage, which the next reading ends" {
-  with_level_depth(() => {
-    (words, refusal) = each(Loss.all).words(3000)
-    expect send("ark", "reading depth {words}\n") == "error {refusal}\n"
-    expect next_events("owner") == "point 2000 1200, outage"
-    expect send("ark", "reading depth 3000 1200\n") == "ok\n"
-    expect next_events("owner") == "point 3000 1200"
-  })
-}
-
-test "no kind of slip is an outage" {
-  with_level_depth(() => {
-    each(Slip.all).make("depth")
-    expect send("ark", "reading depth 3000 1200\noutage depth\n") == "ok\nok\n"
-    expect next_events("owner") == "point 3000 1200, outage"
-  })
-}
 
 type Step =
   | readings(Gauge, Level, Level, Level)
@@ -615,72 +333,6 @@ test "whatever homes and subscribers do, each subscription is a true drawing" (s
         check_drawing(moving_forward(events[from..]), sent, watch.tolerance)
       }
     }
-  })
-}
-
-test "a sensor that fell silent with nobody following it is out for its first subscriber" {
-  with_six_readings(() => {
-    wait(61s)
-    (words, drawing) = each(("5", "outage"), ("5 6000", "point 6000 1231, outage, live"))
-    expect subscribe("owner", words) == drawing
-    expect receive("owner") == ""
-  })
-}
-
-type Cause = outage | erase | loss | silence
-
-// A zigzag, whose points are still unsent when something puts the sensor out.
-data Stretch { size: StretchSize, cause: Cause, is_memory_short: Bool, is_retried_early: Bool }
-
-type StretchSize = Int where 1 <= it <= 80
-type Stretches = List<Stretch> where it.size <= 4
-
-test "however short memory is, a home is answered and no line crosses an outage" (
-  stretches: Stretches,
-) {
-  sim.allow_panics(1000)
-  with_server(() => {
-    var received = send("owner", "subscribe ark/{long_name} 1\n"), time = 0
-    var heard: List<Event> = [:outage]
-    for Stretch { size, cause, is_memory_short, is_retried_early } in stretches {
-      var commands = ""
-      for step in 0..size {
-        time += 1
-        commands.add("reading {long_name} {time} {zigzag(step)}\n")
-        heard.push(:point(Reading { time, value: Value(zigzag(step)) }))
-      }
-
-      expect send("ark", commands) == "ok\n".repeat(size)
-      runtime.simulate_memory_shortage(is_memory_short)
-      match cause {
-        :outage => expect send("ark", "outage {long_name}\n") == "ok\n"
-        :loss => expect send("ark", "reading {long_name} {time + 1} nan\n") == "error bad_value\n"
-        :silence => wait(62s)
-        :erase => {
-          reply = send("ark", "erase {long_name}\n")
-          if reply != "ok\n" {
-            expect reply == "error full\n" and is_memory_short
-            runtime.simulate_memory_shortage(false)
-
-            // It has changed nothing.
-            expect send("ark", "reading {long_name} {time} 0\n") == "error out_of_order\n"
-            expect send("ark", "erase {long_name}\n") == "ok\n"
-          }
-        }
-      }
-
-      heard.push(:outage)
-      if is_memory_short and is_retried_early {
-        runtime.simulate_memory_shortage(true)
-        expect send("ark", "reading {long_name} {time + 1} 0\n") == "error full\n"
-      }
-
-      runtime.simulate_memory_shortage(false)
-      received.add(receive("owner"))
-    }
-
-    wait(1s)
-    check_drawing(heard, events_in(received + receive("owner"), "ark/{long_name}"), 1)
   })
 }
 
