@@ -12,17 +12,33 @@ fn Broker.leave_and_close(edit self, id: SubscriberId) {
   for key in @leave(id) { @close_if_unwanted(key) }
 }
 
+fn Broker.publish_tilt(edit self, times: [Time], value: Value = 0) {
+  var tx = Tx.for_test()
+  for time in times { @publish(edit tx, "ark", "tilt", Reading { time, value }) }
+}
+
+fn Broker.follow_tilt(edit self, tolerance: Tolerance, first: Event) -> SubscriberId {
+  id = @join()
+  expect @subscribe(id, "ark/tilt", tolerance) == first
+  id
+}
+
+fn Broker.take_tilt(edit self, id: SubscriberId) -> List<Event> {
+  events_in(@take_output(id).text, "ark/tilt")
+}
+
+fn point(time: Time) -> Event { :point(Reading { time, value: 0 }) }
+
 test "a subscriber that leaves takes its feeds with it, and nobody else's" {
-  var broker = new_broker(), tx = Tx.for_test()
-  broker.publish(edit tx, "ark", "tilt", Reading { time: 1, value: 0 })
-  ann = broker.join()
-  bob = broker.join()
-  for id in [ann, bob] { _ = broker.subscribe(id, "ark/tilt", 1) }
+  var broker = new_broker()
+  broker.publish_tilt([1])
+  ann = broker.follow_tilt(1, point(1))
+  bob = broker.follow_tilt(1, point(1))
   _ = broker.subscribe(ann, "nobody/depth", 2)
 
   for _ in 0..2 { broker.leave_and_close(ann) }
-  broker.publish(edit tx, "ark", "tilt", Reading { time: 2, value: 0 })
-  broker.publish(edit tx, "ark", "tilt", Reading { time: 3, value: 9 })
+  broker.publish_tilt([2])
+  broker.publish_tilt([3], value: 9)
   expect broker.take_output(bob).text == "point ark/tilt 2 0\n"
 
   broker.leave_and_close(bob)
@@ -32,13 +48,11 @@ test "a subscriber that leaves takes its feeds with it, and nobody else's" {
 
 test "a feed that's waiting to be closed can be given readings, joined, and left again" {
   var broker = new_broker(), tx = Tx.for_test()
-  ann = broker.join()
-  _ = broker.subscribe(ann, "ark/tilt", 1)
+  ann = broker.follow_tilt(1, :outage)
   expect broker.leave(ann) == [("ark/tilt", FeedId { tolerance: 1 })]
-  broker.publish(edit tx, "ark", "tilt", Reading { time: 1, value: 0 })
+  broker.publish_tilt([1])
 
-  bob = broker.join()
-  expect broker.subscribe(bob, "ark/tilt", 1) == :point(Reading { time: 1, value: 0 })
+  bob = broker.follow_tilt(1, point(1))
   broker.close_if_unwanted(("ark/tilt", FeedId { tolerance: 1 }))
   broker.declare_outage(edit tx, "ark", "tilt")
   expect broker.take_output(bob).text == "outage ark/tilt\n"
@@ -85,23 +99,6 @@ test "nothing is kept of an erased sensor once nobody follows it, though its tic
   broker.tick(edit tx, "ark/tilt")
   expect broker.sensors.is_empty() and broker.sensor_counts.at("ark") == 0
 }
-
-fn Broker.publish_tilt(edit self, times: [Time]) {
-  var tx = Tx.for_test()
-  for time in times { @publish(edit tx, "ark", "tilt", Reading { time, value: 0 }) }
-}
-
-fn Broker.follow_tilt(edit self, tolerance: Tolerance, first: Event) -> SubscriberId {
-  id = @join()
-  expect @subscribe(id, "ark/tilt", tolerance) == first
-  id
-}
-
-fn Broker.take_tilt(edit self, id: SubscriberId) -> List<Event> {
-  events_in(@take_output(id).text, "ark/tilt")
-}
-
-fn point(time: Time) -> Event { :point(Reading { time, value: 0 }) }
 
 test "when an erased sensor goes back in time, only those who have had a later point skip any" {
   var broker = new_broker(), tx = Tx.for_test()
@@ -157,14 +154,10 @@ test "an erased sensor may go back in time while its only feed is waiting to be 
 }
 
 test "a reading may be five minutes ahead of the broker's clock, and no more" {
-  var broker = new_broker(), tx = Tx.for_test()
+  var broker = new_broker()
   time = Clock.now().ms() + 300_000
-  expect broker.publish(edit tx, "ark", "tilt", Reading {
-    time: time + 1,
-    value: 0,
-  }) fails :in_the_future
-
-  expect broker.publish(edit tx, "ark", "tilt", Reading { time, value: 0 }) succeeds
+  expect broker.publish_tilt([time + 1]) fails :in_the_future
+  expect broker.publish_tilt([time]) succeeds
 }
 
 test "a sensor counts toward its home's limit when it publishes, and not when it's subscribed to" {
@@ -178,41 +171,29 @@ test "a sensor counts toward its home's limit when it publishes, and not when it
 
 test "once the broker has stopped, no command or timer changes a drawing's ending" {
   var broker = new_broker(), tx = Tx.for_test()
-  ann = broker.join()
-  _ = broker.subscribe(ann, "ark/tilt", 1)
-  for time in 1..=2 {
-    broker.publish(edit tx, "ark", "tilt", Reading { time, value: 0 })
-  }
-
+  ann = broker.follow_tilt(1, :outage)
+  broker.publish_tilt([1, 2])
   broker.stop(edit tx)
 
-  expect broker.publish(edit tx, "ark", "tilt", Reading { time: 3, value: 9 }) fails :shutting_down
+  expect broker.publish_tilt([3], value: 9) fails :shutting_down
   expect broker.declare_outage(edit tx, "ark", "tilt") fails :shutting_down
   expect broker.erase(edit tx, "ark", "tilt") fails :shutting_down
   _ = tasks.sleep(2m)
   broker.tick(edit tx, "ark/tilt")
   expect broker.take_output(ann).text == "point ark/tilt 1 0\n"
-  expect broker.ending("ark/tilt", FeedId { tolerance: 1 })
-    == [:point(Reading { time: 2, value: 0 }), :outage]
+  expect broker.ending("ark/tilt", FeedId { tolerance: 1 }) == [point(2), :outage]
 }
 
 test "a postponed outage is marked once, by whatever comes next, and before any reading" {
   var broker = new_broker(), tx = Tx.for_test()
-  ann = broker.join()
-  _ = broker.subscribe(ann, "ark/tilt", 1)
-  for time in 1..=2 {
-    broker.publish(edit tx, "ark", "tilt", Reading { time, value: 0 })
-  }
-
+  ann = broker.follow_tilt(1, :outage)
+  broker.publish_tilt([1, 2])
   for sensor in ["tilt", "tilt", "unknown"] { broker.postpone_outage("ark", sensor) }
   expect broker.due_sensors() == ["ark/tilt"]
 
   if each(true, false) { broker.tick(edit tx, "ark/tilt") }
   if each(true, false) { broker.declare_outage(edit tx, "ark", "tilt") }
-  for time in 3..=4 {
-    broker.publish(edit tx, "ark", "tilt", Reading { time, value: 0 })
-  }
-
+  broker.publish_tilt([3, 4])
   expect broker.take_output(ann).text
     == "point ark/tilt 1 0\npoint ark/tilt 2 0\noutage ark/tilt\npoint ark/tilt 3 0\n"
 }
@@ -243,7 +224,7 @@ test "subscribers that come and go are each sent a true drawing" (steps: List<St
           }
 
           history.push(:point(reading))
-          broker.publish(edit tx, "ark", "tilt", reading)
+          broker.publish_tilt([time], reading.value)
           silent_for = 0s
         }
       }
