@@ -1,5 +1,6 @@
 #!/usr/bin/env python3
 """Checks long pasts on real sockets: their pace, their memory, and that they hold nobody up."""
+import socket
 import time
 
 from clients import Client, run, running_broker, sign_in, subscribe, zigzag
@@ -43,6 +44,16 @@ def a_long_past_waits_for_its_subscriber():
             owner.expect(line)
         owner.send(["subscribe ark/depth 0"])
         owner.expect("error already_subscribed")
+
+
+def a_past_is_finished_for_a_subscriber_that_has_stopped_sending():
+    with running_broker(["ark"]):
+        run(sign_in("ark"), (f"reading depth {at} {at % 2}" for at in range(3000)))
+        owner = Client()
+        owner.send(["subscribe ark/depth 0 0"])
+        owner.socket.shutdown(socket.SHUT_WR)
+        points = "".join(f"point ark/depth {at} {at % 2}\n" for at in range(3000))
+        assert owner.lines.read() == f"ok ark/depth\n{points}live ark/depth\n"
 
 
 def a_busy_home_fills_the_history():
@@ -119,6 +130,7 @@ def a_shutdown_finishes_a_past():
 
 for check in [
     a_long_past_waits_for_its_subscriber,
+    a_past_is_finished_for_a_subscriber_that_has_stopped_sending,
     a_busy_home_fills_the_history,
     an_erased_past_costs_no_other_events,
     a_crowd_asks_for_the_past,

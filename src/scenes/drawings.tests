@@ -22,6 +22,15 @@ test "each subscriber gets the points that its own tolerance needs" {
   })
 }
 
+test "a point has its reading's value, without trailing zeros" {
+  with_server(() => {
+    expect subscribe("engineer", "0") == "outage"
+    publish("1000 1200.500000, 2000 -0.250, 3000 100.000")
+    expect send("ark", "outage depth\n") == "ok\n"
+    expect next_events("engineer") == "point 1000 1200.5, point 2000 -0.25, point 3000 100, outage"
+  })
+}
+
 test "a late subscriber starts where the next line will" {
   with_server(() => {
     expect subscribe("early", "1") == "outage"

@@ -106,6 +106,38 @@ test "a corrected log takes no subscriber back in time, and is sent whole to tho
   })
 }
 
+test "subscribers from before, between and after two erasures each go on from their own last point" {
+  with_server(() => {
+    publish("6000 10")
+    expect subscribe("before", "5") == "point 6000 10"
+    erase_depth()
+    expect subscribe("between", "5") == "outage"
+    publish("3000 20")
+    erase_depth()
+    expect subscribe("after", "5") == "outage"
+    publish("1000 30, 4000 30, 7000 30")
+    expect send("ark", "outage depth\n") == "ok\n"
+
+    expect next_events("before") == "outage, point 7000 30, outage"
+    expect next_events("between") == "point 3000 20, outage, point 4000 30, point 7000 30, outage"
+    expect next_events("after") == "point 1000 30, point 7000 30, outage"
+  })
+}
+
+test "a long silence sends a newcomer the corrected readings, and a veteran none that it skips" {
+  with_server(["--max-silence", "2s"], () => {
+    publish("6000 10")
+    expect subscribe("veteran", "5") == "point 6000 10"
+    erase_depth()
+    expect subscribe("newcomer", "5") == "outage"
+    publish("1000 30, 2000 30")
+    wait(4s)
+
+    expect next_events("veteran") == "outage"
+    expect next_events("newcomer") == "point 1000 30, point 2000 30"
+  })
+}
+
 test "subscribers that join while a log is corrected each get a drawing from before it or after" {
   with_six_readings(() => {
     expect subscribe("veteran", "5") == "point 6000 1231"

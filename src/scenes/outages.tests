@@ -29,6 +29,18 @@ test "an outage that a home declares is marked once, even in a straight line" {
   })
 }
 
+test "an outage that's sent again with its log is a new one, after the newest reading" {
+  with_server(() => {
+    expect subscribe("owner", "5") == "outage"
+    log = "reading depth 1000 0\noutage depth\nreading depth 2000 0\nreading depth 3000 0\n"
+    expect send("ark", log) == "ok\n".repeat(4)
+    expect send("ark", log) == "error out_of_order\nok\nerror out_of_order\nerror out_of_order\n"
+    publish("4000 0")
+    expect next_events("owner")
+      == "point 1000 0, outage, point 2000 0, point 3000 0, outage, point 4000 0"
+  })
+}
+
 test "a gap of over a minute in a backlog is an outage" {
   with_server(() => {
     publish("0 5")
@@ -129,6 +141,15 @@ test "a reading that's out of order isn't an outage" {
     expect send("ark", "reading depth 2000 1450\n") == "error out_of_order\n"
     expect send("ark", "reading depth 3000 1200\noutage depth\n") == "ok\nok\n"
     expect next_events("owner") == "point 3000 1200, outage"
+  })
+}
+
+test "a reading that's both malformed and out of order is lost" {
+  with_server(() => {
+    expect subscribe("owner", "5") == "outage"
+    publish("1000 0, 2000 0")
+    expect send("ark", "reading depth 1000 nan\n") == "error bad_value\n"
+    expect next_events("owner") == "point 1000 0, point 2000 0, outage"
   })
 }
 
