@@ -8,11 +8,31 @@ import socket
 import subprocess
 import sys
 import tempfile
+import time
 from contextlib import contextmanager
 from decimal import Decimal
 from itertools import islice
 
 PORT = int(os.environ["PORT"])
+
+# The homes whose sensors fill a broker's memory.
+OTHERS = [f"home-{number}" for number in range(1000)]
+
+
+def run_checks(*checks):
+    for check in checks:
+        started = time.monotonic()
+        check()
+        print(f"{check.__name__}: {time.monotonic() - started:.1f} s")
+
+
+def retry(attempt, seconds=20):
+    """Calls `attempt` until its result is true, and returns that."""
+    deadline = time.monotonic() + seconds
+    while not (result := attempt()):
+        assert time.monotonic() < deadline, f"it hasn't succeeded in {seconds} s"
+        time.sleep(0.05)
+    return result
 
 
 @contextmanager
@@ -128,14 +148,34 @@ def answer(client, command):
     return client.lines.readline()
 
 
-def add_sensors(home_name, name_size):
+def finds_room(client, command, accepted="ok"):
+    """Returns whether the command was accepted. It may be refused only as `full`."""
+    reply = answer(client, command)
+    assert reply in [accepted + "\n", "error full\n"], reply
+    return reply != "error full\n"
+
+
+def add_sensors(home, name_size):
     """Publishes one reading for each of 1,000 sensors, and returns how many were accepted."""
-    home = sign_in(home_name)
     home.send(f"reading {sensor:0{name_size}} 1000 0" for sensor in range(1000))
     replies = [home.lines.readline() for _ in range(1000)]
     assert set(replies) <= {"ok\n", "error full\n"}, set(replies)
-    home.close()
     return replies.count("ok\n")
+
+
+def fill_memory(name_size=64, at_least=0, most_homes=600):
+    """The other homes add sensors until one has all of its readings refused, and that's returned."""
+    accepted = 0
+    for name in OTHERS[:most_homes]:
+        home = sign_in(name)
+        added = add_sensors(home, name_size)
+        if added == 0:
+            print(f"full after {accepted} sensors")
+            assert accepted >= at_least, "the broker has room for more than that"
+            return home  # It stays connected, since the memory that it holds counts too.
+        accepted += added
+        home.close()
+    raise AssertionError("it never filled up")
 
 
 def zigzag(count):

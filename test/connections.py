@@ -1,11 +1,10 @@
 #!/usr/bin/env python3
 """Checks that subscribers leave a tenth of the broker's connections for the homes."""
-import time
 from concurrent.futures import ThreadPoolExecutor
 from contextlib import suppress
 from itertools import product
 
-from clients import Client, run, running_broker, sign_in, token
+from clients import Client, finds_room, retry, run, running_broker, sign_in, token
 
 LIMITS = [
     {"STET_MEMORY": "40M"},
@@ -25,7 +24,7 @@ HABITS = {
 }
 
 
-def ask(line):
+def connect_with(line):
     """Returns a new connection that has sent this line, and the first line of the reply."""
     client = Client()
     client.send([line])
@@ -34,9 +33,9 @@ def ask(line):
 
 def forty_subscribers_and_four_homes():
     with running_broker(["ark"], STET_MEMORY="128M"):
-        inside = [ask("subscribe ark/depth 5") for _ in range(28)]
+        inside = [connect_with("subscribe ark/depth 5") for _ in range(28)]
         for _ in range(12):
-            client, reply = ask("subscribe ark/depth 5")
+            client, reply = connect_with("subscribe ark/depth 5")
             assert reply == "error full\n" and not is_open(client)
             client.close()
 
@@ -57,18 +56,15 @@ def forty_subscribers_and_four_homes():
         for client, reply in inside:
             if reply == "ok ark/depth\n":
                 client.close()
-                newcomers.append(subscribe_once_there_is_room())
+                newcomers.append(retry(subscribe_if_there_is_room, seconds=5))
 
 
-def subscribe_once_there_is_room():
-    deadline = time.monotonic() + 5
-    while True:
-        client, reply = ask("subscribe ark/depth 5")
-        if reply == "ok ark/depth\n":
-            return client
-        assert reply == "error full\n" and time.monotonic() < deadline, reply
-        client.close()
-        time.sleep(0.05)
+def subscribe_if_there_is_room():
+    client = Client()
+    if finds_room(client, "subscribe ark/depth 5", "ok ark/depth"):
+        return client
+    client.close()
+    return None
 
 
 def is_open(subscriber):
@@ -83,7 +79,7 @@ def homes_that_fit(before_each=lambda: None):
     homes = []
     while True:
         before_each()
-        home, reply = ask(f"publish {token('ark')}")
+        home, reply = connect_with(f"publish {token('ark')}")
         if reply == "error full\n":
             return len(homes)
         assert reply == "ok ark\n", reply
@@ -103,7 +99,7 @@ def homes_come_after_a_crowd(limit, habit, stays):
                     subscriber.send([habit])
 
         for _ in range(room + 10):
-            crowd.append(ask("subscribe ark/depth 5")[0])
+            crowd.append(connect_with("subscribe ark/depth 5")[0])
             carry_on()
 
         # Subscribers that stay get all of their share. Those that are cut off give theirs back.
@@ -113,7 +109,7 @@ def homes_come_after_a_crowd(limit, habit, stays):
 
 def subscribers_race_for_the_last_seat():
     with running_broker(["ark"], STET_MEMORY="128M"):
-        inside = [ask("subscribe ark/depth 5") for _ in range(27)]
+        inside = [connect_with("subscribe ark/depth 5") for _ in range(27)]
         racers = [Client() for _ in range(5)]
         list(ThreadPoolExecutor(5).map(lambda racer: racer.send(["subscribe a/b 5"]), racers))
         for racer in racers:

@@ -3,12 +3,11 @@
 
 These need the built broker, since they're about the memory that one change takes.
 """
-import time
 from itertools import product
 
 from clients import (
-    Client, answer, check_drawing, points_until_outage, publish, run, running_broker, sign_in,
-    subscribe, zigzag,
+    Client, answer, check_drawing, points_until_outage, publish, retry, run, run_checks,
+    running_broker, sign_in, subscribe, zigzag,
 )
 
 NAMES = [f"ark/{sensor}" for sensor in range(1000)]
@@ -36,11 +35,7 @@ def a_subscriber_leaves_a_crowd():
         subscribers[0].close()
 
         # Only once its feeds are closed does a newcomer at its tolerance get the newest reading.
-        deadline = time.monotonic() + 20
-        for name in [NAMES[0], NAMES[-1]]:
-            while first_event(name, 1) != f"point {name} 2 0\n":
-                assert time.monotonic() < deadline, f"the feed of {name} is still open"
-                time.sleep(0.1)
+        retry(lambda: all(first_event(name, 1) == f"point {name} 2 0\n" for name in NAMES[::999]))
 
 
 def a_shutdown_in_a_crowd():
@@ -118,13 +113,10 @@ def newcomers_count_as_a_tolerance():
             assert answer(veteran, f"subscribe {name} 0") == "error already_subscribed\n"
 
 
-for check in [
+run_checks(
     a_subscriber_leaves_a_crowd,
     a_shutdown_in_a_crowd,
     a_home_is_watched_by_a_crowd,
     a_log_is_corrected_before_a_crowd,
     newcomers_count_as_a_tolerance,
-]:
-    started = time.monotonic()
-    check()
-    print(f"{check.__name__}: {time.monotonic() - started:.1f} s")
+)

@@ -1,14 +1,11 @@
 #!/usr/bin/env python3
 """Checks what becomes of readings once the homes' own sensors have filled the memory."""
-import time
 from contextlib import contextmanager
 
 from clients import (
-    Client, answer, check_drawing, points_until_outage, run, running_broker, sign_in, subscribe,
-    zigzag,
+    OTHERS, Client, answer, check_drawing, fill_memory, finds_room, points_until_outage, retry, run,
+    running_broker, sign_in, subscribe, zigzag,
 )
-
-OTHERS = [f"home-{number}" for number in range(600)]
 
 
 @contextmanager
@@ -19,29 +16,12 @@ def small_broker(history="72h"):
         assert server.poll() is None
 
 
-def fill_memory(at_least):
-    """The other homes add sensors until one of them has all of its readings refused."""
-    accepted = 0
-    for name in OTHERS:
-        home = sign_in(name)
-        home.send(f"reading {sensor:064} 1000 0" for sensor in range(1000))
-        replies = [home.lines.readline() for _ in range(1000)]
-        assert set(replies) <= {"ok\n", "error full\n"}, set(replies)
-        accepted += replies.count("ok\n")
-        if "ok\n" not in replies:
-            print(f"full after {accepted} sensors")
-            assert accepted >= at_least, "the broker has room for more than that"
-            return home  # It stays connected, since the memory that it holds counts too.
-        home.close()
-    raise AssertionError("no reading was refused as full")
-
-
 def a_reading_is_lost_for_lack_of_memory():
     with small_broker():
         subscriber, ark = subscribe(["ark/depth"], 5), sign_in("ark")
         run(ark, ["reading depth 1000 1200", "reading depth 2000 1200"])
         subscriber.expect("point ark/depth 1000 1200")
-        last_home = fill_memory(325_000)
+        last_home = fill_memory(at_least=325_000)
 
         ark.send(["reading depth 3000 1450"])
         ark.expect("error full")
@@ -55,7 +35,7 @@ def erasing_makes_room():
     with small_broker():
         ark = sign_in("ark")
         run(ark, (f"reading depth {at} 0" for at in range(500_000)))
-        last_home = fill_memory(300_000)
+        last_home = fill_memory(at_least=300_000)
         ark.send(["reading depth 0 0"])
         ark.expect("error full")
         run(ark, ["erase depth", "reading depth 0 0"])
@@ -71,7 +51,7 @@ def outages_fill_the_outboxes(stalled_count, sensor_count, history):
         watcher, ark = subscribe(names[-1:], 1), sign_in("ark")
         readings = zigzag(256)
         run(ark, [f"reading {i} {at} {value}" for at, value in readings for i in sensors])
-        last_home = fill_memory(250_000)
+        last_home = fill_memory(at_least=250_000)
 
         # An outage also frees its feed's lookahead, so a good reading might now be accepted.
         for sensor in sensors:
@@ -84,13 +64,6 @@ def outages_fill_the_outboxes(stalled_count, sensor_count, history):
         run(last_home, ["outage depth"])
 
 
-def run_once_there_is_room(home, command):
-    deadline = time.monotonic() + 20
-    while (reply := answer(home, command)) != "ok\n":
-        assert reply == "error full\n" and time.monotonic() < deadline, reply
-        time.sleep(0.1)
-
-
 def a_home_ends_its_drawings_in_a_full_broker(verb, replies):
     """Twenty stalled subscribers are owed a full lookahead of each sensor."""
     names, readings = [f"ark/{sensor}" for sensor in range(100)], zigzag(256)
@@ -98,7 +71,7 @@ def a_home_ends_its_drawings_in_a_full_broker(verb, replies):
         stalled = [subscribe(names, 1) for _ in range(20)]
         watcher, ark = subscribe(["ark/99"], 1), sign_in("ark")
         run(ark, [f"reading {i} {at} {value}" for at, value in readings for i in range(100)])
-        fill_memory(250_000).close()
+        fill_memory(at_least=250_000).close()
         answers = [answer(ark, f"{verb} {sensor}") for sensor in range(100)]
         assert set(answers) <= replies, set(answers)
 
@@ -106,20 +79,18 @@ def a_home_ends_its_drawings_in_a_full_broker(verb, replies):
             subscriber.close()
         for sensor, reply in enumerate(answers):
             if reply != "ok\n":
-                run_once_there_is_room(ark, f"{verb} {sensor}")
+                retry(lambda: finds_room(ark, f"{verb} {sensor}"))
         if verb == "erase":
             check_nothing_is_kept("ark/99")
 
-        run_once_there_is_room(ark, "reading 99 300 0")
+        retry(lambda: finds_room(ark, "reading 99 300 0"))
         check_drawing(readings, points_until_outage(watcher, "ark/99"), "1")
         watcher.expect("point ark/99 300 0")
 
 
 def check_nothing_is_kept(name):
-    client, deadline = Client(), time.monotonic() + 20
-    while (reply := answer(client, f"subscribe {name} 1 0")) != f"ok {name}\n":
-        assert reply == "error full\n" and time.monotonic() < deadline, reply
-        time.sleep(0.1)
+    client = Client()
+    retry(lambda: finds_room(client, f"subscribe {name} 1 0", f"ok {name}"))
     client.expect(f"outage {name}")
     client.expect(f"live {name}")
 

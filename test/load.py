@@ -2,10 +2,11 @@
 """Runs the built broker on real sockets, under load and at its limits."""
 import math
 import random
-import time
 from concurrent.futures import ThreadPoolExecutor
 
-from clients import check_drawing, points_until_outage, publish, running_broker, sign_in, subscribe
+from clients import (
+    check_drawing, points_until_outage, publish, run_checks, running_broker, sign_in, subscribe,
+)
 
 HOMES = ["ark", "tern", "coot", "grebe"]
 START = 1_700_000_000_000
@@ -77,8 +78,5 @@ def a_shutdown(server):
 
 with running_broker(HOMES + ["swan"]) as server:
     # The many connections come first, since the listener paces new ones after a heavy load.
-    for check in [the_most_tolerances, the_most_subscriptions, a_day_of_four_homes]:
-        started = time.monotonic()
-        check()
-        print(f"{check.__name__}: {time.monotonic() - started:.1f} s")
+    run_checks(the_most_tolerances, the_most_subscriptions, a_day_of_four_homes)
     a_shutdown(server)

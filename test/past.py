@@ -3,12 +3,12 @@
 import socket
 import time
 
-from clients import Client, run, running_broker, sign_in, subscribe, zigzag
+from clients import Client, run, run_checks, running_broker, sign_in, subscribe, zigzag
 
 SIX = [(1000, 1200), (2000, 1212), (3000, 1219), (4000, 1230), (5000, 1229), (6000, 1231)]
 
 
-def ask(name, tolerance, start):
+def ask_for_past(name, tolerance, start):
     client = Client()
     client.send([f"subscribe {name} {tolerance} {start}"])
     client.expect(f"ok {name}")
@@ -33,7 +33,7 @@ def a_long_past_waits_for_its_subscriber():
     with running_broker(["ark"]):
         ark = sign_in("ark")
         publish_corners(ark, "depth", range(1, 200_001))
-        owner = ask("ark/depth", 0, 1000)
+        owner = ask_for_past("ark/depth", 0, 1000)
         for command in ["reading depth 200001000 0", "outage depth"]:
             time.sleep(1.5)
             assert seconds_to_answer(ark, command) < 1
@@ -62,10 +62,10 @@ def a_busy_home_fills_the_history():
         ark, tern, large = sign_in("ark"), sign_in("tern"), "s" * 64
         run(ark, (f"reading depth {at} {value}" for at, value in SIX))
         publish_corners(ark, large, range(250_000))
-        stalled = ask(f"ark/{large}", 0, 0)
+        stalled = ask_for_past(f"ark/{large}", 0, 0)
         run(tern, (f"reading {i} {100 * at} {at % 7}" for at in range(300_000) for i in range(10)))
 
-        owner = ask("ark/depth", 5, 1000)
+        owner = ask_for_past("ark/depth", 5, 1000)
         for at, value in [SIX[0], SIX[3], SIX[5]]:
             owner.expect(f"point ark/depth {at} {value}")
         owner.expect("live ark/depth")
@@ -76,7 +76,7 @@ def a_busy_home_fills_the_history():
 
         # Each of the eleven large sensors is left with about an eleventh of 32 MiB.
         for name, step, count in [(f"ark/{large}", 1000, 250_000), ("tern/0", 100, 300_000)]:
-            late = ask(name, 100, 0)
+            late = ask_for_past(name, 100, 0)
             late.expect(f"outage {name}")
             kept = count - int(late.lines.readline().split()[2]) // step
             assert 135_000 < kept < 170_000, kept
@@ -119,7 +119,7 @@ def a_shutdown_finishes_a_past():
     with running_broker(["ark"]) as server:
         name = "ark/" + "s" * 64
         publish_corners(sign_in("ark"), "s" * 64, range(100_000))
-        owner, stalled = ask(name, 0, 0), ask(name, 0, 0)
+        owner, stalled = ask_for_past(name, 0, 0), ask_for_past(name, 0, 0)
         server.terminate()
         time.sleep(1)
         points = [corner(name, second) for second in range(100_000)]
@@ -128,14 +128,11 @@ def a_shutdown_finishes_a_past():
         stalled.close()
 
 
-for check in [
+run_checks(
     a_long_past_waits_for_its_subscriber,
     a_past_is_finished_for_a_subscriber_that_has_stopped_sending,
     a_busy_home_fills_the_history,
     an_erased_past_costs_no_other_events,
     a_crowd_asks_for_the_past,
     a_shutdown_finishes_a_past,
-]:
-    started = time.monotonic()
-    check()
-    print(f"{check.__name__}: {time.monotonic() - started:.1f} s")
+)

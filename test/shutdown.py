@@ -4,9 +4,8 @@ import random
 import time
 from functools import cache
 
-from clients import QuickSubscriber, add_sensors, run, running_broker, sign_in, zigzag
+from clients import OTHERS, QuickSubscriber, fill_memory, run, running_broker, sign_in, zigzag
 
-OTHERS = [f"home-{number}" for number in range(1000)]
 READINGS = zigzag(256)
 
 
@@ -26,7 +25,8 @@ def a_crowd_is_shut_down(description, crowd, is_too_large=False, is_full=False):
             QuickSubscriber([f"ark/{i}" for i in followed], tolerance) for followed, tolerance in crowd
         ]
         run(sign_in("ark"), (f"reading {i} {at} {value}" for i in sensors for at, value in READINGS))
-        assert not is_full or any(add_sensors(home, 64) == 0 for home in OTHERS)
+        if is_full:
+            fill_memory(most_homes=1000).close()
         started = time.monotonic()
         server.terminate()
         assert server.wait(7) == 0

@@ -3,11 +3,9 @@
 import time
 
 from clients import (
-    Client, add_sensors, answer, check_drawing, points_until_outage, run, running_broker, sign_in,
-    subscribe, zigzag,
+    OTHERS, Client, add_sensors, answer, check_drawing, fill_memory, points_until_outage, run,
+    running_broker, sign_in, subscribe, zigzag,
 )
-
-OTHERS = [f"home-{number}" for number in range(600)]
 
 
 def many_sensors_fall_silent(outage_after=5, seconds=10):
@@ -15,8 +13,9 @@ def many_sensors_fall_silent(outage_after=5, seconds=10):
     options = ["--outage-after", f"{outage_after}s"]
     with running_broker(["ark"] + OTHERS, options, STET_MEMORY="128M"):
         owner, watcher, ark = subscribe(["ark/depth"], 5), subscribe(names, 5), sign_in("ark")
-        for home in OTHERS[:340]:
+        for home in map(sign_in, OTHERS[:340]):
             add_sensors(home, 64)
+            home.close()
 
         # The readings are level, so only the ends of each run of them are points.
         expected, latest = [], None
@@ -55,7 +54,7 @@ def every_drawing_ends(megabytes, name_size, stalled_count):
         stalled = [subscribe(names, 1) for _ in range(stalled_count)]
         watchers, ark = {name: subscribe([name], 1) for name in names[::99]}, sign_in("ark")
         run(ark, [f"reading {sensor} {at} {value}" for sensor in sensors for at, value in readings])
-        assert any(add_sensors(home, name_size) == 0 for home in OTHERS), "it never filled up"
+        fill_memory(name_size).close()
 
         for name, watcher in watchers.items():
             check_drawing(readings, points_until_outage(watcher, name), "1")
