@@ -18,6 +18,8 @@ PORT = int(os.environ["PORT"])
 # The homes whose sensors fill a broker's memory.
 OTHERS = [f"home-{number}" for number in range(1000)]
 
+ARK_NAMES = [f"ark/{sensor}" for sensor in range(1000)]
+
 
 def run_checks(*checks):
     for check in checks:
@@ -176,6 +178,13 @@ def fill_memory(name_size=64, at_least=0, most_homes=600):
         accepted += added
         home.close()
     raise AssertionError("it never filled up")
+
+
+def crowd_of_tolerances():
+    """120 subscribers that follow all of the ark's sensors, and haven't been sent reading 2."""
+    subscribers = [subscribe(ARK_NAMES, tolerance) for tolerance in range(1, 121)]
+    run(sign_in("ark"), [f"reading {sensor} {at} 0" for at in (1, 2) for sensor in range(1000)])
+    return subscribers
 
 
 def zigzag(count):

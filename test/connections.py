@@ -1,5 +1,5 @@
 #!/usr/bin/env python3
-"""Checks that subscribers leave a tenth of the broker's connections for the homes."""
+"""Checks the limit on connections, and that subscribers leave a tenth of them for the homes."""
 from concurrent.futures import ThreadPoolExecutor
 from contextlib import suppress
 from itertools import product
@@ -29,6 +29,14 @@ def connect_with(line):
     client = Client()
     client.send([line])
     return client, client.lines.readline()
+
+
+def every_connection_is_taken():
+    """A newcomer is told so, and those who are in carry on."""
+    with running_broker(["ark"], STET_MEMORY="128M"):
+        homes = [sign_in("ark") for _ in range(32)]
+        assert Client().lines.read() == "error full\n"
+        run(homes[0], ["reading depth 1 0"])
 
 
 def forty_subscribers_and_four_homes():
@@ -119,6 +127,7 @@ def subscribers_race_for_the_last_seat():
         assert homes_that_fit() == 4
 
 
+every_connection_is_taken()
 forty_subscribers_and_four_homes()
 subscribers_race_for_the_last_seat()
 for limit, (description, (habit, stays)) in product(LIMITS, HABITS.items()):

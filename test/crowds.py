@@ -6,18 +6,9 @@ These need the built broker, since they're about the memory that one change take
 from itertools import product
 
 from clients import (
-    Client, answer, check_drawing, points_until_outage, publish, retry, run, run_checks,
-    running_broker, sign_in, subscribe, zigzag,
+    ARK_NAMES, Client, answer, check_drawing, crowd_of_tolerances, points_until_outage, publish,
+    retry, run, run_checks, running_broker, sign_in, subscribe, zigzag,
 )
-
-NAMES = [f"ark/{sensor}" for sensor in range(1000)]
-
-
-def crowd_of_tolerances():
-    """120 subscribers that follow all of the ark's sensors, and haven't been sent reading 2."""
-    subscribers = [subscribe(NAMES, tolerance) for tolerance in range(1, 121)]
-    run(sign_in("ark"), [f"reading {sensor} {at} 0" for at in (1, 2) for sensor in range(1000)])
-    return subscribers
 
 
 def first_event(name, tolerance):
@@ -35,18 +26,8 @@ def a_subscriber_leaves_a_crowd():
         subscribers[0].close()
 
         # Only once its feeds are closed does a newcomer at its tolerance get the newest reading.
-        retry(lambda: all(first_event(name, 1) == f"point {name} 2 0\n" for name in NAMES[::999]))
-
-
-def a_shutdown_in_a_crowd():
-    with running_broker(["ark"]) as server:
-        subscribers = crowd_of_tolerances()
-        server.terminate()
-        starts = "".join(f"point {name} 1 0\n" for name in NAMES)
-        endings = "".join(f"point {name} 2 0\noutage {name}\n" for name in NAMES)
-        for subscriber in subscribers:
-            assert subscriber.lines.read() == starts + endings
-        assert server.wait(10) == 0
+        names = [ARK_NAMES[0], ARK_NAMES[-1]]
+        retry(lambda: all(first_event(name, 1) == f"point {name} 2 0\n" for name in names))
 
 
 def a_home_is_watched_by_a_crowd():
@@ -115,7 +96,6 @@ def newcomers_count_as_a_tolerance():
 
 run_checks(
     a_subscriber_leaves_a_crowd,
-    a_shutdown_in_a_crowd,
     a_home_is_watched_by_a_crowd,
     a_log_is_corrected_before_a_crowd,
     newcomers_count_as_a_tolerance,

@@ -63,10 +63,3 @@ for description in CROWDS:
 # The crowds that come nearest to the limit also have to leave room for a full history.
 for description in ["outboxes", "outboxes and names", "feeds and outboxes"]:
     a_crowd_leaves_room(description, "72h", fewest=4, more_readings=1_300_000)
-
-# Once every connection is taken, a newcomer is told so, and those who are in carry on.
-with running_broker(["a"], STET_MEMORY="128M"):
-    home = sign_in("a")
-    others = [sign_in("a") for _ in range(31)]
-    assert Client().lines.read() == "error full\n"
-    run(home, ["reading b 1 0"])

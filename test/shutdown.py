@@ -1,10 +1,13 @@
 #!/usr/bin/env python3
-"""Checks the endings that crowds of quick subscribers are sent at SIGTERM."""
+"""Checks the endings that crowds of subscribers are sent at SIGTERM."""
 import random
 import time
 from functools import cache
 
-from clients import OTHERS, QuickSubscriber, fill_memory, run, running_broker, sign_in, zigzag
+from clients import (
+    ARK_NAMES, OTHERS, QuickSubscriber, crowd_of_tolerances, fill_memory, run, running_broker,
+    sign_in, zigzag,
+)
 
 READINGS = zigzag(256)
 
@@ -39,6 +42,18 @@ def a_crowd_is_shut_down(description, crowd, is_too_large=False, is_full=False):
         assert whole.startswith(text) and (text == whole or is_too_large), description
 
 
+def a_crowd_of_tolerances_is_shut_down():
+    with running_broker(["ark"]) as server:
+        subscribers = crowd_of_tolerances()
+        server.terminate()
+        starts = "".join(f"point {name} 1 0\n" for name in ARK_NAMES)
+        endings = "".join(f"point {name} 2 0\noutage {name}\n" for name in ARK_NAMES)
+        for subscriber in subscribers:
+            assert subscriber.lines.read() == starts + endings
+        assert server.wait(10) == 0
+
+
+a_crowd_of_tolerances_is_shut_down()
 rng, thousand = random.Random(1), range(1000)
 a_crowd_is_shut_down("thirty alike", [(thousand, "1")] * 30)
 a_crowd_is_shut_down("thirty in a full broker", [(thousand, "1")] * 30, is_full=True)
