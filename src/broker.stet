@@ -3,6 +3,7 @@
 import shared_state { SharedState, Table, Tx, Visitor }
 import tasks
 import server/config
+import ./audiences { FeedKey }
 import ./feed { Event }
 import ./outbox { Output }
 import ./past { Past, continues }
@@ -10,9 +11,7 @@ import ./protocol { Refusal, event_line, full_name }
 import ./reading { Reading, Time, Tolerance }
 import ./sensor { FeedId, Sensor, Timing, only_feed_changes }
 import ./shares { Shares }
-import ./subscribers {
-  FeedKey, SubscriberId, Subscribers, all_untouched, is_output_of, is_untouched,
-}
+import ./subscribers { SubscriberId, Subscribers, all_untouched, is_output_of, is_untouched }
 
 const max_sensors_per_home = 1000
 const max_tolerances_per_sensor = 1000
@@ -317,13 +316,11 @@ fn Broker.move_newcomers(edit self, name: Str, feed: FeedId, first: Reading) {
     }
   }
 
+  if @subscribers.audiences.at((name, feed)).newcomers.is_empty() { return }
   edit sensor = @sensors.at_to_edit(name)
-  newcomers = @subscribers.newcomers(name, feed, sensor.sent_count(feed))
-  if newcomers.is_empty() { return }
   other = sensor.shared_feed(feed.tolerance, first)
   _ = sensor.open_feed(other, Clock.monotonic())
-  spec earlier = sensor.all_sent(other)
-  @subscribers.transfer(newcomers, name, other, sensor.sent_count(other), proof_only(earlier))
+  @subscribers.move_newcomers(name, feed, other, proof_only(sensor.all_sent(other)))
 }
 
 pub fn Broker.declare_outage(edit self, edit tx: Tx, home: Str, sensor_name: Str) {
@@ -526,20 +523,17 @@ fn Broker.follow(edit self, id: SubscriberId, name: Str, feed: FeedId) -> Event 
   if feed.owner is not none and sensor.has_feed(feed) { panic("its owner hasn't subscribed yet") }
 
   // Those who join a feed's veterans during an outage count as one more tolerance between them.
-  key: FeedKey = (name, feed)
-  is_newcomer = sensor.is_out()
-    and sensor.has_feed(feed)
-    and @subscribers.has_veterans(key, sensor.sent_count(feed))
-  if not sensor.has_feed(feed) or (is_newcomer and not @subscribers.is_split(key)) {
-    tolerances = sensor.feed_count() + @subscribers.split_count(name, sensor.feed_ids())
+  audiences = @subscribers.audiences
+  if not sensor.has_feed(feed)
+      or (sensor.is_out() and audiences.at((name, feed)).has_only_veterans()) {
+    tolerances = sensor.feed_count() + audiences.count_splits(name, sensor.feed_ids())
     if tolerances >= @max_tolerances { fail Refusal.too_many_tolerances }
   }
 
   now = Clock.monotonic()
   if sensor.feed_count() == 0 { _ = sensor.tick(now) }
   first = sensor.open_feed(feed, now)
-  @subscribers.subscribe(id, name, feed, sensor.sent_count(feed), proof_only(sensor.all_sent(feed)))
-  if is_newcomer { @subscribers.add_to_split(key, id) }
+  @subscribers.subscribe(id, name, feed, first, proof_only(sensor.all_sent(feed)))
   first
 }
 
@@ -584,7 +578,7 @@ pub fn ending_lines(key: FeedKey) -> Text {
 }
 
 fn Broker.keep_ending(edit self, key: FeedKey, lines: Str) {
-  if @subscribers.is_shared(key) { @endings.put(key, lines) }
+  if @subscribers.audiences.at(key).size() > 1 { @endings.put(key, lines) }
 }
 
 // Returns the feeds that nobody follows any more, each of which is for `close_if_unwanted`.

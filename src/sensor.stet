@@ -33,11 +33,10 @@ pub fn Timing.oldest_time(self, newest: Reading) -> Int { newest.time - @history
 type TimedFeed {
   feed: Feed,
   sent_at: MonotonicTime,
-  sent_count: Size,
   starts_after: Int = -1,
   sent_before: ProofOnly<List<Event>> = proof_only([]),  // up to the last erasure
 }
-  claim @sent_count == @sent_before.size + @feed.sent.size and @starts_after >= -1
+  claim @starts_after >= -1
   claim points_are_in_order(@sent_before) and (@sent_before.last() else :outage) is :outage
   claim every event in @sent_before {
     if event is :point(point) { point.time <= @starts_after }
@@ -46,10 +45,6 @@ type TimedFeed {
   claim every reading in @feed.readings { reading.time > @starts_after }
 
 fn TimedFeed.skips(self, reading: Reading) -> Bool { reading.time <= @starts_after }
-
-fn count_with(count: Size, events: [Event]) -> Size {
-  Size.of(count + events.size) else panic("each was sent")
-}
 
 pub type Sensor {
   pub readonly timing: Timing,
@@ -354,7 +349,6 @@ fn Sensor.accept(edit self, reading: Reading, now: MonotonicTime) -> List<Update
     prove timed.sent_before + timed.feed.sent == (timed.sent_before + before.sent) + events
     proof follows_reading(before, timed.feed, @readings, @outages, reading)
     if events.is_empty() { continue }
-    timed.sent_count = count_with(timed.sent_count, events)
     timed.sent_at = now
     updates.push(Update { feed: id, events })
   }
@@ -428,7 +422,6 @@ pub fn Sensor.interrupt(edit self) -> List<Update> {
     invariant feeds_report(updates, old @feeds, @feeds)
 
     events = timed.feed.interrupt()
-    timed.sent_count = count_with(timed.sent_count, events)
     if not events.is_empty() { updates.push(Update { feed: id, events }) }
   }
 
@@ -571,7 +564,6 @@ pub fn Sensor.tick(edit self, now: MonotonicTime) -> List<Update> {
 
     if not timed.is_overdue(now, @timing) { continue }
     events = timed.feed.catch_up()
-    timed.sent_count = count_with(timed.sent_count, events)
     timed.sent_at = now
     updates.push(Update { feed: id, events })
   }
@@ -623,7 +615,7 @@ pub fn Sensor.open_feed(edit self, id: FeedId, now: MonotonicTime) -> Event {
   var feed = Feed(id.tolerance)
   if @heard_at is not none and @latest is some(latest) { _ = feed.add(latest) }
   first = feed.last_event()
-  @feeds[id] = TimedFeed { feed, sent_at: now, sent_count: if first is :outage { 0 } else { 1 } }
+  @feeds[id] = TimedFeed { feed, sent_at: now }
   first
 }
 
@@ -680,13 +672,6 @@ pub fn Sensor.shared_feeds_that_skip(self, reading: Reading) -> List<FeedId> {
 // Whether the sensor has been erased since this feed was opened.
 pub fn Sensor.is_erased_under(self, id: FeedId) -> Bool {
   @feeds.get(id) is some(timed) and timed.starts_after >= 0
-}
-
-pub fn Sensor.sent_count(self, id: FeedId) -> Size {
-  require @has_feed(id)
-  claim result == @all_sent(id).size
-
-  @feeds[id].sent_count
 }
 
 pub fn Sensor.feed_ids(self) -> List<FeedId> { @feeds.keys() }

@@ -1,6 +1,7 @@
 // Who subscribes to what, and the lines that each of them has yet to be sent.
 import shared_state { Table, Tx, Visitor }
 import tasks
+import ./audiences { Audiences, FeedKey, Role }
 import ./feed { Event }
 import ./mailbox { Mailbox }
 import ./outbox { Output, hands_over, max_outbox_size }
@@ -23,24 +24,15 @@ const output_added = tasks.Notify.new()
 
 pub type SubscriberId = distinct Int
 
-// A sensor's full name, and one of its feeds.
-pub type FeedKey = (Text, FeedId)
-
-// `earlier` is what the feed had sent before the subscriber joined it, and `joined_at` is its size.
-type Subscription { feed: FeedId, joined_at: Size, earlier: ProofOnly<List<Event>> }
-  claim @joined_at == @earlier.size
+// `earlier` is what the feed had sent before the subscriber joined it.
+type Subscription { feed: FeedId, earlier: ProofOnly<List<Event>> }
 
 // A change copies each row that it edits, so what a reading only looks at is kept out of the rows
 // that it changes.
 pub type Subscribers {
-  audiences: Table<FeedKey, Set<SubscriberId>> = Table(),
+  pub readonly audiences: Audiences = Audiences(),
   subscriptions: Table<SubscriberId, Map<Text, Subscription>> = Table(),
   mailboxes: Table<SubscriberId, Mailbox> = Table(),
-
-  // The newcomers of each feed that's out, and has sent points to the rest of its audience. If its
-  // sensor is erased and goes back in time, they'll need a feed of their own.
-  splits: Table<FeedKey, Set<SubscriberId>> = Table(),
-
   crowded: Set<SubscriberId> = Set(),
   turn: Size = 0,             // how many the subscribers have been given to take their lines
   outboxes_in_use: Size = 0,  // how many subscribers have a subscription
@@ -50,12 +42,11 @@ pub type Subscribers {
   claim every id: SubscriberId { id <= @last_id or not @subscriptions.has(id) }
   claim lists_crowded(@crowded, @mailboxes)
 
-  // A feed's audience is exactly those who subscribe to it.
+  // A feed's audience is exactly those who subscribe to it, and its newcomers are exactly those who
+  // have had only `outage` from it.
   claim every id: SubscriberId {
     every name: Text {
-      every feed: FeedId {
-        listens(@audiences, id, name, feed) == (@feed_of(id, name) == feed)
-      }
+      every feed: FeedId { @audiences.role((name, feed), id) == @role(id, name, feed) }
     }
   }
 
@@ -72,13 +63,13 @@ spec fn lists_crowded(crowded: Set<SubscriberId>, mailboxes: Table<SubscriberId,
   }
 }
 
-spec fn listens(
-  audiences: Table<FeedKey, Set<SubscriberId>>,
-  id: SubscriberId,
-  name: Text,
-  feed: FeedId,
-) -> Bool {
-  audiences.get((name, feed)) is some(audience) and audience.has(id)
+spec fn Subscribers.role(self, id: SubscriberId, name: Text, feed: FeedId) -> Role? {
+  if @feed_of(id, name) != feed { return none }
+  if @is_newcomer(id, name) { :newcomer } else { :veteran }
+}
+
+pub spec fn Subscribers.is_newcomer(self, id: SubscriberId, name: Text) -> Bool {
+  (@earlier(id, name).last() else :outage) is :outage and @queued(id, name).is_empty()
 }
 
 spec fn Subscribers.subscription(self, id: SubscriberId, name: Text) -> Subscription? {
@@ -136,9 +127,8 @@ pub fn Subscribers.new() -> Subscribers {
 pub fn Subscribers.visit_tables(edit self, edit visitor: Visitor) {
   claim all_untouched(old self, self)
 
-  @audiences.visit(edit visitor)
+  @audiences.visit_tables(edit visitor)
   @subscriptions.visit(edit visitor)
-  @splits.visit(edit visitor)
   @mailboxes.visit_with_rows(edit visitor, Mailbox.visit_tables)
 }
 
@@ -149,7 +139,7 @@ pub fn output_for(id: SubscriberId) -> tasks.Notify { output_added.derive(Int(id
 // were given a subscription.
 pub fn Subscribers.room_to_grow(self, id: SubscriberId) -> Int {
   outboxes = @outboxes_in_use + if @subscriptions.at(id).is_empty() { 1 } else { 0 }
-  outboxes * memory_per_outbox + (@audiences.size() + @splits.size()) * memory_per_feed
+  outboxes * memory_per_outbox + @audiences.feeds_at_worst() * memory_per_feed
 }
 
 pub fn Subscribers.room_to_stall(self) -> Int { @outboxes_in_use * memory_per_stall }
@@ -186,10 +176,10 @@ pub fn Subscribers.subscribe(
   id: SubscriberId,
   name: Str,
   feed: FeedId,
-  joined_at: Size,
+  first: Event,
   earlier: ProofOnly<List<Event>>,
 ) {
-  proved require @feed_of(id, name) is none and joined_at == earlier.size
+  proved require @feed_of(id, name) is none and first == (earlier.last() else :outage)
   claim @feed_of(id, name) == feed
   claim @earlier(id, name) == earlier and @queued(id, name).is_empty()
   claim every other: SubscriberId {
@@ -199,103 +189,49 @@ pub fn Subscribers.subscribe(
   }
 
   if @subscriptions.at(id).is_empty() { @outboxes_in_use += 1 }
-  @subscriptions.at_to_edit(id)[name] = Subscription { feed, joined_at, earlier }
-  @audiences.get_or_insert((name, feed), Set()).add(id)
+  @subscriptions.at_to_edit(id)[name] = Subscription { feed, earlier }
+  @audiences.add((name, feed), id, if first is :outage { :newcomer } else { :veteran })
 }
 
-// Whether anyone joined a feed before the last of the `sent_count` events that it has sent.
-pub fn Subscribers.has_veterans(self, key: FeedKey, sent_count: Size) -> Bool {
-  if @splits.has(key) { return true }
-
-  // Otherwise, all of the audience are alike in that, if the feed is out.
-  for id in @audiences.at(key) { return @subscriptions.at(id)[key.0].joined_at < sent_count }
-  false
-}
-
-pub fn Subscribers.is_split(self, key: FeedKey) -> Bool { @splits.has(key) }
-
-// How many more feeds a sensor's subscribers could come to need, besides these.
-pub fn Subscribers.split_count(self, name: Str, feeds: [FeedId]) -> Int {
-  if @splits.is_empty() { 0 } else { feeds.count(feed => @splits.has((name, feed))) }
-}
-
-pub fn Subscribers.add_to_split(edit self, key: FeedKey, id: SubscriberId) {
-  claim identical(self, Subscribers { ..old self, splits: @splits })
-
-  @splits.get_or_insert(key, Set()).add(id)
-}
-
-// For when a subscriber has left an audience. It's no longer split if those who remain are alike.
-fn remove_from_split(
-  edit splits: Table<FeedKey, Set<SubscriberId>>,
-  key: FeedKey,
-  id: SubscriberId,
-  audience_size: Size,
-) {
-  edit newcomers = splits.get_to_edit(key) else return
-  newcomers.swap_remove(id)
-  if newcomers.is_empty() or newcomers.size == audience_size { splits.remove(key) }
-}
-
-// Those who joined a feed after the last of the `sent_count` events that it has sent.
-pub fn Subscribers.newcomers(self, name: Str, feed: FeedId, sent_count: Size) -> Set<SubscriberId> {
-  claim every id: SubscriberId {
-    result.has(id) == (@feed_of(id, name) == feed and @earlier(id, name).size == sent_count)
-  }
-
-  audience = @audiences.at((name, feed))
-  var found = Set<SubscriberId>()
-  for id in audience {
-    invariant every other: SubscriberId {
-      found.has(other)
-        == (audience.has(other)
-          and not _rest.has(other)
-          and @earlier(other, name).size == sent_count)
-    }
-
-    if @subscriptions.at(id)[name].joined_at == sent_count { found.add(id) }
-  }
-
-  found
-}
-
-// Has some subscribers follow another of a sensor's feeds, in place of their own.
-pub fn Subscribers.transfer(
+// Has a feed's newcomers follow another of its sensor's feeds instead, which has to be out too.
+pub fn Subscribers.move_newcomers(
   edit self,
-  ids: Set<SubscriberId>,
   name: Str,
-  feed: FeedId,
-  joined_at: Size,
+  from: FeedId,
+  to: FeedId,
   earlier: ProofOnly<List<Event>>,
 ) {
-  proved require joined_at == earlier.size
+  proved require (earlier.last() else :outage) is :outage
   claim identical(@mailboxes, old @mailboxes)
   claim every id: SubscriberId {
     every sensor: Text {
-      if ids.has(id) and sensor == name {
-        @feed_of(id, name) == feed and @earlier(id, name) == earlier
+      if sensor == name and (old self).role(id, name, from) == :newcomer {
+        @feed_of(id, name) == to and @earlier(id, name) == earlier
       } else {
         is_untouched(old self, self, id, sensor)
       }
     }
   }
 
+  ids = copy @audiences.at((name, from)).newcomers
   for id in ids {
+    invariant identical(@mailboxes, old @mailboxes)
     invariant every other: SubscriberId {
       every sensor: Text {
         if ids.has(other) and not _rest.has(other) and sensor == name {
-          @feed_of(other, name) == feed and @earlier(other, name) == earlier
+          @feed_of(other, name) == to and @earlier(other, name) == earlier
         } else {
           is_untouched(old self, self, other, sensor)
         }
       }
     }
 
-    @replace_subscription(id, name, Subscription { feed, joined_at, earlier })
+    @move_newcomer(id, name, Subscription { feed: to, earlier })
   }
 }
 
-fn Subscribers.replace_subscription(edit self, id: SubscriberId, name: Str, new: Subscription) {
+fn Subscribers.move_newcomer(edit self, id: SubscriberId, name: Str, new: Subscription) {
+  proved require @is_newcomer(id, name) and (new.earlier.last() else :outage) is :outage
   claim identical(@mailboxes, old @mailboxes)
   claim @feed_of(id, name) == new.feed and @earlier(id, name) == new.earlier
   claim every other: SubscriberId {
@@ -305,14 +241,10 @@ fn Subscribers.replace_subscription(edit self, id: SubscriberId, name: Str, new:
   }
 
   edit subscription = @subscriptions.at_to_edit(id)[name]
-  edit audience = @audiences.at_to_edit((name, subscription.feed))
-  audience.swap_remove(id)
-  remove_from_split(edit @splits, (name, subscription.feed), id, audience.size)
-  @audiences.get_or_insert((name, new.feed), Set()).add(id)
+  _ = @audiences.remove((name, subscription.feed), id)
+  @audiences.add((name, new.feed), id, :newcomer)
   subscription = new
 }
-
-pub fn Subscribers.is_shared(self, key: FeedKey) -> Bool { @audiences.at(key).size > 1 }
 
 pub fn Subscribers.feeds_of(self, id: SubscriberId) -> List<FeedKey> {
   @subscriptions.at(id).map((name, subscription) => (name, subscription.feed))
@@ -337,17 +269,18 @@ pub fn Subscribers.leave(edit self, id: SubscriberId) -> List<FeedKey> {
     invariant every other: SubscriberId {
       every sensor: Text {
         every feed: FeedId {
-          listens(@audiences, other, sensor, feed)
-            == ((old self).feed_of(other, sensor) == feed and (other != id or _rest.has(sensor)))
+          @audiences.role((sensor, feed), other)
+            == if other != id or _rest.has(sensor) {
+              (old self).role(other, sensor, feed)
+            } else {
+              none
+            }
         }
       }
     }
 
-    feed = subscription.feed
-    edit audience = @audiences.at_to_edit((name, feed))
-    audience.swap_remove(id)
-    remove_from_split(edit @splits, (name, feed), id, audience.size)
-    if audience.is_empty() { unwanted.push((name, feed)) }
+    key: FeedKey = (name, subscription.feed)
+    if @audiences.remove(key, id) { unwanted.push(key) }
   }
 
   if not subscriptions.is_empty() { @outboxes_in_use -= 1 }
@@ -364,9 +297,7 @@ pub fn Subscribers.remove_empty_audience(edit self, key: FeedKey) -> Bool {
     every id: SubscriberId { @feed_of(id, key.0) != key.1 }
   }
 
-  is_empty = @audiences.get(key) is some(audience) and audience.is_empty()
-  if is_empty { @audiences.remove(key) }
-  is_empty
+  @audiences.remove_if_empty(key)
 }
 
 pub fn Subscribers.deliver(edit self, edit tx: Tx, name: Str, updates: [Update]) {
@@ -386,11 +317,10 @@ pub fn Subscribers.deliver(edit self, edit tx: Tx, name: Str, updates: [Update])
   }
 
   for at, update in updates {
-    invariant lists_crowded(@crowded, @mailboxes)
-    invariant every id: SubscriberId { @mailboxes.has(id) == (old @mailboxes).has(id) }
+    invariant identical(@subscriptions, old @subscriptions)
     invariant every id: SubscriberId {
       every sensor: Text {
-        queued_in(@mailboxes, id, sensor)
+        @queued(id, sensor)
           == (old self).queued(id, sensor)
             + if sensor == name and (old self).feed_of(id, name) is some(feed) {
               events_for(updates[..at], feed)
@@ -400,11 +330,25 @@ pub fn Subscribers.deliver(edit self, edit tx: Tx, name: Str, updates: [Update])
       }
     }
 
-    key: FeedKey = (name, update.feed)
-    @splits.remove(key)  // Its newcomers are getting a point.
-    audience = @audiences.at(key)
-    send_to_all(edit @mailboxes, edit @crowded, edit tx, audience, name, update.events)
+    @deliver_update(edit tx, name, update)
   }
+}
+
+fn Subscribers.deliver_update(edit self, edit tx: Tx, name: Str, update: Update) {
+  claim identical(@subscriptions, old @subscriptions)
+  claim every id: SubscriberId {
+    every sensor: Text {
+      @queued(id, sensor)
+        == (old self).queued(id, sensor)
+          + if sensor == name and @feed_of(id, name) == update.feed { update.events } else { [] }
+    }
+  }
+
+  if update.events.is_empty() { return }
+  key: FeedKey = (name, update.feed)
+  @audiences.promote_newcomers(key)
+  audience = @audiences.at(key).veterans
+  send_to_all(edit @mailboxes, edit @crowded, edit tx, audience, name, update.events)
 }
 
 fn send_to_all(

@@ -7,17 +7,17 @@ test "a feed is unwanted once its last subscriber leaves, and nothing of them is
   ann = subscribers.join()
   bob = subscribers.join()
   for id in [ann, bob] {
-    subscribers.subscribe(id, "ark/tilt", shared_feed(1), 0, proof_only([]))
+    subscribers.subscribe(id, "ark/tilt", shared_feed(1), :outage, proof_only([]))
   }
 
-  subscribers.subscribe(ann, "nobody/depth", shared_feed(2), 0, proof_only([]))
+  subscribers.subscribe(ann, "nobody/depth", shared_feed(2), :outage, proof_only([]))
 
   expect subscribers.leave(ann) == [("nobody/depth", shared_feed(2))]
   expect subscribers.leave(ann).is_empty()
   expect subscribers.leave(bob) == [("ark/tilt", shared_feed(1))]
   expect subscribers.remove_empty_audience(("nobody/depth", shared_feed(2)))
   expect subscribers.remove_empty_audience(("ark/tilt", shared_feed(1)))
-  expect subscribers.audiences.is_empty()
+  expect subscribers.audiences.feeds_at_worst() == 0
   expect subscribers.subscriptions.is_empty() and subscribers.mailboxes.is_empty()
 }
 
@@ -25,7 +25,7 @@ type Client = ann | bob | cy
 type Step = subscribe(Client, is_tilt: Bool) | reconnect(Client)
 
 test "memory is kept for each outbox that could grow, and for no other" (steps: List<Step>) {
-  var subscribers = Subscribers(), followers = Set<Client>()
+  var subscribers = Subscribers(), followers = Set<Client>(), followed = Set<Text>()
   var ids = Client.all.map(_ => subscribers.join())
   for step in steps {
     match step {
@@ -33,10 +33,11 @@ test "memory is kept for each outbox that could grow, and for no other" (steps: 
         id = ids[Int(client)]
         name = if is_tilt { "ark/tilt" } else { "ark/depth" }
         if subscribers.refusal(id, name) is none {
-          subscribers.subscribe(id, name, shared_feed(1), 0, proof_only([]))
+          subscribers.subscribe(id, name, shared_feed(1), :outage, proof_only([]))
         }
 
         followers.add(client)
+        followed.add(name)
       }
       :reconnect(client) => {
         for _ in 0..2 { _ = subscribers.leave(ids[Int(client)]) }
@@ -48,7 +49,7 @@ test "memory is kept for each outbox that could grow, and for no other" (steps: 
     for asker in Client.all {
       outboxes = Client.all.count(client => client == asker or followers.has(client))
       expect subscribers.room_to_grow(ids[Int(asker)])
-        == outboxes * memory_per_outbox + subscribers.audiences.size() * memory_per_feed
+        == outboxes * memory_per_outbox + followed.size * memory_per_feed
     }
   }
 }
