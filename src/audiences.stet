@@ -1,4 +1,4 @@
-// Who follows each feed, as a newcomer or as a veteran.
+// Who follows each feed, as a newcomer or as a veteran. eras.stet says why that matters.
 import shared_state { Table, Visitor }
 import ./sensor { FeedId }
 import ./subscribers { SubscriberId }

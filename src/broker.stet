@@ -1,5 +1,7 @@
 // The state that all connections share: the sensors, and who is sent their points. A change runs on
 // a draft, so if it fails or panics, the state stays as it was and the other connections carry on.
+part eras
+
 import shared_state { SharedState, Table, Tx, Visitor }
 import tasks
 import server/config
@@ -32,7 +34,8 @@ pub shared port Shared = SharedState<Broker>
 
 pub type Broker {
   timing: Timing,
-  max_tolerances: Size = max_tolerances_per_sensor,
+  max_tolerances: Size = max_tolerances_per_sensor,  // A test lowers it, to reach it in few steps.
+
   sensors: Table<Text, Sensor> = Table(),     // by their full names
   sensor_counts: Table<Text, Int> = Table(),  // by home, of the sensors that hold a reading
   subscribers: Subscribers = Subscribers(),
@@ -123,32 +126,6 @@ spec fn keeps_subscriptions(before: Broker, after: Broker, may_move: Bool) -> Bo
       }
     }
   }
-}
-
-// A subscriber that had had only `outage` has joined another feed at its tolerance, which was out.
-spec fn is_moved(
-  before: Broker,
-  after: Broker,
-  id: SubscriberId,
-  name: Text,
-  feed: FeedId,
-) -> Bool {
-  before.sensors.get(name) is some(sensor)
-    and sensor.readings.is_empty()
-    and feed.owner is none
-    and before.subscribers.queued(id, name).is_empty()
-    and after.subscribers.feed_of(id, name) is some(other)
-    and other.tolerance == feed.tolerance
-    and (after.subscribers.earlier(id, name).last() else :outage) is :outage
-}
-
-// The subscriber has had only a shared feed's first event, and that feed skips this reading.
-spec fn Broker.would_miss(self, id: SubscriberId, name: Text, reading: Reading) -> Bool {
-  @subscribers.feed_of(id, name) is some(feed)
-    and feed.owner is none
-    and @subscribers.queued(id, name).is_empty()
-    and @sensors.get(name) is some(sensor)
-    and reading.time <= sensor.starts_after(feed)
 }
 
 // No other subscription, feed or sensor has changed, though a sensor that nobody followed may have
@@ -269,58 +246,6 @@ fn Broker.count_new_sensor(edit self, home: Str) {
   edit count = @sensor_counts.get_or_insert(home, 0)
   if count >= max_sensors_per_home { fail Refusal.too_many_sensors }
   count += 1
-}
-
-// If an erased sensor goes back in time, a feed that has sent later points has to skip readings.
-// Those who joined it during the outage have had none of those points, so they change feeds.
-fn Broker.rewind_for(edit self, name: Str, first: Reading) {
-  proved require @readings_of(name).is_empty()
-  claim is_rewinding(old self, self, name)
-  claim every id: SubscriberId { not @would_miss(id, name, first) }
-
-  skipping = @sensors.get(name)?.shared_feeds_that_skip(first) else []
-  for at, feed in skipping {
-    invariant is_rewinding(old self, self, name)
-    invariant every id: SubscriberId {
-      if @would_miss(id, name, first) {
-        @subscribers.feed_of(id, name) is some(own) and skipping[at..].has(own)
-      }
-    }
-
-    @move_newcomers(name, feed, first)
-    @close_if_unwanted((name, feed))
-  }
-}
-
-// All that has changed is which feeds of one sensor, which has no readings, its newcomers are on.
-spec fn is_rewinding(before: Broker, after: Broker, name: Text) -> Bool {
-  after.readings_of(name).is_empty()
-    and after.has_stopped == before.has_stopped
-    and keeps_subscriptions(before, after, may_move: true)
-    and every other: Text {
-      (other == name or identical(after.sensors.get(other), before.sensors.get(other)))
-        and every id: SubscriberId {
-          after.subscribers.queued(id, other) == before.subscribers.queued(id, other)
-        }
-    }
-}
-
-fn Broker.move_newcomers(edit self, name: Str, feed: FeedId, first: Reading) {
-  proved require @readings_of(name).is_empty() and feed.owner is none
-  claim is_rewinding(old self, self, name)
-  claim every id: SubscriberId {
-    if @would_miss(id, name, first) {
-      (old self).would_miss(id, name, first)
-        and @subscribers.feed_of(id, name) == (old self).subscribers.feed_of(id, name)
-        and @subscribers.feed_of(id, name) != feed
-    }
-  }
-
-  if @subscribers.audiences.at((name, feed)).newcomers.is_empty() { return }
-  edit sensor = @sensors.at_to_edit(name)
-  other = sensor.shared_feed(feed.tolerance, first)
-  _ = sensor.open_feed(other, Clock.monotonic())
-  @subscribers.move_newcomers(name, feed, other, proof_only(sensor.all_sent(other)))
 }
 
 pub fn Broker.declare_outage(edit self, edit tx: Tx, home: Str, sensor_name: Str) {
@@ -519,19 +444,13 @@ fn Broker.follow(edit self, id: SubscriberId, name: Str, feed: FeedId) -> Event 
   claim affects_only(old self, self, id, name, feed)
 
   if @subscribers.refusal(id, name) is some(refusal) { fail refusal }
+  if @would_go_over_tolerances(name, feed) { fail Refusal.too_many_tolerances }
   edit sensor = @sensors.get_or_insert(name, Sensor(@timing))
   if feed.owner is not none and sensor.has_feed(feed) { panic("its owner hasn't subscribed yet") }
 
-  // Those who join a feed's veterans during an outage count as one more tolerance between them.
-  audiences = @subscribers.audiences
-  if not sensor.has_feed(feed)
-      or (sensor.is_out() and audiences.at((name, feed)).has_only_veterans()) {
-    tolerances = sensor.feed_count() + audiences.count_splits(name, sensor.feed_ids())
-    if tolerances >= @max_tolerances { fail Refusal.too_many_tolerances }
-  }
-
+  // A sensor that nobody follows isn't ticked, so it may have an outage that's still to be marked.
   now = Clock.monotonic()
-  if sensor.feed_count() == 0 { _ = sensor.tick(now) }
+  if sensor.feed_count() == 0 { sensor.mark_due_outage(now) }
   first = sensor.open_feed(feed, now)
   @subscribers.subscribe(id, name, feed, first, proof_only(sensor.all_sent(feed)))
   first

@@ -10,8 +10,8 @@ import ./promises {
 import ./reading { Reading, Tolerance }
 import ./subscribers { SubscriberId }
 
-// Subscribers at the same tolerance share a feed, apart from one that has an owner. If that feed
-// skips readings after an erasure, newcomers share one of the next era.
+// Subscribers at the same tolerance share a feed, apart from one that has an owner. eras.stet
+// explains the era.
 pub data FeedId { tolerance: Tolerance, owner: SubscriberId? = none, era: Size = 0 }
 
 // What to send to everyone who follows one feed.
@@ -520,6 +520,19 @@ fn TimedFeed.is_overdue(self, now: MonotonicTime, timing: Timing) -> Bool {
 // Whether `tick` has anything to do.
 pub fn Sensor.is_due(self, now: MonotonicTime) -> Bool {
   @is_outage_due(now) or @feeds.any((_, timed) => timed.is_overdue(now, @timing))
+}
+
+// This is `tick` for a sensor that has no feeds, and so nothing to send.
+pub fn Sensor.mark_due_outage(edit self, now: MonotonicTime) {
+  require @feed_count() == 0
+  claim @feed_count() == 0 and @readings == old @readings
+  claim if (old self).needs_outage(now) {
+    @is_out() and @outages == old @outages + [@latest_time()]
+  } else {
+    identical(self, old self)
+  }
+
+  if @is_outage_due(now) { _ = @interrupt() }
 }
 
 // Does what the passing of time calls for.
