@@ -11,7 +11,7 @@ import ./outbox { Output }
 import ./past { Past, continues }
 import ./protocol { Refusal, event_line, full_name }
 import ./reading { Reading, Time, Tolerance }
-import ./sensor { FeedId, Sensor, Timing, only_feed_changes }
+import ./sensor { FeedId, Sensor, Timing, only_feed_changes, only_marks_due_outage }
 import ./shares { Shares }
 import ./subscribers { SubscriberId, Subscribers, all_untouched, is_output_of, is_untouched }
 
@@ -128,14 +128,15 @@ spec fn keeps_subscriptions(before: Broker, after: Broker, may_move: Bool) -> Bo
   }
 }
 
-// No other subscription, feed or sensor has changed, though a sensor that nobody followed may have
-// been found to be out.
+// No other subscription, feed or sensor has changed, though if nobody followed this sensor, an
+// outage that was already due at `now` may have been marked.
 spec fn affects_only(
   before: Broker,
   after: Broker,
   id: SubscriberId,
   name: Text,
   feed: FeedId,
+  now: MonotonicTime,
 ) -> Bool {
   every other_name: Text {
     (every other: SubscriberId {
@@ -145,7 +146,8 @@ spec fn affects_only(
       and if before.sensors.get(other_name) is some(sensor) {
         after.sensors.get(other_name) is some(later)
           and if other_name == name {
-            only_feed_changes(sensor, later, feed) or sensor.feed_count() == 0
+            only_feed_changes(sensor, later, feed)
+              or only_marks_due_outage(sensor, later, feed, now)
           } else {
             identical(later, sensor)
           }
@@ -398,7 +400,7 @@ pub fn Broker.subscribe_from(
       and @subscribers.earlier(id, name).size == if sensor.is_out() { 0 } else { 1 }
   }
 
-  claim affects_only(old self, self, id, name, own)
+  claim last Clock.monotonic returned now and affects_only(old self, self, id, name, own, now)
 
   _ = @follow(id, name, FeedId { tolerance, owner: id })
   Past(@sensors.at(name), tolerance, from)
@@ -441,15 +443,15 @@ fn Broker.follow(edit self, id: SubscriberId, name: Str, feed: FeedId) -> Event 
       and @subscribers.earlier(id, name).size == if sensor.is_out() { 0 } else { 1 }
   }
 
-  claim affects_only(old self, self, id, name, feed)
+  claim last Clock.monotonic returned now and affects_only(old self, self, id, name, feed, now)
 
+  now = Clock.monotonic()
   if @subscribers.refusal(id, name) is some(refusal) { fail refusal }
   if @would_go_over_tolerances(name, feed) { fail Refusal.too_many_tolerances }
   edit sensor = @sensors.get_or_insert(name, Sensor(@timing))
   if feed.owner is not none and sensor.has_feed(feed) { panic("its owner hasn't subscribed yet") }
 
   // A sensor that nobody follows isn't ticked, so it may have an outage that's still to be marked.
-  now = Clock.monotonic()
   if sensor.feed_count() == 0 { sensor.mark_due_outage(now) }
   first = sensor.open_feed(feed, now)
   @subscribers.subscribe(id, name, feed, first, proof_only(sensor.all_sent(feed)))

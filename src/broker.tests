@@ -198,6 +198,16 @@ test "a postponed outage is marked once, by whatever comes next, and before any 
     == "point ark/tilt 1 0\npoint ark/tilt 2 0\noutage ark/tilt\npoint ark/tilt 3 0\n"
 }
 
+test "a first subscriber finds its sensor out only if an outage was already due" {
+  var broker = new_broker()
+  broker.publish_tilt([1])
+  (silence, is_owed) = (each(0s, 1m, 1m + 1ms), each(false, true))
+  if is_owed { broker.postpone_outage("ark", "tilt") }
+  _ = tasks.sleep(silence)
+  expect broker.admits(broker.join(), 1, has_time: each(false, true))
+  expect broker.sensors.at("ark/tilt").is_out() == (is_owed or silence > 1m)
+}
+
 type Level = Int where -3 <= it <= 3
 type Width = Int where 0 <= it <= 2
 type Age = Int where 0 <= it <= 10

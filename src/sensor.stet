@@ -647,6 +647,21 @@ pub spec fn only_feed_changes(before: Sensor, after: Sensor, id: FeedId) -> Bool
     }
 }
 
+// A sensor that had no feeds has marked an outage that was due, and has opened no feed but `id`.
+pub spec fn only_marks_due_outage(
+  before: Sensor,
+  after: Sensor,
+  id: FeedId,
+  now: MonotonicTime,
+) -> Bool {
+  before.feeds.is_empty()
+    and before.needs_outage(now)
+    and after.is_out()
+    and after.readings == before.readings
+    and after.outages == before.outages + [before.latest_time()]
+    and every other: FeedId { other == id or not after.has_feed(other) }
+}
+
 pub fn Sensor.has_feed(self, id: FeedId) -> Bool { @feeds.has(id) }
 
 // The feed for a newcomer without a time, who has to be drawn any readings from `first` on.
