@@ -3,7 +3,6 @@
 part eras
 
 import shared_state { SharedState, Table, Tx, Visitor }
-import tasks
 import server/config
 import ./audiences { FeedKey }
 import ./feed { Event }
@@ -20,11 +19,6 @@ const max_tolerances_per_sensor = 1000
 
 // Readings have to come in time order, so one from the far future would shut out all that follow.
 const max_clock_lead = 5m
-
-const tick_interval = 1s
-
-// Every other task runs, and every socket is looked at, during a sleep of this long.
-const turn_length = 5ms
 
 // A large table grows by an eighth at a time, and this is that much of a sensor's row, with some to
 // spare. test/silence.py checks that it's enough.
@@ -252,6 +246,7 @@ fn Broker.count_new_sensor(edit self, home: Str) {
 
 pub fn Broker.declare_outage(edit self, edit tx: Tx, home: Str, sensor_name: Str) {
   claim fails == old @has_stopped
+  claim if fails { fails :shutting_down }
   claim if succeeds and @sensors.get(full_name(home, sensor_name)) is some(sensor) {
     sensor.is_out()
   }
@@ -270,6 +265,7 @@ pub fn Broker.declare_outage(edit self, edit tx: Tx, home: Str, sensor_name: Str
 pub fn Broker.erase(edit self, edit tx: Tx, home: Str, sensor_name: Str) {
   spec erased = full_name(home, sensor_name)
   claim fails == old @has_stopped
+  claim if fails { fails :shutting_down }
   claim if succeeds { @readings_of(erased).is_empty() }
   claim if fails or (old self).readings_of(erased).is_empty() { identical(self, old self) }
 
@@ -307,42 +303,21 @@ pub fn Broker.postpone_outage(edit self, home: Str, sensor_name: Str) {
 
 // There may not be the memory to list every sensor. So one that nobody follows is left until its
 // next reading or subscription, which is the first that anyone could know of its outage.
-fn Broker.due_sensors(self) -> List<Text> {
+pub fn Broker.due_sensors(self) -> List<Text> {
   now = Clock.monotonic()
   @sensors.keys_where((_, sensor) => sensor.feed_count() > 0 and sensor.is_due(now))
 }
 
-fn Broker.tick(edit self, edit tx: Tx, name: Str) {
+pub fn Broker.tick(edit self, edit tx: Tx, name: Str) {
   if @has_stopped { return }
   edit sensor = @sensors.get_to_edit(name) else return  // It has been erased since it was due.
   updates = sensor.tick(Clock.monotonic())
   @subscribers.deliver(edit tx, name, updates)
 }
 
-// Runs until the server stops. A panic costs one sensor one tick, and doesn't end the process.
-pub fn keep_time() {
-  while tasks.sleep(tick_interval) is :woke {
-    for name in shared_state.read(Shared, state => state.due_sensors()) {
-      tasks.isolated(() => {
-        wait_for_subscribers(name)
-        shared_state.change(Shared, (state, tx) => state.tick(edit tx, name))
-      }) catch why {
-        Log.line("the timers of {name} failed: {why}")
-      }
-    }
-  }
-}
+pub fn Broker.turn_to_await(self, name: Str) -> Size? { @subscribers.turn_to_await(name) }
 
-// Call this just before a change that may send a sensor's events. Many homes can fill an outbox
-// before its subscriber's task has run, however quickly that subscriber reads.
-pub fn wait_for_subscribers(name: Str) {
-  while shared_state.read(Shared, state => state.subscribers.turn_to_await(name)) is some(turn) {
-    if tasks.sleep(turn_length) is not :woke { fail Refusal.shutting_down }
-    shared_state.change(Shared, (state, _) => state.end_turn(turn))
-  }
-}
-
-fn Broker.end_turn(edit self, turn: Size) { @subscribers.end_turn(turn) }
+pub fn Broker.end_turn(edit self, turn: Size) { @subscribers.end_turn(turn) }
 
 // The memory that a reading has to leave free. Outages and timers can't be refused, and their lines
 // may yet fill every outbox, even if this reading makes the table of sensors grow.

@@ -1,3 +1,4 @@
+import tasks
 import ./drawing { check_drawing, events_in, moving_forward }
 import ./reading { Value }
 

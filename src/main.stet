@@ -12,7 +12,9 @@ import ./outbox
 import ./protocol
 import ./seats { SeatList, Seats }
 import ./sensor { Span, Timing }
+import ./subscribers
 import ./talk
+import ./timers
 
 // Lines leave an outbox only to be sent, and a home or a subscriber acts only through a connection.
 claim never uses outbox.Outbox.take_output except [talk.send_output, talk.send_other_output]
@@ -22,6 +24,9 @@ claim never uses broker.Broker.postpone_outage except [talk.handle_connection]
 claim never uses broker.Broker.erase except [talk.handle_connection]
 claim never uses broker.Broker.join except [talk.handle_connection]
 claim never uses broker.Broker.stop except [broker.stop_at_sigterm, talk.serve_subscriber]
+
+// Every event is queued by one of these, each of which claims that it waits for the subscribers.
+claim never uses subscribers.Subscribers.deliver except [talk.answer_home, timers.tick]
 
 type Period = Duration where it > 0s
 
@@ -55,7 +60,7 @@ fn main() {
       port => Console.line("listening on {address.line_with_port(port)}"),
       connection => talk.handle_connection(edit connection, tokens),
       talk.send_goodbye,
-      background: () => _ = tasks.all(broker.keep_time, broker.stop_at_sigterm),
+      background: () => _ = tasks.all(timers.keep_time, broker.stop_at_sigterm),
     )
     if not has_listened { tasks.quit(1) }
   }

@@ -32,13 +32,13 @@ pub type Refusal =
   | too_many_tolerances
   | too_slow
   | full
-  | too_full_to_erase  // A home is told `full`, but no reading has been lost.
+  | no_room_for_events  // A home is told `full`, but no reading has been lost.
   | shutting_down
 
 pub fn Refusal.line(self) -> Text {
   match self {
     :bad_from => "error bad_time\n"
-    :too_full_to_erase => "error full\n"
+    :no_room_for_events => "error full\n"
     else => "error {@name}\n"
   }
 }

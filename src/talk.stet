@@ -7,9 +7,11 @@ import server/auth_throttle
 import server/config
 import server/listener
 import ./broker { Shared }
+import ./changes { change_sensor, change_sensor_if_room, has_waited_for }
 import ./outbox { max_outbox_size }
 import ./past { Past }
-import ./protocol { Command, Refusal, event_line, max_line_size }
+import ./protocol { Command, Refusal, event_line, full_name, max_line_size }
+import ./reading { Reading }
 import ./seats { Seats }
 import ./subscribers { SubscriberId }
 
@@ -105,70 +107,32 @@ fn answer_home(line: [u8], home: Str) -> Text {
     last protocol.parse_command returned :erase(named) and named == sensor
   }
 
+  claim before subscribers.Subscribers.deliver(_, _, name, _) { has_waited_for(name) }
+
   run_home_command(protocol.parse_command(line), home) catch refusal {
-    if refusal.loses_reading() { mark_lost_reading(line, home) }
+    if refusal.loses_reading() {
+      sensor = protocol.sensor_of_reading(line) else panic("only a reading can be lost")
+
+      // In a shutdown, which refuses the outage, every drawing ends at one anyway.
+      declare_outage(home, sensor) catch _ { postpone_outage(home, sensor) }
+    }
+
     reply_to(refusal)
   }
 }
 
 spec fn is_marked(home: Str, sensor: Text) -> Bool {
-  (commit_outage(home, sensor) returned _
-      and broker.Broker.declare_outage(_, _, home, sensor) returned _)
+  (changes.change_sensor returned _ and broker.Broker.declare_outage(_, _, home, sensor) returned _)
     or broker.Broker.postpone_outage(_, home, sensor) returned _
 }
 
 spec fn is_erased(home: Str, sensor: Text) -> Bool {
-  commit_erasure(home, sensor) returned _ and broker.Broker.erase(_, _, home, sensor) returned _
+  changes.change_sensor returned _ and broker.Broker.erase(_, _, home, sensor) returned _
 }
 
 spec fn has_lost_reading() -> Bool {
   protocol.parse_command failed :bad_value | :bad_time
     or run_home_command failed :in_the_future | :full
-}
-
-fn mark_lost_reading(line: [u8], home: Str) {
-  sensor = protocol.sensor_of_reading(line) else panic("only a reading can be lost")
-
-  // In a shutdown, which refuses the outage, every drawing ends at one anyway.
-  mark_outage(home, sensor) catch :shutting_down { postpone_outage(home, sensor) }
-}
-
-// The points that an outage releases may not fit in a broker that's full.
-fn mark_outage(home: Str, sensor: Str) {
-  claim if succeeds { is_marked(home, sensor) } else { fails :shutting_down }
-
-  tasks.isolated(() => commit_outage(home, sensor)) catch tasks.StopReport(_) {
-    if listener.is_stopping() { fail Refusal.shutting_down }
-    postpone_outage(home, sensor)
-  }
-}
-
-fn postpone_outage(home: Str, sensor: Str) {
-  shared_state.change(Shared, (state, _) => state.postpone_outage(home, sensor))
-}
-
-// An erasure can't be postponed, since its `ok` says that the readings are gone.
-fn erase(home: Str, sensor: Str) {
-  claim if succeeds { is_erased(home, sensor) } else { fails :shutting_down | :too_full_to_erase }
-
-  tasks.isolated(() => commit_erasure(home, sensor)) catch tasks.StopReport(_) {
-    if listener.is_stopping() { fail Refusal.shutting_down }
-    fail Refusal.too_full_to_erase
-  }
-}
-
-fn commit_erasure(home: Str, sensor: Str) {
-  claim if fails { fails :shutting_down }
-
-  broker.wait_for_subscribers(protocol.full_name(home, sensor))
-  shared_state.change(Shared, (state, tx) => state.erase(edit tx, home, sensor))
-}
-
-fn commit_outage(home: Str, sensor: Str) {
-  claim if fails { fails :shutting_down }
-
-  broker.wait_for_subscribers(protocol.full_name(home, sensor))
-  shared_state.change(Shared, (state, tx) => state.declare_outage(edit tx, home, sensor))
 }
 
 fn run_home_command(command: Command, home: Str) -> Text {
@@ -182,34 +146,57 @@ fn run_home_command(command: Command, home: Str) -> Text {
 
   claim never fails :bad_value | :bad_time
 
+  // An outage is refused only in a shutdown.
+  claim if fails and command is :outage(_) { fails :shutting_down }
+
   // An outage that gets `ok` is declared or owed, and an erasure that does has been carried out.
   claim if succeeds and command is :outage(sensor) { is_marked(home, sensor) }
   claim if succeeds and command is :erase(sensor) { is_erased(home, sensor) }
 
   match command {
-    :reading(sensor, reading) => {
-      name = protocol.full_name(home, sensor)
-      broker.wait_for_subscribers(name)
-      room_to_keep = shared_state.read(Shared, state => state.room_to_keep())
-      if not config.has_memory_for_growth(room_to_keep) { fail Refusal.full }
-      var has_to_forget = shared_state.change(Shared, (state, tx) => {
-        state.publish(edit tx, home, sensor, reading)
-        state.has_to_forget()
-      })
-
-      while has_to_forget {
-        has_to_forget = shared_state.change(Shared, (state, _) => {
-          state.forget_early(name)
-          state.has_to_forget()
-        })
-      }
+    :reading(sensor, reading) => publish(home, sensor, reading)
+    :outage(sensor) => declare_outage(home, sensor) catch :no_room_for_events {
+      postpone_outage(home, sensor)
     }
-    :outage(sensor) => mark_outage(home, sensor)
     :erase(sensor) => erase(home, sensor)
     :publish(_) | :subscribe(..) => fail Refusal.bad_command
   }
 
   "ok\n"
+}
+
+fn publish(home: Str, sensor: Str, reading: Reading) {
+  name = full_name(home, sensor)
+  var has_to_forget = change_sensor(name, refuse_if_full: true, (state, tx) => {
+    state.publish(edit tx, home, sensor, reading)
+    state.has_to_forget()
+  })
+
+  while has_to_forget {
+    has_to_forget = shared_state.change(Shared, (state, _) => {
+      state.forget_early(name)
+      state.has_to_forget()
+    })
+  }
+}
+
+fn declare_outage(home: Str, sensor: Str) {
+  claim if succeeds { is_marked(home, sensor) } else { fails :shutting_down | :no_room_for_events }
+
+  name = full_name(home, sensor)
+  change_sensor_if_room(name, (state, tx) => state.declare_outage(edit tx, home, sensor))
+}
+
+fn postpone_outage(home: Str, sensor: Str) {
+  shared_state.change(Shared, (state, _) => state.postpone_outage(home, sensor))
+}
+
+// Unlike an outage, an erasure can't be postponed, since its `ok` says that the readings are gone.
+fn erase(home: Str, sensor: Str) {
+  claim if succeeds { is_erased(home, sensor) } else { fails :shutting_down | :no_room_for_events }
+
+  name = full_name(home, sensor)
+  change_sensor_if_room(name, (state, tx) => state.erase(edit tx, home, sensor))
 }
 
 // However the connection ends, even in a panic, this is dropped and its subscriptions end.
