@@ -8,25 +8,35 @@ import tasks
 import server/config
 import server/listener
 import ./broker { Shared }
+import ./home_session
 import ./outbox
 import ./protocol
 import ./seats { SeatList, Seats }
 import ./sensor { Span, Timing }
+import ./subscriber_session
 import ./subscribers
 import ./talk
 import ./timers
 
 // Lines leave an outbox only to be sent, and a home or a subscriber acts only through a connection.
-claim never uses outbox.Outbox.take_output except [talk.send_output, talk.send_other_output]
+claim never uses outbox.Outbox.take_output except [
+  subscriber_session.send_output,
+  subscriber_session.send_other_output,
+]
+
 claim never uses broker.Broker.publish except [talk.handle_connection]
 claim never uses broker.Broker.declare_outage except [talk.handle_connection]
 claim never uses broker.Broker.postpone_outage except [talk.handle_connection]
 claim never uses broker.Broker.erase except [talk.handle_connection]
 claim never uses broker.Broker.join except [talk.handle_connection]
-claim never uses broker.Broker.stop except [broker.stop_at_sigterm, talk.serve_subscriber]
+
+claim never uses broker.Broker.stop except [
+  broker.stop_at_sigterm,
+  subscriber_session.serve_subscriber,
+]
 
 // Every event is queued by one of these, each of which claims that it waits for the subscribers.
-claim never uses subscribers.Subscribers.deliver except [talk.answer_home, timers.tick]
+claim never uses subscribers.Subscribers.deliver except [home_session.answer_home, timers.tick]
 
 type Period = Duration where it > 0s
 

@@ -1,0 +1,160 @@
+// A subscriber's connection: its subscriptions, its pasts, and the events from its outbox.
+import runtime
+import shared_state
+import tasks
+import server/config
+import server/listener
+import ./broker { Shared }
+import ./past { Past }
+import ./protocol { Command, Refusal, event_line, max_line_size }
+import ./subscribers { SubscriberId }
+import ./talk { allow_silence, reply_to }
+
+// At a shutdown, the endings have this long from the signal, unless their subscriber stalls.
+const time_to_finish = 6s
+const longest_last_stall = 3s
+
+const batch_size = 64 << 10
+
+// However the connection ends, even in a panic, this is dropped and its subscriptions end.
+unique type Subscriber { id: SubscriberId } cleanup leave(id)
+
+fn leave(id: SubscriberId) {
+  // In a shutdown, tidying up would only take time from the other subscribers.
+  if listener.is_stopping() { return }
+  for key in shared_state.change(Shared, (state, _) => state.leave(id)) {
+    _ = tasks.yield_now()
+    if listener.is_stopping() { return }
+    shared_state.change(Shared, (state, _) => state.close_if_unwanted(key))
+  }
+}
+
+pub fn serve_subscriber(edit connection: listener.Connection, first_line: [u8]) {
+  // Nothing that a subscriber does can stop the broker.
+  claim before broker.Broker.stop(_, _) { listener.Connection.read_line_or failed :draining }
+
+  allow_silence(edit connection)
+  subscriber = Subscriber { id: shared_state.change(Shared, (state, _) => state.join()) }
+  id = subscriber.id
+  answer_subscriber(edit connection, first_line, id)
+  while not shared_state.read(Shared, state => state.has_stopped) {
+    send_output(edit connection, id)
+    input = connection.read_line_or(
+      max_line_size,
+      subscribers.output_for(id),
+      () => shared_state.read(Shared, state => state.has_stopped or state.has_output(id)),
+    ) catch :draining {
+      // The listener may hear of the shutdown first.
+      shared_state.change(Shared, (state, tx) => state.stop(edit tx))
+      break
+    }
+
+    if input is some(line) { answer_subscriber(edit connection, line, id) }
+  }
+
+  // A shutdown cancels a connection that was idle, after which its sends couldn't wait.
+  since_signal = Duration.from_ms(runtime.read(:since_sigterm_ms) else 0)
+  connection.write_timeout = longest_last_stall
+  tasks.uncanceled(time_to_finish - since_signal, () => finish_drawings(edit connection, id))
+}
+
+fn finish_drawings(edit connection: listener.Connection, id: SubscriberId) {
+  // An ending would leave a hole unless all that was in the outbox has been sent.
+  claim before broker.ending_lines(_) { send_output(_, id) returned _ }
+
+  send_output(edit connection, id)
+  var lines = ""
+  for key in shared_state.read(Shared, state => state.feeds_of(id)) {
+    if not tasks.yield_now() { fail listener.EndReason.aborted }
+    lines.add(broker.ending_lines(key))
+    if lines.size >= batch_size { connection.send(replace(edit lines, "")) }
+  }
+
+  connection.send(lines)
+  connection.mark_idle()  // Otherwise the listener takes the reply to be cut short, and resets.
+}
+
+fn send_output(edit connection: listener.Connection, id: SubscriberId) {
+  // What's taken from the outbox is sent, and a subscriber that has lost a line is cut off.
+  claim before listener.Connection.send(_, bytes) {
+    last broker.Broker.take_output(_, taken_for) returned output
+      and taken_for == id
+      and bytes == output.text
+  }
+
+  claim if succeeds {
+    listener.Connection.send.calls.size == 1
+      and last broker.Broker.take_output returned output
+      and not output.is_last
+  }
+
+  output = shared_state.change(Shared, (state, _) => state.take_output(id))
+  connection.send(output.text)
+  connection.mark_idle()
+  if output.is_last { fail Refusal.too_slow }
+}
+
+// The rest of `lost`'s past is gone, so its present would leave a hole.
+fn send_other_output(edit connection: listener.Connection, id: SubscriberId, lost: Str) {
+  claim before listener.Connection.send(_, bytes) {
+    last broker.Broker.take_output(_, taken_for) returned output
+      and taken_for == id
+      and bytes == protocol.without_events_of(lost, output.text)
+  }
+
+  claim if succeeds { listener.Connection.send.calls.size == 1 }
+
+  output = shared_state.change(Shared, (state, _) => state.take_output(id))
+  connection.send(protocol.without_events_of(lost, output.text))
+}
+
+fn answer_subscriber(edit connection: listener.Connection, line: [u8], id: SubscriberId) {
+  run_subscriber_command(edit connection, protocol.parse_command(line), id) catch Refusal(refusal) {
+    connection.send(reply_to(refusal))
+  }
+}
+
+fn run_subscriber_command(
+  edit connection: listener.Connection,
+  command: Command,
+  id: SubscriberId,
+) {
+  // A subscriber whose past is cut off is first sent what's waiting of its other sensors.
+  claim if fails :too_slow { send_other_output(_, id, _) returned _ }
+
+  :subscribe(name, tolerance, from) = command else fail Refusal.bad_command
+
+  // Otherwise, subscribers that were let in could later take the memory that readings need.
+  room_to_grow = shared_state.read(Shared, state => state.room_to_grow(id))
+  if not config.has_memory_for_growth(room_to_grow) { fail Refusal.full }
+  if from is some(time) {
+    past =
+      shared_state.change(Shared, (state, _) => state.subscribe_from(id, name, tolerance, time))
+    send_past(edit connection, id, name, past) catch Refusal.too_slow {
+      send_other_output(edit connection, id, name)
+      fail Refusal.too_slow
+    }
+  } else {
+    first = shared_state.change(Shared, (state, _) => state.subscribe(id, name, tolerance))
+    connection.send("ok {name}\n{event_line(name, first)}")
+  }
+}
+
+// Meanwhile, the present waits in the outbox. The first batch is drawn before any wait, since the
+// sensor's next reading may make it forget its oldest.
+fn send_past(edit connection: listener.Connection, id: SubscriberId, name: Str, take past: Past) {
+  claim broker.Broker.take_output never called
+
+  var lines = "ok {name}\n"
+  if past.starts_with_outage { lines.add(event_line(name, :outage)) }
+  loop {
+    (advanced, events) = shared_state.read(Shared, state => state.draw(id, name, copy past))
+    past = advanced
+    for event in events { lines.add(event_line(name, event)) }
+    if past.is_complete() { break }
+    connection.send(replace(edit lines, ""))
+    if not tasks.yield_now() { fail listener.EndReason.aborted }
+  }
+
+  connection.send("{lines}live {name}\n")
+}
