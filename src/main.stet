@@ -19,11 +19,7 @@ import ./talk
 import ./timers
 
 // Lines leave an outbox only to be sent, and a home or a subscriber acts only through a connection.
-claim never uses outbox.Outbox.take_output except [
-  subscriber_session.send_output,
-  subscriber_session.send_other_output,
-]
-
+claim never uses outbox.Outbox.take_output except [subscriber_session.send_output]
 claim never uses broker.Broker.publish except [talk.handle_connection]
 claim never uses broker.Broker.declare_outage except [talk.handle_connection]
 claim never uses broker.Broker.postpone_outage except [talk.handle_connection]

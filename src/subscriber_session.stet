@@ -60,7 +60,7 @@ pub fn serve_subscriber(edit connection: listener.Connection, first_line: [u8]) 
 
 fn finish_drawings(edit connection: listener.Connection, id: SubscriberId) {
   // An ending would leave a hole unless all that was in the outbox has been sent.
-  claim before broker.ending_lines(_) { send_output(_, id) returned _ }
+  claim before broker.ending_lines(_) { send_output(_, id, _) returned _ }
 
   send_output(edit connection, id)
   var lines = ""
@@ -74,38 +74,34 @@ fn finish_drawings(edit connection: listener.Connection, id: SubscriberId) {
   connection.mark_idle()  // Otherwise the listener takes the reply to be cut short, and resets.
 }
 
-fn send_output(edit connection: listener.Connection, id: SubscriberId) {
+// Sends what's in the outbox. `lost` is a sensor whose past couldn't be finished. Its present would
+// leave a hole, so its lines are left out, and the subscriber is then cut off.
+fn send_output(edit connection: listener.Connection, id: SubscriberId, lost: Str? = none) {
   // What's taken from the outbox is sent, and a subscriber that has lost a line is cut off.
   claim before listener.Connection.send(_, bytes) {
     last broker.Broker.take_output(_, taken_for) returned output
       and taken_for == id
-      and bytes == output.text
+      and if lost is some(name) {
+        bytes == protocol.without_events_of(name, output.text)
+      } else {
+        bytes == output.text
+      }
   }
 
+  claim if succeeds or fails :too_slow { listener.Connection.send.calls.size == 1 }
   claim if succeeds {
-    listener.Connection.send.calls.size == 1
-      and last broker.Broker.take_output returned output
-      and not output.is_last
+    lost is none and last broker.Broker.take_output returned output and not output.is_last
   }
 
   output = shared_state.change(Shared, (state, _) => state.take_output(id))
+  if lost is some(name) {
+    connection.send(protocol.without_events_of(name, output.text))
+    fail Refusal.too_slow
+  }
+
   connection.send(output.text)
   connection.mark_idle()
   if output.is_last { fail Refusal.too_slow }
-}
-
-// The rest of `lost`'s past is gone, so its present would leave a hole.
-fn send_other_output(edit connection: listener.Connection, id: SubscriberId, lost: Str) {
-  claim before listener.Connection.send(_, bytes) {
-    last broker.Broker.take_output(_, taken_for) returned output
-      and taken_for == id
-      and bytes == protocol.without_events_of(lost, output.text)
-  }
-
-  claim if succeeds { listener.Connection.send.calls.size == 1 }
-
-  output = shared_state.change(Shared, (state, _) => state.take_output(id))
-  connection.send(protocol.without_events_of(lost, output.text))
 }
 
 fn answer_subscriber(edit connection: listener.Connection, line: [u8], id: SubscriberId) {
@@ -120,7 +116,7 @@ fn run_subscriber_command(
   id: SubscriberId,
 ) {
   // A subscriber whose past is cut off is first sent what's waiting of its other sensors.
-  claim if fails :too_slow { send_other_output(_, id, _) returned _ }
+  claim if fails :too_slow { send_output(_, id, _) failed :too_slow }
 
   :subscribe(name, tolerance, from) = command else fail Refusal.bad_command
 
@@ -131,8 +127,7 @@ fn run_subscriber_command(
     past =
       shared_state.change(Shared, (state, _) => state.subscribe_from(id, name, tolerance, time))
     send_past(edit connection, id, name, past) catch Refusal.too_slow {
-      send_other_output(edit connection, id, name)
-      fail Refusal.too_slow
+      send_output(edit connection, id, lost: name)
     }
   } else {
     first = shared_state.change(Shared, (state, _) => state.subscribe(id, name, tolerance))
