@@ -3,12 +3,11 @@
 part eras
 
 import shared_state { SharedState, Table, Tx, Visitor }
-import server/config
 import ./audiences { FeedKey }
 import ./feed { Event }
 import ./outbox { Output }
 import ./past { Past, continues }
-import ./protocol { Refusal, event_line, full_name }
+import ./protocol { Refusal, full_name }
 import ./reading { Reading, Time, Tolerance }
 import ./sensor { FeedId, Sensor, Timing, only_feed_changes, only_marks_due_outage }
 import ./shares { Shares }
@@ -440,15 +439,6 @@ pub fn Broker.stop(edit self, edit tx: Tx) {
   @has_stopped = true
 }
 
-// The listener wouldn't tell an idle subscriber of a shutdown until the busy ones had ended.
-pub fn stop_at_sigterm() {
-  claim before Broker.stop(_, _) { Signal.wait_for_term returned :stop }
-
-  if Signal.wait_for_term() is :stop {
-    shared_state.change(Shared, (state, tx) => state.stop(edit tx))
-  }
-}
-
 pub fn Broker.feeds_of(self, id: SubscriberId) -> List<FeedKey> { @subscribers.feeds_of(id) }
 
 // The events that end a drawing at a shutdown. They follow those in the outbox, and don't go
@@ -459,21 +449,9 @@ pub fn Broker.ending(self, name: Str, feed: FeedId) -> List<Event> {
   @sensors.at(name).ending(feed)
 }
 
-// An ending can take a hundred times as long to work out as to send. So it's kept for the feed's
-// other subscribers, if there's the memory.
-pub fn ending_lines(key: FeedKey) -> Text {
-  if shared_state.read(Shared, state => copy state.endings.get(key)) is some(kept) { return kept }
-  (name, feed) = key
-  events = shared_state.read(Shared, state => state.ending(name, feed))
-  lines = events.map(event => event_line(name, event)).join("")
-  if config.has_memory_for_growth(lines.size) {
-    shared_state.change(Shared, (state, _) => state.keep_ending(key, lines))
-  }
+pub fn Broker.kept_ending(self, key: FeedKey) -> Text? { copy @endings.get(key) }
 
-  lines
-}
-
-fn Broker.keep_ending(edit self, key: FeedKey, lines: Str) {
+pub fn Broker.keep_ending(edit self, key: FeedKey, lines: Str) {
   if @subscribers.audiences.at(key).size() > 1 { @endings.put(key, lines) }
 }
 

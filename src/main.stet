@@ -13,6 +13,7 @@ import ./outbox
 import ./protocol
 import ./seats { SeatList, Seats }
 import ./sensor { Span, Timing }
+import ./shutdown
 import ./subscriber_session
 import ./subscribers
 import ./talk
@@ -27,7 +28,7 @@ claim never uses broker.Broker.erase except [talk.handle_connection]
 claim never uses broker.Broker.join except [talk.handle_connection]
 
 claim never uses broker.Broker.stop except [
-  broker.stop_at_sigterm,
+  shutdown.stop_at_sigterm,
   subscriber_session.serve_subscriber,
 ]
 
@@ -66,7 +67,7 @@ fn main() {
       port => Console.line("listening on {address.line_with_port(port)}"),
       connection => talk.handle_connection(edit connection, tokens),
       talk.send_goodbye,
-      background: () => _ = tasks.all(timers.keep_time, broker.stop_at_sigterm),
+      background: () => _ = tasks.all(timers.keep_time, shutdown.stop_at_sigterm),
     )
     if not has_listened { tasks.quit(1) }
   }

@@ -1,5 +1,4 @@
 // A subscriber's connection: its subscriptions, its pasts, and the events from its outbox.
-import runtime
 import shared_state
 import tasks
 import server/config
@@ -7,14 +6,9 @@ import server/listener
 import ./broker { Shared }
 import ./past { Past }
 import ./protocol { Command, Refusal, event_line, max_line_size }
+import ./shutdown
 import ./subscribers { SubscriberId }
 import ./talk { allow_silence, reply_to }
-
-// At a shutdown, the endings have this long from the signal, unless their subscriber stalls.
-const time_to_finish = 6s
-const longest_last_stall = 3s
-
-const batch_size = 64 << 10
 
 // However the connection ends, even in a panic, this is dropped and its subscriptions end.
 unique type Subscriber { id: SubscriberId } cleanup leave(id)
@@ -52,31 +46,12 @@ pub fn serve_subscriber(edit connection: listener.Connection, first_line: [u8]) 
     if input is some(line) { answer_subscriber(edit connection, line, id) }
   }
 
-  // A shutdown cancels a connection that was idle, after which its sends couldn't wait.
-  since_signal = Duration.from_ms(runtime.read(:since_sigterm_ms) else 0)
-  connection.write_timeout = longest_last_stall
-  tasks.uncanceled(time_to_finish - since_signal, () => finish_drawings(edit connection, id))
-}
-
-fn finish_drawings(edit connection: listener.Connection, id: SubscriberId) {
-  // An ending would leave a hole unless all that was in the outbox has been sent.
-  claim before broker.ending_lines(_) { send_output(_, id, _) returned _ }
-
-  send_output(edit connection, id)
-  var lines = ""
-  for key in shared_state.read(Shared, state => state.feeds_of(id)) {
-    if not tasks.yield_now() { fail listener.EndReason.aborted }
-    lines.add(broker.ending_lines(key))
-    if lines.size >= batch_size { connection.send(replace(edit lines, "")) }
-  }
-
-  connection.send(lines)
-  connection.mark_idle()  // Otherwise the listener takes the reply to be cut short, and resets.
+  shutdown.finish_drawings(edit connection, id)
 }
 
 // Sends what's in the outbox. `lost` is a sensor whose past couldn't be finished. Its present would
 // leave a hole, so its lines are left out, and the subscriber is then cut off.
-fn send_output(edit connection: listener.Connection, id: SubscriberId, lost: Str? = none) {
+pub fn send_output(edit connection: listener.Connection, id: SubscriberId, lost: Str? = none) {
   // What's taken from the outbox is sent, and a subscriber that has lost a line is cut off.
   claim before listener.Connection.send(_, bytes) {
     last broker.Broker.take_output(_, taken_for) returned output

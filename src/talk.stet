@@ -8,12 +8,13 @@ import ./home_session { serve_home }
 import ./outbox { max_outbox_size }
 import ./protocol { Refusal, max_line_size }
 import ./seats { Seats }
+import ./shutdown
 import ./subscriber_session { serve_subscriber }
 
 // A connection has no limit of its own on memory, since a home's task makes the lines for all of
 // its subscribers, however many they are.
 pub const options: listener.Options = listener.Options {
-  shutdown_timeout: 4s,
+  shutdown_timeout: shutdown.listener_timeout,
   write_timeout: 10m,  // A thin connection can take minutes to show any progress.
   files_per_connection: 0,
   memory_per_connection: 4 * max_outbox_size,  // `room_to_grow` allows for the worst case.
