@@ -5,6 +5,7 @@ part eras
 import shared_state { SharedState, Table, Tx, Visitor }
 import ./audiences { FeedKey }
 import ./feed { Event }
+import ./memory { Usage }
 import ./outbox { Output }
 import ./past { Past, continues }
 import ./protocol { Refusal, full_name }
@@ -19,10 +20,6 @@ const max_tolerances_per_sensor = 1000
 // Readings have to come in time order, so one from the far future would shut out all that follow.
 const max_clock_lead = 5m
 
-// A large table grows by an eighth at a time, and this is that much of a sensor's row, with some to
-// spare. test/silence.py checks that it's enough.
-const growth_per_sensor = 24
-
 pub shared port Shared = SharedState<Broker>
 
 pub type Broker {
@@ -33,7 +30,7 @@ pub type Broker {
   sensor_counts: Table<Text, Int> = Table(),  // by home, of the sensors that hold a reading
   subscribers: Subscribers = Subscribers(),
   shares: Shares,
-  headroom: Size = 0,  // the memory that only outages and timers may use
+  memory_limit: Size,
   pub readonly has_stopped: Bool = false,
   endings: Table<FeedKey, Text> = Table(),  // lines that are kept during a shutdown
 }
@@ -161,13 +158,8 @@ fn Broker.visit_tables(edit self, edit visitor: Visitor) {
 }
 
 pub fn new(timing: Timing, memory_limit: Size) -> SharedState<Broker> {
-  // A sensor's newest reading isn't in its history, so with no span there's nothing to keep room
-  // for.
-  budget = if timing.history == 0s { 0 } else { memory_limit / 4 }
-
-  // `has_memory_for_growth` turns false at 70%, and a change that adds rows panics at 75%.
-  headroom = memory_limit / 20
-  shared_state.new(Broker { timing, shares: Shares(budget), headroom }, Broker.visit_tables)
+  shares = Shares(memory.history_budget(memory_limit, timing.history))
+  shared_state.new(Broker { timing, shares, memory_limit }, Broker.visit_tables)
 }
 
 pub fn Broker.publish(edit self, edit tx: Tx, home: Str, sensor_name: Str, reading: Reading) {
@@ -318,14 +310,15 @@ pub fn Broker.turn_to_await(self, name: Str) -> Size? { @subscribers.turn_to_awa
 
 pub fn Broker.end_turn(edit self, turn: Size) { @subscribers.end_turn(turn) }
 
-// The memory that a reading has to leave free. Outages and timers can't be refused, and their lines
-// may yet fill every outbox, even if this reading makes the table of sensors grow.
-pub fn Broker.room_to_keep(self) -> Int {
-  max(@subscribers.room_to_stall() + @sensors.size() * growth_per_sensor - @headroom, 0)
-}
-
-pub fn Broker.room_to_grow(self, id: SubscriberId) -> Int {
-  @subscribers.room_to_grow(id) + @shares.room_to_grow()
+// The outbox of a subscriber that's asking for a subscription is counted as if it had one.
+pub fn Broker.usage(self, asker: SubscriberId? = none) -> Usage {
+  Usage {
+    limit: @memory_limit,
+    outboxes: @subscribers.outbox_count(asker),
+    feeds: @subscribers.audiences.feeds_at_worst(),
+    sensors: @sensors.size(),
+    unused_history: @shares.budget - @shares.used,
+  }
 }
 
 pub fn Broker.join(edit self) -> SubscriberId { @subscribers.join() }

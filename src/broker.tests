@@ -6,6 +6,7 @@ fn new_broker(history_budget: Size = 1 << 30) -> Broker {
   Broker {
     timing: Timing { outage_after: 1m, max_silence: 20s, history: 72h },
     shares: Shares(history_budget),
+    memory_limit: 1 << 32,
   }
 }
 
@@ -336,9 +337,10 @@ test "just the subscriptions that could go over the limit are refused, and the r
 
     expect broker.feed_count() <= broker.feeds_at_worst() <= limit
 
-    // By NOTES.md, that's 3.5 MiB for each outbox and 8 KiB for each feed.
-    expect broker.subscribers.room_to_grow(asker)
-      == (ids.size + 1) * 3584 * 1024 + broker.feeds_at_worst() * 8 * 1024
+    // By NOTES.md, that's 3.5 MiB for each outbox and 8 KiB for each feed, besides the history.
+    unused_history = broker.shares.budget - broker.memory_of("tilt")
+    expect broker.usage(asker).room_for_subscription()
+      == (ids.size + 1) * 3584 * 1024 + broker.feeds_at_worst() * 8 * 1024 + unused_history
   }
 }
 
@@ -410,7 +412,7 @@ test "the histories keep within their budget, whoever publishes" (budget: Budget
     broker.publish_run("{run.sensor}", run.count)
     if run.erased is some(sensor) { broker.erase(edit tx, "ark", "{sensor}") }
     used = [0, 1, 2, 3, 4].sum(sensor => broker.memory_of("{sensor}"))
-    expect used <= budget and broker.shares.room_to_grow() == budget - used
+    expect used <= budget and broker.usage().unused_history == budget - used
     expect broker.shares.holders == [0, 1, 2, 3, 4].count(i => broker.memory_of("{i}") > 0)
   }
 }

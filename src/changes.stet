@@ -2,9 +2,9 @@
 import clock
 import shared_state { Tx }
 import tasks
-import server/config
 import server/listener
 import ./broker { Broker, Shared }
+import ./memory
 import ./protocol { Refusal }
 
 // Every other task runs, and every socket is looked at, during a sleep of this long.
@@ -15,7 +15,7 @@ const turn_length = 5ms
 pub fn change_sensor<R: Owned, E>(
   name: Str,
   change: pure fn(edit Broker, edit Tx) -> R fails E allowing clock.Rerunnable,
-  refuse_if_full: Bool = false,
+  is_reading: Bool = false,
 ) -> R {
   while shared_state.read(Shared, state => state.turn_to_await(name)) is some(turn) {
     if tasks.sleep(turn_length) is not :woke { fail Refusal.shutting_down }
@@ -23,11 +23,7 @@ pub fn change_sensor<R: Owned, E>(
   }
 
   // This comes after the wait, in which others may have taken the memory.
-  if refuse_if_full {
-    room_to_keep = shared_state.read(Shared, state => state.room_to_keep())
-    if not config.has_memory_for_growth(room_to_keep) { fail Refusal.full }
-  }
-
+  if is_reading and not memory.admits_reading() { fail Refusal.full }
   shared_state.change(Shared, change)
 }
 

@@ -102,7 +102,7 @@ fn run_home_command(command: Command, home: Str) -> Text {
 
 fn publish(home: Str, sensor: Str, reading: Reading) {
   name = full_name(home, sensor)
-  var has_to_forget = change_sensor(name, refuse_if_full: true, (state, tx) => {
+  var has_to_forget = change_sensor(name, is_reading: true, (state, tx) => {
     state.publish(edit tx, home, sensor, reading)
     state.has_to_forget()
   })

@@ -24,8 +24,6 @@ pub fn Shares.resize(edit self, before: Size, after: Size) {
 
 pub fn Shares.is_used_up(self) -> Bool { @used > @budget }
 
-pub fn Shares.room_to_grow(self) -> Int { @budget - @used }
-
 pub fn Shares.is_over_share(self, sensor: Sensor) -> Bool {
   claim result == (sensor.history.memory() * @holders > @budget)
 

@@ -1,9 +1,9 @@
 // A subscriber's connection: its subscriptions, its pasts, and the events from its outbox.
 import shared_state
 import tasks
-import server/config
 import server/listener
 import ./broker { Shared }
+import ./memory
 import ./past { Past }
 import ./protocol { Command, Refusal, event_line, max_line_size }
 import ./shutdown
@@ -94,10 +94,7 @@ fn run_subscriber_command(
   claim if fails :too_slow { send_output(_, id, _) failed :too_slow }
 
   :subscribe(name, tolerance, from) = command else fail Refusal.bad_command
-
-  // Otherwise, subscribers that were let in could later take the memory that readings need.
-  room_to_grow = shared_state.read(Shared, state => state.room_to_grow(id))
-  if not config.has_memory_for_growth(room_to_grow) { fail Refusal.full }
+  if not memory.admits_subscription(id) { fail Refusal.full }
   if from is some(time) {
     past =
       shared_state.change(Shared, (state, _) => state.subscribe_from(id, name, tolerance, time))

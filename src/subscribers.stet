@@ -4,21 +4,11 @@ import tasks
 import ./audiences { Audiences, FeedKey, Role }
 import ./feed { Event }
 import ./mailbox { Mailbox }
-import ./outbox { Output, hands_over, max_outbox_size }
+import ./outbox { Output, hands_over }
 import ./protocol { Refusal, event_line }
-import ./segment { max_lookahead }
 import ./sensor { FeedId, Update, events_for }
 
 const max_subscriptions_per_connection = 1000
-
-// A full outbox, and as much again that's being sent, with some to spare. Readings leave this free
-// for each subscriber, even once its outbox has filled. test/silence.py checks that it's enough.
-const memory_per_stall = 9 * max_outbox_size / 4
-
-// What a subscriber has to find free, so that it can't later get a reading refused: over twice the
-// above, and a full lookahead for each feed. test/memory.py checks that these are enough.
-const memory_per_outbox = 7 * max_outbox_size
-const memory_per_feed = 32 * max_lookahead
 
 const output_added = tasks.Notify.new()
 
@@ -135,14 +125,10 @@ pub fn Subscribers.visit_tables(edit self, edit visitor: Visitor) {
 // Is woken when a subscriber's outbox gets a line.
 pub fn output_for(id: SubscriberId) -> tasks.Notify { output_added.derive(Int(id)) }
 
-// How much more memory the subscribers could come to take without asking for anything, if this one
-// were given a subscription.
-pub fn Subscribers.room_to_grow(self, id: SubscriberId) -> Int {
-  outboxes = @outboxes_in_use + if @subscriptions.at(id).is_empty() { 1 } else { 0 }
-  outboxes * memory_per_outbox + @audiences.feeds_at_worst() * memory_per_feed
+// How many subscribers would have a subscription, if `asker` were given one.
+pub fn Subscribers.outbox_count(self, asker: SubscriberId?) -> Int {
+  @outboxes_in_use + if asker is some(id) and @subscriptions.at(id).is_empty() { 1 } else { 0 }
 }
-
-pub fn Subscribers.room_to_stall(self) -> Int { @outboxes_in_use * memory_per_stall }
 
 pub fn Subscribers.wake_all(self, edit tx: Tx) {
   for id in @mailboxes.keys() { tx.wake_all(output_for(id)) }

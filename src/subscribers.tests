@@ -48,8 +48,10 @@ test "memory is kept for each outbox that could grow, and for no other" (steps: 
 
     for asker in Client.all {
       outboxes = Client.all.count(client => client == asker or followers.has(client))
-      expect subscribers.room_to_grow(ids[Int(asker)])
-        == outboxes * memory_per_outbox + followed.size * memory_per_feed
+      expect subscribers.outbox_count(ids[Int(asker)]) == outboxes
     }
+
+    expect subscribers.outbox_count(none) == followers.size
+    expect subscribers.audiences.feeds_at_worst() == followed.size
   }
 }

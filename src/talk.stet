@@ -5,7 +5,7 @@ import server/config
 import server/listener
 import ./broker
 import ./home_session { serve_home }
-import ./outbox { max_outbox_size }
+import ./memory
 import ./protocol { Refusal, max_line_size }
 import ./seats { Seats }
 import ./shutdown
@@ -17,7 +17,7 @@ pub const options: listener.Options = listener.Options {
   shutdown_timeout: shutdown.listener_timeout,
   write_timeout: 10m,  // A thin connection can take minutes to show any progress.
   files_per_connection: 0,
-  memory_per_connection: 4 * max_outbox_size,  // `room_to_grow` allows for the worst case.
+  memory_per_connection: memory.per_connection,
 }
 
 pub fn handle_connection(edit connection: listener.Connection, tokens: config.Tokens) {
