@@ -1,5 +1,6 @@
-// The lines that one subscriber has yet to be sent. Only its own task writes to its socket, so a
-// slow subscriber delays nobody else.
+// The lines that one subscriber has yet to be sent. Only its own task writes to its socket. A slow
+// subscriber delays its sensors' changes, and so their other subscribers, only while its outbox is
+// crowded, which ends once it has missed five turns.
 must only panic explicitly
 
 import shared_state { Queue, Visitor }

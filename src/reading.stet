@@ -1,5 +1,5 @@
-// What a sensor measures. Values are exact decimals, so a point has the very digits that its
-// sensor sent, and no rounding can carry a line past a tolerance.
+// What a sensor measures. Values are exact decimals, so a point has just the value that its sensor
+// sent, though it's printed without trailing zeros. No rounding can carry a line past a tolerance.
 
 // Milliseconds since 1970 by the sensor's clock, up to the end of the year 9999.
 pub type Time = Int where 0 <= it <= 253_402_300_799_999

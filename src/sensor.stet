@@ -354,7 +354,7 @@ fn Sensor.accept(edit self, reading: Reading, now: MonotonicTime) -> List<Update
   }
 
   if @latest is some(latest) {
-    @history.add(Entry(latest, @heard_at is none), @timing.oldest_time(reading))
+    @history.add(Entry(latest, @is_out()), @timing.oldest_time(reading))
   }
 
   @latest = reading
@@ -470,7 +470,7 @@ pub fn Sensor.postpone_outage(edit self) {
   claim @owes_outage or @is_out()
   claim identical(self, Sensor { ..old self, owes_outage: @owes_outage })
 
-  @owes_outage = @heard_at is not none
+  @owes_outage = not @is_out()
 }
 
 pub fn Sensor.forget_early(edit self) {
@@ -626,7 +626,7 @@ pub fn Sensor.open_feed(edit self, id: FeedId, now: MonotonicTime) -> Event {
 
   if @feeds.get(id) is some(timed) { return timed.feed.last_event() }
   var feed = Feed(id.tolerance)
-  if @heard_at is not none and @latest is some(latest) { _ = feed.add(latest) }
+  if not @is_out() and @latest is some(latest) { _ = feed.add(latest) }
   first = feed.last_event()
   @feeds[id] = TimedFeed { feed, sent_at: now }
   first
