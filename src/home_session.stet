@@ -42,6 +42,7 @@ fn answer_home(line: [u8], home: Str) -> Text {
     last protocol.parse_command returned :erase(named) and named == sensor
   }
 
+  // No event is queued until its sensor's subscribers have been waited for.
   claim before subscribers.Subscribers.deliver(_, _, name, _) { has_waited_for(name) }
 
   run_home_command(protocol.parse_command(line), home) catch refusal {

@@ -327,6 +327,7 @@ fn Sensor.accept(edit self, reading: Reading, now: MonotonicTime) -> List<Update
       and sends_sparingly(before, after.feed, reading)
   }
 
+  was_out = @is_out()
   var updates = List<Update>()
   for id, edit timed in @feeds {
     invariant feeds_report(updates, old @feeds, @feeds)
@@ -354,7 +355,7 @@ fn Sensor.accept(edit self, reading: Reading, now: MonotonicTime) -> List<Update
   }
 
   if @latest is some(latest) {
-    @history.add(Entry(latest, @is_out()), @timing.oldest_time(reading))
+    @history.add(Entry(latest, was_out), @timing.oldest_time(reading))
   }
 
   @latest = reading

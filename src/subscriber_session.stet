@@ -92,6 +92,7 @@ fn run_subscriber_command(
 ) {
   // A subscriber whose past is cut off is first sent what's waiting of its other sensors.
   claim if fails :too_slow { send_output(_, id, _) failed :too_slow }
+  claim before send_output(_, _, lost) { command is :subscribe(name, _, _) and lost == name }
 
   :subscribe(name, tolerance, from) = command else fail Refusal.bad_command
   if not memory.admits_subscription(id) { fail Refusal.full }
