@@ -13,6 +13,7 @@ pub type Audience {
   pub readonly newcomers: Set<SubscriberId> = Set(),
   pub readonly veterans: Set<SubscriberId> = Set(),
 }
+  claim every id: SubscriberId { not (@newcomers.has(id) and @veterans.has(id)) }
 
 pub fn Audience.size(self) -> Int { @newcomers.size + @veterans.size }
 
@@ -24,7 +25,13 @@ pub fn Audience.has_only_veterans(self) -> Bool { @newcomers.is_empty() and not 
 fn Audience.splits(self) -> Int { min(@newcomers.size, @veterans.size).sign() }
 
 // Every open feed has an audience. One that's empty is kept until its feed is closed.
-pub type Audiences { by_feed: Table<FeedKey, Audience> = Table(), split_count: Int = 0 }
+pub type Audiences {
+  by_feed: Table<FeedKey, Audience> = Table(),
+
+  // How many of them are split, in all and for each sensor that has any.
+  split_count: Int = 0,
+  split_counts: Table<Text, Int> = Table(),
+}
 
 pub spec fn Audiences.role(self, key: FeedKey, id: SubscriberId) -> Role? {
   audience = try @by_feed.get(key)
@@ -71,12 +78,13 @@ pub fn Audiences.visit_tables(edit self, edit visitor: Visitor) {
   claim has_same_roles(old self, self)
 
   @by_feed.visit(edit visitor)
+  @split_counts.visit(edit visitor)
 }
 
 pub fn Audiences.at(self, key: FeedKey) -> read Audience {
   claim every id: SubscriberId {
     result.newcomers.has(id) == (@role(key, id) == :newcomer)
-      and (result.newcomers.has(id) or result.veterans.has(id)) == (@role(key, id) is not none)
+      and result.veterans.has(id) == (@role(key, id) == :veteran)
   }
 
   @by_feed.at(key)
@@ -85,9 +93,15 @@ pub fn Audiences.at(self, key: FeedKey) -> read Audience {
 // How many feeds there'd be if the newcomers of each split audience needed one of their own.
 pub fn Audiences.feeds_at_worst(self) -> Int { @by_feed.size() + @split_count }
 
-// How many of these feeds of a sensor have a split audience.
-pub fn Audiences.count_splits(self, name: Str, feeds: [FeedId]) -> Int {
-  if @split_count == 0 { 0 } else { feeds.sum(feed => @by_feed.at((name, feed)).splits()) }
+pub fn Audiences.splits_of(self, name: Str) -> Int { @split_counts.get(name) else 0 }
+
+fn Audiences.count_splits(edit self, name: Str, change: Int) {
+  claim identical(@by_feed, old @by_feed)
+
+  if change == 0 { return }
+  @split_count += change
+  count = @splits_of(name) + change
+  if count == 0 { @split_counts.remove(name) } else { @split_counts.put(name, count) }
 }
 
 pub fn Audiences.add(edit self, key: FeedKey, id: SubscriberId, role: Role) {
@@ -95,13 +109,13 @@ pub fn Audiences.add(edit self, key: FeedKey, id: SubscriberId, role: Role) {
   claim sets_role(old self, self, key, id, role)
 
   edit audience = @by_feed.get_or_insert(key, Audience {})
-  @split_count -= audience.splits()
+  splits_before = audience.splits()
   match role {
     :newcomer => audience.newcomers.add(id)
     :veteran => audience.veterans.add(id)
   }
 
-  @split_count += audience.splits()
+  @count_splits(key.0, audience.splits() - splits_before)
 }
 
 // Returns whether that has left the audience empty.
@@ -109,11 +123,12 @@ pub fn Audiences.remove(edit self, key: FeedKey, id: SubscriberId) -> Bool {
   claim sets_role(old self, self, key, id, none)
 
   edit audience = @by_feed.at_to_edit(key)
-  @split_count -= audience.splits()
+  splits_before = audience.splits()
   audience.newcomers.swap_remove(id)
   audience.veterans.swap_remove(id)
-  @split_count += audience.splits()
-  audience.is_empty()
+  is_empty = audience.is_empty()
+  @count_splits(key.0, audience.splits() - splits_before)
+  is_empty
 }
 
 // For when a feed sends something, which makes veterans of its whole audience.
@@ -129,11 +144,10 @@ pub fn Audiences.promote_newcomers(edit self, key: FeedKey) {
     }
   }
 
-  // A change copies each row that it edits.
-  if @by_feed.at(key).newcomers.is_empty() { return }
   edit audience = @by_feed.at_to_edit(key)
-  @split_count -= audience.splits()
+  splits_before = audience.splits()
   audience.veterans.add_all(replace(edit audience.newcomers, Set()))
+  @count_splits(key.0, -splits_before)
 }
 
 // Returns whether it did, and so whether the feed has to be closed.

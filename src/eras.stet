@@ -28,7 +28,7 @@ fn Broker.would_go_over_tolerances(self, name: Str, feed: FeedId) -> Bool {
   splits_audience =
     not opens_feed and sensor.is_out() and audiences.at((name, feed)).has_only_veterans()
   (opens_feed or splits_audience)
-    and sensor.feed_count() + audiences.count_splits(name, sensor.feed_ids()) >= @max_tolerances
+    and sensor.feed_count() + audiences.splits_of(name) >= @max_tolerances
 }
 
 // Call this before a sensor that has no readings is given `first`.

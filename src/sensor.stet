@@ -703,8 +703,6 @@ pub fn Sensor.is_erased_under(self, id: FeedId) -> Bool {
   @feeds.get(id) is some(timed) and timed.starts_after >= 0
 }
 
-pub fn Sensor.feed_ids(self) -> List<FeedId> { @feeds.keys() }
-
 pub fn Sensor.feed_count(self) -> Size { @feeds.size }
 
 // Whether forgetting this sensor would lose nothing.

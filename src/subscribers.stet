@@ -332,9 +332,11 @@ fn Subscribers.deliver_update(edit self, edit tx: Tx, name: Str, update: Update)
 
   if update.events.is_empty() { return }
   key: FeedKey = (name, update.feed)
+  audience = @audiences.at(key)
+  send_to_all(edit @mailboxes, edit @crowded, edit tx, audience.veterans, name, update.events)
+  if audience.newcomers.is_empty() { return }
+  send_to_all(edit @mailboxes, edit @crowded, edit tx, audience.newcomers, name, update.events)
   @audiences.promote_newcomers(key)
-  audience = @audiences.at(key).veterans
-  send_to_all(edit @mailboxes, edit @crowded, edit tx, audience, name, update.events)
 }
 
 fn send_to_all(
@@ -356,6 +358,7 @@ fn send_to_all(
     }
   }
 
+  if audience.is_empty() { return }
   lines = events.map(event => event_line(name, event))
   for id in audience {
     invariant lists_crowded(crowded, mailboxes)
