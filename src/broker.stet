@@ -403,6 +403,8 @@ fn Broker.follow(edit self, id: SubscriberId, name: Str, feed: FeedId) -> Event 
       and @subscribers.queued(id, name).is_empty()
   }
 
+  claim if succeeds and result is :point(first) { @readings_of(name).has(first) }
+
   // A feed that has an owner is new, and starts at the newest reading.
   claim if succeeds and feed.owner is not none {
     @sensors.get(name) is some(sensor)
