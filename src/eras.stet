@@ -62,6 +62,13 @@ fn Broker.move_newcomers(edit self, name: Str, feed: FeedId, first: Reading) {
     }
   }
 
+  // The feed is out, so anyone who has been sent nothing since joining it is a newcomer.
+  prove every id: SubscriberId {
+    if @subscribers.feed_of(id, name) == feed and @subscribers.queued(id, name).is_empty() {
+      @subscribers.is_newcomer(id, name)
+    }
+  }
+
   if @subscribers.audiences.at((name, feed)).newcomers.is_empty() { return }
   edit sensor = @sensors.at_to_edit(name)
   other = sensor.shared_feed(feed.tolerance, first)

@@ -106,7 +106,7 @@ test "a corrected log takes no subscriber back in time, and is sent whole to tho
   })
 }
 
-test "subscribers from before, between and after two erasures each go on from their own last point" {
+test "subscribers from before, between and after two erasures go on from their own last points" {
   with_server(() => {
     publish("6000 10")
     expect subscribe("before", "5") == "point 6000 10"
