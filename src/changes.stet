@@ -27,7 +27,8 @@ pub fn change_sensor<R: Owned, E>(
   shared_state.change(Shared, change)
 }
 
-pub spec fn has_waited_for(name: Str) -> Bool { broker.Broker.turn_to_await(_, name) returned none }
+// That it was the right sensor's subscribers is only tested, in scenes/slow_subscribers.tests.
+pub spec fn has_waited() -> Bool { broker.Broker.turn_to_await returned none }
 
 // This is for an outage or an erasure, which is tried however full the broker is. If the points
 // that it releases don't fit, the change panics and is undone.

@@ -3,7 +3,7 @@ import shared_state
 import server/config
 import server/listener
 import ./broker { Shared }
-import ./changes { change_sensor, change_sensor_if_room, has_waited_for }
+import ./changes { change_sensor, change_sensor_if_room, has_waited }
 import ./protocol { Command, Refusal, full_name, max_line_size }
 import ./reading { Reading }
 import ./subscribers
@@ -42,8 +42,8 @@ fn answer_home(line: [u8], home: Str) -> Text {
     last protocol.parse_command returned :erase(named) and named == sensor
   }
 
-  // No event is queued until its sensor's subscribers have been waited for.
-  claim before subscribers.Subscribers.deliver(_, _, name, _) { has_waited_for(name) }
+  // No event is queued without the wait for subscribers.
+  claim before subscribers.Subscribers.deliver(_, _, _, _) { has_waited() }
 
   run_home_command(protocol.parse_command(line), home) catch refusal {
     if refusal.loses_reading() {

@@ -2,7 +2,7 @@
 import shared_state
 import tasks
 import ./broker { Shared }
-import ./changes { change_sensor, has_waited_for }
+import ./changes { change_sensor, has_waited }
 import ./subscribers
 
 const tick_interval = 1s
@@ -17,7 +17,7 @@ pub fn keep_time() {
 }
 
 fn tick(name: Str) {
-  claim before subscribers.Subscribers.deliver(_, _, sensor, _) { has_waited_for(sensor) }
+  claim before subscribers.Subscribers.deliver(_, _, _, _) { has_waited() }
 
   change_sensor(name, (state, tx) => state.tick(edit tx, name))
 }
